@@ -1,0 +1,32 @@
+# Notes
+
+## Open questions
+- **What if the evening ends with several players still in?** The brief only speaks of a last player. The host may call the night early: everyone still in banks their own bounty, and nobody is its winner.
+- **May someone join late?** That would change what the evening started with, so no. Until the first knockout is reported, the host can reopen the seats and start again.
+- **May a host settle a dispute that they're part of?** Yes, since the host of a home game plays too. Every ruling is shown to the league with the host's name on it.
+
+## Rules that always hold
+
+### Who may see and do what
+- A visitor sees only the sign-in form. Someone who has joined sees nothing of the league until a host lets them in.
+- A player sees every night and every standing. They take or give up their own seat, report their own knockout, and confirm or dispute a report that names them.
+- A host is a player who can also plan nights, invite people and let them in. Only hosts and admins see email addresses.
+- Only a night's own host changes its details, seats others, starts it, rules on a knockout, undoes one, and closes or cancels it.
+- An admin is a host who can also give roles, take over someone else's night and end the season.
+
+### Points
+- Every player starts the evening with the same bounty.
+- A knockout banks half of the bounty for the victor, and puts the rest on their head. An odd point goes on their head.
+- Bounties and banked points always add up to what the evening started with.
+- The last player banks their own bounty.
+- A season total is what that player has banked on the season's nights.
+
+### Knockouts
+- Nobody is knocked out twice, by themselves, or by someone who is already out.
+- Nobody reports a knockout in someone else's name.
+- A knockout only counts once the player who is named confirms it, or the host rules on it.
+- While a night is in play, its players and its starting bounty don't change.
+- A closed night never changes.
+- Nothing is ever taken out of a night's story.
+
+## Other rules
