@@ -8,8 +8,8 @@ import ./state { State }
 pub data Listing { key id: Text, place: Text, date: time.Date, starts: time.TimeOfDay, host: Text }
 
 export query upcoming(user: User, db: State) -> List<Listing> {
-  listings = access.nights(db, user).map(((id, night)) => Listing {
-    id,
+  listings = access.viewer_for(user).nights(db).map(night => Listing {
+    id: night.id,
     place: night.place,
     date: night.date,
     starts: night.starts,

@@ -1,12 +1,10 @@
-import test_tabs { open_tab }
+import test_tabs
 import server/scenarios
-import ./account { join_by_form }
 import ./main { play }
+import ./people { invited }
 
 test "a new league has no nights" with scenarios, test_tabs {
   play(() => {
-    tab = open_tab("/")
-    join_by_form(tab, "Ann")
-    expect tab.is_visible("No night is planned yet.")
+    expect invited("ann").0.open_tab("/").is_visible("No night is planned yet.")
   })
 }

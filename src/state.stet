@@ -1,6 +1,7 @@
 // What the server saves, and the rules that it follows. Rows are held in memory, and each change is
 // synced to a log on disk before the reply is sent.
 import server/members
+import server/private_rows { Private }
 import server/saved_state
 import server/store
 import ./night { Night }
@@ -8,12 +9,15 @@ import ./roles { Role }
 
 // A form shows the message that follows each `where`.
 pub type UserName = Text
-  where not it.is_blank() and it.char_count() <= 100, "Enter a name of up to 100 characters."
+  where not it.is_blank() and it.char_count() <= 30, "Enter a name of up to 30 characters."
+
+// The owner of every private row, since all of the league shares them.
+pub const league = "league"
 
 pub type State {
   // By user id. Show these to others, and not email addresses.
   pub names: store.Table<Text, UserName> = store.Table(),
-  pub nights: store.Table<Text, Night> = store.Table(),  // by id
+  pub nights: store.Table<Text, Private<Night>> = store.Table(),  // by id
 }
 
 pub State is store.Tables
@@ -25,8 +29,7 @@ pub const store_options: saved_state.Options = saved_state.Options {
   members: members.Options {
     token_transport: :cookie,
     names: :confirmed_emails,
-    // So that an admin who leaves can be removed by another. Any admin can then demote or disable
-    // the rest, so say that in your README.
+    // So that an admin who leaves can be removed by another.
     top_role: Role.admin.rank(),
   },
 }
@@ -34,7 +37,7 @@ pub const store_options: saved_state.Options = saved_state.Options {
 pub State is saved_state.Stored {
   keeps_members = true
   keeps_jobs = true
-  staff_role = Role.staff.rank()  // The lowest rank for an export that takes `Staff`.
+  staff_role = Role.host.rank()  // The lowest rank for an export that takes `Staff`.
 
   // This runs after every change, whichever mutation, job or sign-up made it. If a rule is broken,
   // nothing is saved. To add a rule, copy one of these, and test it in state.tests.
@@ -44,8 +47,8 @@ pub State is saved_state.Stored {
 
     only_own_name = names.all_changes(before.names, (member_id, _, _) => member_id == tx.user_id)
     tx.guard_rule(
-      "only staff can set someone else's name",
-      only_own_name or tx.role >= Role.staff.rank(),
+      "only a host can set someone else's name",
+      only_own_name or tx.role >= Role.host.rank(),
     )
   }
 }
