@@ -1,0 +1,62 @@
+// The points of one evening, and the only two ways in which they move.
+
+// The bounty that every player starts with.
+pub type Stake = Int where 1 <= it <= 100_000, "Choose a whole number of points, from 1 to 100,000."
+
+// `bounty` is on the player's head, and `banked` is theirs for the season.
+pub data Purse { bounty: Int, banked: Int = 0 }
+
+pub type Pot { pub readonly purses: Map<Text, Purse>, pub readonly total: Int }
+  // Bounties and banked points always add up to what the evening started with.
+  claim @purses.values().sum(purse => purse.bounty + purse.banked) == @total
+  claim every _, purse in @purses { purse.bounty >= 0 and purse.banked >= 0 }
+
+pub fn Pot.new(players: [Text], stake: Stake) -> Pot {
+  claim every player in players { result.purses.get(player) == Purse { bounty: stake } }
+  claim every player, _ in result.purses { players.has(player) }
+  claim result.total == stake * result.purses.size
+
+  var purses = Map<Text, Purse>()
+  for player in players { purses[player] = Purse { bounty: stake } }
+  total = stake * purses.size
+  Pot { purses, total }
+}
+
+// What a victor banks of a bounty. It rounds down, so that an odd point stays in play.
+pub fn reward_for(bounty: Int) -> Int { bounty / 2 }
+
+pub fn Pot.purse(self, player: Str) -> Purse { @purses.get(player) else Purse { bounty: 0 } }
+
+pub fn Pot.knock_out(edit self, victim: Str, victor: Str) {
+  require victim != victor
+  spec prize = old @purse(victim).bounty
+  spec held = old @purse(victor)
+
+  // The victor gets all of the bounty, in two halves, and an odd point goes on their head.
+  claim @purse(victor).banked == held.banked + prize / 2
+  claim @purse(victor).bounty == held.bounty + (prize + 1) / 2
+  claim @purse(victim) == Purse { bounty: 0, banked: old @purse(victim).banked }
+  claim every other: Text {
+    other == victim or other == victor or @purse(other) == (old self).purse(other)
+  }
+
+  // Nobody ever loses a point that they've banked.
+  claim every player: Text { @purse(player).banked >= (old self).purse(player).banked }
+  claim @total == old @total
+
+  (lost, won) = (@purse(victim), @purse(victor))
+  reward = reward_for(lost.bounty)
+  @purses[victim] = Purse { bounty: 0, banked: lost.banked }
+  @purses[victor] = Purse { bounty: won.bounty + lost.bounty - reward, banked: won.banked + reward }
+}
+
+// At the end of the night, whoever still has a bounty banks it.
+pub fn Pot.bank_own(edit self, player: Str) {
+  spec held = old @purse(player)
+  claim @purse(player).bounty == 0 and @purse(player).banked == held.banked + held.bounty
+  claim every other: Text { other == player or @purse(other) == (old self).purse(other) }
+  claim @total == old @total
+
+  purse = @purse(player)
+  @purses[player] = Purse { bounty: 0, banked: purse.banked + purse.bounty }
+}
