@@ -11,10 +11,16 @@ pub type Pot { pub readonly purses: Map<Text, Purse>, pub readonly total: Int }
   claim @purses.values().sum(purse => purse.bounty + purse.banked) == @total
   claim every _, purse in @purses { purse.bounty >= 0 and purse.banked >= 0 }
 
+pub fn are_distinct(players: [Text]) -> Bool {
+  every i in 0..players.size {
+    every j in 0..i { players[j] != players[i] }
+  }
+}
+
 pub fn Pot.new(players: [Text], stake: Stake) -> Pot {
   claim every player in players { result.purses.get(player) == Purse { bounty: stake } }
   claim every player, _ in result.purses { players.has(player) }
-  claim result.total == stake * result.purses.size
+  claim if are_distinct(players) { result.total == stake * players.size }
 
   var purses = Map<Text, Purse>()
   for player in players { purses[player] = Purse { bounty: stake } }

@@ -1,0 +1,67 @@
+pub fn game_of(players: List<Text>) -> Game {
+  var game = Game(25)
+  for player in players { game.set_seated(player, true) }
+  game.start()
+  game
+}
+
+// Each knockout's id is its victim's.
+pub fn out(victim: Str, victor: Str) -> Knockout { Knockout { id: victim, victim, victor } }
+
+test "the last player banks their own bounty when the night is closed" {
+  var game = game_of(["ann", "bo", "cy"])
+  game.knock_out(out("ann", "bo"))
+  game.knock_out(out("bo", "cy"))
+  expect game.pot().purse("cy").banked == 19 and game.winner() is none
+
+  game.close()
+  expect game.players.map(player => game.pot().purse(player).banked) == [0, 12, 63]
+  expect game.winner() == "cy"
+}
+
+test "if a night is called early, each survivor banks their bounty and nobody wins" {
+  var game = game_of(["ann", "bo", "cy"])
+  game.knock_out(out("ann", "bo"))
+  game.close()
+  expect game.players.map(player => game.pot().purse(player).banked) == [0, 50, 25]
+  expect game.winner() is none
+}
+
+test "nobody is knocked out twice, by themselves, by someone who is out, or by a bystander" {
+  var game = game_of(["ann", "bo", "cy"])
+  game.knock_out(out("ann", "bo"))
+  expect game.knock_out(out("ann", "cy")) fails Refusal.already_out("ann")
+  expect game.knock_out(out("cy", "ann")) fails Refusal.already_out("ann")
+  expect game.knock_out(out("cy", "cy")) fails Refusal.own_victim
+  expect game.knock_out(out("cy", "di")) fails Refusal.not_seated("di")
+}
+
+test "knockouts are undone from the latest back, and the points follow" {
+  var game = game_of(["ann", "bo", "cy"])
+  game.knock_out(out("ann", "bo"))
+  earlier = copy game
+  game.knock_out(out("bo", "cy"))
+  expect game.undo("ann") fails Refusal.not_the_latest
+  expect game.undo("bo") == out("bo", "cy")
+  expect game == earlier
+  expect game.undo("bo") fails Refusal.not_the_latest
+}
+
+test "a game needs two players, and sitting down twice is one seat" {
+  var game = Game(25)
+  game.set_seated("ann", true)
+  game.set_seated("ann", true)
+  expect game.start() fails Refusal.too_few_players
+}
+
+test "a latecomer can only be seated before the first knockout" {
+  var game = game_of(["ann", "bo"])
+  expect game.set_seated("cy", true) fails Refusal.wrong_phase(:playing)
+  game.reopen_seats()
+  game.set_seated("cy", true)
+  game.start()
+  expect game.pot().total == 75
+
+  game.knock_out(out("ann", "bo"))
+  expect game.reopen_seats() fails Refusal.play_has_begun
+}
