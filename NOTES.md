@@ -30,3 +30,7 @@
 - Nothing is ever taken out of a night's story.
 
 ## Other rules
+- A player has one open report at a time, and can take it back until it counts. Reports can't go round in a circle.
+- A player's knockout waits until every report that names them as the victor is settled, so that their bounty is complete.
+- The host can undo knockouts until the night is closed, from the latest back. An undone knockout doesn't count, and its victim is in again.
+- A night can't be closed while a report is open.

@@ -31,6 +31,10 @@ pub type Refusal =
   | already_out(Text)
   | own_victim
   | not_the_latest
+  | already_reported(Text)
+  | went_out_earlier(Text)
+  | settle_first(Text)
+  | report_is_gone
 
 // Nobody is knocked out twice, by themselves, by someone who is already out, or by a bystander.
 fn is_fair(players: [Text], knockouts: [Knockout]) -> Bool {
@@ -88,7 +92,7 @@ fn Game.check_is_in(self, player: Str) {
   if @is_out(player) { fail Refusal.already_out(player) }
 }
 
-fn Game.check_could_happen(self, knockout: Knockout) {
+pub fn Game.check_could_happen(self, knockout: Knockout) {
   @check_phase(:playing)
   @check_is_in(knockout.victim)
   @check_is_in(knockout.victor)

@@ -1,17 +1,143 @@
-// One evening of the league, as it's saved.
+// One evening of the league: its game, the reports that don't count yet, and the story so far.
 import time
-import ./game { Game }
+import ./game { Game, Knockout, Refusal }
 
 // A form shows the message that follows each `where`.
 pub type Place = Text
   where not it.is_blank() and it.char_count() <= 60, "Say where it is, in up to 60 characters."
 
-// The date and the time are those on the host's wall, so they have no time zone.
+// A knockout as its victim tells it. It moves no points until it's confirmed or ruled on.
+pub data Report { knockout: Knockout, is_disputed: Bool = false }
+
+// `bounty` is what was on the victim's head.
+pub type Event =
+  | started
+  | reopened
+  | disputed(Knockout)
+  | confirmed(knockout: Knockout, bounty: Int)
+  | ruled(knockout: Knockout, bounty: Int)
+  | dismissed(Knockout)
+  | undone(Knockout)
+  | taken_over
+  | closed
+
+// Who did something, and when.
+pub data Stamp { actor: Text, at: Moment }
+
+pub data Entry { stamp: Stamp, event: Event }
+
 pub data Night {
   id: Text,
   host_id: Text,
   place: Place,
+  // The date and the time are those on the host's wall, so they have no time zone.
   date: time.Date,
   starts: time.TimeOfDay,
   game: Game,
+  season: Int? = none,  // set when play starts
+  reports: List<Report> = [],
+  story: List<Entry> = [],
+  revision: Int = 0,  // goes up with each save
+}
+
+pub fn Night.note(edit self, stamp: Stamp, event: Event) { @story.push(Entry { stamp, event }) }
+
+// ## Starting and closing
+
+pub fn Night.start(edit self, stamp: Stamp, season: Int) {
+  @game.start()
+  @season = season
+  @note(stamp, :started)
+}
+
+pub fn Night.reopen_seats(edit self, stamp: Stamp) {
+  if not @reports.is_empty() { fail Refusal.play_has_begun }
+  @game.reopen_seats()
+  @season = none
+  @note(stamp, :reopened)
+}
+
+pub fn Night.close(edit self, stamp: Stamp) {
+  if @reports.first() is some(open) { fail Refusal.settle_first(open.knockout.victim) }
+  @game.close()
+  @note(stamp, :closed)
+}
+
+// ## Reports
+
+pub fn Night.report_by(self, victim: Str) -> Report? {
+  @reports.first_where(it => it.knockout.victim == victim)
+}
+
+pub fn Night.report_naming(self, victor: Str) -> Report? {
+  @reports.first_where(it => it.knockout.victor == victor)
+}
+
+pub fn Night.reported(self, report_id: Str) -> Knockout {
+  @reports.first_where(it => it.knockout.id == report_id)?.knockout else fail Refusal.report_is_gone
+}
+
+pub fn Night.report(edit self, knockout: Knockout) {
+  @game.check_could_happen(knockout)
+  if @report_by(knockout.victim) is not none { fail Refusal.already_reported(knockout.victim) }
+  if @closes_circle(knockout) { fail Refusal.went_out_earlier(knockout.victor) }
+  @reports.push(Report { knockout })
+}
+
+// If Ann says that Bo knocked her out, Bo can't say that she did it to him, even by way of others.
+// Each report in such a circle would wait for the one before it.
+fn Night.closes_circle(self, knockout: Knockout) -> Bool {
+  var player = knockout.victor
+  for _ in @reports {
+    player = @report_by(player)?.knockout.victor else return false
+    if player == knockout.victim { return true }
+  }
+
+  false
+}
+
+pub fn Night.drop_report(edit self, victim: Str) {
+  @reports.retain(it => it.knockout.victim != victim)
+}
+
+pub fn Night.dispute(edit self, stamp: Stamp, knockout: Knockout) {
+  at = @reports.find(Report { knockout, is_disputed: false }) else return
+  @reports[at].is_disputed = true
+  @note(stamp, :disputed(knockout))
+}
+
+pub fn Night.dismiss(edit self, stamp: Stamp, knockout: Knockout) {
+  @drop_report(knockout.victim)
+  @note(stamp, :dismissed(knockout))
+}
+
+// ## Knockouts
+
+pub fn Night.confirm(edit self, stamp: Stamp, knockout: Knockout) {
+  bounty = @count(knockout)
+  @note(stamp, :confirmed(knockout, bounty))
+}
+
+pub fn Night.rule(edit self, stamp: Stamp, knockout: Knockout) {
+  bounty = @count(knockout)
+  @note(stamp, :ruled(knockout, bounty))
+}
+
+// Returns the bounty that was won. A player's own knockouts are settled before they go out, so that
+// their bounty is complete, and no report is left naming someone who is out.
+fn Night.count(edit self, knockout: Knockout) -> Int {
+  @game.check_could_happen(knockout)
+  if @report_naming(knockout.victim) is some(earlier) {
+    fail Refusal.settle_first(earlier.knockout.victim)
+  }
+
+  bounty = @game.pot().purse(knockout.victim).bounty
+  @game.knock_out(knockout)
+  @drop_report(knockout.victim)
+  bounty
+}
+
+pub fn Night.undo(edit self, stamp: Stamp, knockout_id: Str) {
+  knockout = @game.undo(knockout_id)
+  @note(stamp, :undone(knockout))
 }

@@ -1,0 +1,113 @@
+import ./game { out }
+
+pub const by_host = Stamp { actor: "host", at: Moment.epoch() }
+
+pub fn planned_night(players: List<Text>, stake: Int = 25) -> Night {
+  var night = Night {
+    id: "night",
+    host_id: "host",
+    place: "The kitchen",
+    date: time.Date.parse("2027-03-05") else never,
+    starts: time.TimeOfDay.parse("19:30") else never,
+    game: Game(stake),
+  }
+
+  for player in players { night.game.set_seated(player, true) }
+  night
+}
+
+pub fn night_in_play(players: List<Text>, stake: Int = 25) -> Night {
+  var night = planned_night(players, stake)
+  night.start(by_host, 1)
+  night
+}
+
+test "a player's own knockout waits for the one that they made" {
+  var night = night_in_play(["ann", "bo", "cy"])
+  night.report(out("bo", "cy"))
+  night.report(out("ann", "bo"))
+  expect night.confirm(by_host, out("bo", "cy")) fails Refusal.settle_first("ann")
+
+  night.confirm(by_host, out("ann", "bo"))
+  night.confirm(by_host, out("bo", "cy"))
+  expect night.story.last()?.event == :confirmed(out("bo", "cy"), 38)
+}
+
+test "reports can't go round in a circle" {
+  var night = night_in_play(["ann", "bo", "cy", "di"])
+  night.report(out("ann", "bo"))
+  expect night.report(out("bo", "ann")) fails Refusal.went_out_earlier("ann")
+  night.report(out("bo", "cy"))
+  expect night.report(out("cy", "ann")) fails Refusal.went_out_earlier("ann")
+  night.report(out("cy", "di"))
+}
+
+test "an open report stops a second one, a reopening and a close" {
+  var night = night_in_play(["ann", "bo", "cy"])
+  night.report(out("ann", "bo"))
+  expect night.report(out("ann", "cy")) fails Refusal.already_reported("ann")
+  expect night.reopen_seats(by_host) fails Refusal.play_has_begun
+  expect night.close(by_host) fails Refusal.settle_first("ann")
+}
+
+// ## Against a model
+
+type Player = ann | bo | cy | di | ed
+type Step = report(Player, Player) | confirm(Player) | rule(Player, Player) | dismiss(Player) | undo
+
+// The model keeps chips in piles, as the players would at a real table.
+data Piles { head: Int, bank: Int = 0, is_out: Bool = false }
+
+fn hand_over(take piles: List<Piles>, victim: Player, victor: Player) -> List<Piles> {
+  expect victim != victor and not piles[Int(victim)].is_out and not piles[Int(victor)].is_out
+  for chip in 0..piles[Int(victim)].head {
+    if chip % 2 == 0 { piles[Int(victor)].head += 1 } else { piles[Int(victor)].bank += 1 }
+  }
+
+  piles[Int(victim)].head = 0
+  piles[Int(victim)].is_out = true
+  piles
+}
+
+// `history` has the piles after each knockout, so that an undo can put them back.
+fn take_step(edit night: Night, edit history: List<List<Piles>>, step: Step) {
+  piles = copy history[history.size - 1]
+  match step {
+    :report(victim, victor) => night.report(out(victim.name, victor.name))
+    :dismiss(victim) => night.dismiss(by_host, night.reported(victim.name))
+    :confirm(victim) => {
+      knockout = night.reported(victim.name)
+      night.confirm(by_host, knockout)
+      history.push(hand_over(piles, victim, Player.from_name(knockout.victor) else never))
+    }
+    :rule(victim, victor) => {
+      night.rule(by_host, out(victim.name, victor.name))
+      history.push(hand_over(piles, victim, victor))
+    }
+    :undo => {
+      latest: Text = night.game.knockouts.last()?.id else ""
+      night.undo(by_host, latest)
+      _ = history.pop()
+    }
+  }
+}
+
+test "any evening agrees with chips that are dealt one at a time" (extra: u8, steps: List<Step>) {
+  stake = Int(extra) + 1
+  var night = night_in_play(Player.all.map(it => Text(it.name)), stake)
+  var history: List<List<Piles>> = [List.filled(5, Piles { head: stake })]
+  for step in steps {
+    before = copy night
+    take_step(edit night, edit history, step) catch _ { expect night == before }
+
+    for i, piles in history[history.size - 1] {
+      purse = night.game.pot().purse(Player.all[i].name)
+      expect (purse.bounty, purse.banked) == (piles.head, piles.bank)
+    }
+
+    // The night is never stuck: each report could still count, and one of them can count now.
+    open = night.reports.map(report => report.knockout)
+    expect open.all(it => night.game.is_in(it.victim) and night.game.is_in(it.victor))
+    expect open.is_empty() or open.any(it => night.report_naming(it.victim) is none)
+  }
+}
