@@ -18,7 +18,7 @@ import ./routes
 import ./state { database }
 
 // A night can only be read through a Viewer, who has been let in.
-claim never uses private_rows.read_as except [access.viewer_for]
+claim never uses private_rows.read_as except [access.viewer_for, state.State.rules]
 
 fn main() {
   system.private_file_modes()  // so that this machine's other users can't read what it saves

@@ -1,10 +1,11 @@
 // What the server saves, and the rules that it follows. Rows are held in memory, and each change is
 // synced to a log on disk before the reply is sent.
 import server/members
-import server/private_rows { Private }
+import server/private_rows { Private, Reader }
 import server/saved_state
 import server/store
 import ./night { Night }
+import ./night_changes
 import ./roles { Role }
 
 // A form shows the message that follows each `where`.
@@ -18,6 +19,7 @@ pub type State {
   // By user id. Show these to others, and not email addresses.
   pub names: store.Table<Text, UserName> = store.Table(),
   pub nights: store.Table<Text, Private<Night>> = store.Table(),  // by id
+  pub season: Int = 1,                                            // the one that is being played
 }
 
 pub State is store.Tables
@@ -42,13 +44,88 @@ pub State is saved_state.Stored {
   // This runs after every change, whichever mutation, job or sign-up made it. If a rule is broken,
   // nothing is saved. To add a rule, copy one of these, and test it in state.tests.
   fn rules(before: State, after: State, edit tx: saved_state.Tx) {
-    // A new table won't compile until it's listed here. Give it a rule, or write `name: _`.
-    State { names, nights: _ } = after
+    State { names, nights, season } = after
+    (actor, rank, reader) = (copy tx.user_id, tx.role, private_rows.read_as(league))
 
-    only_own_name = names.all_changes(before.names, (member_id, _, _) => member_id == tx.user_id)
+    only_own_name = names.all_changes(before.names, (member_id, _, _) => member_id == actor)
     tx.guard_rule(
       "only a host can set someone else's name",
-      only_own_name or tx.role >= Role.host.rank(),
+      only_own_name or rank >= Role.host.rank(),
+    )
+
+    tx.guard_rule(
+      "only an admin ends a season",
+      season == before.season or (season - 1 == before.season and rank >= Role.admin.rank()),
+    )
+
+    by_a_player = nights.all_changes(before.nights, (_, _, _) => rank >= Role.player.rank())
+    tx.guard_rule("only the league's players change a night", by_a_player)
+
+    has_right_host = nights.all_changes(before.nights, (_, old_row, new_row) => {
+      stored = new_row else return true
+      night = stored.read(reader) else return false
+      if old_row?.read(reader) is some(was) {
+        night.host_id == was.host_id or rank >= Role.admin.rank()
+      } else {
+        night.host_id == actor and rank >= Role.host.rank() and night_changes.is_fresh(night)
+      }
+    })
+
+    tx.guard_rule("only a host plans a night, and only an admin takes it over", has_right_host)
+
+    keeps_results = nights.all_changes(before.nights, (_, old_row, new_row) => {
+      match old_row?.read(reader)?.game.phase {
+        some(:closed) => new_row == old_row
+        some(:playing) => new_row is not none
+        some(:seating) | none => true
+      }
+    })
+
+    tx.guard_rule("a night in play isn't removed, and a closed one never changes", keeps_results)
+
+    tx.guard_rule(
+      "while a night is in play, its players and its starting bounty don't change",
+      all_edits(before, after, reader, night_changes.keeps_the_field),
+    )
+    tx.guard_rule(
+      "nothing is taken out of a night's story",
+      all_edits(before, after, reader, night_changes.keeps_the_story),
+    )
+    tx.guard_rule(
+      "nobody reports a knockout in someone else's name",
+      all_edits(
+        before,
+        after,
+        reader,
+        (was, now) => night_changes.reports_only_for(actor, was, now),
+      ),
+    )
+    tx.guard_rule(
+      "a knockout only counts once its victor confirms it, or the host rules on it",
+      all_edits(
+        before,
+        after,
+        reader,
+        (was, now) => night_changes.counts_only_what_is_agreed(actor, was, now),
+      ),
+    )
+    tx.guard_rule(
+      "only its host runs a night",
+      all_edits(
+        before,
+        after,
+        reader,
+        (was, now) => night_changes.leaves_the_running_to_the_host(actor, was, now),
+      ),
     )
   }
+}
+
+// Tests each night that a change has edited, as it was and as it is.
+fn all_edits(before: State, after: State, reader: Reader, holds: fn(Night, Night) -> Bool) -> Bool {
+  after.nights.all_changes(before.nights, (_, old_row, new_row) => {
+    was = old_row?.read(reader) else return true
+    now = new_row?.read(reader) else return true
+    holds(was, now)
+  })
 }

@@ -1,0 +1,51 @@
+// What one change may do to a saved night. `State.rules` holds every mutation to these, apart from
+// the checks that the mutations make themselves. Each is given the night as it was and as it is.
+import ./night { Night }
+
+pub fn keeps_the_field(was: Night, now: Night) -> Bool {
+  was.game.phase is :seating
+    or (now.game.players == was.game.players and now.game.stake == was.game.stake)
+}
+
+pub fn keeps_the_story(was: Night, now: Night) -> Bool {
+  now.story.size >= was.story.size and now.story[..was.story.size] == was.story
+}
+
+pub fn reports_only_for(actor: Str, was: Night, now: Night) -> Bool {
+  now.reports.all(report => {
+    report.knockout.victim == actor or was.reports.any(it => it.knockout == report.knockout)
+  })
+}
+
+pub fn counts_only_what_is_agreed(actor: Str, was: Night, now: Night) -> Bool {
+  actor == was.host_id or now.game.knockouts.all(knockout => {
+    is_confirmed = knockout.victor == actor and was.reports.any(it => it.knockout == knockout)
+    is_confirmed or was.game.knockouts.has(knockout)
+  })
+}
+
+pub fn leaves_the_running_to_the_host(actor: Str, was: Night, now: Night) -> Bool {
+  if actor == was.host_id { return true }
+
+  same_details = (now.place, now.date, now.starts) == (was.place, was.date, was.starts)
+  same_stage = now.game.phase == was.game.phase and now.season == was.season
+  same_others =
+    now.game.players.filter(id => id != actor) == was.game.players.filter(id => id != actor)
+  none_undone = was.game.knockouts.all(knockout => now.game.knockouts.has(knockout))
+  none_dismissed = was.reports.all(report => {
+    report.knockout.victim == actor
+      or now.reports.any(it => it.knockout == report.knockout)
+      or now.game.knockouts.has(report.knockout)
+  })
+
+  same_details
+    and same_stage
+    and same_others
+    and none_undone
+    and none_dismissed
+    and now.game.stake == was.game.stake
+}
+
+pub fn is_fresh(night: Night) -> Bool {
+  night.game.phase is :seating and night.reports.is_empty() and night.story.is_empty()
+}
