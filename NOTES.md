@@ -34,3 +34,6 @@
 - A player's knockout waits until every report that names them as the victor is settled, so that their bounty is complete.
 - The host can undo knockouts until the night is closed, from the latest back. An undone knockout doesn't count, and its victim is in again.
 - A night can't be closed while a report is open.
+- Whoever plans a night hosts it and has the first seat, which they can give up. Its details can change until play starts, which takes two players.
+- A night can't be put on a date that has passed in every time zone. The host can start it on any day.
+- A host who loses that role stops running their nights, until an admin takes them over.

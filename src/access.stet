@@ -2,6 +2,7 @@
 // test the user themselves.
 import calls
 import server/backend { User }
+import server/members
 import server/private_rows { Reader }
 import ./night { Night }
 import ./roles { Role }
@@ -20,11 +21,48 @@ pub fn viewer_for(user: User) -> Viewer {
   Viewer { id: user.id, rank: user.role, reader: private_rows.read_as(league) }
 }
 
+// ## Reading
+
 pub fn Viewer.night(self, db: State, id: Str) -> Night {
   stored = db.nights.get(id) else fail calls.not_found("That night isn't on the calendar.")
   stored.read(@reader) else panic("every night is the league's")
 }
 
-pub fn Viewer.nights(self, db: State) -> List<Night> {
-  db.nights.all().keys().map(id => @night(db, id))
+pub fn Viewer.planned_nights(self, db: State) -> List<Night> {
+  @nights_of_season(db, state.no_season)
+}
+
+// Returns them with the earliest first.
+pub fn Viewer.nights_of_season(self, db: State, season: Int) -> List<Night> {
+  ids = db.nights.all_with_key(it => it.season, season).keys()
+  ids.map(id => @night(db, id)).sorted_by(night => (night.date, night.starts))
+}
+
+// ## Hosting
+
+pub fn Viewer.check_may_plan(self) {
+  if @rank < Role.host.rank() { fail calls.forbidden("Only a host can plan a night.") }
+}
+
+// Someone who has lost the role no longer runs the nights that they planned.
+pub fn Viewer.is_host_of(self, night: Night) -> Bool {
+  night.host_id == @id and @rank >= Role.host.rank()
+}
+
+pub fn Viewer.hosted_night(self, db: State, id: Str) -> Night {
+  claim if succeeds { result.host_id == @id }
+
+  night = @night(db, id)
+  if not @is_host_of(night) { fail calls.forbidden("Only this night's host can do that.") }
+  night
+}
+
+// ## Seats
+
+pub fn may_play(member: members.Member) -> Bool {
+  member.role >= Role.player.rank() and not member.disabled
+}
+
+pub fn Viewer.night_to_seat(self, db: State, id: Str, player_id: Str) -> Night {
+  if player_id == @id { @night(db, id) } else { @hosted_night(db, id) }
 }

@@ -2,24 +2,20 @@ import server/access_test { Customer }
 import server/scenarios { anonymous }
 import server/two_worlds
 import ./account { joined, signed_in }
+import ./league { details, friend, Friend }
 import ./main { play }
 import ./people { id_of, invited }
+import ./planning
 
-// This fails if a user can see or change what's another's, or use what's only for staff. It finds
-// each export by itself, so keep it when you replace the example. If the app is meant to share
-// something, list that here.
-test "each route keeps users apart" with scenarios {
+// This finds each export by itself, and tries it as each kind of person. The league's players share
+// all of its nights, so what it tests is who is refused.
+test "each route refuses those whose role is too low" with scenarios {
   set_time_limit(5m)
-  access_test.run(play, set_up_users, [
-    :shared("/_calls/account/join"),
-    :shared("/_calls/reset/*"),
-    :shared("/_calls/schedule/*"),
-  ])
+  access_test.run(play, set_up_users, [:shared("/*")])
 }
 
 // The test above lets a `:shared` route send anything. This one plays a scene twice, changing only
-// a secret, and fails if any route then sends an outsider something different. Copy it for each
-// thing that your app hides, such as a private title or a bid.
+// a secret, and fails if any route then sends an outsider something different.
 test "only hosts can tell what a player's email address is" with scenarios {
   set_time_limit(5m)
   two_worlds.run(play, worlds => {
@@ -39,20 +35,35 @@ const only_for_admins = """
   /_calls/people/set_disabled /_calls/people/let_in
   """
 
-// This is called for each of two users, on one server. If the test can't make an export work, it
-// prints a line to add here, and a release waits for that.
+const only_for_players = """
+  /_calls/* except /_calls/account/* /_calls/reset/* /_calls/session /_calls/sign_out
+  """
+
+// This is called for each of two users, on one server.
 fn set_up_users(name: Str) -> Customer {
-  (user, signed_out, admin) = (joined(name), joined("old-{name}"), signed_in("admin"))
+  (newcomer, signed_out, admin) = (joined("new-{name}"), joined("old-{name}"), signed_in("admin"))
   expect signed_out.post("/_calls/sign_out", "").status() == 204
-  ((clerk, _), (leaver, leaver_id)) =
-    (invited("clerk-{name}", :host), invited("left-{name}", :host))
-  admin.send(Server.people.invite("new-{name}", "new-{name}@example.com", :player))
-  admin.send(Server.people.withdraw(id_of(admin, "new-{name}")))
+  (player, host, leaver) =
+    (friend(name), friend("host-{name}", :host), friend("left-{name}", :host))
+  admin.send(Server.people.set_disabled(leaver.id, true))
+  admin.send(Server.people.invite("late-{name}", "late-{name}@example.com", :player))
+  admin.send(Server.people.withdraw(id_of(admin, "late-{name}")))
+  use_every_route(host, player)
   Customer {
-    people: [user],
-    staff: [copy admin, copy clerk],  // They may see every user's data.
-    staff_only: ["/_calls/people/*"],
-    refused: [(signed_out, "/_calls/account/me"), (clerk, only_for_admins)],
-    leavers: [(leaver, admin.new_call(Server.people.set_disabled(leaver_id, true)))],
+    people: [player.client],
+    staff: [admin, host.client],
+    staff_only: ["/_calls/people/*", "/_calls/planning/plan", "/_calls/planning/update"],
+    refused: [
+      (signed_out, "/_calls/account/me"),
+      (newcomer, only_for_players),
+      (leaver.client, only_for_players),
+      (host.client, only_for_admins),
+    ],
   }
+}
+
+// Gives the test a request that works, for each route that it couldn't reach by guessing.
+fn use_every_route(host: Friend, player: Friend) {
+  id = host.client.send(Server.planning.plan(details()))
+  player.client.send(Server.planning.set_seat(id, player.id, true))
 }

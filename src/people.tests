@@ -10,14 +10,15 @@ import ./schedule
 // Returns someone whom the admin has invited, and their account's id.
 pub fn invited(name: Str, role: Role = :player) -> (TestClient, Text) {
   (admin, since) = (signed_in("admin"), checkpoint())
-  admin.send(Server.people.invite(name, "{name}@example.com", role))
+  admin.send(Server.people.invite(name, "{name.lower_ascii()}@example.com", role))
   anonymous().send(Server.reset.set_password(mailed_code(name, since), "a-password"))
   (signed_in(name), id_of(admin, name))
 }
 
 pub fn id_of(staff: TestClient, name: Str) -> Text {
   everyone = staff.send(Server.people.list())
-  copy (everyone.first_where(it => it.email == "{name}@example.com") else panic("not listed")).id
+  copy (everyone.first_where(it => it.email == "{name.lower_ascii()}@example.com")
+    else panic("not listed")).id
 }
 
 test "an admin invites someone as a host, demotes them, and disables them"
@@ -67,7 +68,7 @@ test "a newcomer sees nothing until a host lets them in" with scenarios, test_ta
     ((ann, _), (bo, _), cy) = (invited("ann", :host), invited("bo"), joined("cy"))
     tab = cy.open_tab("/")
     expect tab.is_visible("You're at the door")
-    expect cy.send(Server.schedule.upcoming()) fails e and e.kind is :forbidden
+    expect cy.send(Server.schedule.calendar()) fails e and e.kind is :forbidden
 
     letting_in = Server.people.let_in(id_of(ann, "cy"))
     for caller in [bo, cy] {

@@ -15,11 +15,22 @@ pub type UserName = Text
 // The owner of every private row, since all of the league shares them.
 pub const league = "league"
 
+// Seasons count from 1, and the nights that haven't started are filed under this.
+pub const no_season = 0
+
+pub data NightIndexes { season: store.Index<Int> }
+
+pub NightIndexes is store.Indexes<Text, Private<Night>> {
+  fn add_keys(edit self, _id: Text, stored: Private<Night>) {
+    @season.add(stored.read_for_index(@season).season else no_season)
+  }
+}
+
 pub type State {
   // By user id. Show these to others, and not email addresses.
   pub names: store.Table<Text, UserName> = store.Table(),
-  pub nights: store.Table<Text, Private<Night>> = store.Table(),  // by id
-  pub season: Int = 1,                                            // the one that is being played
+  pub nights: store.Table<Text, Private<Night>, store.InMemory, NightIndexes> = store.Table(),
+  pub season: Int = 1,  // the one that is being played
 }
 
 pub State is store.Tables

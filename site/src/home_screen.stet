@@ -4,11 +4,13 @@ import ../../src/schedule
 import ./layout { Shell }
 
 view HomeScreen() at "/" in Shell {
-  live upcoming = await Server.schedule.upcoming()
+  live calendar = await Server.schedule.calendar()
 
   <main class="flow">
     <h1>"Nights"</h1>
-    if @upcoming.is_empty() { <p class="empty">"No night is planned yet."</p> }
-    for listing in @upcoming { <p>"{locale.date(listing.date)}: {listing.place}"</p> }
+    if @calendar.planned.is_empty() { <p class="empty">"No night is planned yet."</p> }
+    for listing in @calendar.planned {
+      <p>"{locale.date(listing.details.date)}: {listing.details.place}"</p>
+    }
   </main>
 }

@@ -1,0 +1,70 @@
+// Putting a night on the calendar, and filling its seats.
+import calls { Edit }
+import time
+import server/backend { Tx, User }
+import ./access { viewer_for }
+import ./game { Game }
+import ./night { Night, Place }
+import ./pot { Stake }
+import ./saving { change_night }
+import ./state { State }
+
+pub data Details { place: Place, date: time.Date, starts: time.TimeOfDay, stake: Stake }
+
+pub fn details_of(night: Night) -> Details {
+  Details { place: night.place, date: night.date, starts: night.starts, stake: night.game.stake }
+}
+
+// The server doesn't know the league's time zone, so a date counts until it's over everywhere.
+fn check_not_past(date: time.Date, now: Moment) {
+  if date < time.date(now - 12h) {
+    fail calls.invalid("That date has already passed.", field: "date")
+  }
+}
+
+// Whoever plans a night hosts it, and has the first seat. This returns its id.
+export mutation plan(user: User, edit db: State, edit tx: Tx, details: Details) -> Text {
+  viewer_for(user).check_may_plan()
+  Details { place, date, starts, stake } = details
+  check_not_past(date, tx.now)
+
+  id = tx.new_id()
+  planned = Night { id, host_id: user.id, place, date, starts, game: Game(stake) }
+  change_night(edit db, planned, night => night.game.set_seated(user.id, true))
+  id
+}
+
+export mutation update(
+  user: User,
+  edit db: State,
+  edit tx: Tx,
+  id: Text,
+  change: Edit<Details>,
+) -> Details {
+  saved = viewer_for(user).hosted_night(db, id)
+  details = change.over(details_of(saved))
+  if details.date != saved.date { check_not_past(details.date, tx.now) }
+
+  change_night(edit db, saved, night => {
+    night.game.set_stake(details.stake)
+    (night.place, night.date, night.starts) = (details.place, details.date, details.starts)
+  })
+
+  details
+}
+
+export mutation set_seat(
+  user: User,
+  edit db: State,
+  edit tx: Tx,
+  id: Text,
+  player_id: Text,
+  is_seated: Bool,
+) {
+  saved = viewer_for(user).night_to_seat(db, id, player_id)
+  if is_seated and not (tx.members.get(player_id) is some(member) and access.may_play(member)) {
+    fail calls.invalid("That person isn't one of the league's players.")
+  }
+
+  change_night(edit db, saved, night => night.game.set_seated(player_id, is_seated))
+}

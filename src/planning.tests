@@ -1,0 +1,54 @@
+import server/scenarios { wait }
+import ./account { joined }
+import ./league { details, friend, planned_evening }
+import ./main { play }
+import ./people { id_of }
+import ./schedule
+
+with scenarios
+
+test "only a host plans a night, and only its own host changes it" {
+  play(() => {
+    evening = planned_evening()
+    expect evening.ann.client.send(Server.planning.plan(details())) fails e and e.kind is :forbidden
+
+    raising = Server.planning.update(evening.id, Edit.of(details(), details(stake: 50)))
+    expect friend("Di", :host).client.send(raising) fails e and e.kind is :forbidden
+    expect evening.hal.client.send(raising).stake == 50
+    from_old_screen = Server.planning.update(evening.id, Edit.of(details(), details(stake: 10)))
+    expect evening.hal.client.send(from_old_screen) fails e and e.code == "changed_elsewhere"
+  })
+}
+
+test "a night can't be put on a date that has passed, but an overdue one can still be edited" {
+  play(() => {
+    evening = planned_evening()
+    hal = evening.hal.client
+    wait(144h)
+    expect hal.send(Server.planning.plan(details())) fails e
+      and e.message == "That date has already passed."
+
+    // It's the morning of the 7th in UTC, and still the evening of the 6th in Hawaii.
+    _ = hal.send(Server.planning.plan(details(date: "2027-03-06")))
+    _ = hal.send(Server.planning.update(evening.id, Edit.of(details(), details(stake: 50))))
+  })
+}
+
+test "a player changes only their own seat, and the host seats only the league's players" {
+  play(() => {
+    evening = planned_evening()
+    hal = evening.hal.client
+    unseating_bo = Server.planning.set_seat(evening.id, evening.bo.id, false)
+    expect evening.ann.client.send(unseating_bo) fails e and e.kind is :forbidden
+    hal.send(unseating_bo)
+
+    _ = joined("mal")
+    hal.send(Server.people.set_disabled(evening.bo.id, true))
+    for outsider in [id_of(hal, "mal"), evening.bo.id, "nobody"] {
+      expect hal.send(Server.planning.set_seat(evening.id, outsider, true)) fails e
+        and e.message == "That person isn't one of the league's players."
+    }
+
+    expect hal.send(Server.schedule.calendar()).planned[0].players == ["Hal", "Ann", "Cy"]
+  })
+}

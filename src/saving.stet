@@ -1,0 +1,31 @@
+// Saves a change to a night, or tells the person why the game's rules refuse it.
+import calls
+import server/private_rows { Private }
+import ./account { name_of }
+import ./game { Refusal }
+import ./night { Night }
+import ./state { league, State }
+
+pub fn change_night(edit db: State, take night: Night, change: fn(edit Night) fails Refusal) {
+  change(edit night) catch refusal { fail calls.invalid(explain(db, refusal)) }
+  night.revision += 1
+  db.nights.put(night.id, Private(league, night))
+}
+
+pub fn explain(db: State, refusal: Refusal) -> Text {
+  match refusal {
+    :wrong_phase(:seating) => "Play hasn't started yet."
+    :wrong_phase(:playing) => "Play has already started."
+    :wrong_phase(:closed) => "This night is closed, so it can't be changed."
+    :too_few_players => "It takes at least two players to start."
+    :play_has_begun => "The seats can't be reopened once a knockout has been reported."
+    :not_seated(id) => "{name_of(db, id)} has no seat at this table."
+    :already_out(id) => "{name_of(db, id)} is already out. If that's wrong, the host can undo it."
+    :own_victim => "Nobody can knock themselves out."
+    :not_the_latest => "That's no longer the latest knockout, so nothing was undone."
+    :already_reported(id) => "{name_of(db, id)} already has a report open."
+    :went_out_earlier(id) => "By the open reports, {name_of(db, id)} went out before you did."
+    :settle_first(id) => "{name_of(db, id)}'s report has to be settled first."
+    :report_is_gone => "That report has already been settled or taken back."
+  }
+}
