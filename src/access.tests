@@ -1,3 +1,4 @@
+import calls { Edit }
 import server/access_test { Customer }
 import server/scenarios { anonymous }
 import server/two_worlds
@@ -65,5 +66,6 @@ fn set_up_users(name: Str) -> Customer {
 // Gives the test a request that works, for each route that it couldn't reach by guessing.
 fn use_every_route(host: Friend, player: Friend) {
   id = host.client.send(Server.planning.plan(details()))
+  _ = host.client.send(Server.planning.update(id, Edit.of(details(), details(stake: 5))))
   player.client.send(Server.planning.set_seat(id, player.id, true))
 }

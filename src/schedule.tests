@@ -1,10 +1,55 @@
-import test_tabs
-import server/scenarios
+import test_tabs { css }
+import server/scenarios { becomes_true }
+import ./league { details, friend }
 import ./main { play }
-import ./people { invited }
 
-test "a new league has no nights" with scenarios, test_tabs {
+with scenarios, test_tabs
+
+test "a new league has no nights, and only a host is offered a new one" {
   play(() => {
-    expect invited("ann").0.open_tab("/").is_visible("No night is planned yet.")
+    tab = friend("Ann").client.open_tab("/")
+    expect tab.is_visible("No night is planned yet.") and not tab.is_visible("Plan a night")
+  })
+}
+
+test "a host plans a night, and is told of their mistakes" {
+  play(() => {
+    (hal, ann) = (friend("Hal", :host).client.open_tab("/"), friend("Ann").client.open_tab("/"))
+    hal.click("Plan a night")
+    hal.type("Where", "The shed")
+    hal.type("Date", "2027-02-01")
+    hal.type("Starting bounty", "0")
+    hal.click("Put it on the calendar")
+    expect hal.is_visible("Choose a whole number of points, from 1 to 100,000.")
+    hal.type("Starting bounty", "40")
+    hal.click("Put it on the calendar")
+    expect hal.is_visible("That date has already passed.")
+    hal.type("Date", "2027-03-05")
+    hal.click("Put it on the calendar")
+
+    expect becomes_true(5s, () => ann.is_visible("40 points a head · hosted by Hal"))
+    expect ann.has_text(css(".planned"), "Friday, Mar 5, 2027 at 7:30")
+  })
+}
+
+test "a player takes a seat from the calendar, and gives it up" {
+  play(() => {
+    _ = friend("Hal", :host).client.send(Server.planning.plan(details()))
+    tab = friend("Ann").client.open_tab("/")
+    tab.click("Deal me in")
+    expect tab.is_visible("2 seated")
+    tab.click("Give up my seat")
+    expect tab.is_visible("1 seated")
+  })
+}
+
+test "the soonest night is listed first" {
+  play(() => {
+    hal = friend("Hal", :host).client
+    for date in ["2027-04-02", "9999-12-31", "2027-03-05"] {
+      _ = hal.send(Server.planning.plan(Details { ..details(date: date), place: date }))
+    }
+
+    expect hal.open_tab("/").texts(css(".planned h3")) == ["2027-03-05", "2027-04-02", "9999-12-31"]
   })
 }

@@ -1,16 +1,40 @@
-// The first screen, with the nights that are coming up.
-import locale
+// The first screen: what's being played now, what's coming up, and this season's results.
+import icons { Icon }
+import ../../src/account
 import ../../src/schedule
 import ./layout { Shell }
+import ./night_cards { LiveCard, PlannedCard, ResultList }
+import ./night_form { PlanDialog }
 
 view HomeScreen() at "/" in Shell {
   live calendar = await Server.schedule.calendar()
+  live me = await Server.account.me()
+  var is_planning = false
 
   <main class="flow">
-    <h1>"Nights"</h1>
-    if @calendar.planned.is_empty() { <p class="empty">"No night is planned yet."</p> }
-    for listing in @calendar.planned {
-      <p>"{locale.date(listing.details.date)}: {listing.details.place}"</p>
-    }
+    <header>
+      <hgroup>
+        <h1>"Nights"</h1>
+        <p>"Knock someone out, bank half their bounty, and wear the rest."</p>
+      </hgroup>
+      if @me.is_host {
+        <button on.click={@is_planning = true}><Icon name={icons.plus}/>"Plan a night"</button>
+      }
+    </header>
+    for listing in @calendar.in_play { <LiveCard listing={listing}/> }
+    <div class="columns">
+      <section>
+        <h2>"Coming up"</h2>
+        if @calendar.planned.is_empty() { <p class="empty">"No night is planned yet."</p> }
+        <ul class="stack">
+          for listing in @calendar.planned { <PlannedCard listing={listing} my_id={@me.id}/> }
+        </ul>
+      </section>
+      <section>
+        <h2>"Results"</h2>
+        <ResultList results={@calendar.results}/>
+      </section>
+    </div>
   </main>
+  if @is_planning { <PlanDialog on.close={@is_planning = false}/> }
 }

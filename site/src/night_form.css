@@ -1,0 +1,1 @@
+.pair { --column-width: 8rem; --gap: 1rem }
