@@ -57,6 +57,12 @@ pub fn Viewer.hosted_night(self, db: State, id: Str) -> Night {
   night
 }
 
+pub fn Viewer.is_admin(self) -> Bool { @rank >= Role.admin.rank() }
+
+pub fn Viewer.check_is_admin(self) {
+  if not @is_admin() { fail calls.forbidden("Only an admin can do that.") }
+}
+
 // ## Seats
 
 pub fn may_play(member: members.Member) -> Bool {

@@ -1,8 +1,10 @@
-import calls { Edit }
+import calls { Edit, Seen }
 import server/access_test { Customer }
-import server/scenarios { anonymous }
+import server/scenarios { TestClient, anonymous }
 import server/two_worlds
 import ./account { joined, signed_in }
+import ./board { Version }
+import ./hosting
 import ./league { details, friend, Friend }
 import ./main { play }
 import ./people { id_of, invited }
@@ -49,23 +51,38 @@ fn set_up_users(name: Str) -> Customer {
   admin.send(Server.people.set_disabled(leaver.id, true))
   admin.send(Server.people.invite("late-{name}", "late-{name}@example.com", :player))
   admin.send(Server.people.withdraw(id_of(admin, "late-{name}")))
-  use_every_route(host, player)
+  use_every_route(admin, host, player)
   Customer {
     people: [player.client],
     staff: [admin, host.client],
-    staff_only: ["/_calls/people/*", "/_calls/planning/plan", "/_calls/planning/update"],
+    staff_only: [
+      "/_calls/people/*", "/_calls/hosting/*", "/_calls/planning/plan", "/_calls/planning/update",
+    ],
     refused: [
       (signed_out, "/_calls/account/me"),
       (newcomer, only_for_players),
       (leaver.client, only_for_players),
+      (host.client, "/_calls/hosting/take_over"),
       (host.client, only_for_admins),
     ],
   }
 }
 
 // Gives the test a request that works, for each route that it couldn't reach by guessing.
-fn use_every_route(host: Friend, player: Friend) {
+fn use_every_route(admin: TestClient, host: Friend, player: Friend) {
   id = host.client.send(Server.planning.plan(details()))
   _ = host.client.send(Server.planning.update(id, Edit.of(details(), details(stake: 5))))
   player.client.send(Server.planning.set_seat(id, player.id, true))
+  host.client.send(Server.hosting.start(seen_by(host, id)))
+  host.client.send(Server.hosting.reopen_seats(seen_by(host, id)))
+  host.client.send(Server.hosting.start(seen_by(host, id)))
+  host.client.send(Server.hosting.close(seen_by(host, id)))
+
+  spare = host.client.send(Server.planning.plan(details()))
+  admin.send(Server.hosting.take_over(seen_by(host, spare)))
+  admin.send(Server.hosting.cancel(seen_by(host, spare)))
+}
+
+fn seen_by(person: Friend, id: Str) -> Seen<Version> {
+  Seen.of(person.client.send(Server.board.show(id)).version)
 }

@@ -54,6 +54,18 @@ pub fn Game.is_out(self, player: Str) -> Bool { @knockouts.any(it => it.victim =
 pub fn Game.is_in(self, player: Str) -> Bool { @players.has(player) and not @is_out(player) }
 pub fn Game.survivors(self) -> List<Text> { @players.filter(player => not @is_out(player)) }
 
+pub fn Game.knockouts_by(self, player: Str) -> Int { @knockouts.count(it => it.victor == player) }
+
+pub fn Game.victor_over(self, player: Str) -> Text? {
+  @knockouts.first_where(it => it.victim == player)?.victor
+}
+
+// The first player out comes last, and those who are still in at the close share first place.
+pub fn Game.place_of(self, player: Str) -> Int? {
+  if @knockouts.find_where(it => it.victim == player) is some(at) { return @players.size - at }
+  if @phase is :closed and @players.has(player) { 1 } else { none }
+}
+
 // A night that was called early has no winner.
 pub fn Game.winner(self) -> Text? {
   if @phase is :closed and @survivors() is [last] { last } else { none }

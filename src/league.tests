@@ -1,6 +1,9 @@
 // The people and the nights that most scenes begin with.
+import calls { Seen }
 import time
 import server/scenarios { TestClient }
+import ./board { Board, Version }
+import ./hosting
 import ./people { invited }
 import ./planning { Details }
 import ./roles { Role }
@@ -38,3 +41,14 @@ pub fn Evening.plan_another(self, planned: Details) -> Evening {
 
   Evening { ..self, id }
 }
+
+pub fn evening_in_play() -> Evening {
+  evening = planned_evening()
+  evening.start()
+  evening
+}
+
+pub fn Evening.board(self) -> Board { @hal.client.send(Server.board.show(@id)) }
+pub fn Evening.seen(self) -> Seen<Version> { Seen.of(@board().version) }
+pub fn Evening.start(self) { @hal.client.send(Server.hosting.start(@seen())) }
+pub fn Evening.close(self) { @hal.client.send(Server.hosting.close(@seen())) }

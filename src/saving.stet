@@ -1,10 +1,13 @@
 // Saves a change to a night, or tells the person why the game's rules refuse it.
 import calls
+import server/backend { Tx }
 import server/private_rows { Private }
 import ./account { name_of }
 import ./game { Refusal }
-import ./night { Night }
+import ./night { Night, Stamp }
 import ./state { league, State }
+
+pub fn stamp(tx: Tx) -> Stamp { Stamp { actor: tx.user_id, at: tx.now } }
 
 pub fn change_night(edit db: State, take night: Night, change: fn(edit Night) fails Refusal) {
   change(edit night) catch refusal { fail calls.invalid(explain(db, refusal)) }
@@ -12,7 +15,7 @@ pub fn change_night(edit db: State, take night: Night, change: fn(edit Night) fa
   db.nights.put(night.id, Private(league, night))
 }
 
-pub fn explain(db: State, refusal: Refusal) -> Text {
+fn explain(db: State, refusal: Refusal) -> Text {
   match refusal {
     :wrong_phase(:seating) => "Play hasn't started yet."
     :wrong_phase(:playing) => "Play has already started."

@@ -1,0 +1,81 @@
+// How one night stands, as its screen shows it.
+import server/backend { User }
+import ./access { Viewer, viewer_for }
+import ./account { name_of }
+import ./game { Game, Phase }
+import ./night { Night }
+import ./planning { Details, details_of }
+import ./pot { reward_for }
+import ./state { State }
+
+// The page sends this back with a decision, which is refused if the night has moved on.
+pub data Version { id: Text, revision: Int }
+
+pub fn version_of(night: Night) -> Version { Version { id: night.id, revision: night.revision } }
+
+pub data Seat {
+  key id: Text,
+  name: Text,
+  bounty: Int,
+  banked: Int,
+  reward: Int,  // what knocking them out would bank
+  knockouts: Int,
+  out_by: Text?,
+  place: Int?,
+  is_me: Bool,
+  is_most_wanted: Bool,
+}
+
+pub data Board {
+  version: Version,
+  details: Details,
+  phase: Phase,
+  host: Text,
+  is_mine_to_run: Bool,
+  may_take_over: Bool,
+  total: Int,
+  seats: List<Seat>,
+  winner_id: Text?,
+}
+
+export query show(user: User, db: State, id: Text) -> Board {
+  viewer = viewer_for(user)
+  night = viewer.night(db, id)
+  Board {
+    version: version_of(night),
+    details: details_of(night),
+    phase: night.game.phase,
+    host: name_of(db, night.host_id),
+    is_mine_to_run: viewer.is_host_of(night),
+    may_take_over: viewer.is_admin()
+      and not viewer.is_host_of(night)
+      and night.game.phase != :closed,
+    total: night.game.pot().total,
+    seats: seats(db, viewer, night.game),
+    winner_id: night.game.winner(),
+  }
+}
+
+fn seats(db: State, viewer: Viewer, game: Game) -> List<Seat> {
+  (points, wanted) = (game.pot(), most_wanted(game))
+  game.players.map(id => Seat {
+    id,
+    name: name_of(db, id),
+    bounty: points.purse(id).bounty,
+    banked: points.purse(id).banked,
+    reward: reward_for(points.purse(id).bounty),
+    knockouts: game.knockouts_by(id),
+    out_by: game.victor_over(id).map(victor => Text(name_of(db, victor))),
+    place: game.place_of(id),
+    is_me: id == viewer.id,
+    is_most_wanted: wanted.has(id),
+  })
+}
+
+// Those with the largest bounty, unless everyone who is still in has the same.
+fn most_wanted(game: Game) -> List<Text> {
+  (points, survivors) = (game.pot(), game.survivors())
+  largest = survivors.map(id => points.purse(id).bounty).max()
+  leaders = survivors.filter(id => points.purse(id).bounty == largest)
+  if leaders.size < survivors.size { leaders } else { [] }
+}
