@@ -4,6 +4,7 @@ import calls
 import server/backend { User }
 import server/members
 import server/private_rows { Reader }
+import ./game { Knockout }
 import ./night { Night }
 import ./roles { Role }
 import ./state { league, State }
@@ -71,4 +72,32 @@ pub fn may_play(member: members.Member) -> Bool {
 
 pub fn Viewer.night_to_seat(self, db: State, id: Str, player_id: Str) -> Night {
   if player_id == @id { @night(db, id) } else { @hosted_night(db, id) }
+}
+
+// ## Reports
+
+pub fn open_report(night: Night, report_id: Str) -> Knockout {
+  night.reports.first_where(it => it.knockout.id == report_id)?.knockout
+    else fail calls.invalid("That report has already been settled or taken back.")
+}
+
+pub fn Viewer.own_report(self, night: Night, report_id: Str) -> Knockout {
+  claim if succeeds { result.victim == @id }
+
+  knockout = open_report(night, report_id)
+  if knockout.victim != @id { fail calls.forbidden("That isn't your report.") }
+  knockout
+}
+
+pub fn Viewer.report_to_answer(self, night: Night, report_id: Str) -> Knockout {
+  claim if succeeds {
+    result.victor == @id and night.reports.any(it => it.knockout == result)
+  }
+
+  knockout = open_report(night, report_id)
+  if knockout.victor != @id {
+    fail calls.forbidden("Only the player who is named can answer that.")
+  }
+
+  knockout
 }

@@ -5,7 +5,8 @@ import server/two_worlds
 import ./account { joined, signed_in }
 import ./board { Version }
 import ./hosting
-import ./league { details, friend, Friend }
+import ./knockouts
+import ./league { details, friend, Friend, reported }
 import ./main { play }
 import ./people { id_of, invited }
 import ./planning
@@ -76,6 +77,10 @@ fn use_every_route(admin: TestClient, host: Friend, player: Friend) {
   host.client.send(Server.hosting.start(seen_by(host, id)))
   host.client.send(Server.hosting.reopen_seats(seen_by(host, id)))
   host.client.send(Server.hosting.start(seen_by(host, id)))
+  player.client.send(Server.knockouts.take_back(id, reported(id, player, host)))
+  report_id = reported(id, host, player)
+  player.client.send(Server.knockouts.dispute(id, report_id))
+  player.client.send(Server.knockouts.confirm(id, report_id))
   host.client.send(Server.hosting.close(seen_by(host, id)))
 
   spare = host.client.send(Server.planning.plan(details()))

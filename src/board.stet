@@ -26,6 +26,14 @@ pub data Seat {
   is_most_wanted: Bool,
 }
 
+pub data OpenReport {
+  key id: Text,
+  victim: Seat,
+  victor: Seat,
+  is_disputed: Bool,
+  waits_for: Text?,  // the name of a player whose report has to be settled first
+}
+
 pub data Board {
   version: Version,
   details: Details,
@@ -35,12 +43,14 @@ pub data Board {
   may_take_over: Bool,
   total: Int,
   seats: List<Seat>,
+  reports: List<OpenReport>,
   winner_id: Text?,
 }
 
 export query show(user: User, db: State, id: Text) -> Board {
   viewer = viewer_for(user)
   night = viewer.night(db, id)
+  table_seats = seats(db, viewer, night.game)
   Board {
     version: version_of(night),
     details: details_of(night),
@@ -51,7 +61,8 @@ export query show(user: User, db: State, id: Text) -> Board {
       and not viewer.is_host_of(night)
       and night.game.phase != :closed,
     total: night.game.pot().total,
-    seats: seats(db, viewer, night.game),
+    reports: open_reports(night, table_seats),
+    seats: table_seats,
     winner_id: night.game.winner(),
   }
 }
@@ -70,6 +81,21 @@ fn seats(db: State, viewer: Viewer, game: Game) -> List<Seat> {
     is_me: id == viewer.id,
     is_most_wanted: wanted.has(id),
   })
+}
+
+fn open_reports(night: Night, table_seats: [Seat]) -> List<OpenReport> {
+  night.reports.map(report => OpenReport {
+    id: report.knockout.id,
+    victim: seat_of(table_seats, report.knockout.victim),
+    victor: seat_of(table_seats, report.knockout.victor),
+    is_disputed: report.is_disputed,
+    waits_for: night.report_naming(report.knockout.victim)
+      .map(earlier => seat_of(table_seats, earlier.knockout.victim).name),
+  })
+}
+
+fn seat_of(table_seats: [Seat], id: Str) -> Seat {
+  table_seats.first_where(seat => seat.id == id) else panic("a report only names seated players")
 }
 
 // Those with the largest bounty, unless everyone who is still in has the same.

@@ -34,7 +34,6 @@ pub type Refusal =
   | already_reported(Text)
   | went_out_earlier(Text)
   | settle_first(Text)
-  | report_is_gone
 
 // Nobody is knocked out twice, by themselves, by someone who is already out, or by a bystander.
 fn is_fair(players: [Text], knockouts: [Knockout]) -> Bool {

@@ -4,6 +4,7 @@ import time
 import server/scenarios { TestClient }
 import ./board { Board, Version }
 import ./hosting
+import ./knockouts
 import ./people { invited }
 import ./planning { Details }
 import ./roles { Role }
@@ -52,3 +53,22 @@ pub fn Evening.board(self) -> Board { @hal.client.send(Server.board.show(@id)) }
 pub fn Evening.seen(self) -> Seen<Version> { Seen.of(@board().version) }
 pub fn Evening.start(self) { @hal.client.send(Server.hosting.start(@seen())) }
 pub fn Evening.close(self) { @hal.client.send(Server.hosting.close(@seen())) }
+
+// Each player's bounty and banked points, as in "Bo 38+12".
+pub fn Evening.purses(self) -> Text {
+  @board().seats.map(seat => "{seat.name} {seat.bounty}+{seat.banked}").join(", ")
+}
+
+// Returns the report's id.
+pub fn Evening.report(self, victim: Friend, victor: Friend) -> Text {
+  reported(@id, victim, victor)
+}
+
+pub fn reported(night_id: Str, victim: Friend, victor: Friend) -> Text {
+  victim.client.send(Server.knockouts.report(night_id, victor.id))
+  victim.client.send(Server.board.show(night_id)).reports.last()?.id else never
+}
+
+pub fn Evening.knock_out(self, victim: Friend, victor: Friend) {
+  victor.client.send(Server.knockouts.confirm(@id, @report(victim, victor)))
+}

@@ -73,10 +73,6 @@ pub fn Night.report_naming(self, victor: Str) -> Report? {
   @reports.first_where(it => it.knockout.victor == victor)
 }
 
-pub fn Night.reported(self, report_id: Str) -> Knockout {
-  @reports.first_where(it => it.knockout.id == report_id)?.knockout else fail Refusal.report_is_gone
-}
-
 pub fn Night.report(edit self, knockout: Knockout) {
   @game.check_could_happen(knockout)
   if @report_by(knockout.victim) is not none { fail Refusal.already_reported(knockout.victim) }

@@ -74,9 +74,9 @@ fn take_step(edit night: Night, edit history: List<List<Piles>>, step: Step) {
   piles = copy history[history.size - 1]
   match step {
     :report(victim, victor) => night.report(out(victim.name, victor.name))
-    :dismiss(victim) => night.dismiss(by_host, night.reported(victim.name))
+    :dismiss(victim) => night.dismiss(by_host, night.report_by(victim.name)?.knockout else return)
     :confirm(victim) => {
-      knockout = night.reported(victim.name)
+      knockout = night.report_by(victim.name)?.knockout else return
       night.confirm(by_host, knockout)
       history.push(hand_over(piles, victim, Player.from_name(knockout.victor) else never))
     }

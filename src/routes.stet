@@ -5,6 +5,7 @@ import ./account
 import ./account_mail
 import ./board
 import ./hosting
+import ./knockouts
 import ./people
 import ./planning
 import ./reset
@@ -23,6 +24,7 @@ pub fn add(edit router: backend.Router) {
   account.add_routes(edit router)
   board.add_routes(edit router)
   hosting.add_routes(edit router)
+  knockouts.add_routes(edit router)
   people.add_routes(edit router)
   planning.add_routes(edit router)
   reset.add_routes(edit router)

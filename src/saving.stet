@@ -29,6 +29,5 @@ fn explain(db: State, refusal: Refusal) -> Text {
     :already_reported(id) => "{name_of(db, id)} already has a report open."
     :went_out_earlier(id) => "By the open reports, {name_of(db, id)} went out before you did."
     :settle_first(id) => "{name_of(db, id)}'s report has to be settled first."
-    :report_is_gone => "That report has already been settled or taken back."
   }
 }
