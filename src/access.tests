@@ -9,6 +9,7 @@ import ./knockouts
 import ./league { details, friend, Friend, reported }
 import ./main { play }
 import ./people { id_of, invited }
+import ./rulings
 import ./planning
 
 // This finds each export by itself, and tries it as each kind of person. The league's players share
@@ -57,7 +58,8 @@ fn set_up_users(name: Str) -> Customer {
     people: [player.client],
     staff: [admin, host.client],
     staff_only: [
-      "/_calls/people/*", "/_calls/hosting/*", "/_calls/planning/plan", "/_calls/planning/update",
+      "/_calls/people/*", "/_calls/hosting/*", "/_calls/rulings/*", "/_calls/planning/plan",
+      "/_calls/planning/update",
     ],
     refused: [
       (signed_out, "/_calls/account/me"),
@@ -81,6 +83,12 @@ fn use_every_route(admin: TestClient, host: Friend, player: Friend) {
   report_id = reported(id, host, player)
   player.client.send(Server.knockouts.dispute(id, report_id))
   player.client.send(Server.knockouts.confirm(id, report_id))
+  host.client.send(Server.rulings.undo(id, report_id))
+  host.client.send(Server.rulings.dismiss(id, reported(id, host, player)))
+  settled_id = reported(id, host, player)
+  host.client.send(Server.rulings.settle(id, settled_id, player.id))
+  host.client.send(Server.rulings.undo(id, settled_id))
+  host.client.send(Server.rulings.record(id, host.id, player.id))
   host.client.send(Server.hosting.close(seen_by(host, id)))
 
   spare = host.client.send(Server.planning.plan(details()))

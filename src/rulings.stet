@@ -1,0 +1,49 @@
+// What a night's host decides about knockouts.
+import server/backend { Tx, User }
+import ./access { open_report, viewer_for }
+import ./game { Knockout, Refusal }
+import ./saving { change_night, stamp }
+import ./state { State }
+
+// Counts a report, for the player that it names or for someone else.
+export mutation settle(
+  user: User,
+  edit db: State,
+  edit tx: Tx,
+  id: Text,
+  report_id: Text,
+  victor_id: Text,
+) {
+  saved = viewer_for(user).hosted_night(db, id)
+  knockout = Knockout { ..open_report(saved, report_id), victor: victor_id }
+  change_night(edit db, saved, night => night.rule(stamp(tx), knockout))
+}
+
+export mutation dismiss(user: User, edit db: State, edit tx: Tx, id: Text, report_id: Text) {
+  saved = viewer_for(user).hosted_night(db, id)
+  knockout = open_report(saved, report_id)
+  change_night(edit db, saved, night => night.dismiss(stamp(tx), knockout))
+}
+
+// For a player who can't report it themselves.
+export mutation record(
+  user: User,
+  edit db: State,
+  edit tx: Tx,
+  id: Text,
+  victim_id: Text,
+  victor_id: Text,
+) {
+  saved = viewer_for(user).hosted_night(db, id)
+  knockout = Knockout { id: tx.new_id(), victim: victim_id, victor: victor_id }
+  change_night(edit db, saved, night => {
+    // Otherwise the host could overrule a report that they haven't seen.
+    if night.report_by(victim_id) is not none { fail Refusal.already_reported(victim_id) }
+    night.rule(stamp(tx), knockout)
+  })
+}
+
+export mutation undo(user: User, edit db: State, edit tx: Tx, id: Text, knockout_id: Text) {
+  saved = viewer_for(user).hosted_night(db, id)
+  change_night(edit db, saved, night => night.undo(stamp(tx), knockout_id))
+}

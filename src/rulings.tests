@@ -1,0 +1,91 @@
+import tasks
+import server/scenarios
+import ./knockouts
+import ./league { evening_in_play, friend }
+import ./main { play }
+
+with scenarios
+
+test "the host gives a disputed knockout to someone else, or throws it out" {
+  play(() => {
+    evening = evening_in_play()
+    (id, hal) = (evening.id, evening.hal.client)
+    disputed = evening.report(evening.ann, evening.bo)
+    evening.bo.client.send(Server.knockouts.dispute(id, disputed))
+    hal.send(Server.rulings.settle(id, disputed, evening.cy.id))
+    hal.send(Server.rulings.dismiss(id, evening.report(evening.bo, evening.cy)))
+    expect evening.purses() == "Hal 25+0, Ann 0+0, Bo 25+0, Cy 38+12"
+    expect evening.board().reports.is_empty()
+  })
+}
+
+test "only the night's own host rules" {
+  play(() => {
+    evening = evening_in_play()
+    (id, report_id) = (evening.id, evening.report(evening.ann, evening.bo))
+    rulings = [
+      Server.rulings.settle(id, report_id, evening.cy.id),
+      Server.rulings.dismiss(id, report_id),
+      Server.rulings.record(id, evening.hal.id, evening.cy.id),
+      Server.rulings.undo(id, report_id),
+    ]
+
+    for other in [evening.cy, friend("Di", :host)] {
+      for ruling in rulings {
+        expect other.client.send(ruling) fails e and e.kind is :forbidden
+      }
+    }
+  })
+}
+
+test "the host can't skip over an open report" {
+  play(() => {
+    evening = evening_in_play()
+    (id, hal) = (evening.id, evening.hal.client)
+    _ = evening.report(evening.ann, evening.bo)
+    expect hal.send(Server.rulings.record(id, evening.ann.id, evening.cy.id)) fails e
+      and e.message == "Ann already has a report open."
+    expect hal.send(Server.rulings.record(id, evening.bo.id, evening.cy.id)) fails e
+      and e.message == "Ann's report has to be settled first."
+    expect evening.close() fails e and e.message == "Ann's report has to be settled first."
+  })
+}
+
+test "if the victor confirms just as the host rules otherwise, the bounty is paid once" {
+  play(() => {
+    evening = evening_in_play()
+    report_id = evening.report(evening.ann, evening.bo)
+    attempts = [
+      (evening.bo.client, Server.knockouts.confirm(evening.id, report_id)),
+      (evening.hal.client, Server.rulings.settle(evening.id, report_id, evening.cy.id)),
+    ]
+
+    statuses = simulate(
+      only: [],
+      () => tasks.map_index(2, i => attempts[i].0.post_call(attempts[i].1).status()),
+    )
+    expect statuses.count(status => status == 200) == 1
+    winnings = if statuses[0] == 200 { "Bo 38+12, Cy 25+0" } else { "Bo 25+0, Cy 38+12" }
+    expect evening.purses() == "Hal 25+0, Ann 0+0, {winnings}"
+  })
+}
+
+test "an undo that's sent twice undoes one knockout, and none once the night is closed" {
+  play(() => {
+    evening = evening_in_play()
+    (id, hal) = (evening.id, evening.hal.client)
+    (first, second) =
+      (evening.report(evening.ann, evening.bo), evening.report(evening.cy, evening.bo))
+    for report_id in [first, second] {
+      hal.send(Server.rulings.settle(id, report_id, evening.bo.id))
+    }
+
+    hal.send(Server.rulings.undo(id, second))
+    expect hal.send(Server.rulings.undo(id, second)) fails e
+      and e.message.contains("no longer the latest")
+    expect evening.purses() == "Hal 25+0, Ann 0+0, Bo 38+12, Cy 25+0"
+
+    evening.close()
+    expect hal.send(Server.rulings.undo(id, first)) fails e and e.message.contains("is closed")
+  })
+}
