@@ -19,6 +19,9 @@ h2 { font-size: 1.3rem }
 .emblem { width: 2.5rem; height: 2.5rem; color: var(--primary-text) }
 .eyebrow { font-size: .75rem; font-weight: 600; letter-spacing: .1em; text-transform: uppercase }
 
+.figures a { font-weight: 600 }
+.figures tr:has(.me) { --row-background: var(--selected) }
+
 .sign-in { width: 100%; max-width: 24rem; margin-inline: auto }
 .signed-out { visibility: hidden }
 .sign-in-again { width: 26rem; border: 0; background: none; box-shadow: none }

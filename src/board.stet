@@ -1,4 +1,5 @@
 // How one night stands, as its screen shows it.
+import fields
 import server/backend { User }
 import ./access { Viewer, viewer_for }
 import ./account { name_of }
@@ -25,6 +26,8 @@ pub data Seat {
   is_me: Bool,
   is_most_wanted: Bool,
 }
+
+pub Seat is fields.Fields
 
 pub data OpenReport {
   key id: Text,

@@ -1,5 +1,6 @@
 // The people and the nights that most scenes begin with.
 import calls { Seen }
+import test_tabs { BrowserTab, css }
 import time
 import server/scenarios { TestClient }
 import ./board { Board, Version }
@@ -71,4 +72,16 @@ pub fn reported(night_id: Str, victim: Friend, victor: Friend) -> Text {
 
 pub fn Evening.knock_out(self, victim: Friend, victor: Friend) {
   victor.client.send(Server.knockouts.confirm(@id, @report(victim, victor)))
+}
+
+pub fn Evening.tab_of(self, person: Friend) -> BrowserTab {
+  person.client.open_tab("/nights/{@id}")
+}
+
+// Each row of the screen's table, as in "Bo | 38 | 19".
+pub fn table_rows(tab: BrowserTab) -> List<Text> {
+  List.filled_by(
+    tab.count(css("tbody tr")),
+    row => tab.texts(css("tbody tr:nth-child({row + 1}) > *")).join(" | "),
+  )
 }

@@ -1,0 +1,45 @@
+import test_tabs { css }
+import server/scenarios { becomes_true }
+import ./league { evening_in_play, table_rows }
+import ./main { play }
+
+with scenarios, test_tabs
+
+test "the table follows the play, and shows who is worth chasing" {
+  play(() => {
+    evening = evening_in_play()
+    tab = evening.tab_of(evening.cy)
+    expect tab.texts(css(".plate .name")) == ["Hal", "Ann", "Bo", "Cy"]
+    expect not tab.is_visible("Most wanted")
+
+    evening.knock_out(evening.ann, evening.bo)
+    expect becomes_true(5s, () => tab.texts(css(".starred .name")) == ["Bo"])
+    expect tab.texts(css(".plate .amount")) == ["25", "Out", "38", "25"]
+    expect tab.count(css(".starred .chips i")) == 4 and tab.count(css(".mine .chips i")) == 3
+    expect tab.texts(css(".middle > *")) == ["Still to be won", "88", "3 of 4 still in"]
+    expect table_rows(tab)
+      == ["Bo | 38 | 19 | 12", "Hal | 25 | 12 | 0", "Cy | 25 | 12 | 0", "Ann out to Bo | 0 | 0 | 0"]
+    expect tab.is_visible("88 on heads + 12 banked = the 100 that the evening started with")
+  })
+}
+
+test "a closed night shows each player's place, and the winner's own bounty is banked" {
+  play(() => {
+    evening = evening_in_play()
+    evening.knock_out(evening.ann, evening.bo)
+    evening.knock_out(evening.bo, evening.cy)
+    evening.knock_out(evening.hal, evening.cy)
+    evening.close()
+
+    // Cy banks 19 from Bo and 12 from Hal, and then the 25 + 19 + 13 on their own head.
+    tab = evening.tab_of(evening.ann)
+    expect table_rows(tab) == [
+      "1 | Cy | 2 | 88",
+      "2 | Hal out to Cy | 0 | 0",
+      "3 | Bo out to Cy | 1 | 12",
+      "4 | Ann out to Bo | 0 | 0",
+    ]
+    expect tab.texts(css(".plate .amount")) == ["+0", "+0", "+12", "+88"]
+    expect tab.texts(css(".starred .name")) == ["Cy"] and tab.is_visible("Winner")
+  })
+}
