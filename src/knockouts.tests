@@ -1,5 +1,6 @@
 import tasks
-import server/scenarios { anonymous, kill, start }
+import test_tabs { css }
+import server/scenarios { anonymous, becomes_true, kill, start, wait }
 import ./account { joined }
 import ./league { evening_in_play, friend, planned_evening }
 import ./main { play }
@@ -79,5 +80,83 @@ test "a confirmation counts once, through crashes, lost replies and a restart" {
     kill()
     start([])
     expect evening.purses() == "Hal 25+0, Ann 0+0, Bo 38+12, Cy 25+0"
+  })
+}
+
+// ## Through the page
+
+test "one player reports a knockout, and the other confirms it" with test_tabs {
+  play(() => {
+    evening = evening_in_play()
+    (ann, bo, cy) =
+      (evening.tab_of(evening.ann), evening.bo.client.open_tab("/"), evening.tab_of(evening.cy))
+    ann.click("I've been knocked out")
+    expect not ann.is_visible("Pick Ann")
+    ann.click("Pick Bo")
+    expect ann.is_visible("You say Bo knocked you out")
+      and not ann.is_visible("I've been knocked out")
+
+    wait(2s)
+    expect cy.is_visible("Ann says Bo knocked them out") and cy.count(css(".report button")) == 0
+    expect bo.is_visible("A knockout needs your answer")
+    bo.click("Go to the table at Hal's kitchen")
+    expect bo.is_visible("You'd bank 12 points, and add 13 to your bounty.")
+    bo.click("It was me who knocked out Ann")
+    expect bo.texts(css(".purse dd")) == ["38", "12"]
+    expect becomes_true(5s, () => ann.is_visible("Bo knocked you out. You came 4th of 4."))
+
+    wait(2s)
+    cy.click("I've been knocked out")
+    expect cy.is_visible("Pick Bo") and not cy.is_visible("Pick Ann")
+  })
+}
+
+test "a player disputes a report, and its victim takes it back" with test_tabs {
+  play(() => {
+    evening = evening_in_play()
+    _ = evening.report(evening.ann, evening.bo)
+    evening.tab_of(evening.bo).click("It wasn't me who knocked out Ann")
+    ann = evening.tab_of(evening.ann)
+    expect ann.is_visible("Disputed · the host decides")
+    ann.click("Take it back")
+    expect ann.is_visible("I've been knocked out") and evening.board().reports.is_empty()
+  })
+}
+
+test "a knockout can't be confirmed while the victim's own is open" with test_tabs {
+  play(() => {
+    evening = evening_in_play()
+    (_, later) = (evening.report(evening.ann, evening.bo), evening.report(evening.bo, evening.cy))
+    tab = evening.tab_of(evening.cy)
+    expect tab.is_visible("Ann's report comes first, since it would add to this bounty.")
+    expect tab.is_disabled("It was me who knocked out Bo")
+    expect evening.cy.client.send(Server.knockouts.confirm(evening.id, later)) fails e
+      and e.message == "Ann's report has to be settled first."
+  })
+}
+
+test "a slow confirmation of a report that was taken back is explained" with test_tabs {
+  play(() => {
+    evening = evening_in_play()
+    report_id = evening.report(evening.ann, evening.bo)
+    tab = evening.tab_of(evening.bo)
+    tab.set_network(:late_request(2s))
+    tab.click("It was me who knocked out Ann")
+    evening.ann.client.send(Server.knockouts.take_back(evening.id, report_id))
+    expect becomes_true(10s, () => tab.has_text(css("body"), "already been settled or taken back"))
+    expect evening.purses() == "Hal 25+0, Ann 25+0, Bo 25+0, Cy 25+0"
+  })
+}
+
+test "a confirmation counts once, whatever the network does" with test_tabs {
+  play(() => {
+    evening = evening_in_play()
+    _ = evening.report(evening.ann, evening.bo)
+    tab = evening.tab_of(evening.bo)
+    tab.set_network(each(:lost_request(1), :lost_reply(1), :repeat(5s)))
+    tab.click("It was me who knocked out Ann")
+    wait(45s)
+    expect tab.texts(css(".purse dd")) == ["38", "12"]
+    expect not tab.has_text(css("body"), "already been settled")
   })
 }

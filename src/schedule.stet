@@ -14,6 +14,7 @@ pub data Listing {
   players: List<Text>,
   still_in: Int,
   has_my_seat: Bool,
+  awaits_my_answer: Bool,
   winner: Text?,
   my_points: Int,
 }
@@ -39,6 +40,9 @@ pub fn listings(db: State, viewer: Viewer, nights: [Night]) -> List<Listing> {
     players: night.game.players.map(id => Text(name_of(db, id))),
     still_in: night.game.survivors().size,
     has_my_seat: night.game.players.has(viewer.id),
+    awaits_my_answer: night.reports.any(
+      it => it.knockout.victor == viewer.id and not it.is_disputed
+    ),
     winner: night.game.winner().map(id => Text(name_of(db, id))),
     my_points: night.game.pot().purse(viewer.id).banked,
   })

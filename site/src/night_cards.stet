@@ -14,7 +14,9 @@ pub view LiveCard(listing: Listing) {
     aria-label="Go to the table at {listing.details.place}"
   >
     <div>
-      <p class="eyebrow">"Playing now"</p>
+      <p class="eyebrow">
+        if listing.awaits_my_answer { "A knockout needs your answer" } else { "Playing now" }
+      </p>
       <h2>{listing.details.place}</h2>
       <p>"{listing.still_in} of {listing.players.size} still in · hosted by {listing.host}"</p>
     </div>

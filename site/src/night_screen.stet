@@ -3,6 +3,8 @@ import ../../src/board
 import ./bounty_table { BountyTable }
 import ./felt { Felt }
 import ./layout { Shell }
+import ./my_seat { MySeat }
+import ./report_card { ReportCard }
 import ./words
 
 view NightScreen(id: Text) at "/nights/{id}" in Shell {
@@ -20,6 +22,12 @@ view NightScreen(id: Text) at "/nights/{id}" in Shell {
       </hgroup>
     </header>
     <div class="night">
+      <div class="stack moves" aria-live="polite">
+        for report in @night.reports { <ReportCard board={@night} report={report}/> }
+        if @night.phase is :playing and @night.seats.first_where(seat => seat.is_me) is some(mine) {
+          <MySeat board={@night} seat={mine}/>
+        }
+      </div>
       <div class="stack play">
         <Felt board={@night}/>
         if @night.phase != :seating { <BountyTable board={@night}/> }
