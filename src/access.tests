@@ -59,7 +59,7 @@ fn set_up_users(name: Str) -> Customer {
     staff: [admin, host.client],
     staff_only: [
       "/_calls/people/*", "/_calls/hosting/*", "/_calls/rulings/*", "/_calls/planning/plan",
-      "/_calls/planning/update",
+      "/_calls/planning/update", "/_calls/planning/guests",
     ],
     refused: [
       (signed_out, "/_calls/account/me"),

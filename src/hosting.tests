@@ -1,5 +1,6 @@
 import calls { Edit }
-import server/scenarios
+import test_tabs { css }
+import server/scenarios { becomes_true }
 import ./account { signed_in }
 import ./league { details, evening_in_play, friend, planned_evening }
 import ./main { play }
@@ -66,5 +67,38 @@ test "only an admin takes over from a host who has lost the role, and not once i
     admin.send(Server.hosting.close(evening.seen()))
     expect admin.send(Server.hosting.take_over(evening.seen())) fails e
       and e.message == "This night is closed, so it can't be changed."
+  })
+}
+
+// ## Through the page
+
+test "the host changes the bounty, picks the players and starts" with test_tabs {
+  play(() => {
+    (evening, _) = (planned_evening(), friend("Di"))
+    (hal, ann) = (evening.tab_of(evening.hal), evening.tab_of(evening.ann))
+    expect ann.is_visible("Give up my seat") and not ann.is_visible("Shuffle up and deal")
+
+    hal.click("Edit details")
+    hal.type("Starting bounty", "40")
+    hal.click("Save")
+    hal.click("Di")
+    hal.click("Bo")
+    hal.click("Shuffle up and deal")
+    expect becomes_true(
+      5s,
+      () => ann.texts(css(".middle > *")) == ["Still to be won", "160", "4 of 4 still in"],
+    )
+    expect ann.texts(css(".plate .name")) == ["Hal", "Ann", "Cy", "Di"]
+  })
+}
+
+test "the host cancels a night, and a player who has it open is told" with test_tabs {
+  play(() => {
+    evening = planned_evening()
+    (hal, ann) = (evening.tab_of(evening.hal), evening.tab_of(evening.ann))
+    hal.click("Cancel the night")
+    hal.click("Take it off")
+    expect hal.is_visible("No night is planned yet.")
+    expect becomes_true(5s, () => ann.is_visible("That night isn't on the calendar."))
   })
 }

@@ -1,13 +1,15 @@
 // Putting a night on the calendar, and filling its seats.
 import calls { Edit }
 import time
+import unicode
 import server/backend { Tx, User }
 import ./access { viewer_for }
+import ./account { name_of }
 import ./game { Game }
 import ./night { Night, Place }
 import ./pot { Stake }
 import ./saving { change_night }
-import ./state { State }
+import ./state { database, State }
 
 pub data Details { place: Place, date: time.Date, starts: time.TimeOfDay, stake: Stake }
 
@@ -51,6 +53,17 @@ export mutation update(
   })
 
   details
+}
+
+pub data Guest { key id: Text, name: Text }
+
+// Everyone whom the host can seat or unseat.
+export query guests(user: User, id: Text) -> List<Guest> {
+  seated = viewer_for(user).hosted_night(database.state(), id).game.players
+  people = database.members().list().items.filter(it => access.may_play(it) or seated.has(it.id))
+  people
+    .map(member => Guest { id: member.id, name: name_of(database.state(), member.id) })
+    .sorted_by(guest => unicode.name_key(guest.name))
 }
 
 export mutation set_seat(

@@ -15,6 +15,7 @@
 .about { display: grid; gap: .15rem; overflow-wrap: anywhere }
 .about h3 { font-size: 1.2rem }
 .guests { grid-column: 1 / -1 }
+.guests button { margin-inline-start: auto }
 .faces { display: flex; gap: 2px }
 .results a { font-weight: 600 }
 

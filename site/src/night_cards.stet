@@ -48,7 +48,6 @@ pub view PlannedCard(listing: Listing, my_id: Str) {
 
 pub view SeatButton(night_id: Str, my_id: Str, has_seat: Bool) {
   <button
-    class="end"
     class.primary={not has_seat}
     on.click={await Server.planning.set_seat(night_id, my_id, not has_seat)}
   >

@@ -1,4 +1,5 @@
 // The dialogs in which a host plans a night, and changes its details.
+import editing { Draft }
 import widgets/dialog { Dialog }
 import ../../src/planning { Details }
 import ./layout { Field }
@@ -21,6 +22,33 @@ pub view PlanDialog(on.close) {
       <footer>
         <button type="button" on.click={on.close()}>"Cancel"</button>
         <button class="primary">"Put it on the calendar"</button>
+      </footer>
+    </form>
+  </Dialog>
+}
+
+pub view DetailsDialog(night_id: Str, details: Details, on.close) {
+  var draft = Draft.of(details)
+
+  <Dialog aria-label="Edit details" on.close={on.close()}>
+    <form
+      edits={edit @draft}
+      key={night_id}
+      on.submit={
+        await Server.planning.update(night_id, form)
+        on.close()
+      }
+    >
+      <h2>"Edit details"</h2>
+      <Field label="Where" value={edit @draft.place} required autofocus/>
+      <div class="columns pair">
+        <Field label="Date" type="date" value={edit @draft.date} required/>
+        <Field label="First deal" type="time" value={edit @draft.starts} required/>
+      </div>
+      <Field label="Starting bounty" inputmode="numeric" value={edit @draft.stake} required/>
+      <footer>
+        <button type="button" on.click={on.close()}>"Cancel"</button>
+        <button class="primary">"Save"</button>
       </footer>
     </form>
   </Dialog>

@@ -1,14 +1,18 @@
 // One night, from its first seat to its result.
-import ../../src/board
+import ../../src/account
+import ../../src/board { Board }
 import ./bounty_table { BountyTable }
 import ./felt { Felt }
 import ./layout { Shell }
 import ./my_seat { MySeat }
+import ./night_cards { SeatButton }
 import ./report_card { ReportCard }
+import ./seating { HouseRules, SeatingPanel }
 import ./words
 
 view NightScreen(id: Text) at "/nights/{id}" in Shell {
   live night = await Server.board.show(id)
+  live me = await Server.account.me()
   live details = @night.details
 
   <title>{@details.place}</title>
@@ -22,16 +26,29 @@ view NightScreen(id: Text) at "/nights/{id}" in Shell {
       </hgroup>
     </header>
     <div class="night">
-      <div class="stack moves" aria-live="polite">
-        for report in @night.reports { <ReportCard board={@night} report={report}/> }
-        if @night.phase is :playing and @night.seats.first_where(seat => seat.is_me) is some(mine) {
-          <MySeat board={@night} seat={mine}/>
-        }
-      </div>
+      <div class="stack" aria-live="polite"><Moves night={@night} my_id={@me.id}/></div>
       <div class="stack play">
         <Felt board={@night}/>
         if @night.phase != :seating { <BountyTable board={@night}/> }
       </div>
+      <aside class="stack">
+        if @night.phase is :seating { <HouseRules stake={@details.stake}/> }
+      </aside>
     </div>
   </main>
+}
+
+// What the person who is looking can do now.
+view Moves(night: Board, my_id: Str) {
+  live mine = night.seats.first_where(seat => seat.is_me)
+
+  match night.phase {
+    :seating if night.is_mine_to_run => <SeatingPanel board={night}/>
+    :seating => <SeatButton night_id={night.version.id} my_id={my_id} has_seat={@mine is not none}/>
+    :playing => {
+      for report in night.reports { <ReportCard board={night} report={report}/> }
+      if @mine is some(seat) { <MySeat board={night} seat={seat}/> }
+    }
+    :closed => {}
+  }
 }
