@@ -1,6 +1,6 @@
 import calls { Edit }
 import test_tabs { css }
-import server/scenarios { becomes_true }
+import server/scenarios { becomes_true, wait }
 import ./account { signed_in }
 import ./league { details, evening_in_play, friend, planned_evening }
 import ./main { play }
@@ -100,5 +100,36 @@ test "the host cancels a night, and a player who has it open is told" with test_
     hal.click("Take it off")
     expect hal.is_visible("No night is planned yet.")
     expect becomes_true(5s, () => ann.is_visible("That night isn't on the calendar."))
+  })
+}
+
+test "the host is told what closing pays, and it's refused if the table moves on" with test_tabs {
+  play(() => {
+    evening = evening_in_play()
+    for victim in [evening.ann, evening.cy] { evening.knock_out(victim, evening.bo) }
+    tab = evening.tab_of(evening.hal)
+    tab.click("Call it early")
+    expect tab.has_text(css("dialog"), "2 players are still in. Each banks their own bounty")
+    evening.knock_out(evening.hal, evening.bo)
+    wait(2s)
+    tab.click("Bank it")
+    expect tab.has_text(css("body"), "The table has just changed.")
+
+    tab.click("Close the night")
+    expect tab.has_text(css("dialog"), "Bo wins, and banks their own bounty of 64 points.")
+    tab.click("Bank it")
+    expect evening.purses() == "Hal 0+0, Ann 0+0, Bo 0+100, Cy 0+0"
+  })
+}
+
+test "an admin takes a night over on the page, and reopens its seats" with test_tabs {
+  play(() => {
+    evening = evening_in_play()
+    expect not evening.tab_of(evening.ann).is_visible("Take over as host")
+    tab = signed_in("admin").open_tab("/nights/{evening.id}")
+    tab.click("Take over as host")
+    tab.click("Take over")
+    tab.click("Reopen the seats")
+    expect evening.board().host == "Admin" and evening.board().phase is :seating
   })
 }

@@ -1,4 +1,5 @@
 import tasks
+import test_tabs
 import server/scenarios
 import ./knockouts
 import ./league { evening_in_play, friend }
@@ -87,5 +88,26 @@ test "an undo that's sent twice undoes one knockout, and none once the night is 
 
     evening.close()
     expect hal.send(Server.rulings.undo(id, first)) fails e and e.message.contains("is closed")
+  })
+}
+
+test "the host counts, reassigns, throws out and records knockouts on the page" with test_tabs {
+  play(() => {
+    evening = evening_in_play()
+    for victim in [evening.ann, evening.cy, evening.hal] { _ = evening.report(victim, evening.bo) }
+    bo = evening.tab_of(evening.bo)
+    expect not bo.is_visible("Count Ann's report") and not bo.is_visible("Record a knockout")
+
+    tab = evening.tab_of(evening.hal)
+    tab.click("Count Ann's report")
+    tab.click("Throw out Hal's report")
+    tab.click("Reassign Cy's report")
+    tab.click("Pick Hal")
+    expect evening.purses() == "Hal 38+12, Ann 0+0, Bo 38+12, Cy 0+0"
+
+    tab.click("Record a knockout")
+    tab.click("Pick Bo")
+    tab.click("Pick Hal")
+    expect evening.purses() == "Hal 57+31, Ann 0+0, Bo 0+12, Cy 0+0"
   })
 }

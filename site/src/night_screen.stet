@@ -3,6 +3,7 @@ import ../../src/account
 import ../../src/board { Board }
 import ./bounty_table { BountyTable }
 import ./felt { Felt }
+import ./host_panel { HostPanel, TakeOverButton }
 import ./layout { Shell }
 import ./my_seat { MySeat }
 import ./night_cards { SeatButton }
@@ -24,6 +25,7 @@ view NightScreen(id: Text) at "/nights/{id}" in Shell {
           "{words.when(@details)} · {words.points(@details.stake)} a head · hosted by {@night.host}"
         </p>
       </hgroup>
+      if @night.may_take_over { <TakeOverButton board={@night}/> }
     </header>
     <div class="night">
       <div class="stack" aria-live="polite"><Moves night={@night} my_id={@me.id}/></div>
@@ -33,6 +35,7 @@ view NightScreen(id: Text) at "/nights/{id}" in Shell {
       </div>
       <aside class="stack">
         if @night.phase is :seating { <HouseRules stake={@details.stake}/> }
+        if @night.phase is :playing and @night.is_mine_to_run { <HostPanel board={@night}/> }
       </aside>
     </div>
   </main>

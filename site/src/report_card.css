@@ -4,3 +4,6 @@
 .disputed { border-color: var(--destructive); background: var(--destructive-soft) }
 .disputed > .eyebrow { color: var(--destructive) }
 .answers > * { flex: 1 }
+.rulings { padding-top: .6rem; border-top: 1px solid #8884 }
+.rulings p { width: 100% }
+.rulings button { flex: 1 }

@@ -1,6 +1,8 @@
 // A report that's still open, with whatever the person who is looking can do about it.
 import ../../src/board { Board, OpenReport }
 import ../../src/knockouts
+import ../../src/rulings
+import ./player_picker { PlayerPicker }
 import ./words
 
 pub view ReportCard(board: Board, report: OpenReport) {
@@ -16,6 +18,7 @@ pub view ReportCard(board: Board, report: OpenReport) {
         "Take it back"
       </button>
     }
+    if board.is_mine_to_run { <Rulings board={board} report={report}/> }
   </article>
 }
 
@@ -57,4 +60,45 @@ view Answers(night_id: Str, report: OpenReport) {
       </button>
     }
   </div>
+}
+
+view Rulings(board: Board, report: OpenReport) {
+  live night_id = board.version.id
+  live victim = report.victim
+  var is_picking = false
+
+  <div class="row rulings">
+    <p class="eyebrow muted">"Rule on it as host"</p>
+    if report.waits_for is none {
+      <button
+        class="small"
+        aria-label="Count {@victim.name}'s report"
+        on.click={await Server.rulings.settle(@night_id, report.id, report.victor.id)}
+      >
+        "Count"
+      </button>
+      <button
+        class="small"
+        aria-label="Reassign {@victim.name}'s report"
+        on.click={@is_picking = true}
+      >
+        "Reassign"
+      </button>
+    }
+    <button
+      class="small"
+      aria-label="Throw out {@victim.name}'s report"
+      on.click={await Server.rulings.dismiss(@night_id, report.id)}
+    >
+      "Throw out"
+    </button>
+  </div>
+  if @is_picking {
+    <PlayerPicker
+      question="Who knocked out {@victim.name}?"
+      seats={board.seats.filter(seat => seat.out_by is none and seat.id != @victim.id)}
+      on.pick={await Server.rulings.settle(@night_id, report.id, value.id)}
+      on.close={@is_picking = false}
+    />
+  }
 }

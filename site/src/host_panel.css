@@ -1,0 +1,1 @@
+.host { --gap: .5rem }
