@@ -1,6 +1,7 @@
 // One night, from its first seat to its result.
 import ../../src/account
 import ../../src/board { Board }
+import ../../src/story
 import ./bounty_table { BountyTable }
 import ./felt { Felt }
 import ./host_panel { HostPanel, TakeOverButton }
@@ -9,10 +10,12 @@ import ./my_seat { MySeat }
 import ./night_cards { SeatButton }
 import ./report_card { ReportCard }
 import ./seating { HouseRules, SeatingPanel }
+import ./story_list { StoryList }
 import ./words
 
 view NightScreen(id: Text) at "/nights/{id}" in Shell {
   live night = await Server.board.show(id)
+  live lines = await Server.story.lines(id)
   live me = await Server.account.me()
   live details = @night.details
 
@@ -36,6 +39,7 @@ view NightScreen(id: Text) at "/nights/{id}" in Shell {
       <aside class="stack">
         if @night.phase is :seating { <HouseRules stake={@details.stake}/> }
         if @night.phase is :playing and @night.is_mine_to_run { <HostPanel board={@night}/> }
+        if not @lines.is_empty() { <StoryList night_id={id} lines={@lines}/> }
       </aside>
     </div>
   </main>

@@ -1,0 +1,92 @@
+// A night's story, in words. Everyone in the league reads the same one, rulings included.
+import server/backend { User }
+import ./access { viewer_for }
+import ./account { name_of }
+import ./game { Game, Knockout }
+import ./night { Entry, Event }
+import ./pot { reward_for }
+import ./state { State }
+
+pub type Topic = table_talk | knockout | ruling | finish
+
+pub data Telling { topic: Topic, headline: Text, detail: Text = "" }
+
+// `undo_id` is only there for the host, on the one knockout that they can undo.
+pub data Line { key number: Int, at: Moment, telling: Telling, is_undone: Bool, undo_id: Text? }
+
+// Returns them with the latest first.
+export query lines(user: User, db: State, id: Text) -> List<Line> {
+  viewer = viewer_for(user)
+  night = viewer.night(db, id)
+  may_undo = viewer.is_host_of(night) and night.game.phase is :playing
+
+  var told = List<Line>()
+  for number, entry in reverse night.story {
+    counted = knockout_in(entry.event)
+    told.push(Line {
+      number,
+      at: entry.stamp.at,
+      telling: tell(db, night.game, entry),
+      is_undone: counted is some(knockout) and not night.game.knockouts.has(knockout),
+      undo_id: if may_undo and counted?.id == night.game.knockouts.last()?.id {
+        counted?.id
+      } else {
+        none
+      },
+    })
+  }
+
+  told
+}
+
+fn knockout_in(event: Event) -> Knockout? {
+  match event {
+    :confirmed(knockout, _) | :ruled(knockout, _) => knockout
+    else => none
+  }
+}
+
+fn tell(db: State, game: Game, entry: Entry) -> Telling {
+  actor = name_of(db, entry.stamp.actor)
+  match entry.event {
+    :started => Telling { topic: :table_talk, headline: "{actor} started play" }
+    :reopened => Telling { topic: :table_talk, headline: "{actor} reopened the seats" }
+    :taken_over => Telling { topic: :ruling, headline: "{actor} took over as host" }
+    :disputed(knockout) => about(db, "{actor} disputed a report", knockout)
+    :dismissed(knockout) => about(db, "{actor} threw out a report", knockout)
+    :undone(knockout) => about(db, "{actor} undid a knockout", knockout)
+    :confirmed(knockout, bounty) => Telling {
+      topic: :knockout,
+      headline: deed(db, knockout),
+      detail: split(bounty),
+    }
+    :ruled(knockout, bounty) => Telling {
+      topic: :knockout,
+      headline: deed(db, knockout),
+      detail: "{split(bounty)} Ruled by {actor}.",
+    }
+    :closed => Telling {
+      topic: :finish,
+      headline: "{actor} closed the night",
+      detail: ending(db, game),
+    }
+  }
+}
+
+fn deed(db: State, knockout: Knockout) -> Text {
+  "{name_of(db, knockout.victor)} knocked out {name_of(db, knockout.victim)}"
+}
+
+fn about(db: State, headline: Str, knockout: Knockout) -> Telling {
+  Telling { topic: :ruling, headline, detail: "It said that {deed(db, knockout)}." }
+}
+
+fn split(bounty: Int) -> Text {
+  reward = reward_for(bounty)
+  "{reward.with_commas()} banked, {(bounty - reward).with_commas()} on their head."
+}
+
+fn ending(db: State, game: Game) -> Text {
+  winner = game.winner() else return "Everyone who was still in banked their own bounty."
+  "{name_of(db, winner)} won, and banked their own bounty."
+}

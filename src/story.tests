@@ -1,0 +1,43 @@
+import test_tabs { css }
+import server/scenarios
+import ./knockouts
+import ./league { evening_in_play }
+import ./main { play }
+import ./rulings
+
+test "the story keeps every dispute, ruling and undo, with who made it" with scenarios, test_tabs {
+  play(() => {
+    evening = evening_in_play()
+    evening.knock_out(evening.ann, evening.bo)
+    report_id = evening.report(evening.bo, evening.cy)
+    for _ in 0..2 {
+      evening.cy.client.send(Server.knockouts.dispute(evening.id, report_id))
+    }
+
+    evening.hal.client.send(Server.rulings.settle(evening.id, report_id, evening.hal.id))
+    expect not evening.tab_of(evening.bo).is_visible("Undo")
+
+    hal = evening.tab_of(evening.hal)
+    hal.click("Undo")
+    hal.click("Undo it")
+    expect evening.purses() == "Hal 25+0, Ann 0+0, Bo 38+12, Cy 25+0"
+    evening.close()
+    expect not evening.tab_of(evening.hal).is_visible("Undo")
+
+    ann = evening.tab_of(evening.ann)
+    expect ann.texts(css(".story del")) == ["Hal knocked out Bo"]
+    expect ann.texts(css(".story p")) == [
+      "Hal closed the night",
+      "Everyone who was still in banked their own bounty.",
+      "Hal undid a knockout",
+      "It said that Hal knocked out Bo.",
+      "Hal knocked out Bo",
+      "19 banked, 19 on their head. Ruled by Hal.",
+      "Cy disputed a report",
+      "It said that Cy knocked out Bo.",
+      "Bo knocked out Ann",
+      "12 banked, 13 on their head.",
+      "Hal started play",
+    ]
+  })
+}
