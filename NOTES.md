@@ -37,3 +37,5 @@
 - Whoever plans a night hosts it and has the first seat, which they can give up. Its details can change until play starts, which takes two players.
 - A night can't be put on a date that has passed in every time zone. The host can start it on any day.
 - A host who loses that role stops running their nights, until an admin takes them over.
+- A night counts for the season in which play starts, and its points count as soon as they're banked. Players with the same total share a rank.
+- A season can only be ended once it has had a night, and while none is in play. That can't be undone.

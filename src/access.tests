@@ -58,14 +58,14 @@ fn set_up_users(name: Str) -> Customer {
     people: [player.client],
     staff: [admin, host.client],
     staff_only: [
-      "/_calls/people/*", "/_calls/hosting/*", "/_calls/rulings/*", "/_calls/planning/plan",
-      "/_calls/planning/update", "/_calls/planning/guests",
+      "/_calls/people/*", "/_calls/hosting/*", "/_calls/rulings/*", "/_calls/seasons/end",
+      "/_calls/planning/plan", "/_calls/planning/update", "/_calls/planning/guests",
     ],
     refused: [
       (signed_out, "/_calls/account/me"),
       (newcomer, only_for_players),
       (leaver.client, only_for_players),
-      (host.client, "/_calls/hosting/take_over"),
+      (host.client, "/_calls/hosting/take_over /_calls/seasons/end"),
       (host.client, only_for_admins),
     ],
   }

@@ -85,3 +85,18 @@ pub fn table_rows(tab: BrowserTab) -> List<Text> {
     row => tab.texts(css("tbody tr:nth-child({row + 1}) > *")).join(" | "),
   )
 }
+
+// On the first night Cy banks 88 and Bo 12. The second, which this returns, is for 100 points a
+// head. It's still being played, and Bo has banked 50 there.
+pub fn two_evenings() -> Evening {
+  first = evening_in_play()
+  first.knock_out(first.ann, first.bo)
+  first.knock_out(first.bo, first.cy)
+  first.knock_out(first.hal, first.cy)
+  first.close()
+
+  second = first.plan_another(details(date: "2027-03-12", stake: 100))
+  second.start()
+  second.knock_out(second.ann, second.bo)
+  second
+}

@@ -11,6 +11,7 @@ import ./planning
 import ./reset
 import ./rulings
 import ./schedule
+import ./seasons
 import ./state { database }
 import ./story
 
@@ -32,6 +33,7 @@ pub fn add(edit router: backend.Router) {
   reset.add_routes(edit router)
   rulings.add_routes(edit router)
   schedule.add_routes(edit router)
+  seasons.add_routes(edit router)
   story.add_routes(edit router)
   backend.add_sign_out(edit router, database)
   router.background(() => account_mail.send_codes(database))

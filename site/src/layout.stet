@@ -33,6 +33,9 @@ pub view Shell(children: view()) in Layout {
         <a href="/" aria-current={if @section is "" | "nights" { "page" }}>
           <Icon name={icons.calendar_days}/>"Nights"
         </a>
+        <a href="/standings" aria-current={if @section is "standings" | "players" { "page" }}>
+          <Icon name={icons.trophy}/>"Standings"
+        </a>
         if @me.is_host {
           <a href="/people" aria-current={if @section == "people" { "page" }}>
             <Icon name={icons.users}/>"People"

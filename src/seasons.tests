@@ -1,0 +1,67 @@
+import test_tabs { css }
+import server/scenarios
+import ./account { signed_in }
+import ./league { details, evening_in_play, table_rows, two_evenings }
+import ./main { play }
+
+with scenarios, test_tabs
+
+test "the standings add up each player's nights, including one that's still being played" {
+  play(() => {
+    evening = two_evenings()
+    tab = evening.ann.client.open_tab("/standings")
+    expect table_rows(tab) == [
+      "1 | Cy | 88 | 2 | 1 | 2",
+      "2 | Bo | 62 | 2 | 0 | 2",
+      "3 | Hal | 0 | 0 | 0 | 2",
+      "3 | Ann | 0 | 0 | 0 | 2",
+    ]
+
+    evening.close()
+    tab.reload()
+    expect table_rows(tab) == [
+      "1 | Bo | 212 | 2 | 0 | 2",
+      "2 | Cy | 188 | 2 | 1 | 2",
+      "3 | Hal | 100 | 0 | 0 | 2",
+      "4 | Ann | 0 | 0 | 0 | 2",
+    ]
+  })
+}
+
+test "an admin ends a season, and a night that was planned in it counts for the next" {
+  play(() => {
+    evening = two_evenings()
+    evening.close()
+    next = evening.plan_another(details(date: "2027-03-19", stake: 10))
+    tab = signed_in("admin").open_tab("/standings")
+    tab.click("End the season")
+    tab.click("End season 1")
+    expect tab.texts(css("h1")) == ["Season 2"]
+      and tab.is_visible("Nobody has played yet this season.")
+
+    next.start()
+    next.knock_out(next.bo, next.ann)
+    tab.reload()
+    expect table_rows(tab)[0] == "1 | Ann | 5 | 1 | 0 | 1"
+    tab.click("Season 1")
+    expect table_rows(tab)[0] == "1 | Bo | 212 | 2 | 0 | 2"
+    expect tab.is_visible("Won by Bo, over 2 nights.") and not tab.is_visible("End the season")
+  })
+}
+
+test "a season is only ended by an admin, once, after its nights are closed" {
+  play(() => {
+    (evening, admin) = (evening_in_play(), signed_in("admin"))
+    expect admin.send(Server.seasons.end(1)) fails e and e.message.contains("still being played")
+    evening.close()
+    expect not evening.hal.client.open_tab("/standings").is_visible("End the season")
+    expect evening.hal.client.send(Server.seasons.end(1)) fails e and e.kind is :forbidden
+
+    admin.send(Server.seasons.end(1))
+    expect admin.send(Server.seasons.end(1)) fails e and e.message.contains("isn't the one")
+    expect admin.send(Server.seasons.end(2)) fails e and e.message.contains("No night")
+    for number in [0, 3] {
+      expect admin.send(Server.seasons.show(number)) fails e and e.kind is :not_found
+    }
+  })
+}
