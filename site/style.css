@@ -12,8 +12,8 @@
   --card-red: #b3261e;
 }
 
-h1 { font-size: 2rem }
-h2 { font-size: 1.3rem }
+h1 { font-size: 2rem; overflow-wrap: anywhere }
+h2 { font-family: var(--font-heading); font-size: 1.4rem }
 .brand { font-family: var(--font-heading); font-size: 1.2rem }
 .brand svg { fill: currentColor }
 .emblem { width: 2.5rem; height: 2.5rem; color: var(--primary-text) }
@@ -21,6 +21,16 @@ h2 { font-size: 1.3rem }
 
 .figures a { font-weight: 600 }
 .figures tr:has(.me) { --row-background: var(--selected) }
+
+/* On a phone the columns close up, so that no figure is cut off. */
+@media (max-width: 40rem) {
+  .figures :is(th, td) { min-width: 0; padding-inline: .3rem }
+  .figures th svg { display: none }
+  .figures .wrap { overflow-wrap: anywhere }
+}
+
+/* These are pressed by someone who is holding cards in their other hand. */
+.night .stack > button { width: 100%; min-height: 2.6rem }
 
 .sign-in { width: 100%; max-width: 24rem; margin-inline: auto }
 .signed-out { visibility: hidden }

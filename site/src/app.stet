@@ -3,7 +3,7 @@
 import calls { CallError }
 import icons { Icon }
 import site
-import ./layout { Narrow }
+import ./layout { Layout }
 import ./account_screen
 import ./home_screen
 import ./night_screen
@@ -17,16 +17,18 @@ const config = site.Config {}
 
 // This takes a screen's place if there's no such address, or if a query that the screen awaits is
 // refused.
-view ErrorPage(error: CallError) at else in Narrow {
-  // If a session has just ended, the layout is already offering a sign-in.
-  if error.kind is :signed_out and not Server.session_ended {
-    <SignInForm/>
-  } else if error.code == "newcomer" {
-    <Doorstep/>
-  } else {
-    <h1>{error.message}</h1>
-    <a href="/">"Back to the league"</a>
-  }
+view ErrorPage(error: CallError) at else in Layout {
+  <main class="flow narrow">
+    // If a session has just ended, the layout is already offering a sign-in.
+    if error.kind is :signed_out and not Server.session_ended {
+      <SignInForm/>
+    } else if error.code == "newcomer" {
+      <Doorstep/>
+    } else {
+      <h1>{error.message}</h1>
+      <a href="/">"Back to the league"</a>
+    }
+  </main>
 }
 
 view Doorstep() {

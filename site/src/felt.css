@@ -33,7 +33,8 @@
 .amount { display: flex; flex-wrap: wrap; gap: 0 .35rem; align-items: end; justify-content: center; color: var(--brass); font-size: 1.2rem; font-weight: 700; line-height: 1.2 }
 .mine { border-color: var(--cream) }
 .starred { border-color: var(--brass); box-shadow: 0 0 1.25rem #f0c45c77 }
-.out { border-color: #4a4a47; background: #2c2d2b; color: #b9b8b2; filter: grayscale(1) }
+.out { border-color: #4a4a47; background: #2c2d2b; color: #b9b8b2 }
+.out > :global(.avatar) { background: #4a4a47; color: inherit }
 .out .amount { color: inherit; font-size: 1rem; font-weight: 500 }
 .ribbon {
   position: absolute; top: -.7rem; padding: .05rem .45rem; border-radius: .25rem; background: var(--brass); color: var(--deep-green);

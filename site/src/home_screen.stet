@@ -26,9 +26,9 @@ view HomeScreen() at "/" in Shell {
       <section>
         <h2>"Coming up"</h2>
         if @calendar.planned.is_empty() { <p class="empty">"No night is planned yet."</p> }
-        <ul class="stack">
+        <div class="stack">
           for listing in @calendar.planned { <PlannedCard listing={listing} my_id={@me.id}/> }
-        </ul>
+        </div>
       </section>
       <section>
         <h2>"Results"</h2>

@@ -27,7 +27,7 @@ pub view LiveCard(listing: Listing) {
 pub view PlannedCard(listing: Listing, my_id: Str) {
   live details = listing.details
 
-  <li class="card planned">
+  <article class="card planned">
     <DateCard date={@details.date}/>
     <div class="about">
       <h3><a href="/nights/{listing.id}">{@details.place}</a></h3>
@@ -43,7 +43,7 @@ pub view PlannedCard(listing: Listing, my_id: Str) {
       <span class="muted">"{listing.players.size} seated"</span>
       <SeatButton night_id={listing.id} my_id={my_id} has_seat={listing.has_my_seat}/>
     </div>
-  </li>
+  </article>
 }
 
 pub view SeatButton(night_id: Str, my_id: Str, has_seat: Bool) {

@@ -7,3 +7,4 @@
 .rulings { padding-top: .6rem; border-top: 1px solid #8884 }
 .rulings p { width: 100% }
 .rulings button { flex: 1 }
+.report > *, .rulings p { margin: 0 }
