@@ -39,6 +39,15 @@ pub fn Viewer.nights_of_season(self, db: State, season: Int) -> List<Night> {
   ids.map(id => @night(db, id)).sorted_by(night => (night.date, night.starts))
 }
 
+pub fn Viewer.nights_played_by(self, db: State, player_id: Str) -> List<Night> {
+  var played = List<Night>()
+  for season in 1..=db.season {
+    played += @nights_of_season(db, season).filter(night => night.game.players.has(player_id))
+  }
+
+  played
+}
+
 // ## Hosting
 
 pub fn Viewer.check_may_plan(self) {

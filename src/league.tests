@@ -79,10 +79,10 @@ pub fn Evening.tab_of(self, person: Friend) -> BrowserTab {
 }
 
 // Each row of the screen's table, as in "Bo | 38 | 19".
-pub fn table_rows(tab: BrowserTab) -> List<Text> {
+pub fn table_rows(tab: BrowserTab, within: Str = "main") -> List<Text> {
   List.filled_by(
-    tab.count(css("tbody tr")),
-    row => tab.texts(css("tbody tr:nth-child({row + 1}) > *")).join(" | "),
+    tab.count(css("{within} tbody tr")),
+    row => tab.texts(css("{within} tbody tr:nth-child({row + 1}) > *")).join(" | "),
   )
 }
 

@@ -8,6 +8,7 @@ import ./hosting
 import ./knockouts
 import ./people
 import ./planning
+import ./profiles
 import ./reset
 import ./rulings
 import ./schedule
@@ -30,6 +31,7 @@ pub fn add(edit router: backend.Router) {
   knockouts.add_routes(edit router)
   people.add_routes(edit router)
   planning.add_routes(edit router)
+  profiles.add_routes(edit router)
   reset.add_routes(edit router)
   rulings.add_routes(edit router)
   schedule.add_routes(edit router)

@@ -8,6 +8,7 @@ import ./account_screen
 import ./home_screen
 import ./night_screen
 import ./people_screen
+import ./player_screen
 import ./reset_screens
 import ./sign_in { SignInForm }
 import ./standings_screen
