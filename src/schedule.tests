@@ -1,6 +1,6 @@
 import test_tabs { css }
 import server/scenarios { becomes_true }
-import ./league { details, friend }
+import ./league { details, friend, two_evenings }
 import ./main { play }
 
 with scenarios, test_tabs
@@ -51,5 +51,18 @@ test "the soonest night is listed first" {
     }
 
     expect hal.open_tab("/").texts(css(".planned h3")) == ["2027-03-05", "2027-04-02", "9999-12-31"]
+  })
+}
+
+test "the calendar shows the night in play, and what the reader banked on each closed one" {
+  play(() => {
+    evening = two_evenings()
+    tab = evening.bo.client.open_tab("/")
+    expect tab.is_visible("3 of 4 still in · hosted by Hal")
+
+    evening.close()
+    expect becomes_true(5s, () => not tab.is_visible("Playing now"))
+    expect tab.texts(css(".results small")) == ["Called early · 4 players", "Cy won · 4 players"]
+    expect tab.texts(css(".results .badge")) == ["You banked 200", "You banked 12"]
   })
 }

@@ -65,3 +65,16 @@ test "a season is only ended by an admin, once, after its nights are closed" {
     }
   })
 }
+
+test "the podium and the race show those who have points" {
+  play(() => {
+    tab = two_evenings().ann.client.open_tab("/standings")
+    expect tab.texts(css(".podium .name")) == ["Cy", "Bo"]
+      and tab.texts(css(".podium b")) == ["88", "62"]
+    expect tab.texts(css(".legend .line-1")) == ["Bo"]
+    expect tab.attribute(css("polyline.line-0"), "points") == "0,1000 500,0 1000,0"
+
+    // Bo has 12 points and then 62, where the top is Cy's 88.
+    expect tab.attribute(css("polyline.line-1"), "points") == "0,1000 500,864 1000,296"
+  })
+}

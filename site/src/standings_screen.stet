@@ -4,6 +4,7 @@ import extra/data_table { column }
 import widgets/dialog
 import ../../src/seasons { Season, Standing }
 import ./layout { Shell }
+import ./leaders { Podium, Race }
 import ./night_cards { ResultList }
 
 view StandingsScreen(season: Int? = none) at "/standings" in Shell {
@@ -23,7 +24,11 @@ view StandingsScreen(season: Int? = none) at "/standings" in Shell {
     if @shown.standings.is_empty() {
       <p class="empty">"Nobody has played yet this season."</p>
     } else {
-      <StandingsTable standings={@shown.standings}/>
+      <Podium season={@shown}/>
+      <div class="columns">
+        <section><h2>"Standings"</h2><StandingsTable standings={@shown.standings}/></section>
+        <section><Race season={@shown}/></section>
+      </div>
     }
     if @shown.number < @shown.latest {
       <section><h2>"Results"</h2><ResultList results={@shown.nights.reversed()}/></section>
