@@ -39,3 +39,4 @@
 - A host who loses that role stops running their nights, until an admin takes them over.
 - A night counts for the season in which play starts, and its points count as soon as they're banked. Players with the same total share a rank.
 - A season can only be ended once it has had a night, and while none is in play. That can't be undone.
+- Names have up to 30 characters, and no two players share one. A newcomer whose name is taken has to change it before they're let in.

@@ -1,6 +1,7 @@
 // Joining, signing in, and a user's own account.
-import calls
-import server/backend { Password, Session, User }
+import calls { Edit }
+import unicode
+import server/backend { Password, Session, Tx, User }
 import ../share/joining { anyone_may_join }
 import ./account_mail
 import ./roles { Role }
@@ -10,17 +11,38 @@ pub type UserName = state.UserName
 
 pub fn name_of(db: State, user_id: Str) -> UserName { db.names.get(user_id) else "Someone" }
 
-pub data Me { id: Text, name: UserName, is_let_in: Bool, is_host: Bool, is_admin: Bool }
+pub data Me { id: Text, name: UserName, is_host: Bool, is_admin: Bool }
 
 // This is all that a newcomer may see.
 export query me(user: User, db: State) -> Me {
   Me {
     id: user.id,
     name: name_of(db, user.id),
-    is_let_in: user.role >= Role.player.rank(),
     is_host: user.role >= Role.host.rank(),
     is_admin: user.role >= Role.admin.rank(),
   }
+}
+
+// Players pick their victor by name, so no two in the league may share one.
+pub fn check_name_is_free(db: State, tx: Tx, user_id: Str, name: Str) {
+  others = tx.members.list().items.filter(it => it.id != user_id and it.role >= Role.player.rank())
+  if others.any(other => unicode.name_key(name_of(db, other.id)) == unicode.name_key(name)) {
+    fail calls.invalid("The league already has a player called {name}. Two can't share a name.")
+  }
+}
+
+export mutation rename(
+  user: User,
+  edit db: State,
+  edit tx: Tx,
+  change: Edit<UserName>,
+) -> UserName {
+  name = change.over(name_of(db, user.id))
+
+  // A newcomer's name is checked when they're let in, since a refusal would tell them who plays.
+  if user.role >= Role.player.rank() { check_name_is_free(db, tx, user.id, name) }
+  db.names.put(user.id, name)
+  name
 }
 
 // The page calls this twice: the first call mails a code, and the second brings it. Without that, a

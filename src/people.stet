@@ -65,6 +65,7 @@ Invitation is backend.Change {
     if @role is not :player { roles.check_at_least(staff.role, :admin) }
     member = password_reset.invite(edit tx, @email, members.as_staff(staff), database)
     members.set_role(edit tx, member.id, @role.rank(), members.as_staff(staff), database)
+    account.check_name_is_free(db, tx, member.id, @name)
     db.names.put(member.id, @name)
   }
 }
@@ -75,17 +76,27 @@ export mutation withdraw(staff: Staff, edit _db: State, edit tx: Tx, id: Text) {
   members.withdraw_invitation(edit tx, id, members.as_staff(staff), database)
 }
 
-export mutation let_in(staff: Staff, edit _db: State, edit tx: Tx, id: Text) {
-  member = tx.members.get(id) else fail calls.not_found("That account no longer exists.")
-
+export mutation let_in(staff: Staff, edit db: State, edit tx: Tx, id: Text) {
   // Another host may have got there first.
-  if member.role >= Role.player.rank() { return }
-  members.set_role(edit tx, id, Role.player.rank(), members.as_staff(staff), database)
+  if is_newcomer(tx, id) { give_role(staff, db, edit tx, id, :player) }
 }
 
-export mutation set_role(staff: Staff, edit _db: State, edit tx: Tx, id: Text, role: Role) {
+export mutation set_role(staff: Staff, edit db: State, edit tx: Tx, id: Text, role: Role) {
   roles.check_at_least(staff.role, :admin)
+  give_role(staff, db, edit tx, id, role)
+}
+
+fn give_role(staff: Staff, db: State, edit tx: Tx, id: Str, role: Role) {
+  if is_newcomer(tx, id) {
+    account.check_name_is_free(db, tx, id, account.name_of(db, id))
+  }
+
   members.set_role(edit tx, id, role.rank(), members.as_staff(staff), database)
+}
+
+fn is_newcomer(tx: Tx, id: Str) -> Bool {
+  member = tx.members.get(id) else fail calls.not_found("That account no longer exists.")
+  member.role < Role.player.rank()
 }
 
 // For someone who has left. They're signed out and can't sign in, and their rows stay.

@@ -1,3 +1,4 @@
+import calls { Edit }
 import test_tabs { open_tab }
 import server/scenarios { TestClient, anonymous, becomes_true, checkpoint }
 import ./account { joined, mailed_code, signed_in }
@@ -77,5 +78,24 @@ test "a newcomer sees nothing until a host lets them in" with scenarios, test_ta
 
     ann.open_tab("/people").click("Let cy in")
     expect becomes_true(15s, () => tab.is_visible("No night is planned yet."))
+  })
+}
+
+test "no two players share a name" with scenarios, test_tabs {
+  play(() => {
+    (admin, _, bo) = (signed_in("admin"), invited("ann"), joined("bo"))
+    refusal = "The league already has a player called ANN. Two can't share a name."
+    expect admin.send(Server.people.invite("ANN", "x@example.com", :player)) fails e
+      and e.message == refusal
+    _ = bo.send(Server.account.rename(Edit.of("bo", "ANN")))
+    expect admin.send(Server.people.let_in(id_of(admin, "bo"))) fails e and e.message == refusal
+
+    tab = admin.open_tab("/account")
+    tab.type("Your name at the table", "ANN")
+    tab.click("Save name")
+    expect tab.is_visible(refusal)
+    tab.type("Your name at the table", "Sam")
+    tab.click("Save name")
+    expect admin.send(Server.account.me()).name == "Sam"
   })
 }

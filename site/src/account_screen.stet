@@ -1,13 +1,35 @@
 // A user's own account.
-import ../../src/account
+import editing { Draft }
+import widgets/toasts
+import ../../src/account { Me }
 import ./layout { Field, Shell }
 
 view AccountScreen() at "/account" in Shell {
+  live me = await Server.account.me()
+
   <title>"Your account"</title>
   <main class="flow narrow">
     <h1>"Your account"</h1>
+    <NameForm me={@me}/>
     <PasswordForm/>
   </main>
+}
+
+view NameForm(me: Me) {
+  var draft = Draft.of(me.name)
+
+  <form
+    class="card"
+    edits={edit @draft}
+    key={me.id}
+    on.submit={
+      await Server.account.rename(form)
+      toasts.show("Your name has been saved.", kind: :success)
+    }
+  >
+    <Field label="Your name at the table" value={edit @draft} required autocomplete="nickname"/>
+    <button class="primary">"Save name"</button>
+  </form>
 }
 
 view PasswordForm() {
