@@ -32,7 +32,9 @@ h2 { font-family: var(--font-heading); font-size: 1.4rem }
 /* These are pressed by someone who is holding cards in their other hand. */
 .night .stack > button { width: 100%; min-height: 2.6rem }
 
-.sign-in { width: 100%; max-width: 24rem; margin-inline: auto }
+.sign-in { width: 100%; max-width: 24rem; margin: 6vh auto 0 }
+.sign-in button { width: 100% }
+body:has(.sign-in):not(:has(.shell)) { min-height: 100dvh; background: var(--felt) }
 .signed-out { visibility: hidden }
 .sign-in-again { width: 26rem; border: 0; background: none; box-shadow: none }
 .sign-in-again[open] { display: grid; gap: 1rem }

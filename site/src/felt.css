@@ -19,6 +19,7 @@
 .side-3 { grid-area: near; flex-direction: row-reverse }
 
 .middle { grid-area: middle; display: grid; gap: .2rem; place-content: center; justify-items: center; text-align: center }
+.middle p { margin: 0 }
 .middle b { font-family: var(--font-heading); font-size: 3rem; line-height: 1 }
 .middle .eyebrow { color: var(--brass) }
 .trophy { width: 2.5rem; height: 2.5rem; color: var(--brass) }

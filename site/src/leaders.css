@@ -10,7 +10,7 @@
 .podium b { font-family: var(--font-heading); font-size: clamp(1.2rem, 5vw, 1.9rem); line-height: 1 }
 .name { max-width: 100%; overflow: hidden; font-weight: 600; text-overflow: ellipsis; white-space: nowrap }
 
-.race { display: grid; grid-template: 15rem auto / auto 1fr; gap: .4rem .5rem; font-size: .8rem }
+.race { display: grid; grid-template: 15rem auto / auto 1fr; gap: .4rem .5rem; padding-top: 1rem; font-size: .8rem }
 .race svg { width: 100%; height: 100%; overflow: visible; border-block: 1px solid var(--border) }
 .race polyline { fill: none; stroke: var(--line); stroke-width: 3; stroke-linejoin: round; stroke-linecap: round; vector-effect: non-scaling-stroke }
 .scale { display: grid; align-content: space-between; margin-block: -.55rem; text-align: end }
@@ -18,6 +18,6 @@
 .legend span::before { content: "● "; color: var(--line) }
 .line-0 { --line: var(--chart-1) }
 .line-1 { --line: var(--chart-2) }
-.line-2 { --line: var(--chart-3) }
+.line-2 { --line: light-dark(#d6408b, #f48fc0) }
 .line-3 { --line: var(--chart-4) }
 .line-4 { --line: var(--chart-5) }

@@ -13,7 +13,7 @@
 
 .planned { display: grid; grid-template-columns: auto 1fr; gap: 1rem; align-content: space-between }
 .about { display: grid; gap: .15rem; overflow-wrap: anywhere }
-.about p { margin: 0 }
+.about > * { margin: 0 }
 .about h3 { font-size: 1.2rem }
 .guests { grid-column: 1 / -1 }
 .guests button { margin-inline-start: auto }

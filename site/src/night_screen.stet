@@ -38,7 +38,6 @@ view NightScreen(id: Text) at "/nights/{id}" in Shell {
       </div>
       <aside class="stack">
         if @night.phase is :seating { <HouseRules stake={@details.stake}/> }
-        if @night.phase is :playing and @night.is_mine_to_run { <HostPanel board={@night}/> }
         if not @lines.is_empty() { <StoryList night_id={id} lines={@lines}/> }
       </aside>
     </div>
@@ -55,6 +54,7 @@ view Moves(night: Board, my_id: Str) {
     :playing => {
       for report in night.reports { <ReportCard board={night} report={report}/> }
       if @mine is some(seat) { <MySeat board={night} seat={seat}/> }
+      if night.is_mine_to_run { <HostPanel board={night}/> }
     }
     :closed => {}
   }

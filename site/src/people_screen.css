@@ -1,0 +1,1 @@
+li { align-items: center }
