@@ -2,7 +2,7 @@
 // are worked out from that, so there's no saved total that could drift. It doesn't know who is
 // asking, which is for access.stet.
 import server/store
-import ./pot { are_distinct, Pot, Stake }
+import ./pot { are_distinct, Pot, Purse, Stake }
 
 pub type Phase = seating | playing | closed
 
@@ -70,15 +70,16 @@ pub fn Game.winner(self) -> Text? {
   if @phase is :closed and @survivors() is [last] { last } else { none }
 }
 
-pub fn Game.pot(self) -> Pot {
+// Everyone's points before the close, which is when the last player banks their own bounty.
+fn Game.pot_in_play(self) -> Pot {
   claim result.total == @stake * @players.size
+  claim if @knockouts.is_empty() {
+    every player in @players { result.purse(player) == Purse { bounty: @stake } }
+  }
 
   // Every point is with a player, and none is left on the head of someone who is out.
   claim every player, _ in result.purses { @players.has(player) }
   claim every knockout in @knockouts { result.purse(knockout.victim).bounty == 0 }
-  claim if @phase is :closed {
-    every player in @players { result.purse(player).bounty == 0 }
-  }
 
   var points = Pot(@players, @stake)
   for done, knockout in @knockouts {
@@ -87,6 +88,23 @@ pub fn Game.pot(self) -> Pot {
     points.knock_out(knockout.victim, knockout.victor)
   }
 
+  points
+}
+
+pub fn Game.pot(self) -> Pot {
+  spec in_play = @pot_in_play()
+  claim result.total == @stake * @players.size
+  claim if @phase is :closed {
+    every player in @players {
+      result.purse(player).bounty == 0
+        and result.purse(player).banked
+          == in_play.purse(player).banked + in_play.purse(player).bounty
+    }
+  } else {
+    identical(result, in_play)
+  }
+
+  var points = @pot_in_play()
   if @phase is :closed {
     for player in @players { points.bank_own(player) }
   }
@@ -142,6 +160,14 @@ pub fn Game.reopen_seats(edit self) {
 // ## During play
 
 pub fn Game.knock_out(edit self, knockout: Knockout) {
+  // The type's claims would hold if every knockout were refused, so this says when one counts.
+  claim succeeds
+    == (old @phase == :playing
+      and old @is_in(knockout.victim)
+      and old @is_in(knockout.victor)
+      and knockout.victim != knockout.victor)
+  claim if succeeds { @knockouts == old @knockouts + [knockout] } else { identical(self, old self) }
+
   @check_could_happen(knockout)
   @knockouts.push(knockout)
 }
