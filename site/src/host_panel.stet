@@ -17,6 +17,7 @@ pub view HostPanel(board: Board) {
     }
     if board.reports.is_empty() {
       if @survivors.size == board.seats.size {
+        // allow(unchecked-edit): Reopening loses nothing, and a report would stop it.
         <button on.click={await Server.hosting.reopen_seats(Seen.of(board.version))}>
           "Reopen the seats"
         </button>
@@ -59,6 +60,7 @@ view CloseButton(board: Board, survivors: List<Seat>) {
   <button
     class={if survivors.size == 1 { "primary" } else { "ghost" }}
     on.click={
+      // allow(unchecked-edit): The question spells out what this very version pays.
       seen = Seen.of(board.version)
       detail = "{payout(survivors)} After that, the night can't be changed."
       if await dialog.confirm("{@label}?", detail: detail, accept: "Bank it", decline: "Not yet") {
@@ -82,6 +84,7 @@ pub view TakeOverButton(board: Board) {
   <button
     class="ghost"
     on.click={
+      // allow(unchecked-edit): The question names this very version's host.
       seen = Seen.of(board.version)
       if await dialog.confirm("Host this night in place of {board.host}?", accept: "Take over") {
         await Server.hosting.take_over(seen)

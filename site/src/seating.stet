@@ -22,6 +22,7 @@ pub view SeatingPanel(board: Board) {
     <button
       class="primary"
       disabled={board.seats.size < 2}
+      // allow(unchecked-edit): The seats are meant to fill up while the host watches.
       on.click={await Server.hosting.start(Seen.of(board.version))}
     >
       "Shuffle up and deal"
@@ -56,6 +57,7 @@ view CancelButton(board: Board) {
   <button
     class="ghost small end"
     on.click={
+      // allow(unchecked-edit): Any change while the question is open is refused.
       seen = Seen.of(board.version)
       if await dialog.confirm(
         "Take this night off the calendar?",
