@@ -1,15 +1,17 @@
 import calls { Edit, Seen }
 import server/access_test { Customer }
+import server/request_search
 import server/scenarios { TestClient, anonymous }
 import server/two_worlds
 import ./account { joined, signed_in }
 import ./board { Version }
 import ./hosting
 import ./knockouts
-import ./league { details, friend, Friend, reported }
+import ./league { details, evening_in_play, friend, Friend, reported }
 import ./main { play }
 import ./people { id_of, invited }
 import ./rulings
+import ./seasons
 import ./planning
 
 // This finds each export by itself, and tries it as each kind of person. The league's players share
@@ -31,7 +33,35 @@ test "only hosts can tell what a player's email address is" with scenarios {
       () => admin.post_call(Server.people.invite("Ann", "ann@example.com", :player)),
       () => admin.post_call(Server.people.invite("Ann", "amy@example.com", :player)),
     )
+    for outsider in [bo, anonymous()] { try_hosting(outsider) }
   })
+}
+
+test "a newcomer can't tell who has knocked out whom" with scenarios {
+  set_time_limit(5m)
+  two_worlds.run(play, worlds => {
+    (evening, newcomer) = (evening_in_play(), joined("mal"))
+    hal = evening.hal.client
+    _ = worlds.secretly_either(
+      owner: hal,
+      outsiders: [newcomer, anonymous()],
+      () => hal.post_call(Server.rulings.record(evening.id, evening.ann.id, evening.bo.id)),
+      () => hal.post_call(Server.rulings.record(evening.id, evening.bo.id, evening.ann.id)),
+    )
+    for outsider in [newcomer, anonymous()] { try_hosting(outsider) }
+  })
+}
+
+// two_worlds can't make up arguments for these, so the scenes send them.
+fn try_hosting(outsider: TestClient) {
+  _ = outsider.post_call(Server.planning.plan(details()))
+  _ = outsider.post_call(Server.planning.update("any", Edit.of(details(), details())))
+  _ = outsider.post_call(Server.seasons.end(1))
+}
+
+test "no request breaks a rule or gets a 500" (seed: request_search.Seed) with scenarios {
+  set_time_limit(20m)
+  request_search.run(play, seed, set_up_users)
 }
 
 // List what a lower role may use after `except`, so that a route that's added later is refused too.
