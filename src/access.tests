@@ -48,7 +48,22 @@ test "a newcomer can't tell who has knocked out whom" with scenarios {
       () => hal.post_call(Server.rulings.record(evening.id, evening.ann.id, evening.bo.id)),
       () => hal.post_call(Server.rulings.record(evening.id, evening.bo.id, evening.ann.id)),
     )
-    for outsider in [newcomer, anonymous()] { try_hosting(outsider) }
+    (id, seen, report_id) = (evening.id, evening.seen(), evening.report(evening.cy, evening.hal))
+    attempts = [
+      Server.hosting.reopen_seats(seen),
+      Server.hosting.close(seen),
+      Server.knockouts.take_back(id, report_id),
+      Server.knockouts.confirm(id, report_id),
+      Server.knockouts.dispute(id, report_id),
+      Server.rulings.settle(id, report_id, evening.ann.id),
+      Server.rulings.dismiss(id, report_id),
+      Server.rulings.undo(id, report_id),
+    ]
+
+    for outsider in [newcomer, anonymous()] {
+      try_hosting(outsider)
+      for attempt in attempts { _ = outsider.post_call(attempt) }
+    }
   })
 }
 

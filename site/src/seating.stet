@@ -22,8 +22,10 @@ pub view SeatingPanel(board: Board) {
     <button
       class="primary"
       disabled={board.seats.size < 2}
-      // allow(unchecked-edit): The seats are meant to fill up while the host watches.
-      on.click={await Server.hosting.start(Seen.of(board.version))}
+      on.click={
+        // allow(unchecked-edit): The seats are meant to fill up while the host watches.
+        await Server.hosting.start(Seen.of(board.version))
+      }
     >
       "Shuffle up and deal"
     </button>
