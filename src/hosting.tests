@@ -131,5 +131,11 @@ test "an admin takes a night over on the page, and reopens its seats" with test_
     tab.click("Take over")
     tab.click("Reopen the seats")
     expect evening.board().host == "Admin" and evening.board().phase is :seating
+
+    // It's back on the calendar, and out of the season.
+    tab.click("Nights")
+    expect tab.is_visible("4 seated")
+    tab.click("Standings")
+    expect tab.is_visible("Nobody has played yet this season.")
   })
 }

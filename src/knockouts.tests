@@ -116,6 +116,7 @@ test "a player disputes a report, and its victim takes it back" with test_tabs {
     evening = evening_in_play()
     _ = evening.report(evening.ann, evening.bo)
     evening.tab_of(evening.bo).click("It wasn't me who knocked out Ann")
+    expect evening.bo.client.open_tab("/").is_visible("Playing now")
     ann = evening.tab_of(evening.ann)
     expect ann.is_visible("Disputed · the host decides")
     ann.click("Take it back")
@@ -158,5 +159,17 @@ test "a confirmation counts once, whatever the network does" with test_tabs {
     wait(45s)
     expect tab.texts(css(".purse dd")) == ["38", "12"]
     expect not tab.has_text(css("body"), "already been settled")
+  })
+}
+
+test "a player can report until they're the last one in" with test_tabs {
+  play(() => {
+    evening = evening_in_play()
+    for victim in [evening.ann, evening.cy] { evening.knock_out(victim, evening.bo) }
+    tab = evening.tab_of(evening.bo)
+    expect tab.is_visible("I've been knocked out")
+    evening.knock_out(evening.hal, evening.bo)
+    expect becomes_true(5s, () => tab.has_text(css("main"), "You're the last one standing!"))
+    expect not tab.is_visible("I've been knocked out")
   })
 }

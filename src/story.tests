@@ -41,3 +41,17 @@ test "the story keeps every dispute, ruling and undo, with who made it" with sce
     ]
   })
 }
+
+test "the story tells of a report that's thrown out, and of the winner" with scenarios, test_tabs {
+  play(() => {
+    evening = evening_in_play()
+    evening.hal.client.send(
+      Server.rulings.dismiss(evening.id, evening.report(evening.bo, evening.cy))
+    )
+    for victim in [evening.ann, evening.cy, evening.hal] { evening.knock_out(victim, evening.bo) }
+    evening.close()
+    tab = evening.tab_of(evening.ann)
+    expect tab.is_visible("Hal threw out a report")
+      and tab.is_visible("Bo won, and banked their own bounty.")
+  })
+}
