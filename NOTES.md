@@ -2,7 +2,7 @@
 
 ## Open questions
 - **What if the evening ends with several players still in?** The brief only speaks of a last player. The host may call the night early: everyone still in banks their own bounty, and nobody is its winner.
-- **May someone join late?** That would change what the evening started with, so no. Until the first knockout is reported, the host can reopen the seats and start again.
+- **May someone join late?** That would change what the evening started with, so no. While there's no knockout and no open report, the host can reopen the seats and start again.
 - **May a host settle a dispute that they're part of?** Yes, since the host of a home game plays too. Every ruling is shown to the league with the host's name on it.
 
 ## Rules that always hold
@@ -18,7 +18,7 @@
 - Every player starts the evening with the same bounty.
 - A knockout banks half of the bounty for the victor, and puts the rest on their head. An odd point goes on their head.
 - Bounties and banked points always add up to what the evening started with.
-- The last player banks their own bounty.
+- The last player banks their own bounty, when the host closes the night.
 - A season total is what that player has banked on the season's nights.
 
 ### Knockouts
@@ -27,7 +27,7 @@
 - A knockout only counts once the player who is named confirms it, or the host rules on it.
 - While a night is in play, its players and its starting bounty don't change.
 - A closed night never changes.
-- Nothing is ever taken out of a night's story.
+- Nothing is taken out of a night's story, unless the whole night is canceled. That's only possible while its seats are open.
 
 ## Other rules
 - A player has one open report at a time, and can take it back until it counts. Reports can't go round in a circle.
