@@ -72,64 +72,59 @@ pub State is saved_state.Stored {
     by_a_player = nights.all_changes(before.nights, (_, _, _) => rank >= Role.player.rank())
     tx.guard_rule("only the league's players change a night", by_a_player)
 
-    has_right_host = nights.all_changes(before.nights, (_, old_row, new_row) => {
-      stored = new_row else return true
-      night = stored.read(reader) else return false
-      if old_row?.read(reader) is some(was) {
-        night.host_id == was.host_id or rank >= Role.admin.rank()
-      } else {
-        night.host_id == actor and rank >= Role.host.rank() and night_changes.is_fresh(night)
-      }
-    })
-
-    tx.guard_rule("only a host plans a night, and only an admin takes it over", has_right_host)
-
-    keeps_results = nights.all_changes(before.nights, (_, old_row, new_row) => {
-      match old_row?.read(reader)?.game.phase {
-        some(:closed) => new_row == old_row
-        some(:playing) => new_row is not none
-        some(:seating) | none => true
-      }
-    })
-
-    tx.guard_rule("a night in play isn't removed, and a closed one never changes", keeps_results)
-
-    tx.guard_rule(
-      "while a night is in play, its players and its starting bounty don't change",
-      all_edits(before, after, reader, night_changes.keeps_the_field),
-    )
-    tx.guard_rule(
-      "nothing is taken out of a night's story",
-      all_edits(before, after, reader, night_changes.keeps_the_story),
-    )
-    tx.guard_rule(
-      "nobody reports a knockout in someone else's name",
-      all_edits(
-        before,
-        after,
-        reader,
-        (was, now) => night_changes.reports_only_for(actor, was, now),
-      ),
-    )
-    tx.guard_rule(
-      "a knockout only counts once its victor confirms it, or the host rules on it",
-      all_edits(
-        before,
-        after,
-        reader,
-        (was, now) => night_changes.counts_only_what_is_agreed(actor, was, now),
-      ),
-    )
-    tx.guard_rule(
-      "only its host runs a night",
-      all_edits(
-        before,
-        after,
-        reader,
-        (was, now) => night_changes.leaves_the_running_to_the_host(actor, was, now),
-      ),
-    )
+    guard_life_of_nights(before, after, reader, edit tx)
+    guard_edits_to_nights(before, after, reader, edit tx)
   }
+}
+
+fn guard_life_of_nights(before: State, after: State, reader: Reader, edit tx: saved_state.Tx) {
+  has_right_host = after.nights.all_changes(before.nights, (_, old_row, new_row) => {
+    stored = new_row else return true
+    night = stored.read(reader) else return false
+    if old_row?.read(reader) is some(was) {
+      night.host_id == was.host_id or tx.role >= Role.admin.rank()
+    } else {
+      night.host_id == tx.user_id and tx.role >= Role.host.rank() and night_changes.is_fresh(night)
+    }
+  })
+
+  tx.guard_rule("only a host plans a night, and only an admin takes it over", has_right_host)
+
+  keeps_results = after.nights.all_changes(before.nights, (_, old_row, new_row) => {
+    match old_row?.read(reader)?.game.phase {
+      some(:closed) => new_row == old_row
+      some(:playing) => new_row is not none
+      some(:seating) | none => true
+    }
+  })
+
+  tx.guard_rule("a night in play isn't removed, and a closed one never changes", keeps_results)
+}
+
+fn guard_edits_to_nights(before: State, after: State, reader: Reader, edit tx: saved_state.Tx) {
+  same_field = all_edits(before, after, reader, night_changes.keeps_the_field)
+  tx.guard_rule("the players and the starting bounty don't change during play", same_field)
+
+  whole_story = all_edits(before, after, reader, night_changes.keeps_the_story)
+  tx.guard_rule("nothing is taken out of a night's story", whole_story)
+
+  own_reports = all_edits(before, after, reader, (was, now) => {
+    night_changes.reports_only_for(tx.user_id, was, now)
+  })
+
+  tx.guard_rule("nobody reports a knockout in someone else's name", own_reports)
+
+  is_agreed = all_edits(before, after, reader, (was, now) => {
+    night_changes.counts_only_what_is_agreed(tx.user_id, was, now)
+  })
+
+  tx.guard_rule("a knockout needs its victor's confirmation or the host's ruling", is_agreed)
+
+  run_by_host = all_edits(before, after, reader, (was, now) => {
+    night_changes.leaves_the_running_to_the_host(tx.user_id, was, now)
+  })
+
+  tx.guard_rule("only its host runs a night", run_by_host)
 }
 
 // Tests each night that a change has edited, as it was and as it is.
