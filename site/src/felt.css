@@ -30,6 +30,7 @@
   transition: background-color .4s, border-color .4s;
 }
 .crowded .plate { width: 5.25rem }
+.crowded .ribbon { padding-inline: .2rem; letter-spacing: 0 }
 .name { max-width: 100%; overflow: hidden; font-size: .85rem; font-weight: 600; text-overflow: ellipsis; white-space: nowrap }
 .amount { display: flex; flex-wrap: wrap; gap: 0 .35rem; align-items: end; justify-content: center; color: var(--brass); font-size: 1.2rem; font-weight: 700; line-height: 1.2 }
 .mine { border-color: var(--cream) }
