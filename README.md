@@ -24,7 +24,7 @@ It's also proved that a query or a mutation can only open a saved night as someo
 - Only its host runs a night. Only an admin takes one over, or ends a season.
 - The players and the bounty are fixed during play, a night's story only grows, and a closed night never changes.
 
-**Only tested:** that each button passes the right players to the game, the order in which reports are settled, undoing, season totals, unique names, who sees email addresses, and everything that the page shows. The tests compare whole evenings with a model that deals chips one at a time. They also cover old screens, races, lost replies, crashes and strangers who call the server.
+**Only tested:** that the right players get from each button to the pot, looking up one player's points there, the order in which reports are settled, undoing, season totals, unique names, who sees email addresses, and everything that the page shows. The tests compare whole evenings with a model that deals chips one at a time. They also cover old screens, races, lost replies, crashes and strangers who call the server.
 
 ## Reading the code
 
