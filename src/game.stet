@@ -70,11 +70,52 @@ pub fn Game.winner(self) -> Text? {
   if @phase is :closed and @survivors() is [last] { last } else { none }
 }
 
+// ## Points
+
+// What's on a seated player's head after these knockouts, as SPEC.md tells it. This and
+// `winnings_after` judge the Pot, so they mustn't use it.
+spec fn bounty_after(knockouts: [Knockout], stake: Int, player: Str) -> Int {
+  latest = knockouts.last() else return stake
+  earlier = knockouts[..knockouts.size - 1]
+  if player == latest.victim { return 0 }
+
+  held = bounty_after(earlier, stake, player)
+  if player != latest.victor { return held }
+  held + (bounty_after(earlier, stake, latest.victim) + 1) / 2
+}
+
+// What a player has banked from these knockouts.
+spec fn winnings_after(knockouts: [Knockout], stake: Int, player: Str) -> Int {
+  latest = knockouts.last() else return 0
+  earlier = knockouts[..knockouts.size - 1]
+  held = winnings_after(earlier, stake, player)
+  if player != latest.victor { return held }
+  held + bounty_after(earlier, stake, latest.victim) / 2
+}
+
+// A player's points, as claims speak of them. `pot` is proved to give these.
+pub spec fn Game.bounty_on(self, player: Str) -> Int {
+  if @phase is :closed or not @players.has(player) { return 0 }
+  bounty_after(@knockouts, @stake, player)
+}
+
+pub spec fn Game.banked_by(self, player: Str) -> Int {
+  if not @players.has(player) { return 0 }
+  own_bounty = if @phase is :closed { bounty_after(@knockouts, @stake, player) } else { 0 }
+  winnings_after(@knockouts, @stake, player) + own_bounty
+}
+
 // Everyone's points before the close, which is when the last player banks their own bounty.
 fn Game.pot_in_play(self) -> Pot {
   claim result.total == @stake * @players.size
   claim if @knockouts.is_empty() {
     every player in @players { result.purse(player) == Purse { bounty: @stake } }
+  }
+
+  // Each bounty goes to the player who won it.
+  claim every player in @players {
+    result.purse(player).bounty == bounty_after(@knockouts, @stake, player)
+      and result.purse(player).banked == winnings_after(@knockouts, @stake, player)
   }
 
   // Every point is with a player, and none is left on the head of someone who is out.
@@ -84,6 +125,10 @@ fn Game.pot_in_play(self) -> Pot {
   var points = Pot(@players, @stake)
   for done, knockout in @knockouts {
     invariant every i in 0..done { points.purse(@knockouts[i].victim).bounty == 0 }
+    invariant every player in @players {
+      points.purse(player).bounty == bounty_after(@knockouts[..done], @stake, player)
+        and points.purse(player).banked == winnings_after(@knockouts[..done], @stake, player)
+    }
 
     points.knock_out(knockout.victim, knockout.victor)
   }
@@ -104,13 +149,24 @@ pub fn Game.pot(self) -> Pot {
     identical(result, in_play)
   }
 
+  claim every player: Text {
+    result.purse(player).bounty == @bounty_on(player)
+      and result.purse(player).banked == @banked_by(player)
+  }
+
   var points = @pot_in_play()
   if @phase is :closed {
-    for player in @players { points.bank_own(player) }
+    for player in @players {
+      invariant every owner, _ in points.purses { @players.has(owner) }
+
+      points.bank_own(player)
+    }
   }
 
   points
 }
+
+// ## Checks
 
 pub fn Game.check_phase(self, phase: Phase) {
   if @phase != phase { fail Refusal.wrong_phase(@phase) }
@@ -167,6 +223,23 @@ pub fn Game.knock_out(edit self, knockout: Knockout) {
       and old @is_in(knockout.victor)
       and knockout.victim != knockout.victor)
   claim if succeeds { @knockouts == old @knockouts + [knockout] } else { identical(self, old self) }
+
+  // The victor gets the whole bounty, in two halves, and nobody else's points move.
+  spec victim = knockout.victim
+  spec victor = knockout.victor
+  claim if succeeds {
+    @banked_by(victor) == old @banked_by(victor) + old @bounty_on(victim) / 2
+      and @bounty_on(victor) == old @bounty_on(victor) + (old @bounty_on(victim) + 1) / 2
+      and @banked_by(victim) == old @banked_by(victim)
+      and @bounty_on(victim) == 0
+  }
+
+  claim every other: Text {
+    if other != victim and other != victor {
+      @bounty_on(other) == (old self).bounty_on(other)
+        and @banked_by(other) == (old self).banked_by(other)
+    }
+  }
 
   @check_could_happen(knockout)
   @knockouts.push(knockout)

@@ -31,7 +31,13 @@ pub fn Pot.new(players: [Text], stake: Stake) -> Pot {
 // What a victor banks of a bounty. It rounds down, so that an odd point stays in play.
 pub fn reward_for(bounty: Int) -> Int { bounty / 2 }
 
-pub fn Pot.purse(self, player: Str) -> Purse { @purses.get(player) else Purse { bounty: 0 } }
+pub fn Pot.purse(self, player: Str) -> Purse {
+  // The code and the other claims both call this, so only these would notice a mistake in it.
+  claim every owner, purse in @purses { owner != player or result == purse }
+  claim @purses.has(player) or (result.bounty == 0 and result.banked == 0)
+
+  @purses.get(player) else Purse { bounty: 0 }
+}
 
 pub fn Pot.knock_out(edit self, victim: Str, victor: Str) {
   require victim != victor
