@@ -17,6 +17,11 @@ pub type Game {
   claim are_distinct(@players)
   claim is_fair(@players, @knockouts)
   claim if @phase is :seating { @knockouts.is_empty() }
+  // What the evening started with is fixed during play, and a closed game never changes.
+  claim every method {
+    old @phase == :seating or (@players == old @players and @stake == old @stake)
+  }
+  claim every method { old @phase != :closed or identical(self, old self) }
 
 pub Game is store.Row
 
@@ -247,12 +252,35 @@ pub fn Game.knock_out(edit self, knockout: Knockout) {
 
 // Only the latest can be undone, since each bounty depends on the knockouts before it.
 pub fn Game.undo(edit self, knockout_id: Str) -> Knockout {
+  claim succeeds == (old @phase == :playing and (old @knockouts).last()?.id == knockout_id)
+  claim if succeeds { old @knockouts == @knockouts + [result] } else { identical(self, old self) }
+  claim identical(self, Game { ..old self, knockouts: @knockouts })
+
   @check_phase(:playing)
   if @knockouts.last()?.id != knockout_id { fail Refusal.not_the_latest }
   @knockouts.remove(@knockouts.size - 1)
 }
 
+// A knockout that has just counted can always be undone, which leaves no trace in the game.
+pub proof fn undo_puts_the_game_back(before: Game, knockout: Knockout) {
+  claim identical(counted_and_undone(before, knockout), some(before))
+}
+
+fn counted_and_undone(take game: Game, knockout: Knockout) -> Game? {
+  game.knock_out(knockout) catch _ { return game }
+  _ = game.undo(knockout.id) catch _ { return none }
+  game
+}
+
 pub fn Game.close(edit self) {
+  claim succeeds == (old @phase == :playing)
+  claim if succeeds {
+    every player: Text {
+      @banked_by(player) == (old self).banked_by(player) + (old self).bounty_on(player)
+        and @bounty_on(player) == 0
+    }
+  }
+
   @check_phase(:playing)
   @phase = :closed
 }
