@@ -71,6 +71,11 @@ export query show(user: User, db: State, id: Text) -> Board {
 }
 
 fn seats(db: State, viewer: Viewer, game: Game) -> List<Seat> {
+  claim result.map(seat => seat.id) == game.players
+  claim every seat in result {
+    seat.bounty == game.bounty_on(seat.id) and seat.banked == game.banked_by(seat.id)
+  }
+
   (points, wanted) = (game.pot(), most_wanted(game))
   game.players.map(id => Seat {
     id,
@@ -87,6 +92,8 @@ fn seats(db: State, viewer: Viewer, game: Game) -> List<Seat> {
 }
 
 fn open_reports(night: Night, table_seats: [Seat]) -> List<OpenReport> {
+  proved require every player in night.game.players { table_seats.any(seat => seat.id == player) }
+
   night.reports.map(report => OpenReport {
     id: report.knockout.id,
     victim: seat_of(table_seats, report.knockout.victim),
@@ -98,6 +105,10 @@ fn open_reports(night: Night, table_seats: [Seat]) -> List<OpenReport> {
 }
 
 fn seat_of(table_seats: [Seat], id: Str) -> Seat {
+  proved require table_seats.any(seat => seat.id == id)
+  claim never panics
+  claim result.id == id
+
   table_seats.first_where(seat => seat.id == id) else panic("a report only names seated players")
 }
 

@@ -1,6 +1,8 @@
 // One evening of the league: its game, the reports that don't count yet, and the story so far.
 import time
+import server/store
 import ./game { Game, Knockout, Refusal }
+import ./pot { Stake }
 
 // A form shows the message that follows each `where`.
 pub type Place = Text
@@ -26,21 +28,54 @@ pub data Stamp { actor: Text, at: Moment }
 
 pub data Entry { stamp: Stamp, event: Event }
 
-pub data Night {
+pub type Night {
+  pub readonly id: Text,
+  pub host_id: Text,
+  pub place: Place,
+  // The date and the time are those on the host's wall, so they have no time zone.
+  pub date: time.Date,
+  pub starts: time.TimeOfDay,
+  pub readonly game: Game,
+  pub season: Int? = none,  // set when play starts
+  pub readonly reports: List<Report> = [],
+  pub story: List<Entry> = [],
+  pub revision: Int = 0,  // goes up with each save
+}
+  // Every open report could still count: it names two players who are both still in.
+  claim @reports.is_empty() or @game.phase is :playing
+  claim every report in @reports {
+    @game.is_in(report.knockout.victim)
+      and @game.is_in(report.knockout.victor)
+      and report.knockout.victim != report.knockout.victor
+  }
+  // A player has one open report at most.
+  // allow(slow-guard): there are fewer reports than players at the table
+  claim every i in 0..@reports.size {
+    every j in 0..i { @reports[j].knockout.victim != @reports[i].knockout.victim }
+  }
+
+pub Night is store.Row
+
+pub fn Night.new(
   id: Text,
   host_id: Text,
   place: Place,
-  // The date and the time are those on the host's wall, so they have no time zone.
   date: time.Date,
   starts: time.TimeOfDay,
-  game: Game,
-  season: Int? = none,  // set when play starts
-  reports: List<Report> = [],
-  story: List<Entry> = [],
-  revision: Int = 0,  // goes up with each save
+  stake: Stake,
+) -> Night {
+  Night { id, host_id, place, date, starts, game: Game(stake) }
 }
 
 pub fn Night.note(edit self, stamp: Stamp, event: Event) { @story.push(Entry { stamp, event }) }
+
+// ## Before play
+
+pub fn Night.set_seated(edit self, player: Str, is_seated: Bool) {
+  @game.set_seated(player, is_seated)
+}
+
+pub fn Night.set_stake(edit self, stake: Stake) { @game.set_stake(stake) }
 
 // ## Starting and closing
 
@@ -128,8 +163,8 @@ fn Night.count(edit self, knockout: Knockout) -> Int {
   }
 
   bounty = @game.pot().purse(knockout.victim).bounty
-  @game.knock_out(knockout)
   @drop_report(knockout.victim)
+  @game.knock_out(knockout)
   bounty
 }
 

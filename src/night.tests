@@ -12,7 +12,7 @@ pub fn planned_night(players: List<Text>, stake: Int = 25) -> Night {
     game: Game(stake),
   }
 
-  for player in players { night.game.set_seated(player, true) }
+  for player in players { night.set_seated(player, true) }
   night
 }
 
@@ -21,6 +21,9 @@ pub fn night_in_play(players: List<Text>, stake: Int = 25) -> Night {
   night.start(by_host, 1)
   night
 }
+
+// Changes the game behind the night's back, as a faulty method could.
+pub fn tamper(edit night: Night, change: fn(edit Game) fails Refusal) { change(edit night.game) }
 
 test "a player's own knockout waits for the one that they made" {
   var night = night_in_play(["ann", "bo", "cy"])

@@ -5,7 +5,6 @@ import unicode
 import server/backend { Tx, User }
 import ./access { viewer_for }
 import ./account { name_of }
-import ./game { Game }
 import ./night { Night, Place }
 import ./pot { Stake }
 import ./saving { change_night }
@@ -31,8 +30,8 @@ export mutation plan(user: User, edit db: State, edit tx: Tx, details: Details) 
   check_not_past(date, tx.now)
 
   id = tx.new_id()
-  planned = Night { id, host_id: user.id, place, date, starts, game: Game(stake) }
-  change_night(edit db, planned, night => night.game.set_seated(user.id, true))
+  planned = Night(id, user.id, place, date, starts, stake)
+  change_night(edit db, planned, night => night.set_seated(user.id, true))
   id
 }
 
@@ -48,7 +47,7 @@ export mutation update(
   if details.date != saved.date { check_not_past(details.date, tx.now) }
 
   change_night(edit db, saved, night => {
-    night.game.set_stake(details.stake)
+    night.set_stake(details.stake)
     (night.place, night.date, night.starts) = (details.place, details.date, details.starts)
   })
 
@@ -79,5 +78,5 @@ export mutation set_seat(
     fail calls.invalid("That person isn't one of the league's players.")
   }
 
-  change_night(edit db, saved, night => night.game.set_seated(player_id, is_seated))
+  change_night(edit db, saved, night => night.set_seated(player_id, is_seated))
 }

@@ -1,7 +1,7 @@
 // These tests break each rule in `State.rules` on purpose. The mutations never do, so nothing else
 // would notice if a rule were weakened or removed.
 import ./game { out }
-import ./night { by_host, night_in_play, planned_night }
+import ./night { by_host, night_in_play, planned_night, tamper }
 
 fn with_night(night: Night?) -> State {
   var saved = State {}
@@ -60,9 +60,9 @@ test "only a host plans a night, and only an admin takes it over" {
 
 test "a player only changes their own seat, and a newcomer can't" {
   planned = planned_night(["bo"])
-  expect may_edit("ann", planned, role: :player, night => night.game.set_seated("ann", true))
-  expect not may_edit("ann", planned, role: :newcomer, night => night.game.set_seated("ann", true))
-  expect not may_edit("ann", planned, night => night.game.set_seated("bo", false))
+  expect may_edit("ann", planned, role: :player, night => night.set_seated("ann", true))
+  expect not may_edit("ann", planned, role: :newcomer, night => night.set_seated("ann", true))
+  expect not may_edit("ann", planned, night => night.set_seated("bo", false))
 }
 
 test "a night in play isn't removed, and a closed one never changes" {
@@ -106,7 +106,7 @@ test "only its host runs a night" {
   is_host = actor == "host"
   expect may_edit(actor, mid_game(), night => night.undo(by_host, "di")) == is_host
   expect may_edit(actor, mid_game(), night => night.drop_report("ann")) == is_host
-  expect may_edit(actor, mid_game(), night => night.game.close()) == is_host
-  expect may_edit(actor, planned_night([]), night => night.game.set_stake(5)) == is_host
+  expect may_edit(actor, mid_game(), night => tamper(edit night, game => game.close())) == is_host
+  expect may_edit(actor, planned_night([]), night => night.set_stake(5)) == is_host
   expect may_edit(actor, planned_night([]), night => { night.place = "Elsewhere" }) == is_host
 }
