@@ -182,6 +182,13 @@ fn Game.check_is_in(self, player: Str) {
   if @is_out(player) { fail Refusal.already_out(player) }
 }
 
+pub spec fn Game.allows(self, knockout: Knockout) -> Bool {
+  @phase == :playing
+    and @is_in(knockout.victim)
+    and @is_in(knockout.victor)
+    and knockout.victim != knockout.victor
+}
+
 pub fn Game.check_could_happen(self, knockout: Knockout) {
   @check_phase(:playing)
   @check_is_in(knockout.victim)
@@ -222,11 +229,7 @@ pub fn Game.reopen_seats(edit self) {
 
 pub fn Game.knock_out(edit self, knockout: Knockout) {
   // The type's claims would hold if every knockout were refused, so this says when one counts.
-  claim succeeds
-    == (old @phase == :playing
-      and old @is_in(knockout.victim)
-      and old @is_in(knockout.victor)
-      and knockout.victim != knockout.victor)
+  claim succeeds == old @allows(knockout)
   claim if succeeds { @knockouts == old @knockouts + [knockout] } else { identical(self, old self) }
 
   // The victor gets the whole bounty, in two halves, and nobody else's points move.

@@ -53,6 +53,10 @@ pub type Night {
   claim every i in 0..@reports.size {
     every j in 0..i { @reports[j].knockout.victim != @reports[i].knockout.victim }
   }
+  // Once play has started, only these change the game. So a report moves no points until it counts.
+  claim every method except [reopen_seats, confirm, rule, count, undo, close] {
+    old @game.phase == :seating or identical(@game, old @game)
+  }
 
 pub Night is store.Row
 
@@ -93,6 +97,11 @@ pub fn Night.reopen_seats(edit self, stamp: Stamp) {
 }
 
 pub fn Night.close(edit self, stamp: Stamp) {
+  claim succeeds == (old @game.phase == :playing and (old @reports).is_empty())
+  claim if succeeds {
+    @game.phase == :closed and @game.knockouts == old @game.knockouts
+  }
+
   if @reports.first() is some(open) { fail Refusal.settle_first(open.knockout.victim) }
   @game.close()
   @note(stamp, :closed)
@@ -108,7 +117,22 @@ pub fn Night.report_naming(self, victor: Str) -> Report? {
   @reports.first_where(it => it.knockout.victor == victor)
 }
 
+spec fn Night.has_reported(self, player: Str) -> Bool {
+  any report in @reports { report.knockout.victim == player }
+}
+
 pub fn Night.report(edit self, knockout: Knockout) {
+  // Only a victor who has a report of their own can be part of a circle.
+  claim if not old @has_reported(knockout.victor) {
+    succeeds == (old @game.allows(knockout) and not old @has_reported(knockout.victim))
+  }
+
+  claim if succeeds {
+    @reports == old @reports + [Report { knockout }]
+  } else {
+    identical(self, old self)
+  }
+
   @game.check_could_happen(knockout)
   if @report_by(knockout.victim) is not none { fail Refusal.already_reported(knockout.victim) }
   if @closes_circle(knockout) { fail Refusal.went_out_earlier(knockout.victor) }
@@ -118,8 +142,12 @@ pub fn Night.report(edit self, knockout: Knockout) {
 // If Ann says that Bo knocked her out, Bo can't say that she did it to him, even by way of others.
 // Each report in such a circle would wait for the one before it.
 fn Night.closes_circle(self, knockout: Knockout) -> Bool {
+  claim if result { @has_reported(knockout.victor) }
+
   var player = knockout.victor
   for _ in @reports {
+    invariant player == knockout.victor or @has_reported(knockout.victor)
+
     player = @report_by(player)?.knockout.victor else return false
     if player == knockout.victim { return true }
   }
@@ -144,12 +172,22 @@ pub fn Night.dismiss(edit self, stamp: Stamp, knockout: Knockout) {
 
 // ## Knockouts
 
+spec fn Night.can_count(self, knockout: Knockout) -> Bool {
+  @game.allows(knockout) and every report in @reports { report.knockout.victor != knockout.victim }
+}
+
 pub fn Night.confirm(edit self, stamp: Stamp, knockout: Knockout) {
+  claim succeeds == old @can_count(knockout)
+  claim if succeeds { @game.knockouts == old @game.knockouts + [knockout] }
+
   bounty = @count(knockout)
   @note(stamp, :confirmed(knockout, bounty))
 }
 
 pub fn Night.rule(edit self, stamp: Stamp, knockout: Knockout) {
+  claim succeeds == old @can_count(knockout)
+  claim if succeeds { @game.knockouts == old @game.knockouts + [knockout] }
+
   bounty = @count(knockout)
   @note(stamp, :ruled(knockout, bounty))
 }
@@ -157,6 +195,12 @@ pub fn Night.rule(edit self, stamp: Stamp, knockout: Knockout) {
 // Returns the bounty that was won. A player's own knockouts are settled before they go out, so that
 // their bounty is complete, and no report is left naming someone who is out.
 fn Night.count(edit self, knockout: Knockout) -> Int {
+  claim if succeeds {
+    result == old @game.bounty_on(knockout.victim)
+  } else {
+    identical(self, old self)
+  }
+
   @game.check_could_happen(knockout)
   if @report_naming(knockout.victim) is some(earlier) {
     fail Refusal.settle_first(earlier.knockout.victim)
@@ -169,6 +213,14 @@ fn Night.count(edit self, knockout: Knockout) -> Int {
 }
 
 pub fn Night.undo(edit self, stamp: Stamp, knockout_id: Str) {
+  spec before = old @game
+  claim succeeds == (before.phase == :playing and before.knockouts.last()?.id == knockout_id)
+  claim if succeeds {
+    @game.knockouts == before.knockouts[..before.knockouts.size - 1]
+  }
+
+  claim @game.phase == before.phase and @reports == old @reports
+
   knockout = @game.undo(knockout_id)
   @note(stamp, :undone(knockout))
 }
