@@ -7,6 +7,8 @@ import server/private_rows { Reader }
 import ./game { Knockout }
 import ./night { Night }
 import ./roles { Role }
+import ./saved_nights
+import ./saved_nights { nights_in, saved_night }
 import ./state { league, State }
 
 // Someone who has been let in. Only `viewer_for` makes one, and no night can be read without it.
@@ -25,6 +27,9 @@ pub fn viewer_for(user: User) -> Viewer {
 // ## Reading
 
 pub fn Viewer.night(self, db: State, id: Str) -> Night {
+  claim succeeds == (db.nights.row(id) is not none)
+  claim if succeeds { identical(saved_night(db, id), some(result)) }
+
   stored = db.nights.get(id) else fail calls.not_found("That night isn't on the calendar.")
   stored.read(@reader) else panic("every night is the league's")
 }
@@ -35,8 +40,13 @@ pub fn Viewer.planned_nights(self, db: State) -> List<Night> {
 
 // Returns them with the earliest first.
 pub fn Viewer.nights_of_season(self, db: State, season: Int) -> List<Night> {
-  ids = db.nights.all_with_key(it => it.season, season).keys()
-  ids.map(id => @night(db, id)).sorted_by(night => (night.date, night.starts))
+  claim succeeds and is_permutation(result, nights_in(db, season))
+
+  ids = saved_nights.find_ids(db, season)
+  nights = ids.map(id => @night(db, id))
+  prove identical(nights, ids.map(id => saved_night(db, id) else never))
+  proof permutation_map(ids, saved_nights.ids_in(db, season), id => saved_night(db, id) else never)
+  nights.sorted_by(night => (night.date, night.starts))
 }
 
 pub fn Viewer.nights_played_by(self, db: State, player_id: Str) -> List<Night> {

@@ -44,6 +44,8 @@ export query show(user: User, db: State, id: Text) -> Profile {
 }
 
 fn outing(night: Night, player: Str) -> Outing {
+  claim result.banked == night.game.banked_by(player)
+
   Outing {
     id: night.id,
     date: night.date,
