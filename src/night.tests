@@ -2,6 +2,8 @@ import ./game { out }
 
 pub const by_host = Stamp { actor: "host", at: Moment.epoch() }
 
+pub fn signed(actor: Str) -> Stamp { Stamp { actor, at: Moment.epoch() } }
+
 pub fn planned_night(players: List<Text>, stake: Int = 25) -> Night {
   var night = Night {
     id: "night",

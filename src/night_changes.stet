@@ -1,6 +1,9 @@
 // What one change may do to a saved night. `State.rules` holds every mutation to these, apart from
 // the checks that the mutations make themselves. Each is given the night as it was and as it is.
-import ./night { Night }
+import ./night { Event, Night, Stamp }
+
+// What the change added to the story.
+fn new_event(was: Night, now: Night) -> Event? { now.story.get(was.story.size)?.event }
 
 pub fn keeps_the_field(was: Night, now: Night) -> Bool {
   was.game.phase is :seating
@@ -11,6 +14,22 @@ pub fn keeps_the_story(was: Night, now: Night) -> Bool {
   now.story.size >= was.story.size and now.story[..was.story.size] == was.story
 }
 
+// The other rules only read one new entry, so they rely on this.
+pub fn adds_one_signed_entry_at_most(stamp: Stamp, was: Night, now: Night) -> Bool {
+  entry = now.story.get(was.story.size) else return true
+  entry.stamp == stamp and now.story.size == was.story.size + 1
+}
+
+// It compares whole lists, since the points depend on the order.
+pub fn tells_of_each_knockout(was: Night, now: Night) -> Bool {
+  match new_event(was, now) {
+    some(:confirmed(knockout, _)) | some(:ruled(knockout, _)) =>
+      now.game.knockouts == was.game.knockouts + [knockout]
+    some(:undone(knockout)) => was.game.knockouts == now.game.knockouts + [knockout]
+    else => now.game.knockouts == was.game.knockouts
+  }
+}
+
 pub fn reports_only_for(actor: Str, was: Night, now: Night) -> Bool {
   now.reports.all(report => {
     report.knockout.victim == actor or was.reports.any(it => it.knockout == report.knockout)
@@ -18,10 +37,12 @@ pub fn reports_only_for(actor: Str, was: Night, now: Night) -> Bool {
 }
 
 pub fn counts_only_what_is_agreed(actor: Str, was: Night, now: Night) -> Bool {
-  actor == was.host_id or now.game.knockouts.all(knockout => {
-    is_confirmed = knockout.victor == actor and was.reports.any(it => it.knockout == knockout)
-    is_confirmed or was.game.knockouts.has(knockout)
-  })
+  match new_event(was, now) {
+    some(:confirmed(knockout, _)) =>
+      knockout.victor == actor and was.reports.any(it => it.knockout == knockout)
+    some(:ruled(_, _)) => actor == was.host_id
+    else => true
+  }
 }
 
 pub fn leaves_the_running_to_the_host(actor: Str, was: Night, now: Night) -> Bool {

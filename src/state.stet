@@ -4,7 +4,7 @@ import server/members
 import server/private_rows { Private, Reader }
 import server/saved_state
 import server/store
-import ./night { Night }
+import ./night { Night, Stamp }
 import ./night_changes
 import ./roles { Role }
 
@@ -73,6 +73,7 @@ pub State is saved_state.Stored {
     tx.guard_rule("only the league's players change a night", by_a_player)
 
     guard_life_of_nights(before, after, reader, edit tx)
+    guard_stories(before, after, reader, edit tx)
     guard_edits_to_nights(before, after, reader, edit tx)
   }
 }
@@ -101,12 +102,23 @@ fn guard_life_of_nights(before: State, after: State, reader: Reader, edit tx: sa
   tx.guard_rule("a night in play isn't removed, and a closed one never changes", keeps_results)
 }
 
+fn guard_stories(before: State, after: State, reader: Reader, edit tx: saved_state.Tx) {
+  whole_story = all_edits(before, after, reader, night_changes.keeps_the_story)
+  tx.guard_rule("nothing is taken out of a night's story", whole_story)
+
+  is_signed = all_edits(before, after, reader, (was, now) => {
+    night_changes.adds_one_signed_entry_at_most(Stamp { actor: tx.user_id, at: tx.now }, was, now)
+  })
+
+  tx.guard_rule("a story grows by one entry at a time, which says who did it and when", is_signed)
+
+  knockouts_told = all_edits(before, after, reader, night_changes.tells_of_each_knockout)
+  tx.guard_rule("the knockouts change just as the story says", knockouts_told)
+}
+
 fn guard_edits_to_nights(before: State, after: State, reader: Reader, edit tx: saved_state.Tx) {
   same_field = all_edits(before, after, reader, night_changes.keeps_the_field)
   tx.guard_rule("the players and the starting bounty don't change during play", same_field)
-
-  whole_story = all_edits(before, after, reader, night_changes.keeps_the_story)
-  tx.guard_rule("nothing is taken out of a night's story", whole_story)
 
   own_reports = all_edits(before, after, reader, (was, now) => {
     night_changes.reports_only_for(tx.user_id, was, now)

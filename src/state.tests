@@ -1,7 +1,7 @@
 // These tests break each rule in `State.rules` on purpose. The mutations never do, so nothing else
 // would notice if a rule were weakened or removed.
 import ./game { out }
-import ./night { by_host, night_in_play, planned_night, tamper }
+import ./night { by_host, Event, night_in_play, planned_night, signed, tamper }
 
 fn with_night(night: Night?) -> State {
   var saved = State {}
@@ -91,20 +91,72 @@ test "nobody reports a knockout in someone else's name" {
   expect not may_edit(each("bo", "host"), mid_game(), night => night.report(out("cy", "bo")))
 }
 
+test "a story grows by one entry at a time, which says who did it and when" {
+  expect may_edit("host", mid_game(), night => night.undo(by_host, "di"))
+  forged = each(signed("bo"), Stamp { ..by_host, at: Moment.epoch() + 1h })
+  expect not may_edit("host", mid_game(), night => night.undo(forged, "di"))
+  expect not may_edit("host", mid_game(), night => {
+    night.undo(by_host, "di")
+    night.note(by_host, :ruled(out("cy", "bo"), 25))
+  })
+}
+
+test "even the host can't add or undo a knockout unless the story says just that" {
+  (added, latest) = (out("cy", "bo"), out("di", "bo"))
+  events: List<Event?> = [
+    none,
+    :ruled(added, 25),
+    :ruled(out("cy", "ann"), 25),
+    :undone(latest),
+    :undone(added),
+  ]
+  for told in events {
+    was = mid_game()
+    var with_entry = mid_game()
+    if told is some(event) { with_entry.note(by_host, event) }
+
+    may_add = may_edit("host", was, night => {
+      night = copy with_entry
+      tamper(edit night, game => game.knock_out(added))
+    })
+
+    may_undo = may_edit("host", was, night => {
+      night = copy with_entry
+      tamper(edit night, game => { _ = game.undo("di") })
+    })
+
+    expect may_add == (told == :ruled(added, 25)) and may_undo == (told == :undone(latest))
+    expect may_edit("host", was, night => { night = copy with_entry }) == (told is none)
+  }
+}
+
+test "even the host can't reorder the knockouts, by themselves or under cover of a ruling" {
+  var was = night_in_play(["ann", "bo", "cy", "di"])
+  for victim in ["ann", "cy"] { was.rule(by_host, out(victim, "bo")) }
+  has_cover = each(false, true)
+  expect not may_edit("host", was, night => {
+    tamper(edit night, game => {
+      for knockout in [game.undo("cy"), game.undo("ann")] { game.knock_out(knockout) }
+    })
+
+    if has_cover { night.rule(by_host, out("di", "bo")) }
+  })
+}
+
 test "a knockout only counts once its victor confirms it, or the host rules on it" {
-  expect may_edit(each("bo", "host"), mid_game(), night => night.confirm(by_host, out("ann", "bo")))
-  expect not may_edit(
-    each("ann", "cy"),
-    mid_game(),
-    night => night.confirm(by_host, out("ann", "bo")),
-  )
-  expect not may_edit("bo", mid_game(), night => night.confirm(by_host, out("cy", "bo")))
+  actor = each("ann", "bo", "cy", "host")
+  (stamp, reported, unreported) = (signed(actor), out("ann", "bo"), out("cy", "bo"))
+  expect may_edit(actor, mid_game(), night => night.confirm(stamp, reported)) == (actor == "bo")
+  expect not may_edit(actor, mid_game(), night => night.confirm(stamp, unreported))
+  for knockout in [reported, unreported] {
+    expect may_edit(actor, mid_game(), night => night.rule(stamp, knockout)) == (actor == "host")
+  }
 }
 
 test "only its host runs a night" {
   actor = each("host", "bo")
   is_host = actor == "host"
-  expect may_edit(actor, mid_game(), night => night.undo(by_host, "di")) == is_host
+  expect may_edit(actor, mid_game(), night => night.undo(signed(actor), "di")) == is_host
   expect may_edit(actor, mid_game(), night => night.drop_report("ann")) == is_host
   expect may_edit(actor, mid_game(), night => tamper(edit night, game => game.close())) == is_host
   expect may_edit(actor, planned_night([]), night => night.set_stake(5)) == is_host
