@@ -1,6 +1,7 @@
 // What one change may do to a saved night. `State.rules` holds every mutation to these, apart from
 // the checks that the mutations make themselves. Each is given the night as it was and as it is.
 import ./night { Event, Night, Stamp }
+import ./game { Knockout }
 
 // What the change added to the story.
 fn new_event(was: Night, now: Night) -> Event? { now.story.get(was.story.size)?.event }
@@ -36,35 +37,49 @@ pub fn reports_only_for(actor: Str, was: Night, now: Night) -> Bool {
   })
 }
 
-pub fn counts_only_what_is_agreed(actor: Str, was: Night, now: Night) -> Bool {
+pub fn disputes_only_for(actor: Str, was: Night, now: Night) -> Bool {
+  now.reports.all(report => {
+    was.reports.has(report)
+      or if report.is_disputed {
+        report.knockout.victor == actor and new_event(was, now) == :disputed(report.knockout)
+      } else {
+        report.knockout.victim == actor
+      }
+  })
+}
+
+pub fn accounts_for_each_report(actor: Str, was: Night, now: Night) -> Bool {
+  settled: Knockout? = match new_event(was, now) {
+    some(:confirmed(knockout, _)) | some(:ruled(knockout, _)) | some(:dismissed(knockout)) =>
+      knockout
+    else => none
+  }
+
+  was.reports.all(report => {
+    report.knockout.victim == actor
+      or settled?.victim == report.knockout.victim
+      or now.reports.any(it => it.knockout == report.knockout)
+  })
+}
+
+pub fn answers_only_for(actor: Str, was: Night, now: Night) -> Bool {
   match new_event(was, now) {
-    some(:confirmed(knockout, _)) =>
+    some(:confirmed(knockout, _)) | some(:disputed(knockout)) =>
       knockout.victor == actor and was.reports.any(it => it.knockout == knockout)
-    some(:ruled(_, _)) => actor == was.host_id
     else => true
   }
 }
 
+// This is all that someone other than the night's host may do.
 pub fn leaves_the_running_to_the_host(actor: Str, was: Night, now: Night) -> Bool {
-  if actor == was.host_id { return true }
-
   same_details = (now.place, now.date, now.starts) == (was.place, was.date, was.starts)
   same_stage = now.game.phase == was.game.phase and now.season == was.season
   same_others =
     now.game.players.filter(id => id != actor) == was.game.players.filter(id => id != actor)
-  none_undone = was.game.knockouts.all(knockout => now.game.knockouts.has(knockout))
-  none_dismissed = was.reports.all(report => {
-    report.knockout.victim == actor
-      or now.reports.any(it => it.knockout == report.knockout)
-      or now.game.knockouts.has(report.knockout)
-  })
+  no_ruling =
+    new_event(was, now) is none | some(:confirmed(_, _)) | some(:disputed(_)) | some(:taken_over)
 
-  same_details
-    and same_stage
-    and same_others
-    and none_undone
-    and none_dismissed
-    and now.game.stake == was.game.stake
+  same_details and same_stage and same_others and no_ruling and now.game.stake == was.game.stake
 }
 
 pub fn is_fresh(night: Night) -> Bool {

@@ -75,6 +75,7 @@ pub State is saved_state.Stored {
     guard_life_of_nights(before, after, reader, edit tx)
     guard_stories(before, after, reader, edit tx)
     guard_edits_to_nights(before, after, reader, edit tx)
+    guard_reports(before, after, reader, edit tx)
   }
 }
 
@@ -120,23 +121,35 @@ fn guard_edits_to_nights(before: State, after: State, reader: Reader, edit tx: s
   same_field = all_edits(before, after, reader, night_changes.keeps_the_field)
   tx.guard_rule("the players and the starting bounty don't change during play", same_field)
 
+  run_by_host = after.nights.all_changes(before.nights, (_, old_row, new_row) => {
+    was = old_row?.read(reader) else return true
+    if was.host_id == tx.user_id and tx.role >= Role.host.rank() { return true }
+    now = new_row?.read(reader) else return false
+    night_changes.leaves_the_running_to_the_host(tx.user_id, was, now)
+  })
+
+  tx.guard_rule("only its host runs a night, rules on it or cancels it", run_by_host)
+}
+
+fn guard_reports(before: State, after: State, reader: Reader, edit tx: saved_state.Tx) {
   own_reports = all_edits(before, after, reader, (was, now) => {
     night_changes.reports_only_for(tx.user_id, was, now)
   })
 
   tx.guard_rule("nobody reports a knockout in someone else's name", own_reports)
 
-  is_agreed = all_edits(before, after, reader, (was, now) => {
-    night_changes.counts_only_what_is_agreed(tx.user_id, was, now)
+  own_answers = all_edits(before, after, reader, (was, now) => {
+    night_changes.answers_only_for(tx.user_id, was, now)
+      and night_changes.disputes_only_for(tx.user_id, was, now)
   })
 
-  tx.guard_rule("a knockout needs its victor's confirmation or the host's ruling", is_agreed)
+  tx.guard_rule("only the player who is named confirms or disputes a report", own_answers)
 
-  run_by_host = all_edits(before, after, reader, (was, now) => {
-    night_changes.leaves_the_running_to_the_host(tx.user_id, was, now)
+  none_lost = all_edits(before, after, reader, (was, now) => {
+    night_changes.accounts_for_each_report(tx.user_id, was, now)
   })
 
-  tx.guard_rule("only its host runs a night", run_by_host)
+  tx.guard_rule("a report stays until it's taken back, or the story says how it ended", none_lost)
 }
 
 // Tests each night that a change has edited, as it was and as it is.

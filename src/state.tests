@@ -157,8 +157,57 @@ test "only its host runs a night" {
   actor = each("host", "bo")
   is_host = actor == "host"
   expect may_edit(actor, mid_game(), night => night.undo(signed(actor), "di")) == is_host
-  expect may_edit(actor, mid_game(), night => night.drop_report("ann")) == is_host
+  expect may_edit(actor, mid_game(), night => night.dismiss(signed(actor), out("ann", "bo")))
+    == is_host
   expect may_edit(actor, mid_game(), night => tamper(edit night, game => game.close())) == is_host
   expect may_edit(actor, planned_night([]), night => night.set_stake(5)) == is_host
   expect may_edit(actor, planned_night([]), night => { night.place = "Elsewhere" }) == is_host
+}
+
+test "only its host cancels a night, and not after they've lost the role" {
+  (actor, role) = (each("host", "bo"), each(Role.player, :host, :admin))
+  planned = with_night(planned_night(["bo"]))
+  expect is_allowed(actor, role, planned, saved => saved.nights.remove("night"))
+    == (actor == "host" and role != :player)
+}
+
+test "a host who has lost the role no longer runs their night" {
+  expect not may_edit("host", mid_game(), role: :player, night => night.undo(by_host, "di"))
+  expect not may_edit(
+    "host",
+    mid_game(),
+    role: :player,
+    night => night.rule(by_host, out("cy", "bo")),
+  )
+  expect not may_edit("host", planned_night([]), role: :player, night => night.set_stake(5))
+}
+
+test "only the player who is named disputes a report, and the story says so" {
+  actor = each("ann", "bo", "cy", "host")
+  (stamp, reported) = (signed(actor), out("ann", "bo"))
+  expect may_edit(actor, mid_game(), night => night.dispute(stamp, reported)) == (actor == "bo")
+  expect not may_edit(actor, mid_game(), night => {
+    night.dispute(stamp, reported)
+    _ = night.story.pop()
+  })
+
+  expect not may_edit(actor, mid_game(), night => night.note(stamp, :disputed(out("cy", "bo"))))
+}
+
+test "a dispute isn't wiped from a report that stays open" {
+  var disputed = mid_game()
+  disputed.dispute(signed("bo"), out("ann", "bo"))
+  expect not may_edit(each("cy", "host"), disputed, night => {
+    night.drop_report("ann")
+    night.report(out("ann", "bo"))
+  })
+}
+
+test "only its victim drops a report with no entry in the story" {
+  actor = each("ann", "bo", "host")
+  expect may_edit(actor, mid_game(), night => night.drop_report("ann")) == (actor == "ann")
+  expect not may_edit("host", mid_game(), night => {
+    night.drop_report("ann")
+    night.rule(by_host, out("cy", "bo"))
+  })
 }
