@@ -8,7 +8,12 @@ fn new_event(was: Night, now: Night) -> Event? { now.story.get(was.story.size)?.
 
 pub fn keeps_the_field(was: Night, now: Night) -> Bool {
   was.game.phase is :seating
-    or (now.game.players == was.game.players and now.game.stake == was.game.stake)
+    or (now.game.players == was.game.players and has_same_details(was, now))
+}
+
+fn has_same_details(was: Night, now: Night) -> Bool {
+  (now.place, now.date, now.starts) == (was.place, was.date, was.starts)
+    and now.game.stake == was.game.stake
 }
 
 pub fn keeps_the_story(was: Night, now: Night) -> Bool {
@@ -28,6 +33,25 @@ pub fn tells_of_each_knockout(was: Night, now: Night) -> Bool {
       now.game.knockouts == was.game.knockouts + [knockout]
     some(:undone(knockout)) => was.game.knockouts == now.game.knockouts + [knockout]
     else => now.game.knockouts == was.game.knockouts
+  }
+}
+
+// `season` is the one that's being played.
+pub fn tells_of_each_stage(season: Int, was: Night, now: Night) -> Bool {
+  (earlier, later) = (was.game.phase, now.game.phase)
+  match new_event(was, now) {
+    some(:started) => earlier is :seating and later is :playing and now.season == season
+    some(:reopened) => earlier is :playing and later is :seating and now.season is none
+    some(:closed) => earlier is :playing and later is :closed and now.season == was.season
+    else => later == earlier and now.season == was.season
+  }
+}
+
+pub fn changes_host_only_to(actor: Str, is_admin: Bool, was: Night, now: Night) -> Bool {
+  if new_event(was, now) == :taken_over {
+    is_admin and now.host_id == actor
+  } else {
+    now.host_id == was.host_id
   }
 }
 
@@ -70,18 +94,17 @@ pub fn answers_only_for(actor: Str, was: Night, now: Night) -> Bool {
   }
 }
 
-// This is all that someone other than the night's host may do.
+// What someone other than the night's host may do. The stage, the season and the knockouts only
+// change with an entry in the story, so this limits those by their entries.
 pub fn leaves_the_running_to_the_host(actor: Str, was: Night, now: Night) -> Bool {
-  same_details = (now.place, now.date, now.starts) == (was.place, was.date, was.starts)
-  same_stage = now.game.phase == was.game.phase and now.season == was.season
   same_others =
     now.game.players.filter(id => id != actor) == was.game.players.filter(id => id != actor)
   no_ruling =
     new_event(was, now) is none | some(:confirmed(_, _)) | some(:disputed(_)) | some(:taken_over)
 
-  same_details and same_stage and same_others and no_ruling and now.game.stake == was.game.stake
+  has_same_details(was, now) and same_others and no_ruling
 }
 
 pub fn is_fresh(night: Night) -> Bool {
-  night.game.phase is :seating and night.reports.is_empty() and night.story.is_empty()
+  night.game.phase is :seating and night.season is none and night.story.is_empty()
 }

@@ -7,6 +7,7 @@ import server/store
 import ./night { Night, Stamp }
 import ./night_changes
 import ./roles { Role }
+import ./saved_nights
 
 // A form shows the message that follows each `where`.
 pub type UserName = Text
@@ -69,6 +70,11 @@ pub State is saved_state.Stored {
       season == before.season or (season - 1 == before.season and rank >= Role.admin.rank()),
     )
 
+    tx.guard_rule(
+      "a season only ends once it has had a night, and none is in play",
+      season == before.season or is_played_out(after, reader, before.season),
+    )
+
     by_a_player = nights.all_changes(before.nights, (_, _, _) => rank >= Role.player.rank())
     tx.guard_rule("only the league's players change a night", by_a_player)
 
@@ -79,12 +85,23 @@ pub State is saved_state.Stored {
   }
 }
 
+fn is_played_out(db: State, reader: Reader, season: Int) -> Bool {
+  ids = saved_nights.find_ids(db, season)
+  not ids.is_empty() and ids.all(id => db.nights.get(id)?.read(reader)?.game.phase != :playing)
+}
+
 fn guard_life_of_nights(before: State, after: State, reader: Reader, edit tx: saved_state.Tx) {
+  has_right_key = after.nights.all_changes(before.nights, (id, _, new_row) => {
+    new_row is none or new_row?.read(reader)?.id == id
+  })
+
+  tx.guard_rule("a night is saved under its own id, so it can't count twice", has_right_key)
+
   has_right_host = after.nights.all_changes(before.nights, (_, old_row, new_row) => {
     stored = new_row else return true
     night = stored.read(reader) else return false
     if old_row?.read(reader) is some(was) {
-      night.host_id == was.host_id or tx.role >= Role.admin.rank()
+      night_changes.changes_host_only_to(tx.user_id, tx.role >= Role.admin.rank(), was, night)
     } else {
       night.host_id == tx.user_id and tx.role >= Role.host.rank() and night_changes.is_fresh(night)
     }
@@ -115,11 +132,20 @@ fn guard_stories(before: State, after: State, reader: Reader, edit tx: saved_sta
 
   knockouts_told = all_edits(before, after, reader, night_changes.tells_of_each_knockout)
   tx.guard_rule("the knockouts change just as the story says", knockouts_told)
+
+  stages_told = all_edits(before, after, reader, (was, now) => {
+    night_changes.tells_of_each_stage(after.season, was, now)
+  })
+
+  tx.guard_rule("a night's stage and season change just as the story says", stages_told)
 }
 
 fn guard_edits_to_nights(before: State, after: State, reader: Reader, edit tx: saved_state.Tx) {
   same_field = all_edits(before, after, reader, night_changes.keeps_the_field)
-  tx.guard_rule("the players and the starting bounty don't change during play", same_field)
+  tx.guard_rule(
+    "the players, the starting bounty and the details don't change during play",
+    same_field,
+  )
 
   run_by_host = after.nights.all_changes(before.nights, (_, old_row, new_row) => {
     was = old_row?.read(reader) else return true

@@ -36,6 +36,12 @@ fn mid_game() -> Night {
   night
 }
 
+fn closed_night() -> Night {
+  var night = night_in_play(["ann", "bo"])
+  night.close(by_host)
+  night
+}
+
 test "only a host can set someone else's name" {
   expect is_allowed("ann", :newcomer, State {}, saved => saved.names.put("ann", "Ann"))
   expect not is_allowed("bo", :player, State {}, saved => saved.names.put("ann", "Ann"))
@@ -43,9 +49,23 @@ test "only a host can set someone else's name" {
 }
 
 test "only an admin ends a season" {
-  expect is_allowed("ann", :admin, State {}, saved => { saved.season = 2 })
-  expect not is_allowed("ann", :host, State {}, saved => { saved.season = 2 })
+  played = with_night(closed_night())
+  expect is_allowed("ann", :admin, played, saved => { saved.season = 2 })
+  expect not is_allowed("ann", :host, played, saved => { saved.season = 2 })
+  expect not is_allowed("ann", :admin, played, saved => { saved.season = each(0, 3) })
   expect not is_allowed("ann", :admin, State { season: 2 }, saved => { saved.season = 1 })
+}
+
+test "a season only ends once it has had a night, and none is in play" {
+  unfinished = each(State {}, with_night(planned_night([])), with_night(mid_game()))
+  expect not is_allowed("ann", :admin, unfinished, saved => { saved.season = 2 })
+}
+
+test "a night is saved under its own id, for the league" {
+  (id, owner) = (each("night", "other"), each(league, "host"))
+  planned = Private(owner, planned_night([]))
+  expect is_allowed("host", :host, State {}, saved => saved.nights.put(id, planned))
+    == (id == "night" and owner == league)
 }
 
 test "only a host plans a night, and only an admin takes it over" {
@@ -54,8 +74,17 @@ test "only a host plans a night, and only an admin takes it over" {
   expect not is_allowed("host", :player, State {}, saved => saved.nights.put("night", planned))
   expect not is_allowed("ann", :host, State {}, saved => saved.nights.put("night", planned))
   expect not is_allowed("host", :host, State {}, saved => saved.nights.put("night", played))
-  expect may_edit("ann", mid_game(), role: :admin, night => { night.host_id = "ann" })
-  expect not may_edit("ann", mid_game(), night => { night.host_id = "ann" })
+  expect may_edit("ann", mid_game(), role: :admin, night => take_over(edit night, "ann", "ann"))
+  expect not may_edit("ann", mid_game(), night => take_over(edit night, "ann", "ann"))
+  expect not may_edit("ann", mid_game(), role: :admin, night => take_over(edit night, "ann", "bo"))
+  expect not may_edit("ann", mid_game(), role: each(:host, :admin), night => {
+    night.host_id = "ann"
+  })
+}
+
+fn take_over(edit night: Night, actor: Str, new_host: Str) {
+  night.host_id = new_host
+  night.note(signed(actor), :taken_over)
 }
 
 test "a player only changes their own seat, and a newcomer can't" {
@@ -66,9 +95,9 @@ test "a player only changes their own seat, and a newcomer can't" {
 }
 
 test "a night in play isn't removed, and a closed one never changes" {
-  var closed = night_in_play(["ann", "bo"])
-  closed.close(by_host)
+  closed = closed_night()
   expect not may_edit("host", closed, night => { night.place = "Elsewhere" })
+  expect not may_edit("ann", closed, role: :admin, night => take_over(edit night, "ann", "ann"))
   for night in [planned_night([]), mid_game(), closed] {
     may_remove =
       is_allowed("host", :admin, with_night(night), saved => saved.nights.remove("night"))
@@ -76,9 +105,10 @@ test "a night in play isn't removed, and a closed one never changes" {
   }
 }
 
-test "the players and the starting bounty don't change during play" {
+test "the players, the starting bounty and the details don't change during play" {
   changed = each(night_in_play(["ann", "bo", "cy"]), night_in_play(["ann", "bo"], 99))
   expect not may_edit("host", night_in_play(["ann", "bo"]), night => { night = changed })
+  expect not may_edit("host", mid_game(), night => { night.place = "Elsewhere" })
 }
 
 test "nothing is taken out of a night's story" {
@@ -159,7 +189,10 @@ test "only its host runs a night" {
   expect may_edit(actor, mid_game(), night => night.undo(signed(actor), "di")) == is_host
   expect may_edit(actor, mid_game(), night => night.dismiss(signed(actor), out("ann", "bo")))
     == is_host
-  expect may_edit(actor, mid_game(), night => tamper(edit night, game => game.close())) == is_host
+  (planned, in_play) = (planned_night(["ann", "bo"]), night_in_play(["ann", "bo"]))
+  expect may_edit(actor, planned, night => night.start(signed(actor), 1)) == is_host
+  expect may_edit(actor, in_play, night => night.reopen_seats(signed(actor))) == is_host
+  expect may_edit(actor, in_play, night => night.close(signed(actor))) == is_host
   expect may_edit(actor, planned_night([]), night => night.set_stake(5)) == is_host
   expect may_edit(actor, planned_night([]), night => { night.place = "Elsewhere" }) == is_host
 }
@@ -210,4 +243,44 @@ test "only its victim drops a report with no entry in the story" {
     night.drop_report("ann")
     night.rule(by_host, out("cy", "bo"))
   })
+}
+
+test "a night's stage only changes with an entry that says so" {
+  in_play = night_in_play(["ann", "bo"])
+  expect not may_edit(
+    "host",
+    planned_night(["ann", "bo"]),
+    night => tamper(edit night, game => game.start()),
+  )
+  expect not may_edit("host", in_play, night => tamper(edit night, game => game.reopen_seats()))
+  expect not may_edit("host", in_play, night => tamper(edit night, game => game.close()))
+  expect not may_edit(
+    "host",
+    in_play,
+    night => night.note(by_host, each(:started, :reopened, :closed)),
+  )
+}
+
+test "a night counts for the season in which play starts, and for no other" {
+  (planned, in_play) = (planned_night(["ann", "bo"]), night_in_play(["ann", "bo"]))
+  expect not may_edit("host", planned, night => night.start(by_host, 2))
+  expect not may_edit("host", each(planned, in_play), night => { night.season = 2 })
+  expect not may_edit("host", in_play, night => {
+    night.close(by_host)
+    night.season = 2
+  })
+
+  expect not may_edit("host", in_play, night => {
+    night.reopen_seats(by_host)
+    night.season = 1
+  })
+
+  var filed_early = planned_night([])
+  filed_early.season = 1
+  expect not is_allowed(
+    "host",
+    :host,
+    State {},
+    saved => saved.nights.put("night", Private(league, filed_early)),
+  )
 }
