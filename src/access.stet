@@ -31,7 +31,9 @@ pub fn Viewer.night(self, db: State, id: Str) -> Night {
   claim if succeeds { identical(saved_night(db, id), some(result)) }
 
   stored = db.nights.get(id) else fail calls.not_found("That night isn't on the calendar.")
-  stored.read(@reader) else panic("every night is the league's")
+  night = stored.read(@reader) else panic("every night is the league's")
+  if night.id != id { panic("every night is saved under its own id") }
+  night
 }
 
 pub fn Viewer.planned_nights(self, db: State) -> List<Night> {

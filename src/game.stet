@@ -199,6 +199,10 @@ pub fn Game.check_could_happen(self, knockout: Knockout) {
 // ## Before play
 
 pub fn Game.set_seated(edit self, player: Str, is_seated: Bool) {
+  claim succeeds == (old @phase == :seating)
+  claim if succeeds { @players.has(player) == is_seated }
+  claim @players.filter(id => id != player) == (old @players).filter(id => id != player)
+
   @check_phase(:seating)
   if not is_seated {
     @players.retain(other => other != player)
@@ -213,6 +217,8 @@ pub fn Game.set_stake(edit self, stake: Stake) {
 }
 
 pub fn Game.start(edit self) {
+  claim succeeds == (old @phase == :seating and old @players.size >= 2)
+
   @check_phase(:seating)
   if @players.size < 2 { fail Refusal.too_few_players }
   @phase = :playing

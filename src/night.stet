@@ -133,6 +133,8 @@ pub fn Night.report(edit self, knockout: Knockout) {
     identical(self, old self)
   }
 
+  claim keeps_all_but(knockout.victim, old @reports, @reports)
+
   @game.check_could_happen(knockout)
   if @report_by(knockout.victim) is not none { fail Refusal.already_reported(knockout.victim) }
   if @closes_circle(knockout) { fail Refusal.went_out_earlier(knockout.victor) }
@@ -155,7 +157,21 @@ fn Night.closes_circle(self, knockout: Knockout) -> Bool {
   false
 }
 
+pub spec fn adds_none(earlier: [Report], later: [Report]) -> Bool {
+  opaque
+
+  every report in later { earlier.has(report) }
+}
+
+pub spec fn keeps_all_but(victim: Str, earlier: [Report], later: [Report]) -> Bool {
+  opaque
+
+  every report in earlier { report.knockout.victim == victim or later.has(report) }
+}
+
 pub fn Night.drop_report(edit self, victim: Str) {
+  claim adds_none(old @reports, @reports) and keeps_all_but(victim, old @reports, @reports)
+
   @reports.retain(it => it.knockout.victim != victim)
 }
 
@@ -197,6 +213,8 @@ pub fn Night.rule(edit self, stamp: Stamp, knockout: Knockout) {
 fn Night.count(edit self, knockout: Knockout) -> Int {
   claim if succeeds {
     result == old @game.bounty_on(knockout.victim)
+      and adds_none(old @reports, @reports)
+      and keeps_all_but(knockout.victim, old @reports, @reports)
   } else {
     identical(self, old self)
   }

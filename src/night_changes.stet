@@ -1,6 +1,7 @@
 // What one change may do to a saved night. `State.rules` holds every mutation to these, apart from
 // the checks that the mutations make themselves. Each is given the night as it was and as it is.
-import ./night { Event, Night, Stamp }
+// The claims here are short cuts for the proof that every mutation passes.
+import ./night { adds_none, Event, keeps_all_but, Night, Stamp }
 import ./game { Knockout }
 
 // What the change added to the story.
@@ -56,12 +57,16 @@ pub fn changes_host_only_to(actor: Str, is_admin: Bool, was: Night, now: Night) 
 }
 
 pub fn reports_only_for(actor: Str, was: Night, now: Night) -> Bool {
+  claim if adds_none(was.reports, now.reports) { result }
+
   now.reports.all(report => {
     report.knockout.victim == actor or was.reports.any(it => it.knockout == report.knockout)
   })
 }
 
 pub fn disputes_only_for(actor: Str, was: Night, now: Night) -> Bool {
+  claim if adds_none(was.reports, now.reports) { result }
+
   now.reports.all(report => {
     was.reports.has(report)
       or if report.is_disputed {
@@ -72,13 +77,20 @@ pub fn disputes_only_for(actor: Str, was: Night, now: Night) -> Bool {
   })
 }
 
-pub fn accounts_for_each_report(actor: Str, was: Night, now: Night) -> Bool {
-  settled: Knockout? = match new_event(was, now) {
-    some(:confirmed(knockout, _)) | some(:ruled(knockout, _)) | some(:dismissed(knockout)) =>
-      knockout
+fn knockout_settled_by(event: Event?) -> Knockout? {
+  match try event {
+    :confirmed(knockout, _) | :ruled(knockout, _) | :dismissed(knockout) => knockout
     else => none
   }
+}
 
+pub fn accounts_for_each_report(actor: Str, was: Night, now: Night) -> Bool {
+  claim if keeps_all_but(actor, was.reports, now.reports) { result }
+  claim if knockout_settled_by(new_event(was, now)) is some(knockout) {
+    if keeps_all_but(knockout.victim, was.reports, now.reports) { result }
+  }
+
+  settled = knockout_settled_by(new_event(was, now))
   was.reports.all(report => {
     report.knockout.victim == actor
       or settled?.victim == report.knockout.victim

@@ -30,6 +30,8 @@ export mutation plan(user: User, edit db: State, edit tx: Tx, details: Details) 
   check_not_past(date, tx.now)
 
   id = tx.new_id()
+  if db.nights.has(id) { panic("a new id is never in use") }
+
   planned = Night(id, user.id, place, date, starts, stake)
   change_night(edit db, planned, night => night.set_seated(user.id, true))
   id

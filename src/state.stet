@@ -53,30 +53,34 @@ pub State is saved_state.Stored {
   keeps_jobs = true
   staff_role = Role.host.rank()  // The lowest rank for an export that takes `Staff`.
 
-  // This runs after every change, whichever mutation, job or sign-up made it. If a rule is broken,
-  // nothing is saved. To add a rule, copy one of these, and test it in state.tests.
+  // This runs after every change, whichever mutation, job or sign-up made it, and each of those is
+  // proved to keep every rule. To add a rule, copy one of these, and test it in state.tests.
   fn rules(before: State, after: State, edit tx: saved_state.Tx) {
     State { names, nights, season } = after
     (actor, rank, reader) = (copy tx.user_id, tx.role, private_rows.read_as(league))
 
     only_own_name = names.all_changes(before.names, (member_id, _, _) => member_id == actor)
-    tx.guard_rule(
+    kept_names = tx.keeps_rule(
       "only a host can set someone else's name",
       only_own_name or rank >= Role.host.rank(),
     )
+    proved require kept_names
 
-    tx.guard_rule(
+    kept_season = tx.keeps_rule(
       "only an admin ends a season",
       season == before.season or (season - 1 == before.season and rank >= Role.admin.rank()),
     )
+    proved require kept_season
 
-    tx.guard_rule(
+    kept_played_out = tx.keeps_rule(
       "a season only ends once it has had a night, and none is in play",
       season == before.season or is_played_out(after, reader, before.season),
     )
+    proved require kept_played_out
 
     by_a_player = nights.all_changes(before.nights, (_, _, _) => rank >= Role.player.rank())
-    tx.guard_rule("only the league's players change a night", by_a_player)
+    kept_by_a_player = tx.keeps_rule("only the league's players change a night", by_a_player)
+    proved require kept_by_a_player
 
     guard_life_of_nights(before, after, reader, edit tx)
     guard_stories(before, after, reader, edit tx)
@@ -95,7 +99,9 @@ fn guard_life_of_nights(before: State, after: State, reader: Reader, edit tx: sa
     new_row is none or new_row?.read(reader)?.id == id
   })
 
-  tx.guard_rule("a night is saved under its own id, so it can't count twice", has_right_key)
+  kept_right_key =
+    tx.keeps_rule("a night is saved under its own id, so it can't count twice", has_right_key)
+  proved require kept_right_key
 
   has_right_host = after.nights.all_changes(before.nights, (_, old_row, new_row) => {
     stored = new_row else return true
@@ -107,7 +113,9 @@ fn guard_life_of_nights(before: State, after: State, reader: Reader, edit tx: sa
     }
   })
 
-  tx.guard_rule("only a host plans a night, and only an admin takes it over", has_right_host)
+  kept_right_host =
+    tx.keeps_rule("only a host plans a night, and only an admin takes it over", has_right_host)
+  proved require kept_right_host
 
   keeps_results = after.nights.all_changes(before.nights, (_, old_row, new_row) => {
     match old_row?.read(reader)?.game.phase {
@@ -117,35 +125,44 @@ fn guard_life_of_nights(before: State, after: State, reader: Reader, edit tx: sa
     }
   })
 
-  tx.guard_rule("a night in play isn't removed, and a closed one never changes", keeps_results)
+  kept_results =
+    tx.keeps_rule("a night in play isn't removed, and a closed one never changes", keeps_results)
+  proved require kept_results
 }
 
 fn guard_stories(before: State, after: State, reader: Reader, edit tx: saved_state.Tx) {
   whole_story = all_edits(before, after, reader, night_changes.keeps_the_story)
-  tx.guard_rule("nothing is taken out of a night's story", whole_story)
+  kept_whole_story = tx.keeps_rule("nothing is taken out of a night's story", whole_story)
+  proved require kept_whole_story
 
   is_signed = all_edits(before, after, reader, (was, now) => {
     night_changes.adds_one_signed_entry_at_most(Stamp { actor: tx.user_id, at: tx.now }, was, now)
   })
 
-  tx.guard_rule("a story grows by one entry at a time, which says who did it and when", is_signed)
+  kept_signed =
+    tx.keeps_rule("a story grows by one entry at a time, which says who did it and when", is_signed)
+  proved require kept_signed
 
   knockouts_told = all_edits(before, after, reader, night_changes.tells_of_each_knockout)
-  tx.guard_rule("the knockouts change just as the story says", knockouts_told)
+  kept_knockouts_told = tx.keeps_rule("the knockouts change just as the story says", knockouts_told)
+  proved require kept_knockouts_told
 
   stages_told = all_edits(before, after, reader, (was, now) => {
     night_changes.tells_of_each_stage(after.season, was, now)
   })
 
-  tx.guard_rule("a night's stage and season change just as the story says", stages_told)
+  kept_stages_told =
+    tx.keeps_rule("a night's stage and season change just as the story says", stages_told)
+  proved require kept_stages_told
 }
 
 fn guard_edits_to_nights(before: State, after: State, reader: Reader, edit tx: saved_state.Tx) {
   same_field = all_edits(before, after, reader, night_changes.keeps_the_field)
-  tx.guard_rule(
+  kept_same_field = tx.keeps_rule(
     "the players, the starting bounty and the details don't change during play",
     same_field,
   )
+  proved require kept_same_field
 
   run_by_host = after.nights.all_changes(before.nights, (_, old_row, new_row) => {
     was = old_row?.read(reader) else return true
@@ -154,7 +171,9 @@ fn guard_edits_to_nights(before: State, after: State, reader: Reader, edit tx: s
     night_changes.leaves_the_running_to_the_host(tx.user_id, was, now)
   })
 
-  tx.guard_rule("only its host runs a night, rules on it or cancels it", run_by_host)
+  kept_run_by_host =
+    tx.keeps_rule("only its host runs a night, rules on it or cancels it", run_by_host)
+  proved require kept_run_by_host
 }
 
 fn guard_reports(before: State, after: State, reader: Reader, edit tx: saved_state.Tx) {
@@ -162,20 +181,25 @@ fn guard_reports(before: State, after: State, reader: Reader, edit tx: saved_sta
     night_changes.reports_only_for(tx.user_id, was, now)
   })
 
-  tx.guard_rule("nobody reports a knockout in someone else's name", own_reports)
+  kept_own_reports = tx.keeps_rule("nobody reports a knockout in someone else's name", own_reports)
+  proved require kept_own_reports
 
   own_answers = all_edits(before, after, reader, (was, now) => {
     night_changes.answers_only_for(tx.user_id, was, now)
       and night_changes.disputes_only_for(tx.user_id, was, now)
   })
 
-  tx.guard_rule("only the player who is named confirms or disputes a report", own_answers)
+  kept_own_answers =
+    tx.keeps_rule("only the player who is named confirms or disputes a report", own_answers)
+  proved require kept_own_answers
 
   none_lost = all_edits(before, after, reader, (was, now) => {
     night_changes.accounts_for_each_report(tx.user_id, was, now)
   })
 
-  tx.guard_rule("a report stays until it's taken back, or the story says how it ended", none_lost)
+  kept_none_lost =
+    tx.keeps_rule("a report stays until it's taken back, or the story says how it ended", none_lost)
+  proved require kept_none_lost
 }
 
 // Tests each night that a change has edited, as it was and as it is.
