@@ -47,6 +47,18 @@ test "reports can't go round in a circle" {
   night.report(out("cy", "di"))
 }
 
+test "a circle of the whole table is refused, whichever report comes last" {
+  size = each(2..=9)
+  last = each(0..size)
+  var night = night_in_play(List.filled_by(size, seat => Text("{seat}")))
+  circle = List.filled_by(size, seat => out("{seat}", "{(seat + 1) % size}"))
+  for seat, knockout in circle {
+    if seat != last { night.report(knockout) }
+  }
+
+  expect night.report(circle[last]) fails Refusal.went_out_earlier(_)
+}
+
 test "an open report stops a second one, a reopening and a close" {
   var night = night_in_play(["ann", "bo", "cy"])
   night.report(out("ann", "bo"))

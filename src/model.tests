@@ -1,0 +1,173 @@
+// Plays long random seasons on the real server, beside a model that shares no code with it. The
+// model says which requests are accepted, so a route that refuses too much fails here too.
+import random
+import server/scenarios { kill, start }
+import ./board
+import ./hosting
+import ./knockouts
+import ./league { details, Evening, evening_in_play, Friend }
+import ./main { play }
+import ./profiles
+import ./rulings
+import ./schedule
+import ./seasons
+import ./story
+
+// The players are numbered by their seats, and the host has the first.
+data Deed { id: Text, victim: Int, victor: Int, is_disputed: Bool = false }
+
+data Model {
+  stake: Int = 25,
+  open: List<Deed> = [],
+  counted: List<Deed> = [],
+  from_earlier_nights: List<Int> = [0, 0, 0, 0],
+}
+
+// Returns everyone's bounties and banked points, dealing the chips one at a time.
+fn Model.chips(self) -> (List<Int>, List<Int>) {
+  var heads = List.filled(4, @stake), banks = List.filled(4, 0)
+  for deed in @counted {
+    for chip in 0..replace(edit heads[deed.victim], 0) {
+      if chip % 2 == 0 { heads[deed.victor] += 1 } else { banks[deed.victor] += 1 }
+    }
+  }
+
+  (heads, banks)
+}
+
+fn Model.is_possible(self, deed: Deed) -> Bool {
+  deed.victim != deed.victor
+    and @counted.all(it => it.victim != deed.victim and it.victim != deed.victor)
+}
+
+fn Model.is_new(self, deed: Deed) -> Bool { @open.all(it => it.victim != deed.victim) }
+fn is_ready(deed: Deed, open: [Deed]) -> Bool { open.all(it => it.victor != deed.victim) }
+
+fn can_all_be_settled(open: [Deed]) -> Bool {
+  waiting = open.filter(deed => not is_ready(deed, open))
+  open.is_empty() or (waiting.size < open.size and can_all_be_settled(waiting))
+}
+
+// This and the next two return whether the request is to be accepted.
+fn Model.report(edit self, deed: Deed) -> Bool {
+  is_fair = @is_possible(deed) and @is_new(deed) and can_all_be_settled(@open + [deed])
+  if is_fair { @open.push(deed) }
+  is_fair
+}
+
+fn Model.count(edit self, deed: Deed) -> Bool {
+  if not (@is_possible(deed) and is_ready(deed, @open)) { return false }
+  @counted.push(deed)
+  @drop(deed)
+}
+
+fn Model.drop(edit self, deed: Deed) -> Bool {
+  @open.retain(it => it.victim != deed.victim)
+  true
+}
+
+type Answer = take_back | confirm | dispute | dismiss | settle
+
+data Trial { evening: Evening, people: List<Friend>, model: Model = Model {} }
+
+fn Trial.report(edit self, victim: Int, victor: Int) {
+  reply = @people[victim].client.post_call(Server.knockouts.report(@evening.id, @people[victor].id))
+  id: Text = @evening.board().reports.last()?.id else ""
+  expect_outcome(reply.status(), @model.report(Deed { id, victim, victor }))
+}
+
+fn Trial.answer(edit self, answer: Answer, at: Int, actor: Int, victor: Int) {
+  (deed, id, is_host) = (copy @model.open[at], copy @evening.id, actor == 0)
+  (request, is_accepted) = match answer {
+    :take_back =>
+      (Server.knockouts.take_back(id, deed.id), actor == deed.victim and @model.drop(deed))
+    :confirm => (Server.knockouts.confirm(id, deed.id), actor == deed.victor and @model.count(deed))
+    :dispute => (Server.knockouts.dispute(id, deed.id), actor == deed.victor)
+    :dismiss => (Server.rulings.dismiss(id, deed.id), is_host and @model.drop(deed))
+    :settle => (
+      Server.rulings.settle(id, deed.id, @people[victor].id),
+      is_host and @model.count(Deed { ..deed, victor }),
+    )
+  }
+
+  if answer is :dispute and is_accepted { @model.open[at].is_disputed = true }
+  expect_outcome(@people[actor].client.post_call(request).status(), is_accepted)
+}
+
+fn Trial.record(edit self, victim: Int, victor: Int) {
+  host = @evening.hal.client
+  reply = host.post_call(Server.rulings.record(@evening.id, @people[victim].id, @people[victor].id))
+  deed = Deed { id: host.send(Server.story.lines(@evening.id))[0].undo_id else "", victim, victor }
+  expect_outcome(reply.status(), @model.is_new(deed) and @model.count(deed))
+}
+
+fn Trial.undo(edit self, at: Int) {
+  reply = @evening.hal.client.post_call(Server.rulings.undo(@evening.id, @model.counted[at].id))
+  is_latest = at == @model.counted.size - 1
+  if is_latest { @model.counted.truncate(at) }
+  expect_outcome(reply.status(), is_latest)
+}
+
+fn Trial.next_night(edit self, stake: Int) {
+  reply = @evening.hal.client.post_call(Server.hosting.close(@evening.seen()))
+  expect_outcome(reply.status(), @model.open.is_empty())
+  if not @model.open.is_empty() { return }
+
+  (heads, banks) = @model.chips()
+  totals = List.filled_by(4, i => @model.from_earlier_nights[i] + heads[i] + banks[i])
+  @model = Model { stake, from_earlier_nights: totals }
+  @evening = @evening.plan_another(details(stake: stake))
+  @evening.start()
+}
+
+fn expect_outcome(status: Int, is_accepted: Bool) {
+  expect status / 100 == if is_accepted { 2 } else { 4 }
+}
+
+fn Trial.compare(self) {
+  (heads, banks) = @model.chips()
+  (shown, season) = (@evening.board(), @evening.hal.client.send(Server.seasons.show(none)))
+  expect shown.seats.map(seat => seat.bounty) == heads
+  expect shown.seats.map(seat => seat.banked) == banks
+  expect shown.reports.map(it => (it.victim.id, it.victor.id, it.is_disputed))
+    == @model.open.map(it => (@people[it.victim].id, @people[it.victor].id, it.is_disputed))
+  expect season.standings.size == 4
+  for i, person in @people {
+    total = @model.from_earlier_nights[i] + banks[i]
+    expect season.standings.first_where(it => it.id == person.id)?.points == total
+  }
+}
+
+fn Trial.compare_own_pages(self, seat: Int) {
+  (person, tonight) = (@people[seat], @model.chips().1[seat])
+  outings = person.client.send(Server.profiles.show(person.id)).outings
+  expect outings.sum(outing => outing.banked) == @model.from_earlier_nights[seat] + tonight
+  expect person.client.send(Server.schedule.calendar()).in_play.map(it => it.my_points) == [tonight]
+}
+
+test "the server agrees with a model of a whole season" (seed: u32) with scenarios {
+  set_time_limit(5m)
+  play(() => {
+    evening = evening_in_play()
+    var trial = Trial { evening, people: [evening.hal, evening.ann, evening.bo, evening.cy] }
+    var dice = random.new(seed)
+    for _ in 0..120 {
+      (one, other) = (dice.below(4), dice.below(4))
+      (open, counted) = (trial.model.open.size, trial.model.counted.size)
+      match dice.below(40) {
+        0..=17 if open > 0 => trial.answer(Answer.all[dice.below(5)], dice.below(open), one, other)
+        18..=20 if counted > 0 => trial.undo(dice.below(counted))
+        21..=23 => trial.record(one, other)
+        24..=27 => trial.next_night(1 + dice.below(30))
+        28 => {
+          kill()
+          start([])
+        }
+        else => trial.report(one, other)
+      }
+
+      trial.compare()
+      trial.compare_own_pages(one)
+    }
+  })
+}
