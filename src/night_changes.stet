@@ -64,16 +64,13 @@ pub fn reports_only_for(actor: Str, was: Night, now: Night) -> Bool {
   })
 }
 
-pub fn disputes_only_for(actor: Str, was: Night, now: Night) -> Bool {
+pub fn tells_of_each_dispute(was: Night, now: Night) -> Bool {
   claim if adds_none(was.reports, now.reports) { result }
 
   now.reports.all(report => {
-    was.reports.has(report)
-      or if report.is_disputed {
-        report.knockout.victor == actor and new_event(was, now) == :disputed(report.knockout)
-      } else {
-        report.knockout.victim == actor
-      }
+    if was.reports.has(report) { return true }
+    if report.is_disputed { return new_event(was, now) == :disputed(report.knockout) }
+    was.reports.all(it => it.knockout != report.knockout)
   })
 }
 

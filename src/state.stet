@@ -186,7 +186,7 @@ fn guard_reports(before: State, after: State, reader: Reader, edit tx: saved_sta
 
   own_answers = all_edits(before, after, reader, (was, now) => {
     night_changes.answers_only_for(tx.user_id, was, now)
-      and night_changes.disputes_only_for(tx.user_id, was, now)
+      and night_changes.tells_of_each_dispute(was, now)
   })
 
   kept_own_answers =

@@ -1,5 +1,6 @@
 // These tests break each rule in `State.rules` on purpose. The mutations never do, so nothing else
 // would notice if a rule were weakened or removed.
+import time
 import ./game { out }
 import ./night { by_host, Event, night_in_play, planned_night, signed, tamper }
 
@@ -109,6 +110,10 @@ test "the players, the starting bounty and the details don't change during play"
   changed = each(night_in_play(["ann", "bo", "cy"]), night_in_play(["ann", "bo"], 99))
   expect not may_edit("host", night_in_play(["ann", "bo"]), night => { night = changed })
   expect not may_edit("host", mid_game(), night => { night.place = "Elsewhere" })
+
+  (date, starts) = (time.date(Moment.epoch()), time.TimeOfDay.parse("12:00") else never)
+  expect not may_edit("host", mid_game(), night => { night.date = date })
+  expect not may_edit("host", mid_game(), night => { night.starts = starts })
 }
 
 test "nothing is taken out of a night's story" {
@@ -230,7 +235,7 @@ test "only the player who is named disputes a report, and the story says so" {
 test "a dispute isn't wiped from a report that stays open" {
   var disputed = mid_game()
   disputed.dispute(signed("bo"), out("ann", "bo"))
-  expect not may_edit(each("cy", "host"), disputed, night => {
+  expect not may_edit(each("ann", "cy", "host"), disputed, night => {
     night.drop_report("ann")
     night.report(out("ann", "bo"))
   })
@@ -274,13 +279,28 @@ test "a night counts for the season in which play starts, and for no other" {
     night.reopen_seats(by_host)
     night.season = 1
   })
+}
 
-  var filed_early = planned_night([])
-  filed_early.season = 1
-  expect not is_allowed(
-    "host",
-    :host,
-    State {},
-    saved => saved.nights.put("night", Private(league, filed_early)),
-  )
+test "the story can't tell of a start or a reopening that didn't happen" {
+  expect not may_edit("host", planned_night([]), night => {
+    night.season = 1
+    night.note(by_host, :started)
+  })
+
+  expect not may_edit("host", mid_game(), night => {
+    night.season = none
+    night.note(by_host, :reopened)
+  })
+}
+
+test "a new night has no season, no story and no play" {
+  var night = planned_night(["ann", "bo"])
+  match each(0..3) {
+    0 => night.season = 1
+    1 => night.note(by_host, :started)
+    else => tamper(edit night, game => game.start())
+  }
+
+  row = Private(league, night)
+  expect not is_allowed("host", :host, State {}, saved => saved.nights.put("night", row))
 }
