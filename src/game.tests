@@ -24,6 +24,7 @@ test "if a night is called early, each survivor banks their bounty and nobody wi
   game.knock_out(out("ann", "bo"))
   game.close()
   expect game.players.map(player => game.pot().purse(player).banked) == [0, 50, 25]
+  expect game.players.filter_map(player => game.place_of(player)) == [3, 1, 1]
   expect game.winner() is none
 }
 

@@ -99,3 +99,11 @@ test "no two players share a name" with scenarios, test_tabs {
     expect admin.send(Server.account.me()).name == "Sam"
   })
 }
+
+test "letting in someone who is already in leaves their role alone" with scenarios {
+  play(() => {
+    (hal, id) = invited("hal", :host)
+    signed_in("admin").send(Server.people.let_in(id))
+    expect hal.send(Server.account.me()).is_host
+  })
+}

@@ -52,3 +52,26 @@ test "a player changes only their own seat, and the host seats only the league's
     expect hal.send(Server.schedule.calendar()).planned[0].players == ["Hal", "Ann", "Cy"]
   })
 }
+
+test "a date can be chosen until it's over in the last time zone" {
+  play(() => {
+    hal = friend("Hal", :host).client
+    planning_it = Server.planning.plan(details(date: "2027-02-28"))
+
+    // A scene starts just after 09:00 UTC on the 1st of March.
+    wait(2h + 55m)
+    expect hal.send(planning_it) succeeds
+    wait(5m)
+    expect hal.send(planning_it) fails e and e.message == "That date has already passed."
+  })
+}
+
+test "each of a night's details can be changed" {
+  play(() => {
+    evening = planned_evening()
+    starts = time.TimeOfDay.parse("20:15") else never
+    changed = Details { ..details(date: "2027-03-06", stake: 7), place: "The shed", starts }
+    _ = evening.hal.client.send(Server.planning.update(evening.id, Edit.of(details(), changed)))
+    expect evening.board().details == changed
+  })
+}

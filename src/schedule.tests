@@ -1,4 +1,5 @@
 import test_tabs { css }
+import time
 import server/scenarios { becomes_true }
 import ./league { details, friend, two_evenings }
 import ./main { play }
@@ -64,5 +65,15 @@ test "the calendar shows the night in play, and what the reader banked on each c
     expect becomes_true(5s, () => not tab.is_visible("Playing now"))
     expect tab.texts(css(".results small")) == ["Called early · 4 players", "Cy won · 4 players"]
     expect tab.texts(css(".results .badge")) == ["You banked 200", "You banked 12"]
+  })
+}
+
+test "nights on the same day are listed by when they start" {
+  play(() => {
+    hal = friend("Hal", :host).client
+    (late, early) =
+      (details(), Details { ..details(), starts: time.TimeOfDay.parse("14:00") else never })
+    for planned in [late, early] { _ = hal.send(Server.planning.plan(planned)) }
+    expect hal.send(Server.schedule.calendar()).planned.map(it => it.details) == [early, late]
   })
 }

@@ -3,6 +3,7 @@ import server/scenarios
 import ./account { signed_in }
 import ./league { details, evening_in_play, table_rows, two_evenings }
 import ./main { play }
+import ./profiles
 
 with scenarios, test_tabs
 
@@ -76,5 +77,20 @@ test "the podium and the race show those who have points" {
 
     // Bo has 12 points and then 62, where the top is Cy's 88.
     expect tab.attribute(css("polyline.line-1"), "points") == "0,1000 500,864 1000,296"
+  })
+}
+
+test "a new season starts a new calendar, and a player's page keeps the old nights" {
+  play(() => {
+    evening = two_evenings()
+    evening.close()
+    signed_in("admin").send(Server.seasons.end(1))
+    next = evening.plan_another(details(date: "2027-03-19"))
+    next.start()
+
+    bo = evening.bo
+    calendar = bo.client.send(Server.schedule.calendar())
+    expect calendar.results.is_empty() and calendar.in_play.map(it => it.id) == [next.id]
+    expect bo.client.send(Server.profiles.show(bo.id)).outings.map(it => it.banked) == [0, 200, 12]
   })
 }
