@@ -61,9 +61,13 @@ pub data Guest { key id: Text, name: Text }
 // Everyone whom the host can seat or unseat.
 export query guests(user: User, id: Text) -> List<Guest> {
   seated = viewer_for(user).hosted_night(database.state(), id).game.players
-  people = database.members().list().items.filter(it => access.may_play(it) or seated.has(it.id))
-  people
-    .map(member => Guest { id: member.id, name: name_of(database.state(), member.id) })
+
+  // A seat can outlast its account, if the invitation was withdrawn.
+  others =
+    database.members().list().items.filter(it => access.may_play(it) and not seated.has(it.id))
+  ids = seated + others.map(member => member.id)
+  ids
+    .map(guest_id => Guest { id: guest_id, name: name_of(database.state(), guest_id) })
     .sorted_by(guest => unicode.name_key(guest.name))
 }
 

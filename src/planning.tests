@@ -1,3 +1,4 @@
+import test_tabs { css }
 import server/scenarios { wait }
 import ./account { joined }
 import ./league { details, friend, planned_evening }
@@ -73,5 +74,23 @@ test "each of a night's details can be changed" {
     changed = Details { ..details(date: "2027-03-06", stake: 7), place: "The shed", starts }
     _ = evening.hal.client.send(Server.planning.update(evening.id, Edit.of(details(), changed)))
     expect evening.board().details == changed
+  })
+}
+
+test "the host can unseat someone who was disabled, or whose invitation was withdrawn"
+    with test_tabs {
+  play(() => {
+    evening = planned_evening()
+    hal = evening.hal.client
+    hal.send(Server.people.invite("Di", "di@example.com", :player))
+    di = id_of(hal, "di")
+    hal.send(Server.planning.set_seat(evening.id, di, true))
+    hal.send(Server.people.withdraw(di))
+    hal.send(Server.people.set_disabled(evening.bo.id, true))
+
+    tab = evening.tab_of(evening.hal)
+    expect tab.texts(css(".guests label")) == ["Admin", "Ann", "Bo", "Cy", "Di", "Hal"]
+    for name in ["Bo", "Di"] { tab.click(css(".guests label", text: name)) }
+    expect evening.board().seats.map(seat => seat.name) == ["Hal", "Ann", "Cy"]
   })
 }
