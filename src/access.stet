@@ -47,7 +47,6 @@ pub fn Viewer.nights_of_season(self, db: State, season: Int) -> List<Night> {
   ids = saved_nights.find_ids(db, season)
   nights = ids.map(id => @night(db, id))
   prove identical(nights, ids.map(id => saved_night(db, id) else never))
-  proof permutation_map(ids, saved_nights.ids_in(db, season), id => saved_night(db, id) else never)
   nights.sorted_by(night => (night.date, night.starts))
 }
 

@@ -7,6 +7,7 @@ import ./game { Game, Phase }
 import ./night { Night }
 import ./planning { Details, details_of }
 import ./pot { reward_for }
+import ./saved_nights { saved_night }
 import ./state { State }
 
 // The page sends this back with a decision, which is refused if the night has moved on.
@@ -51,6 +52,10 @@ pub data Board {
 }
 
 export query show(user: User, db: State, id: Text) -> Board {
+  claim if succeeds {
+    saved_night(db, id) is some(night) and are_seats_of(night.game, result.seats)
+  }
+
   viewer = viewer_for(user)
   night = viewer.night(db, id)
   table_seats = seats(db, viewer, night.game)
@@ -70,11 +75,14 @@ export query show(user: User, db: State, id: Text) -> Board {
   }
 }
 
-fn seats(db: State, viewer: Viewer, game: Game) -> List<Seat> {
-  claim result.map(seat => seat.id) == game.players
-  claim every seat in result {
+spec fn are_seats_of(game: Game, shown: [Seat]) -> Bool {
+  shown.map(seat => seat.id) == game.players and every seat in shown {
     seat.bounty == game.bounty_on(seat.id) and seat.banked == game.banked_by(seat.id)
   }
+}
+
+fn seats(db: State, viewer: Viewer, game: Game) -> List<Seat> {
+  claim are_seats_of(game, result)
 
   (points, wanted) = (game.pot(), most_wanted(game))
   game.players.map(id => Seat {

@@ -2,7 +2,6 @@
 // model says which requests are accepted, so a route that refuses too much fails here too.
 import random
 import server/scenarios { kill, start }
-import ./board
 import ./hosting
 import ./knockouts
 import ./league { details, Evening, evening_in_play, Friend }
