@@ -25,16 +25,20 @@
 - Nobody is knocked out twice, by themselves, or by someone who is already out.
 - Nobody reports a knockout in someone else's name.
 - A knockout only counts once the player who is named confirms it, or the host rules on it.
-- While a night is in play, its players and its starting bounty don't change.
+- A report moves no points until it counts. A player has one open report at most, and it only names players who are still in.
+- Knockouts keep the order in which they counted. Undoing the latest puts the game back exactly as it was.
+- Every knockout, undo, dispute, ruling and change of stage or host is in the night's story, with who did it and when.
+- While a night is in play, its players, its starting bounty and its details don't change.
 - A closed night never changes.
 - Nothing is taken out of a night's story, unless the whole night is canceled. That's only possible while its seats are open.
 
 ## Other rules
-- A player has one open report at a time, and can take it back until it counts. Reports can't go round in a circle.
+- A player can take their report back until it counts. Reports can't go round in a circle.
 - A player's knockout waits until every report that names them as the victor is settled, so that their bounty is complete.
 - The host can undo knockouts until the night is closed, from the latest back. An undone knockout doesn't count, and its victim is in again.
 - A night can't be closed while a report is open.
 - Whoever plans a night hosts it and has the first seat, which they can give up. Its details can change until play starts, which takes two players.
+- Someone who is disabled, or whose invitation is withdrawn, keeps their seat until the host unseats them.
 - A night can't be put on a date that has passed in every time zone. The host can start it on any day.
 - A host who loses that role stops running their nights, until an admin takes them over.
 - A night counts for the season in which play starts, and its points count as soon as they're banked. Players with the same total share a rank.

@@ -11,24 +11,45 @@ Sign in as that admin, set your name under your initials, and plan a night. Invi
 
 ## What's proved, and what isn't
 
-**Proved,** for every game (src/pot.stet and src/game.stet):
+**Proved about the points** (src/pot.stet and src/game.stet):
 - Everyone starts with the same bounty. Bounties and banked points add up to that times the number of players, and none is negative.
-- A knockout banks half of the bounty, rounded down, and puts the rest on the victor's head. Nobody else's points move, and none is left on someone who is out.
+- A knockout's victor banks half of the victim's bounty, rounded down, and the rest goes on their head. Nobody else's points move, and no bounty is left on someone who is out.
 - Nobody is knocked out twice, by themselves, by someone who is already out, or by someone with no seat.
+- During play the latest knockout can always be undone, which puts the game back exactly as it was.
 - At the close, whoever still has a bounty banks exactly that.
 
-It's also proved that a query or a mutation can only open a saved night as someone who has been let in.
+**Proved about reports** (src/night.stet):
+- A report moves no points until it counts.
+- A player has one open report at most. It names two players who are still in, so the board always finds their seats.
+- A night in play counts any knockout between two players who are still in, unless an open report names its victim as a victor. It can be closed exactly when no report is open.
 
-**Checked at every save,** by `State.rules`, and not proved:
-- Nobody reports in another's name, and a knockout only counts once its victor confirms it or the host rules on it.
-- Only its host runs a night. Only an admin takes one over, or ends a season.
-- The players and the bounty are fixed during play, a night's story only grows, and a closed night never changes.
+**Proved of every mutation and job,** and also checked at each save (`State.rules` in src/state.stet):
+- Nobody reports in another's name. Only the player who is named confirms or disputes a report, and a knockout only counts by that confirmation or the host's ruling.
+- A night's knockouts keep their order. One is only added at the end or undone from there, with an entry in the story that says just that.
+- Starting, reopening, closing, taking over, disputing and throwing out a report need an entry too. Each entry has the right person and time, and none is changed or taken out unless the night is canceled.
+- Only a host plans a night. Only its own host, while they have that role, edits it, seats others, starts, reopens, rules, undoes, closes or cancels. Only an admin takes one over.
+- The players, the bounty and the details are fixed during play. A night in play isn't removed, and a closed one never changes.
+- A night counts for the season in which it started. Only an admin ends a season, once it has had a night and none is in play.
 
-**Only tested:** that the right players get from each button to the pot, looking up one player's points there, the order in which reports are settled, undoing, season totals, unique names, who sees email addresses, and everything that the page shows. The tests compare whole evenings with a model that deals chips one at a time. They also cover old screens, races, lost replies, crashes and strangers who call the server.
+**Proved about what the server sends:**
+- The board has each player's bounty and banked points, as worked out from the saved night (src/board.stet).
+- Any player can get a season's standings. They list everyone who played, once, with the sum of what they banked on that season's saved nights (src/seasons.stet).
+- A query or a mutation can only open a saved night as someone who has been let in. The calendar, board, story, standings and player pages give a newcomer the same reply whatever the league has saved (src/privacy.stet).
+
+**Where the proofs stop.** They trust Stet's store and its sign-in, which says who is calling and in what role. They're about calls that don't panic, and one that does saves nothing. That a night has the id it's saved under, and that a new id is free, are checked on every call. `State.rules` is about each change, so it says nothing of how an earlier release changed a night.
+
+**Only tested:**
+- That each mutation accepts a fair request, and acts on the night and the players that were asked for.
+- That reports never go round in a circle, and that a chain which isn't one is accepted.
+- Places, wins, counts of knockouts, who is most wanted, the story's words and amounts, and what the calendar and the player pages list.
+- Dates, unique names, giving roles, who sees email addresses, and that the other routes tell a newcomer nothing.
+- Everything that the page shows.
+
+The tests compare whole seasons on the server with a model that deals chips one at a time, and that says which requests to refuse. They also cover old screens, races, lost replies, crashes and strangers who call the server.
 
 ## Reading the code
 
-Start with src/pot.stet, src/game.stet and src/night.stet, which are the rules as plain functions. Points are worked out from the list of knockouts each time, so no saved total can drift. src/state.stet has what's saved, and src/access.stet says who may do what. Most other files in src/ export what the screens in site/src/ call. After a change to a saved type, run `stet accept`.
+Start with src/pot.stet, src/game.stet and src/night.stet, which are the rules as plain functions. Points are worked out from the list of knockouts each time, so no saved total can drift. src/state.stet has what's saved, src/night_changes.stet says how a saved night may change, and src/access.stet says who may do what. Most other files in src/ export what the screens in site/src/ call. After a change to a saved type, run `stet accept`.
 
 The page uses Stet's look, data tables, dialogs, menus, toasts, avatars and icons. It leaves out the combobox: a table has few players, and large buttons are quicker than typing when you're holding cards. The poker table and the race are drawn by hand, since there's no part for either.
 
