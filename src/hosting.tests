@@ -6,6 +6,8 @@ import ./league { details, evening_in_play, friend, planned_evening }
 import ./main { play }
 import ./people
 import ./planning
+import ./rulings
+import ./story
 
 with scenarios
 
@@ -67,6 +69,34 @@ test "only an admin takes over from a host who has lost the role, and not once i
     admin.send(Server.hosting.close(evening.seen()))
     expect admin.send(Server.hosting.take_over(evening.seen())) fails e
       and e.message == "This night is closed, so it can't be changed."
+  })
+}
+
+test "a host who is knocked out can't erase it by undoing it, reopening the seats and canceling" {
+  play(() => {
+    evening = evening_in_play()
+    (hal, reading) = (evening.hal.client, Server.story.lines(evening.id))
+    evening.knock_out(evening.hal, evening.bo)
+    hal.send(Server.rulings.undo(evening.id, hal.send(reading)[0].undo_id else never))
+    hal.send(Server.hosting.reopen_seats(evening.seen()))
+
+    expect hal.send(Server.hosting.cancel(evening.seen())) fails e
+      and e.message.starts_with("This night's story has a knockout or a ruling")
+    expect evening.bo.client.send(reading).map(line => line.telling.headline) == [
+      "Hal reopened the seats",
+      "Hal undid a knockout",
+      "Bo knocked out Hal",
+      "Hal started play",
+    ]
+  })
+}
+
+test "a night that was only started by mistake can still be canceled" {
+  play(() => {
+    evening = evening_in_play()
+    evening.hal.client.send(Server.hosting.reopen_seats(evening.seen()))
+    evening.hal.client.send(Server.hosting.cancel(evening.seen()))
+    expect evening.board() fails e and e.kind is :not_found
   })
 }
 
