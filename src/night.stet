@@ -23,6 +23,12 @@ pub type Event =
   | taken_over
   | closed
 
+table Event.is_about_a_knockout(self) -> Bool {
+  :started or :reopened or :taken_over or :closed => false
+  :confirmed(_, _) or :ruled(_, _) or :undone(_)  => true
+  :disputed(_) or :dismissed(_)                   => true
+}
+
 // Who did something, and when.
 pub data Stamp { actor: Text, at: Moment }
 
@@ -72,6 +78,11 @@ pub fn Night.new(
 }
 
 pub fn Night.note(edit self, stamp: Stamp, event: Event) { @story.push(Entry { stamp, event }) }
+
+// This stays true after an undo, and after the seats are reopened.
+pub fn Night.tells_of_a_knockout(self) -> Bool {
+  @story.any(entry => entry.event.is_about_a_knockout())
+}
 
 // ## Before play
 

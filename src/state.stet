@@ -135,6 +135,15 @@ fn guard_stories(before: State, after: State, reader: Reader, edit tx: saved_sta
   kept_whole_story = tx.keeps_rule("nothing is taken out of a night's story", whole_story)
   proved require kept_whole_story
 
+  none_erased = after.nights.all_changes(before.nights, (_, old_row, new_row) => {
+    was = old_row?.read(reader) else return true
+    new_row is not none or not was.tells_of_a_knockout()
+  })
+
+  kept_none_erased =
+    tx.keeps_rule("a night isn't removed once it has had a knockout or a ruling", none_erased)
+  proved require kept_none_erased
+
   is_signed = all_edits(before, after, reader, (was, now) => {
     night_changes.adds_one_signed_entry_at_most(Stamp { actor: tx.user_id, at: tx.now }, was, now)
   })

@@ -121,6 +121,26 @@ test "nothing is taken out of a night's story" {
   expect not may_edit("host", mid_game(), night => { night.story[1].stamp.actor = "bo" })
 }
 
+test "a night isn't removed once it has had a knockout or a ruling" {
+  knockout = out("ann", "bo")
+  lasting: List<Event> = [
+    :confirmed(knockout, 25),
+    :ruled(knockout, 25),
+    :undone(knockout),
+    :disputed(knockout),
+    :dismissed(knockout),
+  ]
+
+  for event in lasting + [:started, :reopened, :taken_over] {
+    var night = night_in_play(["ann", "bo"])
+    night.note(by_host, event)
+    night.reopen_seats(by_host)
+    may_remove =
+      is_allowed("host", :admin, with_night(night), saved => saved.nights.remove("night"))
+    expect may_remove != lasting.has(event)
+  }
+}
+
 test "nobody reports a knockout in someone else's name" {
   expect may_edit("cy", mid_game(), night => night.report(out("cy", "bo")))
   expect not may_edit(each("bo", "host"), mid_game(), night => night.report(out("cy", "bo")))
