@@ -30,7 +30,7 @@
 - Every knockout, undo, dispute, ruling and change of stage or host is in the night's story, with who did it and when.
 - While a night is in play, its players, its starting bounty and its details don't change.
 - A closed night never changes.
-- Nothing is taken out of a night's story, unless the whole night is canceled. That's only possible while its seats are open.
+- Nothing is taken out of a night's story, unless the whole night is canceled. That's only possible while its seats are open, and never once the story has a knockout, a dispute or a ruling, even one that was undone.
 
 ## Other rules
 - A player can take their report back until it counts. Reports can't go round in a circle.

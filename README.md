@@ -26,7 +26,7 @@ Sign in as that admin, set your name under your initials, and plan a night. Invi
 **Proved of every mutation and job,** and also checked at each save (`State.rules` in src/state.stet):
 - Nobody reports in another's name. Only the player who is named confirms or disputes a report, and a knockout only counts by that confirmation or the host's ruling.
 - A night's knockouts keep their order. One is only added at the end or undone from there, with an entry in the story that says just that.
-- Starting, reopening, closing, taking over, disputing and throwing out a report need an entry too. Each entry has the right person and time, and none is changed or taken out unless the night is canceled.
+- Starting, reopening, closing, taking over, disputing and throwing out a report need an entry too. Each entry has the right person and time, and none is changed or taken out unless the night is canceled. A night whose story has a knockout, a dispute or a ruling is never canceled.
 - Only a host plans a night. Only its own host, while they have that role, edits it, seats others, starts, reopens, rules, undoes, closes or cancels. Only an admin takes one over.
 - The players, the bounty and the details are fixed during play. A night in play isn't removed, and a closed one never changes.
 - A night counts for the season in which it started. Only an admin ends a season, once it has had a night and none is in play.

@@ -36,6 +36,13 @@ export mutation cancel(user: User, edit db: State, seen: Seen<Version>) {
     fail calls.invalid("A night can't be canceled once play has started.")
   }
 
+  // Otherwise a host could undo a night that went against them, and leave no trace of it.
+  if saved.tells_of_a_knockout() {
+    fail calls.invalid(
+      "This night's story has a knockout or a ruling, so it can't be canceled. You can change its date."
+    )
+  }
+
   db.nights.remove(saved.id)
 }
 
