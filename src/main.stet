@@ -10,16 +10,21 @@ import server/compression
 import server/config
 import server/earlier_pages
 import server/http
+import server/members
 import server/private_rows
 import server/saved_state
 import ./access
 import ./people
 import ./privacy  // so that its claim is proved
+import ./roles { Role }
 import ./routes
 import ./state { database }
 
 // A night can only be read through a Viewer, who has been let in.
 claim never uses private_rows.read_as except [access.viewer_for, state.State.rules]
+
+// Nobody is made a newcomer, since a newcomer may take any name.
+claim before members.set_role(_, _, rank, _, _) { rank >= Role.player.rank() }
 
 fn main() {
   system.private_file_modes()  // so that this machine's other users can't read what it saves
