@@ -59,6 +59,13 @@ pub fn Viewer.nights_played_by(self, db: State, player_id: Str) -> List<Night> {
   played
 }
 
+// Those who have a seat on any night, planned or played.
+pub fn Viewer.everyone_seated(self, db: State) -> Set<Text> {
+  var nights = @planned_nights(db)
+  for season in 1..=db.season { nights += @nights_of_season(db, season) }
+  Set.of(nights.flat_map(night => night.game.players))
+}
+
 // ## Hosting
 
 pub fn Viewer.check_may_plan(self) {

@@ -1,9 +1,10 @@
 // Joining, signing in, and a user's own account.
 import calls { Edit }
-import unicode
 import server/backend { Password, Session, Tx, User }
 import ../share/joining { anyone_may_join }
+import ./access { viewer_for }
 import ./account_mail
+import ./names
 import ./roles { Role }
 import ./state { database, State }
 
@@ -23,14 +24,6 @@ export query me(user: User, db: State) -> Me {
   }
 }
 
-// Players pick their victor by name, so no two in the league may share one.
-pub fn check_name_is_free(db: State, tx: Tx, user_id: Str, name: Str) {
-  others = tx.members.list().items.filter(it => it.id != user_id and it.role >= Role.player.rank())
-  if others.any(other => unicode.name_key(name_of(db, other.id)) == unicode.name_key(name)) {
-    fail calls.invalid("The league already has a player called {name}. Two can't share a name.")
-  }
-}
-
 export mutation rename(
   user: User,
   edit db: State,
@@ -40,7 +33,10 @@ export mutation rename(
   name = change.over(name_of(db, user.id))
 
   // A newcomer's name is checked when they're let in, since a refusal would tell them who plays.
-  if user.role >= Role.player.rank() { check_name_is_free(db, tx, user.id, name) }
+  if user.role >= Role.player.rank() {
+    names.check_is_free(viewer_for(user), db, tx, user.id, name)
+  }
+
   db.names.put(user.id, name)
   name
 }

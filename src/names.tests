@@ -1,6 +1,6 @@
-// Players pick their victor by name, so no two people whom the league sees may share one.
 import calls { Edit }
 import random
+import tasks
 import server/scenarios { Reply, start, TestClient }
 import ./account { joined, signed_in }
 import ./league { details, Evening, evening_in_play, Friend, planned_evening }
@@ -49,6 +49,20 @@ test "a player can't be made a newcomer, who could then take anyone's name" {
 
     expect evening.cy.client.send(Server.account.rename(Edit.of("Cy", "Bo"))) fails e
       and e.message.ends_with("Two can't share a name.")
+  })
+}
+
+test "of two players who take one name at once, only one gets it" {
+  play(() => {
+    evening = planned_evening()
+    pair = [
+      (evening.ann.client, Server.account.rename(Edit.of("Ann", "Sam"))),
+      (evening.bo.client, Server.account.rename(Edit.of("Bo", "Sam"))),
+    ]
+    statuses =
+      simulate(only: [], () => tasks.map_index(2, i => pair[i].0.post_call(pair[i].1).status()))
+    expect statuses.count(status => status == 200) == 1
+    expect evening.board().seats.count(seat => seat.name == "Sam") == 1
   })
 }
 

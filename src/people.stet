@@ -5,12 +5,14 @@
 // Nothing here sets a password or an address, since whoever can do that can sign in as anyone, and
 // read what's private to them. People choose their own passwords, by a link that's mailed to them.
 import calls
-import server/backend { After, Staff, Tx }
+import server/backend { After, Staff, Tx, User }
 import server/members
 import server/password_reset
+import ./access { Viewer, viewer_for }
 import ./account
 import ./account { UserName }
 import ./account_mail
+import ./names
 import ./roles
 import ./roles { Role }
 import ./state { database, State }
@@ -23,9 +25,13 @@ pub fn add_first_admin() {
     "ADMIN_PASSWORD",
     database,
     Role.admin.rank(),
-    (draft, admin) => { draft.state.names.insert(admin.id, "Admin") },
+    (draft, admin) => {
+      draft.state.names.insert(admin.id, names.for_new_admin(draft.state))
+    },
   )
 }
+
+fn as_viewer(staff: Staff) -> Viewer { viewer_for(User.of_staff(staff)) }
 
 pub data Person {
   key id: Text,
@@ -64,8 +70,8 @@ Invitation is backend.Change {
   fn save(self, staff: Staff, edit db: State, edit tx: Tx) {
     if @role is not :player { roles.check_at_least(staff.role, :admin) }
     member = password_reset.invite(edit tx, @email, members.as_staff(staff), database)
-    members.set_role(edit tx, member.id, @role.rank(), members.as_staff(staff), database)
-    account.check_name_is_free(db, tx, member.id, @name)
+    save_role(staff, edit tx, member.id, @role)
+    names.check_is_free(as_viewer(staff), db, tx, member.id, @name)
     db.names.put(member.id, @name)
   }
 }
@@ -88,7 +94,15 @@ export mutation set_role(staff: Staff, edit db: State, edit tx: Tx, id: Text, ro
 
 fn give_role(staff: Staff, db: State, edit tx: Tx, id: Str, role: Role) {
   if is_newcomer(tx, id) {
-    account.check_name_is_free(db, tx, id, account.name_of(db, id))
+    names.check_is_free(as_viewer(staff), db, tx, id, account.name_of(db, id))
+  }
+
+  save_role(staff, edit tx, id, role)
+}
+
+fn save_role(staff: Staff, edit tx: Tx, id: Str, role: Role) {
+  if role is :newcomer {
+    fail calls.invalid("Nobody can be made a newcomer. Disable them instead.")
   }
 
   members.set_role(edit tx, id, role.rank(), members.as_staff(staff), database)

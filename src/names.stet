@@ -1,0 +1,45 @@
+// Players pick their victor by name, so no two people whom the league sees may share one.
+import calls
+import unicode
+import server/backend { Tx }
+import ./access { Viewer }
+import ./roles { Role }
+import ./state { State, UserName }
+
+// Returns the ids of all who have this name, whether or not they're in the league.
+fn people_called(db: State, name: Str) -> List<Text> {
+  wanted = unicode.name_key(name)
+  var ids = List<Text>()
+  for row in db.names.all() {
+    if unicode.name_key(row.value()) == wanted { ids.push(row.key()) }
+  }
+
+  ids
+}
+
+pub fn check_is_free(viewer: Viewer, db: State, tx: Tx, user_id: Str, name: Str) {
+  seated = viewer.everyone_seated(db)
+  for id in people_called(db, name).filter(other => other != user_id) {
+    if tx.members.get(id) is some(member) and member.role >= Role.player.rank() {
+      fail calls.invalid("The league already has a player called {name}. Two can't share a name.")
+    }
+
+    // A seat can outlast its account, if the invitation was withdrawn.
+    if seated.has(id) {
+      fail calls.invalid(
+        "A guest called {name} still has a seat on a night. Two can't share a name."
+      )
+    }
+  }
+}
+
+// A start can't ask for another name, so this finds one that nobody has.
+pub fn for_new_admin(db: State) -> UserName {
+  var name: UserName = "Admin", number = 1
+  while not people_called(db, name).is_empty() {
+    number += 1
+    name = "Admin {number}"
+  }
+
+  name
+}
