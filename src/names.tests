@@ -52,6 +52,17 @@ test "a player can't be made a newcomer, who could then take anyone's name" {
   })
 }
 
+test "a second space or an invisible character doesn't make a new name" {
+  play(() => {
+    evening = evening_in_play()
+    _ = evening.bo.client.send(Server.account.rename(Edit.of("Bo", "Bo Li")))
+    for name in ["Bo  Li", "Bo\u{a0}Li", "Bo Li\u{200b}"] {
+      expect evening.cy.client.send(Server.account.rename(Edit.of("Cy", name))) fails e
+        and e.message.ends_with("Two can't share a name.")
+    }
+  })
+}
+
 test "of two players who take one name at once, only one gets it" {
   play(() => {
     evening = planned_evening()
