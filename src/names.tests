@@ -63,6 +63,25 @@ test "a second space or an invisible character doesn't make a new name" {
   })
 }
 
+test "nothing that a reader can't see tells two names apart, and any letter or digit does" {
+  var db = State {}
+  db.names.put("bo", "Bo Li")
+  (from, to) = each((0, 0x3300), (0xfe00, 0x10000), (0x1bca0, 0x1d180), (0xe0000, 0xe1000))
+  for code in from..to {
+    extra = Char.of(code) else continue
+    at_a_gap: List<Text> = ["{extra}Bo Li", "Bo {extra}Li", "Bo Li{extra}"]
+    in_a_word: Text = "B{extra}o Li"
+    if extra.is_space() {
+      expect at_a_gap.all(name => people_called(db, name) == ["bo"])
+      expect people_called(db, "Bo{extra}Li") == ["bo"] and people_called(db, in_a_word).is_empty()
+    } else if unicode.is_default_ignorable(extra) or unicode.category(extra) is :control {
+      expect (at_a_gap + [in_a_word]).all(name => people_called(db, name) == ["bo"])
+    } else if unicode.is_letter(extra) or unicode.is_digit(extra) {
+      expect (at_a_gap + [in_a_word]).all(name => people_called(db, name).is_empty())
+    }
+  }
+}
+
 test "of two players who take one name at once, only one gets it" {
   play(() => {
     evening = planned_evening()
