@@ -6,12 +6,23 @@ import ./access { Viewer }
 import ./roles { Role }
 import ./state { State, UserName }
 
+// A browser draws a run of spaces as one, and some characters not at all.
+fn as_read(name: Str) -> Text {
+  var drawn: Text = ""
+  for char in name.chars {
+    is_hidden = unicode.is_default_ignorable(char) or unicode.category(char) is :control
+    if char.is_space() or not is_hidden { drawn.push_char(char) }
+  }
+
+  unicode.name_key(unicode.words(drawn).join(" "))
+}
+
 // Returns the ids of all who have this name, whether or not they're in the league.
 fn people_called(db: State, name: Str) -> List<Text> {
-  wanted = unicode.name_key(name)
+  wanted = as_read(name)
   var ids = List<Text>()
   for row in db.names.all() {
-    if unicode.name_key(row.value()) == wanted { ids.push(row.key()) }
+    if as_read(row.value()) == wanted { ids.push(row.key()) }
   }
 
   ids
