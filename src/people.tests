@@ -1,12 +1,16 @@
 import calls { Edit }
 import test_tabs { open_tab }
-import server/scenarios { TestClient, anonymous, becomes_true, checkpoint }
+import server/scenarios { TestClient, anonymous, becomes_true, checkpoint, wait }
 import ./account { joined, mailed_code, signed_in }
+import ./league { planned_evening }
 import ./main { play }
 import ./people
+import ./planning
 import ./reset
 import ./roles { Role }
+import ./rulings
 import ./schedule
+import ./seasons
 
 // Returns someone whom the admin has invited, and their account's id.
 pub fn invited(name: Str, role: Role = :player) -> (TestClient, Text) {
@@ -105,5 +109,25 @@ test "letting in someone who is already in leaves their role alone" with scenari
     (hal, id) = invited("hal", :host)
     signed_in("admin").send(Server.people.let_in(id))
     expect hal.send(Server.account.me()).is_host
+  })
+}
+
+test "a guest who played before accepting finds their points when they sign in" with scenarios {
+  play(() => {
+    evening = planned_evening()
+    hal = evening.hal.client
+    hal.send(Server.people.invite("Di", "di@example.com", :player))
+    guest = id_of(hal, "di")
+    hal.send(Server.planning.set_seat(evening.id, guest, true))
+    evening.start()
+    hal.send(Server.rulings.record(evening.id, evening.ann.id, guest))
+    evening.close()
+
+    // Her link has run out, so the host tries to start her invitation afresh.
+    wait(200h)
+    withdrawal = hal.post_call(Server.people.withdraw(guest))
+    (di, _) = invited("Di")
+    expect di.send(Server.seasons.show(none)).standings.first_where(it => it.is_me)?.points == 50
+    expect withdrawal.contains("Di has already played")
   })
 }
