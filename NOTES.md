@@ -44,6 +44,7 @@
 - A night counts for the season in which play starts, and its points count as soon as they're banked. Players with the same total share a rank.
 - A season can only be ended once it has had a night, and while none is in play. That can't be undone.
 - Names have up to 30 characters, and no two players share one. Case, extra spaces and invisible characters don't make a name different. A newcomer whose name is taken has to change it before they're let in.
+- An invitation can't be withdrawn once the guest has played, since their points would be lost to them. A host can send it again, or disable them, which ends their link.
 - A guest whose invitation is withdrawn keeps their name for as long as they have a seat on any night.
 - An admin who is added by the settings is called Admin, or Admin 2 and so on if that's taken.
 - Nobody is made a newcomer again. Someone who leaves is disabled.

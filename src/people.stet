@@ -78,8 +78,15 @@ Invitation is backend.Change {
 
 // Removes someone who hasn't accepted, which ends their link and frees their address. Their name
 // stays, since a host may have seated them already.
-export mutation withdraw(staff: Staff, edit _db: State, edit tx: Tx, id: Text) {
+export mutation withdraw(staff: Staff, edit db: State, edit tx: Tx, id: Text) {
   members.withdraw_invitation(edit tx, id, members.as_staff(staff), database)
+
+  // Points belong to an account, and a later invitation would make a new one. Failing keeps this
+  // one.
+  if not as_viewer(staff).nights_played_by(db, id).is_empty() {
+    why = "{account.name_of(db, id)} has already played, and would lose their points."
+    fail calls.invalid("{why} Invite them again for a new link, or disable them.")
+  }
 }
 
 export mutation let_in(staff: Staff, edit db: State, edit tx: Tx, id: Text) {

@@ -131,3 +131,13 @@ test "a guest who played before accepting finds their points when they sign in" 
     expect withdrawal.contains("Di has already played")
   })
 }
+
+test "disabling a guest ends a link that went to the wrong address" with scenarios {
+  play(() => {
+    (admin, since) = (signed_in("admin"), checkpoint())
+    admin.send(Server.people.invite("Di", "typo@example.com", :player))
+    accepting = Server.reset.set_password(mailed_code("typo", since), "a-password")
+    admin.send(Server.people.set_disabled(id_of(admin, "typo"), true))
+    expect anonymous().send(accepting) fails e and e.kind is :invalid
+  })
+}
