@@ -94,3 +94,14 @@ test "the host can unseat someone who was disabled, or whose invitation was with
     expect evening.board().seats.map(seat => seat.name) == ["Hal", "Ann", "Cy"]
   })
 }
+
+// A seat's plate cuts a long name short, and only a mouse can bring up the rest.
+test "a player can read the whole names of those who have a seat" with test_tabs {
+  play(() => {
+    evening = planned_evening()
+    _ = evening.bo.client.send(Server.account.rename(Edit.of("Bo", "Christopher Smith")))
+    _ = evening.cy.client.send(Server.account.rename(Edit.of("Cy", "Christopher Jones")))
+    expect evening.tab_of(evening.ann)
+      .is_visible("Seated: Hal, Ann, Christopher Smith, Christopher Jones")
+  })
+}
