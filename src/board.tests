@@ -1,6 +1,7 @@
 import test_tabs { css }
 import server/scenarios { becomes_true }
-import ./league { evening_in_play, table_rows }
+import ./game { Phase }
+import ./league { evening_in_play, planned_evening, table_rows }
 import ./main { play }
 
 with scenarios, test_tabs
@@ -41,5 +42,24 @@ test "a closed night shows each player's place, and the winner's own bounty is b
     ]
     expect tab.texts(css(".plate .amount")) == ["+0", "+0", "+12", "+88"]
     expect tab.texts(css(".starred .name")) == ["Cy"] and tab.is_visible("Winner")
+  })
+}
+
+test "each name that a plate or the podium may cut short is also written out, at every stage" {
+  play(() => {
+    (evening, stage) = (planned_evening(), each(Phase.seating, :playing, :closed))
+    if stage != :seating {
+      evening.start()
+      evening.knock_out(evening.ann, evening.bo)
+    }
+
+    if stage is :closed { evening.close() }
+
+    for person in [evening.hal, evening.ann] {
+      for tab in [evening.tab_of(person), person.client.open_tab("/standings")] {
+        written_out = tab.texts(css("main p, main label, main tr")).join(" ")
+        for name in tab.texts(css(".name")) { expect written_out.contains(name) }
+      }
+    }
   })
 }
