@@ -34,7 +34,12 @@ view NightScreen(id: Text) at "/nights/{id}" in Shell {
       <div class="stack" aria-live="polite"><Moves night={@night} my_id={@me.id}/></div>
       <div class="stack play">
         <Felt board={@night}/>
-        if @night.phase != :seating { <BountyTable board={@night}/> }
+        if @night.phase != :seating {
+          <BountyTable board={@night}/>
+        } else if not @night.seats.is_empty() {
+          // The plates cut long names short.
+          <p class="muted seated">"Seated: {@night.seats.map(seat => seat.name).join(", ")}"</p>
+        }
       </div>
       <aside class="stack">
         if @night.phase is :seating { <HouseRules stake={@details.stake}/> }
