@@ -59,6 +59,37 @@ test "a circle of the whole table is refused, whichever report comes last" {
   expect night.report(circle[last]) fails Refusal.went_out_earlier(_)
 }
 
+// Each digit of `choices` says whom one player names, or that they name nobody if it's their own.
+// Renumbering the seats gives every other order of reporting, so one order is enough.
+test "of all that six players could report, only a circle is refused, and the rest can count" {
+  players = List.filled_by(6, seat => Text("{seat}"))
+  for choices in 0..6.pow(6) {
+    var night = night_in_play(players), named = Map<Int, Int>()
+    for victim in 0..6 {
+      victor = choices / 6.pow(victim) % 6
+      if victor == victim { continue }
+
+      var last_in = victor
+      while named.get(last_in) is some(next) { last_in = next }
+      reporting = out(players[victim], players[victor])
+      if last_in == victim {
+        expect night.report(reporting) fails Refusal.went_out_earlier(_)
+      } else {
+        night.report(reporting)
+        named[victim] = victor
+      }
+    }
+
+    for _ in 0..named.size {
+      ready = night.reports.first_where(it => night.report_naming(it.knockout.victim) is none)
+      knockout = copy (ready else panic("the reports wait for each other")).knockout
+      night.confirm(by_host, knockout)
+    }
+
+    expect night.reports.is_empty() and night.game.knockouts.size == named.size
+  }
+}
+
 test "an open report stops a second one, a reopening and a close" {
   var night = night_in_play(["ann", "bo", "cy"])
   night.report(out("ann", "bo"))
