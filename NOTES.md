@@ -1,16 +1,21 @@
 # Notes
 
 ## Open questions
-- **What if the evening ends with several players still in?** The brief only speaks of a last player. The host may call the night early: everyone still in banks their own bounty, and nobody is its winner.
+- **What if the evening ends with several players still in?** The brief only speaks of a last player. The host may call the night early: everyone still in banks their own bounty and shares first place, and nobody is its winner. That pays out even if there was no knockout.
 - **May someone join late?** That would change what the evening started with, so no. While there's no knockout and no open report, the host can reopen the seats and start again.
-- **May a host settle a dispute that they're part of?** Yes, since the host of a home game plays too. Every ruling is shown to the league with the host's name on it.
+- **May a host settle a dispute that they're part of?** Yes, since the host of a home game plays too. Every ruling is shown to the league with the host's name on it. That's the only check: a host can give themselves every knockout and close the night, and not even an admin can correct it then.
+- **May a night be canceled once all its knockouts are undone?** No, or a host could erase a night that went against them. So a practice night can't be removed, only reopened and given a new date. The alternative is to keep it in a list of canceled nights.
+- **Is a player out as soon as they say so?** No, only once it counts, since reports can arrive out of order. Until then, others can name them as their victor, and they can confirm it and bank the points. Places follow the order in which knockouts counted, so a slow confirmation improves the victim's place. The alternative is to go by the order of the reports.
+- **What if a guest has played, and their invitation went to the wrong address?** Their points and their name stay with that account, since nobody can change an address or merge two accounts. The same goes for a withdrawn guest who is left in their seat when play starts.
+- **May any host disable a player?** Yes, even one who is at another host's table, and they can enable one whom an admin disabled. No story tells of it. The alternative is to leave both to admins.
+- **How far should players be trusted not to make mischief?** Nothing stops a name that mimics another by Cyrillic letters or reversed text. Two players can also lengthen a story without limit, by disputing and taking back reports. A host can only disable them.
 
 ## Rules that always hold
 
 ### Who may see and do what
 - A visitor sees only the sign-in form. Someone who has joined sees nothing of the league until a host lets them in.
 - A player sees every night and every standing. They take or give up their own seat, report their own knockout, and confirm or dispute a report that names them.
-- A host is a player who can also plan nights, invite people and let them in. Only hosts and admins see email addresses.
+- A host is a player who can also plan nights, invite people, let them in, and disable or enable a player. Only hosts and admins see email addresses.
 - Only a night's own host changes its details, seats others, starts it, rules on a knockout, undoes one, and closes or cancels it.
 - An admin is a host who can also give roles, take over someone else's night and end the season.
 
@@ -33,7 +38,7 @@
 - Nothing is taken out of a night's story, unless the whole night is canceled. That's only possible while its seats are open, and never once the story has a knockout, a dispute or a ruling, even one that was undone.
 
 ## Other rules
-- A player can take their report back until it counts. Reports can't go round in a circle.
+- A player can take their report back until it counts, even if it's disputed, and whoever disputed it can still confirm it. Reports can't go round in a circle.
 - A player's knockout waits until every report that names them as the victor is settled, so that their bounty is complete.
 - The host can undo knockouts until the night is closed, from the latest back. An undone knockout doesn't count, and its victim is in again.
 - A night can't be closed while a report is open.

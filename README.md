@@ -31,6 +31,8 @@ Sign in as that admin, set your name under your initials, and plan a night. Invi
 - The players, the bounty and the details are fixed during play. A night in play isn't removed, and a closed one never changes.
 - A night counts for the season in which it started. Only an admin ends a season, once it has had a night and none is in play.
 
+**Proved about roles** (src/main.stet): nobody is given the role of newcomer, in which they could take another player's name.
+
 **Proved about what the server sends:**
 - The board has each player's bounty and banked points, as worked out from the saved night (src/board.stet).
 - Any player can get a season's standings. They list everyone who played, once, with the sum of what they banked on that season's saved nights (src/seasons.stet).
@@ -40,12 +42,14 @@ Sign in as that admin, set your name under your initials, and plan a night. Invi
 
 **Only tested:**
 - That each mutation accepts a fair request, and acts on the night and the players that were asked for.
-- That reports never go round in a circle, and that a chain which isn't one is accepted.
+- That reports never go round in a circle, and that a chain which isn't one is accepted. Every case is tried for six players.
+- Which entries of a story keep its night from being canceled.
 - Places, wins, counts of knockouts, who is most wanted, the story's words and amounts, and what the calendar and the player pages list.
-- Dates, unique names, giving roles, who sees email addresses, and that the other routes tell a newcomer nothing.
+- That a guest who has played keeps their account, and so their points.
+- Dates, unique names, who may give roles, who sees email addresses, and that the other routes tell a newcomer nothing.
 - Everything that the page shows.
 
-The tests compare whole seasons on the server with a model that deals chips one at a time, and that says which requests to refuse. They also cover old screens, races, lost replies, crashes and strangers who call the server.
+The tests compare whole seasons on the server with a model that deals chips one at a time, and that says which requests to refuse. They draw histories of invitations, renames and roles too, and cover old screens, races, lost replies, crashes and strangers who call the server.
 
 ## Reading the code
 
