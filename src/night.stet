@@ -86,7 +86,15 @@ pub fn Night.tells_of_a_knockout(self) -> Bool {
 
 // ## Before play
 
+pub spec fn seats_the_same_but(player: Str, earlier: [Text], later: [Text]) -> Bool {
+  opaque
+
+  later.filter(id => id != player) == earlier.filter(id => id != player)
+}
+
 pub fn Night.set_seated(edit self, player: Str, is_seated: Bool) {
+  claim seats_the_same_but(player, old @game.players, @game.players)
+
   @game.set_seated(player, is_seated)
 }
 

@@ -1,7 +1,7 @@
 // What one change may do to a saved night. `State.rules` holds every mutation to these, apart from
 // the checks that the mutations make themselves. Each is given the night as it was and as it is.
 // The claims here are short cuts for the proof that every mutation passes.
-import ./night { adds_none, Event, keeps_all_but, Night, Stamp }
+import ./night { adds_none, Event, keeps_all_but, Night, seats_the_same_but, Stamp }
 import ./game { Knockout }
 
 // What the change added to the story.
@@ -103,15 +103,19 @@ pub fn answers_only_for(actor: Str, was: Night, now: Night) -> Bool {
   }
 }
 
+fn keeps_the_other_seats(actor: Str, was: Night, now: Night) -> Bool {
+  claim if seats_the_same_but(actor, was.game.players, now.game.players) { result }
+
+  now.game.players.filter(id => id != actor) == was.game.players.filter(id => id != actor)
+}
+
 // What someone other than the night's host may do. The stage, the season and the knockouts only
 // change with an entry in the story, so this limits those by their entries.
 pub fn leaves_the_running_to_the_host(actor: Str, was: Night, now: Night) -> Bool {
-  same_others =
-    now.game.players.filter(id => id != actor) == was.game.players.filter(id => id != actor)
   no_ruling =
     new_event(was, now) is none | some(:confirmed(_, _)) | some(:disputed(_)) | some(:taken_over)
 
-  has_same_details(was, now) and same_others and no_ruling
+  has_same_details(was, now) and keeps_the_other_seats(actor, was, now) and no_ruling
 }
 
 pub fn is_fresh(night: Night) -> Bool {
