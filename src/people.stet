@@ -81,8 +81,7 @@ Invitation is backend.Change {
 export mutation withdraw(staff: Staff, edit db: State, edit tx: Tx, id: Text) {
   members.withdraw_invitation(edit tx, id, members.as_staff(staff), database)
 
-  // Points belong to an account, and a later invitation would make a new one. Failing keeps this
-  // one.
+  // A later invitation would make a new account, with none of their points.
   if not as_viewer(staff).nights_played_by(db, id).is_empty() {
     why = "{account.name_of(db, id)} has already played, and would lose their points."
     fail calls.invalid("{why} Invite them again for a new link, or disable them.")
