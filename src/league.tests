@@ -29,9 +29,9 @@ pub fn details(date: Str = "2027-03-05", stake: Int = 25) -> Details {
   }
 }
 
-pub fn planned_evening() -> Evening {
+pub fn planned_evening(stake: Int = 25) -> Evening {
   (hal, ann, bo, cy) = (friend("Hal", :host), friend("Ann"), friend("Bo"), friend("Cy"))
-  Evening { id: "", hal, ann, bo, cy }.plan_another(details())
+  Evening { id: "", hal, ann, bo, cy }.plan_another(details(stake: stake))
 }
 
 // Plans a night for the same four people.
@@ -44,8 +44,8 @@ pub fn Evening.plan_another(self, planned: Details) -> Evening {
   Evening { ..self, id }
 }
 
-pub fn evening_in_play() -> Evening {
-  evening = planned_evening()
+pub fn evening_in_play(stake: Int = 25) -> Evening {
+  evening = planned_evening(stake: stake)
   evening.start()
   evening
 }
@@ -70,8 +70,12 @@ pub fn reported(night_id: Str, victim: Friend, victor: Friend) -> Text {
   victim.client.send(Server.board.show(night_id)).reports.last()?.id else never
 }
 
+pub fn Evening.confirm(self, victor: Friend, report_id: Str) {
+  victor.client.send(Server.knockouts.confirm(@id, report_id))
+}
+
 pub fn Evening.knock_out(self, victim: Friend, victor: Friend) {
-  victor.client.send(Server.knockouts.confirm(@id, @report(victim, victor)))
+  @confirm(victor, @report(victim, victor))
 }
 
 pub fn Evening.tab_of(self, person: Friend) -> BrowserTab {

@@ -1,0 +1,132 @@
+import tasks
+import test_tabs { css }
+import server/scenarios { kill, move_clock, start }
+import ./knockouts
+import ./league { Evening, evening_in_play, friend, planned_evening, table_rows }
+import ./main { play }
+import ./planning
+import ./rulings
+
+with scenarios, test_tabs
+
+// Those who have a place, from last upward, as in "Ann 4, Cy 3".
+fn places(evening: Evening) -> Text {
+  placed = evening.board().seats.filter_map(seat => (try seat.place, copy seat.name))
+  placed.sorted().reversed().map(((place, name)) => "{name} {place}").join(", ")
+}
+
+// Ann goes out before Cy, but Bo is in a hand, and confirms hers last. This returns its id.
+fn confirm_slowly(evening: Evening) -> Text {
+  (anns, cys) = (evening.report(evening.ann, evening.bo), evening.report(evening.cy, evening.hal))
+  evening.confirm(evening.hal, cys)
+  expect places(evening) == "Cy 4"
+
+  kill()
+  start([])
+  evening.confirm(evening.bo, anns)
+  anns
+}
+
+test "the first to report comes last, however slowly that's confirmed" {
+  play(() => {
+    evening = evening_in_play(stake: 100)
+    _ = confirm_slowly(evening)
+    expect places(evening) == "Ann 4, Cy 3"
+    expect evening.purses() == "Hal 150+50, Ann 0+0, Bo 150+50, Cy 0+0"
+
+    tab = evening.tab_of(evening.ann)
+    expect tab.is_visible("Bo knocked you out. You came 4th of 4.")
+    expect table_rows(tab)[2..] == ["Cy out to Hal | 0 | 0 | 0", "Ann out to Bo | 0 | 0 | 0"]
+    for (person, finish) in [(evening.ann, "4th of 4"), (evening.cy, "3rd of 4")] {
+      own_page = person.client.open_tab("/players/{person.id}")
+      expect own_page.texts(css(".outings tbody tr > :nth-child(2)")) == [finish]
+    }
+
+    evening.close()
+    expect table_rows(evening.tab_of(evening.cy)) == [
+      "1 | Hal | 1 | 200",
+      "1 | Bo | 1 | 200",
+      "3 | Cy out to Hal | 0 | 0",
+      "4 | Ann out to Bo | 0 | 0",
+    ]
+  })
+}
+
+test "a knockout that's undone loses its turn" {
+  play(() => {
+    evening = evening_in_play(stake: 100)
+    evening.hal.client.send(Server.rulings.undo(evening.id, confirm_slowly(evening)))
+    expect places(evening) == "Cy 4"
+    evening.knock_out(evening.ann, evening.bo)
+    expect places(evening) == "Cy 4, Ann 3"
+  })
+}
+
+test "a late report doesn't put a victim above their victor" {
+  play(() => {
+    (evening, di) = (planned_evening(stake: 100), friend("Di"))
+    di.client.send(Server.planning.set_seat(evening.id, di.id, true))
+    evening.start()
+    anns = evening.report(evening.ann, evening.bo)
+    dis = evening.report(di, evening.hal)
+    cys = evening.report(evening.cy, evening.ann)
+    evening.confirm(evening.hal, dis)
+    evening.confirm(evening.ann, cys)
+    evening.confirm(evening.bo, anns)
+    expect places(evening) == "Cy 5, Ann 4, Di 3"
+    expect evening.purses() == "Hal 150+50, Ann 0+50, Bo 175+75, Cy 0+0, Di 0+0"
+  })
+}
+
+test "a report keeps its turn through a dispute, and when it's settled for another victor" {
+  play(() => {
+    evening = evening_in_play(stake: 100)
+    (id, hal, anns) = (evening.id, evening.hal.client, evening.report(evening.ann, evening.bo))
+    evening.bo.client.send(Server.knockouts.dispute(id, anns))
+    hal.send(Server.rulings.record(id, evening.cy.id, evening.bo.id))
+    hal.send(Server.rulings.settle(id, anns, evening.hal.id))
+    expect places(evening) == "Ann 4, Cy 3"
+  })
+}
+
+test "a report that's taken back or thrown out loses its turn" {
+  play(() => {
+    evening = evening_in_play(stake: 100)
+    (anns, cys) = (evening.report(evening.ann, evening.bo), evening.report(evening.cy, evening.hal))
+    if each(true, false) {
+      evening.ann.client.send(Server.knockouts.take_back(evening.id, anns))
+    } else {
+      evening.hal.client.send(Server.rulings.dismiss(evening.id, anns))
+    }
+
+    evening.knock_out(evening.ann, evening.hal)
+    evening.confirm(evening.hal, cys)
+    expect places(evening) == "Cy 4, Ann 3"
+  })
+}
+
+test "reports keep their turns if the server restarts with its clock set back" {
+  play(() => {
+    evening = evening_in_play()
+    anns = evening.report(evening.ann, evening.bo)
+    kill()
+    move_clock(-1h)
+    start([])
+    evening.knock_out(evening.cy, evening.hal)
+    evening.confirm(evening.bo, anns)
+    expect places(evening) == "Ann 4, Cy 3"
+  })
+}
+
+test "if two victors confirm at once, the places still follow the reports" {
+  play(() => {
+    evening = evening_in_play()
+    (anns, cys) = (evening.report(evening.ann, evening.bo), evening.report(evening.cy, evening.hal))
+    answers = [(evening.hal, cys), (evening.bo, anns)]
+    _ = simulate(
+      only: [],
+      () => tasks.map_index(2, i => evening.confirm(answers[i].0, answers[i].1)),
+    )
+    expect places(evening) == "Ann 4, Cy 3"
+  })
+}
