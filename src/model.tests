@@ -13,13 +13,31 @@ import ./seasons
 import ./story
 
 // The players are numbered by their seats, and the host has the first.
-data Deed { id: Text, victim: Int, victor: Int, is_disputed: Bool = false }
+// `turn` says when it was reported, or when the host entered it.
+pub data Deed { id: Text, victim: Int, victor: Int, turn: Int, is_disputed: Bool = false }
 
 data Model {
   stake: Int = 25,
   open: List<Deed> = [],
   counted: List<Deed> = [],
   from_earlier_nights: List<Int> = [0, 0, 0, 0],
+}
+
+// Returns each seat's place during play, given the knockouts that count.
+pub fn places_after(counted: [Deed], seats: Int) -> List<Int?> {
+  in_turn = counted.sorted_by(deed => deed.turn)
+  var places = List.filled<Int?>(seats, none)
+  for deed in in_turn { give_place(edit places, in_turn, deed.victim) }
+  places
+}
+
+fn give_place(edit places: List<Int?>, in_turn: [Deed], player: Int) {
+  if places[player] is not none { return }
+  for deed in in_turn.filter(it => it.victor == player) {
+    give_place(edit places, in_turn, deed.victim)
+  }
+
+  places[player] = places.count(place => place is none)
 }
 
 // Returns everyone's bounties and banked points, dealing the chips one at a time.
@@ -67,12 +85,12 @@ fn Model.drop(edit self, deed: Deed) -> Bool {
 
 type Answer = take_back | confirm | dispute | dismiss | settle
 
-data Trial { evening: Evening, people: List<Friend>, model: Model = Model {} }
+data Trial { evening: Evening, people: List<Friend>, model: Model = Model {}, step: Int = 0 }
 
 fn Trial.report(edit self, victim: Int, victor: Int) {
   reply = @people[victim].client.post_call(Server.knockouts.report(@evening.id, @people[victor].id))
   id: Text = @evening.board().reports.last()?.id else ""
-  expect_outcome(reply.status(), @model.report(Deed { id, victim, victor }))
+  expect_outcome(reply.status(), @model.report(Deed { id, victim, victor, turn: @step }))
 }
 
 fn Trial.answer(edit self, answer: Answer, at: Int, actor: Int, victor: Int) {
@@ -96,7 +114,8 @@ fn Trial.answer(edit self, answer: Answer, at: Int, actor: Int, victor: Int) {
 fn Trial.record(edit self, victim: Int, victor: Int) {
   host = @evening.hal.client
   reply = host.post_call(Server.rulings.record(@evening.id, @people[victim].id, @people[victor].id))
-  deed = Deed { id: host.send(Server.story.lines(@evening.id))[0].undo_id else "", victim, victor }
+  id: Text = host.send(Server.story.lines(@evening.id))[0].undo_id else ""
+  deed = Deed { id, victim, victor, turn: @step }
   expect_outcome(reply.status(), @model.is_new(deed) and @model.count(deed))
 }
 
@@ -111,6 +130,9 @@ fn Trial.next_night(edit self, stake: Int) {
   reply = @evening.hal.client.post_call(Server.hosting.close(@evening.seen()))
   expect_outcome(reply.status(), @model.open.is_empty())
   if not @model.open.is_empty() { return }
+
+  final_places = places_after(@model.counted, 4).map(place => some(place else 1))
+  expect @evening.board().seats.map(seat => seat.place) == final_places
 
   (heads, banks) = @model.chips()
   totals = List.filled_by(4, i => @model.from_earlier_nights[i] + heads[i] + banks[i])
@@ -128,6 +150,7 @@ fn Trial.compare(self) {
   (shown, season) = (@evening.board(), @evening.hal.client.send(Server.seasons.show(none)))
   expect shown.seats.map(seat => seat.bounty) == heads
   expect shown.seats.map(seat => seat.banked) == banks
+  expect shown.seats.map(seat => seat.place) == places_after(@model.counted, 4)
   expect shown.reports.map(it => (it.victim.id, it.victor.id, it.is_disputed))
     == @model.open.map(it => (@people[it.victim].id, @people[it.victor].id, it.is_disputed))
   expect season.standings.size == 4
@@ -141,6 +164,7 @@ fn Trial.compare_own_pages(self, seat: Int) {
   (person, tonight) = (@people[seat], @model.chips().1[seat])
   outings = person.client.send(Server.profiles.show(person.id)).outings
   expect outings.sum(outing => outing.banked) == @model.from_earlier_nights[seat] + tonight
+  expect outings[0].place == places_after(@model.counted, 4)[seat]
   expect person.client.send(Server.schedule.calendar()).in_play.map(it => it.my_points) == [tonight]
 }
 
@@ -150,10 +174,11 @@ test "the server agrees with a model of a whole season" (seed: u32) with scenari
     evening = evening_in_play()
     var trial = Trial { evening, people: [evening.hal, evening.ann, evening.bo, evening.cy] }
     var dice = random.new(seed)
-    for _ in 0..120 {
+    for step in 0..120 {
+      trial.step = step
       (one, other) = (dice.below(4), dice.below(4))
       (open, counted) = (trial.model.open.size, trial.model.counted.size)
-      match dice.below(40) {
+      match dice.below(50) {
         0..=17 if open > 0 => trial.answer(Answer.all[dice.below(5)], dice.below(open), one, other)
         18..=20 if counted > 0 => trial.undo(dice.below(counted))
         21..=23 => trial.record(one, other)
@@ -162,6 +187,9 @@ test "the server agrees with a model of a whole season" (seed: u32) with scenari
           kill()
           start([])
         }
+        // The latest report overtakes the others, which chance alone seldom brings about.
+        29..=38 if open > 1 =>
+          trial.answer(:confirm, open - 1, trial.model.open[open - 1].victor, 0)
         else => trial.report(one, other)
       }
 

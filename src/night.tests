@@ -1,4 +1,6 @@
+import random
 import ./game { out }
+import ./model { Deed, places_after }
 
 pub const by_host = Stamp { actor: "host", at: Moment.epoch() }
 
@@ -158,4 +160,43 @@ test "any evening agrees with chips that are dealt one at a time" (extra: u8, st
     expect open.all(it => night.game.is_in(it.victim) and night.game.is_in(it.victor))
     expect open.is_empty() or open.any(it => night.report_naming(it.victim) is none)
   }
+}
+
+// ## Places
+
+// Everyone but the first seat names someone in an earlier one, and they report in any order.
+fn draw_reports(edit dice: random.Rng, seats: Int) -> List<Deed> {
+  var victims = List.filled_by(seats - 1, i => i + 1)
+  dice.shuffle(edit victims)
+  List.filled_by(victims.size, turn => Deed {
+    id: turn.zero_pad(2),  // The server's ids sort in the order that they're made, too.
+    victim: victims[turn],
+    victor: dice.below(victims[turn]),
+    turn,
+  })
+}
+
+fn knockout_for(deed: Deed) -> Knockout {
+  Knockout { id: deed.id, victim: "{deed.victim}", victor: "{deed.victor}" }
+}
+
+test "the same reports give the same places, in whatever order they're confirmed" (seed: u32) {
+  var dice = random.new(seed)
+  players = List.filled_by(2 + dice.below(11), seat => Text("{seat}"))
+  var night = night_in_play(players), open = draw_reports(edit dice, players.size)
+  for deed in open { night.report(knockout_for(deed)) }
+
+  var counted = List<Deed>()
+  while not open.is_empty() {
+    at = dice.below(open.size)
+    if open.any(it => it.victor == open[at].victim) { continue }
+    night.confirm(by_host, knockout_for(open[at]))
+    counted.push(open.remove(at))
+    expect players.map(player => night.game.place_of(player)) == places_after(counted, players.size)
+  }
+
+  night.close(by_host)
+  places = players.filter_map(player => night.game.place_of(player))
+  expect places.sorted() == List.filled_by(players.size, i => i + 1)
+  for deed in counted { expect places[deed.victor] < places[deed.victim] }
 }
