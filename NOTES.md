@@ -5,7 +5,7 @@
 - **May someone join late?** That would change what the evening started with, so no. While there's no knockout and no open report, the host can reopen the seats and start again.
 - **May a host settle a dispute that they're part of?** Yes, since the host of a home game plays too. Every ruling is shown to the league with the host's name on it. That's the only check: a host can give themselves every knockout and close the night, and not even an admin can correct it then.
 - **May a night be canceled once all its knockouts are undone?** No, or a host could erase a night that went against them. So a practice night can't be removed, only reopened and given a new date. The alternative is to keep it in a list of canceled nights.
-- **Is a player out as soon as they say so?** No, only once it counts, since reports can arrive out of order. Until then, others can name them as their victor, and they can confirm it and bank the points. Places follow the order in which knockouts counted, so a slow confirmation improves the victim's place. The alternative is to go by the order of the reports.
+- **Is a player out as soon as they say so?** No, only once it counts, since reports can arrive out of order. Until then, others can name them as their victor, and they can confirm it and bank the points.
 - **What if a guest has played, and their invitation went to the wrong address?** Their points and their name stay with that account, since nobody can change an address or merge two accounts. The same goes for a withdrawn guest who is left in their seat when play starts.
 - **May any host disable a player?** Yes, even one who is at another host's table, and they can enable one whom an admin disabled. No story tells of it. The alternative is to leave both to admins.
 - **How far should players be trusted not to make mischief?** Nothing stops a name that mimics another by Cyrillic letters or reversed text. Two players can also lengthen a story without limit, by disputing and taking back reports. A host can only disable them.
@@ -37,7 +37,16 @@
 - A closed night never changes.
 - Nothing is taken out of a night's story, unless the whole night is canceled. That's only possible while its seats are open, and never once the story has a knockout, a dispute or a ruling, even one that was undone.
 
+### Places
+- The same reports give the same places, in whatever order they are confirmed.
+- Nobody is placed below someone they knocked out, and no two players who are out share a place.
+- Knockouts that counted while places went by the order of counting keep those places.
+
 ## Other rules
+- A knockout takes its turn from when its report was made, even if that was disputed, or settled for another victor. One that the host enters with no report takes its turn from when it's entered.
+- A report that's taken back or thrown out loses its turn, and so does a knockout that's undone.
+- Places are given from last upward, in the order of the turns. But before a player is placed, everyone they knocked out who has no place yet is placed, by these same rules.
+- Only knockouts that count give places, so a place can still move during play. Points, the story and undo follow the order in which knockouts counted.
 - A player can take their report back until it counts, even if it's disputed, and whoever disputed it can still confirm it. Reports can't go round in a circle.
 - A player's knockout waits until every report that names them as the victor is settled, so that their bounty is complete.
 - The host can undo knockouts until the night is closed, from the latest back. An undone knockout doesn't count, and its victim is in again.

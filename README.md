@@ -2,6 +2,8 @@
 
 A home poker league, played for points. Knock someone out and you bank half their bounty, while the rest goes on your own head. Players report and confirm knockouts on their phones, and a live table shows who is worth chasing. The host settles disputes and closes the night, and the standings keep the score for the season. NOTES.md has the rules.
 
+Places follow the order of the reports, so the first player to report comes last. The program knows when a knockout was reported, and not when it happened. Someone who is slow to report can therefore finish above a player who outlasted them, though never above their own victor.
+
 ## Starting it
 
     ADMIN_EMAIL=you@example.com ADMIN_PASSWORD=… stet run --watch    # http://127.0.0.1:8081
@@ -53,7 +55,7 @@ The tests compare whole seasons on the server with a model that deals chips one 
 
 ## Reading the code
 
-Start with src/pot.stet, src/game.stet and src/night.stet, which are the rules as plain functions. Points are worked out from the list of knockouts each time, so no saved total can drift. src/state.stet has what's saved, src/night_changes.stet says how a saved night may change, and src/access.stet says who may do what. Most other files in src/ export what the screens in site/src/ call. After a change to a saved type, run `stet accept`.
+Start with src/pot.stet, src/game.stet and src/night.stet, which are the rules as plain functions. Points are worked out from the list of knockouts each time, so no saved total can drift. So are places, which src/places.stet puts in order. src/state.stet has what's saved, src/night_changes.stet says how a saved night may change, and src/access.stet says who may do what. Most other files in src/ export what the screens in site/src/ call. After a change to a saved type, run `stet accept`.
 
 The page uses Stet's look, data tables, dialogs, menus, toasts, avatars and icons. It leaves out the combobox: a table has few players, and large buttons are quicker than typing when you're holding cards. The poker table and the race are drawn by hand, since there's no part for either.
 

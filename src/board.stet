@@ -84,7 +84,7 @@ spec fn are_seats_of(game: Game, shown: [Seat]) -> Bool {
 fn seats(db: State, viewer: Viewer, game: Game) -> List<Seat> {
   claim are_seats_of(game, result)
 
-  (points, wanted) = (game.pot(), most_wanted(game))
+  (points, places, wanted) = (game.pot(), game.places(), most_wanted(game))
   game.players.map(id => Seat {
     id,
     name: name_of(db, id),
@@ -93,7 +93,7 @@ fn seats(db: State, viewer: Viewer, game: Game) -> List<Seat> {
     reward: reward_for(points.purse(id).bounty),
     knockouts: game.knockouts_by(id),
     out_by: game.victor_over(id).map(victor => Text(name_of(db, victor))),
-    place: game.place_of(id),
+    place: places.get(id),
     is_me: id == viewer.id,
     is_most_wanted: wanted.has(id),
   })

@@ -2,10 +2,13 @@
 // are worked out from that, so there's no saved total that could drift. It doesn't know who is
 // asking, which is for access.stet.
 import server/store
+import ./places { from_last_place }
 import ./pot { are_distinct, Pot, Purse, Stake }
 
 pub type Phase = seating | playing | closed
 
+// The id is made with the report, or when the host enters a knockout that has none. Later ids sort
+// after earlier ones, even if the clock goes back, so it also gives the knockout its turn.
 pub data Knockout { id: Text, victim: Text, victor: Text }
 
 pub type Game {
@@ -13,7 +16,11 @@ pub type Game {
   pub readonly phase: Phase = :seating,
   pub readonly players: List<Text> = [],
   pub readonly knockouts: List<Knockout> = [],  // in the order that they counted
+  // How many of the latest knockouts are placed by their turns. Any others were saved by a release
+  // that went by the order in which they counted, and they keep the places that it gave them.
+  placed_by_turn: Int = 0,
 }
+  claim 0 <= @placed_by_turn <= @knockouts.size
   claim are_distinct(@players)
   claim is_fair(@players, @knockouts)
   claim if @phase is :seating { @knockouts.is_empty() }
@@ -64,16 +71,30 @@ pub fn Game.victor_over(self, player: Str) -> Text? {
   @knockouts.first_where(it => it.victim == player)?.victor
 }
 
-// The first player out comes last, and those who are still in at the close share first place.
-pub fn Game.place_of(self, player: Str) -> Int? {
-  if @knockouts.find_where(it => it.victim == player) is some(at) { return @players.size - at }
-  if @phase is :closed and @players.has(player) { 1 } else { none }
-}
-
 // A night that was called early has no winner.
 pub fn Game.winner(self) -> Text? {
   if @phase is :closed and @survivors() is [last] { last } else { none }
 }
+
+// ## Places
+
+fn Game.in_turn(self) -> List<Knockout> {
+  kept = @knockouts.size - @placed_by_turn
+  @knockouts[..kept] + @knockouts[kept..].sorted_by(it => it.id[..])
+}
+
+// The first player out comes last, and those who are still in at the close share first place.
+pub fn Game.places(self) -> Map<Text, Int> {
+  var places = Map<Text, Int>()
+  if @phase is :closed {
+    for player in @players { places[player] = 1 }
+  }
+
+  for at, knockout in from_last_place(@in_turn()) { places[knockout.victim] = @players.size - at }
+  places
+}
+
+pub fn Game.place_of(self, player: Str) -> Int? { @places().get(player) }
 
 // ## Points
 
@@ -257,16 +278,18 @@ pub fn Game.knock_out(edit self, knockout: Knockout) {
 
   @check_could_happen(knockout)
   @knockouts.push(knockout)
+  @placed_by_turn += 1
 }
 
 // Only the latest can be undone, since each bounty depends on the knockouts before it.
 pub fn Game.undo(edit self, knockout_id: Str) -> Knockout {
   claim succeeds == (old @phase == :playing and (old @knockouts).last()?.id == knockout_id)
   claim if succeeds { old @knockouts == @knockouts + [result] } else { identical(self, old self) }
-  claim identical(self, Game { ..old self, knockouts: @knockouts })
+  claim identical(self, Game { ..old self, knockouts: @knockouts, placed_by_turn: @placed_by_turn })
 
   @check_phase(:playing)
   if @knockouts.last()?.id != knockout_id { fail Refusal.not_the_latest }
+  if @placed_by_turn > 0 { @placed_by_turn -= 1 }
   @knockouts.remove(@knockouts.size - 1)
 }
 

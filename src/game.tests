@@ -8,6 +8,11 @@ pub fn game_of(players: List<Text>) -> Game {
 // Each knockout's id is its victim's.
 pub fn out(victim: Str, victor: Str) -> Knockout { Knockout { id: victim, victim, victor } }
 
+// Leaves just the fields that were saved while places went by the order of counting.
+pub fn as_once_saved(game: Game) -> Game {
+  Game { stake: game.stake, phase: game.phase, players: game.players, knockouts: game.knockouts }
+}
+
 test "the last player banks their own bounty when the night is closed" {
   var game = game_of(["ann", "bo", "cy"])
   game.knock_out(out("ann", "bo"))

@@ -1,5 +1,5 @@
 import random
-import ./game { out }
+import ./game { as_once_saved, out }
 import ./model { Deed, places_after }
 
 pub const by_host = Stamp { actor: "host", at: Moment.epoch() }
@@ -163,6 +163,59 @@ test "any evening agrees with chips that are dealt one at a time" (extra: u8, st
 }
 
 // ## Places
+
+// Makes these reports in order, as in "ann bo" for Ann naming Bo.
+fn night_with_reports(players: List<Text>, reports: [Str], stake: Int = 25) -> Night {
+  var night = night_in_play(players, stake)
+  for turn, names in reports {
+    (victim, victor) = names.cut(' ')
+    night.report(Knockout { id: "{turn}", victim, victor: victor else never })
+  }
+
+  night
+}
+
+fn confirm_each(edit night: Night, victims: [Str]) {
+  for victim in victims {
+    night.confirm(by_host, night.report_by(victim)?.knockout else never)
+  }
+}
+
+fn places_in(night: Night) -> List<Int> {
+  night.game.players.filter_map(player => night.game.place_of(player))
+}
+
+test "a player's victims are placed in their turns, each just after their own victims" {
+  reports = ["ann hal", "di cy", "bo ann", "cy ann"]
+  var night = night_with_reports(["ann", "bo", "cy", "di", "hal"], reports)
+  confirm_each(edit night, ["di", "cy", "bo", "ann"])
+  expect places_in(night) == [2, 5, 3, 4]
+}
+
+test "a night that was closed while places went by the order of counting keeps them" {
+  var night = night_with_reports(["hal", "ann", "bo", "cy"], ["ann bo", "cy hal"], stake: 100)
+  confirm_each(edit night, ["cy", "ann"])
+  night.close(by_host)
+  night.game = as_once_saved(night.game)
+  expect places_in(night) == [1, 3, 1, 4]
+  expect night.game.players.map(player => night.game.pot().purse(player).banked) == [200, 0, 200, 0]
+}
+
+test "a night that was in play then keeps the places so far, and its open reports their turns" {
+  reports = ["ann hal", "bo hal", "cy hal", "di hal"]
+  var night = night_with_reports(["ann", "bo", "cy", "di", "hal"], reports)
+  confirm_each(edit night, ["di", "cy"])
+  night.game = as_once_saved(night.game)
+  confirm_each(edit night, ["bo", "ann"])
+  expect places_in(night) == [3, 2, 4, 5]
+
+  // Undoing Cy's gives up that place, so Cy then takes a turn like anyone else.
+  for id in ["0", "1", "2"] { night.undo(by_host, id) }
+  night.report(Knockout { id: "4", victim: "ann", victor: "hal" })
+  night.rule(by_host, Knockout { id: "5", victim: "cy", victor: "hal" })
+  confirm_each(edit night, ["ann"])
+  expect places_in(night) == [4, 3, 5]
+}
 
 // Everyone but the first seat names someone in an earlier one, and they report in any order.
 fn draw_reports(edit dice: random.Rng, seats: Int) -> List<Deed> {
