@@ -20,6 +20,12 @@ Sign in as that admin, set your name under your initials, and plan a night. Invi
 - During play the latest knockout can always be undone, which puts the game back exactly as it was.
 - At the close, whoever still has a bounty banks exactly that.
 
+**Proved about places** (src/game.stet and src/places.stet):
+- Those who are out fill the last places, and no two of them share one. The rest have none until the close, when they share first.
+- Nobody is placed below someone they knocked out.
+- The same knockouts give the same places, in whatever order they counted. The one with the earlier turn has the lower place, so long as no victim that night took their turn after their victor.
+- The exception is a knockout that counted while places went by the order of counting, which keeps its place.
+
 **Proved about reports** (src/night.stet):
 - A report moves no points until it counts.
 - A player has one open report at most. It names two players who are still in, so the board always finds their seats.
@@ -36,7 +42,7 @@ Sign in as that admin, set your name under your initials, and plan a night. Invi
 **Proved about roles** (src/main.stet): nobody is given the role of newcomer, in which they could take another player's name.
 
 **Proved about what the server sends:**
-- The board has each player's bounty and banked points, as worked out from the saved night (src/board.stet).
+- The board has each player's bounty, banked points and place, as worked out from the saved night (src/board.stet).
 - Any player can get a season's standings. They list everyone who played, once, with the sum of what they banked on that season's saved nights (src/seasons.stet).
 - A query or a mutation can only open a saved night as someone who has been let in. The calendar, board, story, standings and player pages give a newcomer the same reply whatever the league has saved (src/privacy.stet).
 
@@ -46,7 +52,9 @@ Sign in as that admin, set your name under your initials, and plan a night. Invi
 - That each mutation accepts a fair request, and acts on the night and the players that were asked for.
 - That reports never go round in a circle, and that a chain which isn't one is accepted. Every case is tried for six players.
 - Which entries of a story keep its night from being canceled.
-- Places, wins, counts of knockouts, who is most wanted, the story's words and amounts, and what the calendar and the player pages list.
+- That each knockout gets the right turn. A turn is the id that the store made for the report, and the store promises that those sort in the order they're made.
+- The exact places once a victim has reported after their victor, and that working them out always ends.
+- Wins, counts of knockouts, who is most wanted, the story's words and amounts, and what the calendar and the player pages list.
 - That a guest who has played keeps their account, and so their points.
 - Dates, unique names, who may give roles, who sees email addresses, and that the other routes tell a newcomer nothing.
 - Everything that the page shows.

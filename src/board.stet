@@ -77,7 +77,9 @@ export query show(user: User, db: State, id: Text) -> Board {
 
 spec fn are_seats_of(game: Game, shown: [Seat]) -> Bool {
   shown.map(seat => seat.id) == game.players and every seat in shown {
-    seat.bounty == game.bounty_on(seat.id) and seat.banked == game.banked_by(seat.id)
+    seat.bounty == game.bounty_on(seat.id)
+      and seat.banked == game.banked_by(seat.id)
+      and seat.place == game.place_of(seat.id)
   }
 }
 
@@ -93,7 +95,7 @@ fn seats(db: State, viewer: Viewer, game: Game) -> List<Seat> {
     reward: reward_for(points.purse(id).bounty),
     knockouts: game.knockouts_by(id),
     out_by: game.victor_over(id).map(victor => Text(name_of(db, victor))),
-    place: places.get(id),
+    place: places.of(id),
     is_me: id == viewer.id,
     is_most_wanted: wanted.has(id),
   })

@@ -2,7 +2,7 @@
 // are worked out from that, so there's no saved total that could drift. It doesn't know who is
 // asking, which is for access.stet.
 import server/store
-import ./places { from_last_place }
+import ./places { are_done, from_last_place, Places }
 import ./pot { are_distinct, Pot, Purse, Stake }
 
 pub type Phase = seating | playing | closed
@@ -84,17 +84,86 @@ fn Game.in_turn(self) -> List<Knockout> {
 }
 
 // The first player out comes last, and those who are still in at the close share first place.
-pub fn Game.places(self) -> Map<Text, Int> {
-  var places = Map<Text, Int>()
-  if @phase is :closed {
-    for player in @players { places[player] = 1 }
+pub fn Game.places(self) -> Places {
+  Places {
+    field_size: @players.size,
+    from_last: from_last_place(@in_turn()),
+    sharing_first: if @phase is :closed { @survivors() } else { [] },
   }
-
-  for at, knockout in from_last_place(@in_turn()) { places[knockout.victim] = @players.size - at }
-  places
 }
 
-pub fn Game.place_of(self, player: Str) -> Int? { @places().get(player) }
+pub fn Game.place_of(self, player: Str) -> Int? { @places().of(player) }
+
+// Those who are out fill the last places, and the rest have none until they share first.
+pub proof fn who_has_a_place(game: Game, player: Str) {
+  spec (size, place) = (game.players.size, game.place_of(player))
+  claim if game.is_out(player) {
+    place is some(number) and size - game.knockouts.size < number <= size
+  } else {
+    place == if game.phase is :closed and game.players.has(player) { some(1) } else { none }
+  }
+}
+
+pub proof fn none_who_are_out_share_a_place(game: Game, one: Str, other: Str) {
+  require game.is_out(one) and game.is_out(other) and one != other
+  claim game.place_of(one) != game.place_of(other)
+}
+
+pub proof fn no_victor_is_below_their_victim(game: Game, knockout: Knockout) {
+  require game.knockouts.has(knockout)
+  claim if game.place_of(knockout.victor) is some(place) {
+    game.place_of(knockout.victim) is some(victims_place) and place < victims_place
+  }
+
+  // The latest victor is still in, so nobody who is out has first place.
+  spec last_victor = game.knockouts[game.knockouts.size - 1].victor
+  prove game.knockouts.all_distinct(it => it.victim)
+  prove game.players.has(last_victor) and not game.is_out(last_victor)
+  pigeonhole(game.knockouts, it => it.victim, game.players)
+  prove game.knockouts.size < game.players.size
+  who_has_a_place(game, knockout.victim)
+  who_has_a_place(game, knockout.victor)
+}
+
+// The same knockouts give the same places, in whatever order they counted.
+pub proof fn places_ignore_the_order_of_counting(one: Game, other: Game, player: Str) {
+  require one.players == other.players and one.phase == other.phase
+  require is_permutation(one.knockouts, other.knockouts) and one.knockouts.all_distinct(it => it.id)
+  require one.placed_by_turn == one.knockouts.size and other.placed_by_turn == other.knockouts.size
+  claim one.place_of(player) == other.place_of(player)
+
+  prove is_permutation(one.in_turn(), other.in_turn())
+
+  permutation_distinct(other.in_turn(), one.knockouts, it => it.id)
+  permutation_sorted(one.in_turn(), other.in_turn(), (a, b) => a.id < b.id)
+  prove identical(one.in_turn(), other.in_turn())
+  prove identical(one.places().from_last, other.places().from_last)
+  prove one.is_out(player) == other.is_out(player)
+  who_has_a_place(one, player)
+  who_has_a_place(other, player)
+}
+
+// Unless a victim reported after their victor did, the earlier report has the lower place.
+pub proof fn the_first_to_report_comes_last(game: Game, first: Knockout, second: Knockout) {
+  require game.placed_by_turn == game.knockouts.size
+  require every made in game.knockouts {
+    every own in game.knockouts { own.victim != made.victor or made.id < own.id }
+  }
+
+  require game.knockouts.has(first) and game.knockouts.has(second) and first.id < second.id
+  claim (game.place_of(first.victim) else 0) > (game.place_of(second.victim) else 0)
+
+  prove are_done(game.in_turn(), game.knockouts.size)
+  prove game.places().from_last == game.in_turn()
+}
+
+pub proof fn an_earlier_releases_places_stay(game: Game, at: Int) {
+  require 0 <= at < game.knockouts.size - game.placed_by_turn
+  claim game.place_of(game.knockouts[at].victim) == game.players.size - at
+
+  prove are_done(game.in_turn(), at + 1)
+  prove every i in 0..=at { game.places().from_last[i] == game.knockouts[i] }
+}
 
 // ## Points
 
@@ -258,6 +327,7 @@ pub fn Game.knock_out(edit self, knockout: Knockout) {
   // The type's claims would hold if every knockout were refused, so this says when one counts.
   claim succeeds == old @allows(knockout)
   claim if succeeds { @knockouts == old @knockouts + [knockout] } else { identical(self, old self) }
+  claim if succeeds { @placed_by_turn == old @placed_by_turn + 1 }
 
   // The victor gets the whole bounty, in two halves, and nobody else's points move.
   spec victim = knockout.victim

@@ -1,14 +1,48 @@
-// The order in which players who are out get their places.
+// Where each player of an evening comes.
 import ./game { Knockout }
+
+pub data Places { field_size: Int, from_last: List<Knockout>, sharing_first: List<Text> }
+
+pub fn Places.of(self, player: Str) -> Int? {
+  if @from_last.find_where(it => it.victim == player) is some(at) { return @field_size - at }
+  if @sharing_first.has(player) { 1 } else { none }
+}
+
+// None of the first `count` victims makes a knockout further on in the list.
+pub spec fn are_done(knockouts: [Knockout], count: Int) -> Bool {
+  every i in 0..knockouts.size {
+    every j in 0..min(i + 1, count) { knockouts[j].victim != knockouts[i].victor }
+  }
+}
 
 // Puts the knockouts in the order of their victims' places, from last upward. Each is placed in its
 // turn, but a player's own victims come first, so that a late report can't lift one above them.
-pub fn from_last_place(take in_turn: List<Knockout>) -> List<Knockout> {
-  var waiting = in_turn, placed = List<Knockout>()
+pub fn from_last_place(in_turn: [Knockout]) -> List<Knockout> {
+  claim is_permutation(result, in_turn)
+  claim are_done(result, result.size)
+  claim every i in 0..in_turn.size {
+    if are_done(in_turn, i + 1) { result[i] == in_turn[i] }
+  }
+
+  var waiting = in_turn.list(), placed = List<Knockout>()
   while not waiting.is_empty() {
+    invariant is_permutation(placed + waiting, in_turn)
+    invariant are_done(placed, placed.size)
+    invariant every done in placed { waiting.all(it => it.victor != done.victim) }
+    invariant if are_done(in_turn, placed.size) { waiting == in_turn[placed.size..] }
+    invariant every i in 0..placed.size {
+      if are_done(in_turn, i + 1) { placed[i] == in_turn[i] }
+    }
+
     // This ends, since a game's knockouts never go round in a circle.
     var next = 0
-    while waiting.find_where(it => it.victor == waiting[next].victim) is some(at) { next = at }
+    while waiting.find_where(it => it.victor == waiting[next].victim) is some(at) {
+      invariant 0 <= next < waiting.size
+      invariant if are_done(in_turn, placed.size + 1) { next == 0 }
+
+      next = at
+    }
+
     placed.push(waiting.remove(next))
   }
 

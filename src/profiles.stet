@@ -45,6 +45,7 @@ export query show(user: User, db: State, id: Text) -> Profile {
 
 fn outing(night: Night, player: Str) -> Outing {
   claim result.banked == night.game.banked_by(player)
+  claim result.place == night.game.place_of(player)
 
   Outing {
     id: night.id,
