@@ -59,6 +59,18 @@ test "hosts can't give a role, or change their equals or an admin" with scenario
   })
 }
 
+test "a host can't make a player a host, and an admin can" with scenarios {
+  play(() => {
+    ((hal, _), (_, id), admin) = (invited("Hal", :host), invited("Ann"), signed_in("admin"))
+    promoting = Server.people.set_role(id, :host)
+    expect hal.send(promoting) fails e and e.kind is :forbidden
+    expect admin.send(Server.people.list()).first_where(it => it.id == id)?.role == :player
+
+    admin.send(promoting)
+    expect admin.send(Server.people.list()).first_where(it => it.id == id)?.role == :host
+  })
+}
+
 test "an admin can disable another, even the first, but not themselves" with scenarios {
   play(() => {
     ((ann, ann_id), first) = (invited("ann", :admin), signed_in("admin"))
