@@ -18,6 +18,7 @@
 - A host is a player who can also plan nights, invite people, let them in, and disable or enable a player. Only hosts and admins see email addresses.
 - Only a night's own host changes its details, seats others, starts it, rules on a knockout, undoes one, and closes or cancels it.
 - An admin is a host who can also give roles, take over someone else's night and end the season.
+- Only an admin makes anyone a host or an admin.
 
 ### Points
 - Every player starts the evening with the same bounty.

@@ -39,7 +39,9 @@ Sign in as that admin, set your name under your initials, and plan a night. Invi
 - The players, the bounty and the details are fixed during play. A night in play isn't removed, and a closed one never changes.
 - A night counts for the season in which it started. Only an admin ends a season, once it has had a night and none is in play.
 
-**Proved about roles** (src/main.stet): nobody is given the role of newcomer, in which they could take another player's name.
+**Proved about roles** (src/main.stet and src/people.stet):
+- Only an admin makes anyone a host or an admin, by an invitation or a change of role. Whoever runs the server can also add an admin, by its settings.
+- Nobody is given the role of newcomer, in which they could take another player's name.
 
 **Proved about what the server sends:**
 - The board has each player's bounty, banked points and place, as worked out from the saved night (src/board.stet).
@@ -56,7 +58,7 @@ Sign in as that admin, set your name under your initials, and plan a night. Invi
 - The exact places once a victim has reported after their victor, and that working them out always ends.
 - Wins, counts of knockouts, who is most wanted, the story's words and amounts, and what the calendar and the player pages list.
 - That a guest who has played keeps their account, and so their points.
-- Dates, unique names, who may give roles, who sees email addresses, and that the other routes tell a newcomer nothing.
+- Dates, unique names, who may demote or disable whom, who sees email addresses, and that the other routes tell a newcomer nothing.
 - Everything that the page shows.
 
 The tests compare whole seasons on the server with a model that deals chips one at a time, and that says which requests to refuse. They draw histories of invitations, renames and roles too, and cover old screens, races, lost replies, crashes and strangers who call the server.

@@ -26,6 +26,9 @@ claim never uses private_rows.read_as except [access.viewer_for, state.State.rul
 // Nobody is made a newcomer, since a newcomer may take any name.
 claim before members.set_role(_, _, rank, _, _) { rank >= Role.player.rank() }
 
+// Every role is given by `save_role`, whose callers have to prove that the giver may give it.
+claim never uses members.set_role except [people.save_role]
+
 fn main() {
   system.private_file_modes()  // so that this machine's other users can't read what it saves
   host = settings.host("HOST") else "127.0.0.1"

@@ -98,7 +98,14 @@ export mutation set_role(staff: Staff, edit db: State, edit tx: Tx, id: Text, ro
   give_role(staff, db, edit tx, id, role)
 }
 
+// Only an admin makes anyone a host or an admin. The store would let a host make another.
+spec fn may_give(staff: Staff, role: Role) -> Bool {
+  role.rank() < Role.host.rank() or staff.role >= Role.admin.rank()
+}
+
 fn give_role(staff: Staff, db: State, edit tx: Tx, id: Str, role: Role) {
+  proved require may_give(staff, role)
+
   if is_newcomer(tx, id) {
     names.check_is_free(as_viewer(staff), db, tx, id, account.name_of(db, id))
   }
@@ -107,6 +114,8 @@ fn give_role(staff: Staff, db: State, edit tx: Tx, id: Str, role: Role) {
 }
 
 fn save_role(staff: Staff, edit tx: Tx, id: Str, role: Role) {
+  proved require may_give(staff, role)
+
   if role is :newcomer {
     fail calls.invalid("Nobody can be made a newcomer. Disable them instead.")
   }
