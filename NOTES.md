@@ -48,6 +48,7 @@
 - A report that's taken back or thrown out loses its turn, and so does a knockout that's undone.
 - Places are given from last upward, in the order of the turns. But before a player is placed, everyone they knocked out who has no place yet is placed, by these same rules.
 - Only knockouts that count give places, so a place can still move during play. Points, the story and undo follow the order in which knockouts counted.
+- The most wanted are those with the largest bounty, unless everyone who is still in has the same. During play a phone names them all above the drawn table, with that bounty and what it pays.
 - A player can take their report back until it counts, even if it's disputed, and whoever disputed it can still confirm it. Reports can't go round in a circle.
 - A player's knockout waits until every report that names them as the victor is settled, so that their bounty is complete.
 - The host can undo knockouts until the night is closed, from the latest back. An undone knockout doesn't count, and its victim is in again.

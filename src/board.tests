@@ -1,8 +1,9 @@
 import test_tabs { css }
 import server/scenarios { becomes_true }
 import ./game { Phase }
-import ./league { evening_in_play, planned_evening, table_rows }
+import ./league { evening_in_play, friend, planned_evening, table_rows }
 import ./main { play }
+import ./planning
 
 with scenarios, test_tabs
 
@@ -21,6 +22,39 @@ test "the table follows the play, and shows who is worth chasing" {
     expect table_rows(tab)
       == ["Bo | 38 | 19 | 12", "Hal | 25 | 12 | 0", "Cy | 25 | 12 | 0", "Ann out to Bo | 0 | 0 | 0"]
     expect tab.is_visible("88 on heads + 12 banked = the 100 that the evening started with")
+  })
+}
+
+test "during play a phone says who is most wanted, above the drawn table" {
+  play(() => {
+    evening = evening_in_play(stake: 100)
+    (tab, notice) = (evening.tab_of(evening.cy), css(".wanted"))
+    tab.resize(390, 800)
+    expect tab.count(notice) == 0
+
+    evening.knock_out(evening.ann, evening.bo)
+    alone = "Bo is most wanted, with a bounty of 150 that pays 75."
+    expect becomes_true(5s, () => tab.texts(notice) == [alone])
+    expect tab.count(css(".wanted + .felt")) == 1
+
+    // Bo and Hal are then the only two left, and neither stands out.
+    if each(true, false) { evening.knock_out(evening.cy, evening.hal) } else { evening.close() }
+    expect becomes_true(5s, () => tab.count(notice) == 0)
+  })
+}
+
+test "a phone names everyone who ties as most wanted, and a wide screen leaves it to the plates" {
+  play(() => {
+    (evening, di) = (planned_evening(stake: 1001), friend("Di"))
+    di.client.send(Server.planning.set_seat(evening.id, di.id, true))
+    evening.start()
+    evening.knock_out(evening.ann, evening.bo)
+    evening.knock_out(di, evening.hal)
+    tab = evening.tab_of(evening.cy)
+    expect not tab.is_visible(css(".wanted"))
+    tab.resize(390, 800)
+    expect tab.texts(css(".wanted"))
+      == ["Hal and Bo are most wanted, each with a bounty of 1,502 that pays 751."]
   })
 }
 

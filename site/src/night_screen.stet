@@ -6,6 +6,7 @@ import ./bounty_table { BountyTable }
 import ./felt { Felt }
 import ./host_panel { HostPanel, TakeOverButton }
 import ./layout { Shell }
+import ./most_wanted { MostWanted }
 import ./my_seat { MySeat }
 import ./night_cards { SeatButton }
 import ./report_card { ReportCard }
@@ -33,6 +34,7 @@ view NightScreen(id: Text) at "/nights/{id}" in Shell {
     <div class="night">
       <div class="stack" aria-live="polite"><Moves night={@night} my_id={@me.id}/></div>
       <div class="stack play">
+        <MostWanted seats={@night.seats}/>
         <Felt board={@night}/>
         if @night.phase != :seating {
           <BountyTable board={@night}/>
