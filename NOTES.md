@@ -1,14 +1,7 @@
 # Notes
 
 ## Open questions
-- **What if the evening ends with several players still in?** The brief only speaks of a last player. The host may call the night early: everyone still in banks their own bounty and shares first place, and nobody is its winner. That pays out even if there was no knockout.
-- **May someone join late?** That would change what the evening started with, so no. While there's no knockout and no open report, the host can reopen the seats and start again.
-- **May a host settle a dispute that they're part of?** Yes, since the host of a home game plays too. Every ruling is shown to the league with the host's name on it. That's the only check: a host can give themselves every knockout and close the night, and not even an admin can correct it then.
-- **May a night be canceled once all its knockouts are undone?** No, or a host could erase a night that went against them. So a practice night can't be removed, only reopened and given a new date. The alternative is to keep it in a list of canceled nights.
-- **Is a player out as soon as they say so?** No, only once it counts, since reports can arrive out of order. Until then, others can name them as their victor, and they can confirm it and bank the points.
-- **What if a guest has played, and their invitation went to the wrong address?** Their points and their name stay with that account, since nobody can change an address or merge two accounts. The same goes for a withdrawn guest who is left in their seat when play starts.
-- **May any host disable a player?** Yes, even one who is at another host's table, and they can enable one whom an admin disabled. No story tells of it. The alternative is to leave both to admins.
-- **How far should players be trusted not to make mischief?** Nothing stops a name that mimics another by Cyrillic letters or reversed text. Two players can also lengthen a story without limit, by disputing and taking back reports. A host can only disable them.
+There are none.
 
 ## Rules that always hold
 
@@ -52,7 +45,11 @@
 - A player can take their report back until it counts, even if it's disputed, and whoever disputed it can still confirm it. Reports can't go round in a circle.
 - A player's knockout waits until every report that names them as the victor is settled, so that their bounty is complete.
 - The host can undo knockouts until the night is closed, from the latest back. An undone knockout doesn't count, and its victim is in again.
+- A player is out only once their knockout counts. Until then they can be named as a victor, and confirm it.
 - A night can't be closed while a report is open.
+- The host can call a night early, and it pays out even with no knockout. Everyone still in banks their own bounty and shares first place, and nobody is its winner.
+- Nobody joins once there's a knockout or an open report. Until then, the host can reopen the seats and start again.
+- A night whose knockouts were all undone can't be canceled, only reopened and given a new date.
 - Whoever plans a night hosts it and has the first seat, which they can give up. Its details can change until play starts, which takes two players.
 - Someone who is disabled, or whose invitation is withdrawn, keeps their seat until the host unseats them.
 - A night can't be put on a date that has passed in every time zone. The host can start it on any day.
@@ -64,3 +61,9 @@
 - A guest whose invitation is withdrawn keeps their name for as long as they have a seat on any night.
 - An admin who is added by the settings is called Admin, or Admin 2 and so on if that's taken.
 - Nobody is made a newcomer again. Someone who leaves is disabled.
+
+### Known limits
+- A host may rule on their own dispute, and nobody corrects a closed night, not even an admin. The only check is that the story shows each ruling with the host's name.
+- A guest's points and name stay with the account under which they played, even if its address was wrong or its invitation was withdrawn. Nobody can change an address or merge two accounts.
+- Any host may disable or enable a player, even one at another host's table or one whom an admin disabled. No story tells of it.
+- Players are friends, so nothing more guards against look-alike names, such as by Cyrillic letters, or against a story that's made very long.
