@@ -2,7 +2,7 @@
 
 A home poker league, played for points. Knock someone out and you bank half their bounty, while the rest goes on your own head. Players report and confirm knockouts on their phones, and a live table shows who is worth chasing. The host settles disputes and closes the night, and the standings keep the score for the season. NOTES.md has the rules.
 
-Places follow the order of the reports, so the first player to report comes last. The program knows when a knockout was reported, and not when it happened. Someone who is slow to report can therefore finish above a player who outlasted them, though never above their own victor.
+Places follow the order of the reports, from last upward. The program knows when a knockout was reported, and not when it happened. Someone who is slow to report can therefore finish above a player who outlasted them, though never above their own victor.
 
 ## Starting it
 
@@ -23,8 +23,8 @@ Sign in as that admin, set your name under your initials, and plan a night. Invi
 **Proved about places** (src/game.stet and src/places.stet):
 - Those who are out fill the last places, and no two of them share one. The rest have none until the close, when they share first.
 - Nobody is placed below someone they knocked out.
-- The same knockouts give the same places, in whatever order they counted. The one with the earlier turn has the lower place, so long as no victim that night took their turn after their victor.
-- The exception is a knockout that counted while places went by the order of counting, which keeps its place.
+- A knockout that an earlier release placed, by the order of counting, keeps its place.
+- On a night with none of those, the same knockouts give the same places, in whatever order they counted. If no victim there reported after their victor, the earlier turn always has the lower place.
 
 **Proved about reports** (src/night.stet):
 - A report moves no points until it counts.
@@ -55,7 +55,7 @@ Sign in as that admin, set your name under your initials, and plan a night. Invi
 - That reports never go round in a circle, and that a chain which isn't one is accepted. Every case is tried for six players.
 - Which entries of a story keep its night from being canceled.
 - That each knockout gets the right turn. A turn is the id that the store made for the report, and the store promises that those sort in the order they're made.
-- The exact places once a victim has reported after their victor, and that working them out always ends.
+- The exact places once a victim has reported after their victor, or on a night that an earlier release began. Also that working them out always ends.
 - Wins, counts of knockouts, who is most wanted, the story's words and amounts, and what the calendar and the player pages list.
 - That a guest who has played keeps their account, and so their points.
 - Dates, unique names, who may demote or disable whom, who sees email addresses, and that the other routes tell a newcomer nothing.

@@ -356,6 +356,7 @@ pub fn Game.undo(edit self, knockout_id: Str) -> Knockout {
   claim succeeds == (old @phase == :playing and (old @knockouts).last()?.id == knockout_id)
   claim if succeeds { old @knockouts == @knockouts + [result] } else { identical(self, old self) }
   claim identical(self, Game { ..old self, knockouts: @knockouts, placed_by_turn: @placed_by_turn })
+  claim if succeeds { @placed_by_turn == max(0, old @placed_by_turn - 1) }
 
   @check_phase(:playing)
   if @knockouts.last()?.id != knockout_id { fail Refusal.not_the_latest }
