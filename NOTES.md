@@ -7,7 +7,7 @@ There are none.
 
 ### Who may see and do what
 - A visitor sees only the sign-in form. Someone who has joined sees nothing of the league until a host lets them in.
-- A player sees every night and every standing. They take or give up their own seat, report their own knockout, and confirm or dispute a report that names them.
+- A player sees every night and every standing. They take or give up their own seat, report their own knockout, and confirm or dispute a report that names them among its victors.
 - A host is a player who can also plan nights, invite people, let them in, and disable or enable a player. Only hosts and admins see email addresses.
 - Only a night's own host changes its details, seats others, starts it, rules on a knockout, undoes one, and closes or cancels it.
 - An admin is a host who can also give roles, take over someone else's night and end the season.
@@ -15,7 +15,9 @@ There are none.
 
 ### Points
 - Every player starts the evening with the same bounty.
-- A knockout banks half of the bounty for the victor, and puts the rest on their head. An odd point goes on their head.
+- A knockout hands out exactly the victim's bounty, and only to its victors. They all bank the same, and what goes on their heads differs by one point at most.
+- The bounty is divided into equal shares, rounded down. Each victor banks half of their share, rounded down, and the rest of it goes on their head.
+- Points left over from the division go on the victors' heads, one each, in the order in which they took their seats. The order of naming or confirming makes no difference.
 - Bounties and banked points always add up to what the evening started with.
 - The last player banks their own bounty, when the host closes the night.
 - A season total is what that player has banked on the season's nights.
@@ -23,9 +25,10 @@ There are none.
 ### Knockouts
 - Nobody is knocked out twice, by themselves, or by someone who is already out.
 - Nobody reports a knockout in someone else's name.
-- A knockout only counts once the player who is named confirms it, or the host rules on it.
+- A knockout has one victor or several, with no limit, and they're all different.
+- A knockout only counts once every one of its victors has confirmed it themselves, or the host rules on it.
 - A report moves no points until it counts. A player has one open report at most, and it only names players who are still in.
-- Knockouts keep the order in which they counted. Undoing the latest puts the game back exactly as it was.
+- Knockouts keep the order in which they counted. Undoing the latest takes it back from every victor, and puts the game back exactly as it was.
 - Every knockout, undo, dispute, ruling and change of stage or host is in the night's story, with who did it and when.
 - While a night is in play, its players, its starting bounty and its details don't change.
 - A closed night never changes.
@@ -33,17 +36,25 @@ There are none.
 
 ### Places
 - The same reports give the same places, in whatever order they are confirmed.
-- Nobody is placed below someone they knocked out, and no two players who are out share a place.
+- Nobody is placed below someone they knocked out or helped to knock out, and no two players who are out share a place.
 - Knockouts that counted while places went by the order of counting keep those places.
 
 ## Other rules
-- A knockout takes its turn from when its report was made, even if that was disputed, or settled for another victor. One that the host enters with no report takes its turn from when it's entered.
-- A report that's taken back or thrown out loses its turn, and so does a knockout that's undone.
-- Places are given from last upward, in the order of the turns. But before a player is placed, everyone they knocked out who has no place yet is placed, by these same rules.
+- A knockout takes its turn from when its report was made, even if that was disputed, or settled for other victors. One that the host enters with no report takes its turn from when it's entered.
+- A report that's taken back or thrown out loses its turn and its answers. A knockout that's undone loses its turn too.
+- Places are given from last upward, in the order of the turns. But before a player is placed, everyone they knocked out who has no place yet is placed, by these same rules. Each victor of a shared knockout knocked its victim out.
 - Only knockouts that count give places, so a place can still move during play. Points, the story and undo follow the order in which knockouts counted.
 - The most wanted are those with the largest bounty, unless everyone who is still in has the same. During play a phone names them all above the drawn table, with that bounty and what it pays.
-- A player can take their report back until it counts, even if it's disputed, and whoever disputed it can still confirm it. Reports can't go round in a circle.
-- A player's knockout waits until every report that names them as the victor is settled, so that their bounty is complete.
+- What the table says a bounty pays is what a sole victor would bank.
+- A player can take their report back until it counts, even if it's disputed. Reports can't go round in a circle by way of any victor.
+- Each victor answers for themselves. Until the report counts they can change their answer either way, and their latest one stands. Giving the same answer again changes nothing.
+- A report is disputed while any victor disputes it. Each dispute goes in the story, and a confirmation only does if it's the one that makes the knockout count.
+- A player's knockout waits for every open report that names them among its victors, even one that they've confirmed, so that their bounty is complete. While it waits, nobody can confirm it and the host can't count it. It can still be disputed, and confirmations already given stand.
+- The host can count a report as it stands, settle it for a different set of victors, or enter a knockout with no report. None of these needs a confirmation.
+- An open report shows who has confirmed, who disputes it and who has yet to answer. A victor reads what they'd bank and add to their bounty, except while the report waits, when the bounty isn't known. The calendar asks a victor for an answer until they've given their own.
+- Naming a single victor is one tap in the list of players, and a split pot is chosen in the same list.
+- Wherever a knockout's victor is named, all of them are, in the order of their seats. The story has one entry for a knockout, which says by name what each victor banked and added to their bounty.
+- Each victor is credited with one knockout. Among rivals, each has won once against the victim, who has lost once to each.
 - The host can undo knockouts until the night is closed, from the latest back. An undone knockout doesn't count, and its victim is in again.
 - A player is out only once their knockout counts. Until then they can be named as a victor, and confirm it.
 - A night can't be closed while a report is open.
