@@ -225,7 +225,7 @@ fn Game.pot_in_play(self) -> Pot {
         and points.purse(player).banked == winnings_after(@knockouts[..done], @stake, player)
     }
 
-    points.knock_out(knockout.victim, knockout.victor)
+    points.knock_out(knockout.victim, [knockout.victor])
   }
 
   points

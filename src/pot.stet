@@ -28,8 +28,17 @@ pub fn Pot.new(players: [Text], stake: Stake) -> Pot {
   Pot { purses, total }
 }
 
-// What a victor banks of a bounty. It rounds down, so that an odd point stays in play.
+// What a sole victor banks of a bounty. It rounds down, so that an odd point stays in play.
 pub fn reward_for(bounty: Int) -> Int { bounty / 2 }
+
+// What one of a knockout's victors gets. `at` is their position among them, counting from 0.
+pub fn share_of(bounty: Int, victor_count: Int, at: Int) -> Purse {
+  require 0 <= at < victor_count
+
+  share = bounty / victor_count
+  left_over = if at < bounty % victor_count { 1 } else { 0 }
+  Purse { bounty: share - reward_for(share) + left_over, banked: reward_for(share) }
+}
 
 pub fn Pot.purse(self, player: Str) -> Purse {
   // The code and the other claims both call this, so only these would notice a mistake in it.
@@ -39,27 +48,36 @@ pub fn Pot.purse(self, player: Str) -> Purse {
   @purses.get(player) else Purse { bounty: 0 }
 }
 
-pub fn Pot.knock_out(edit self, victim: Str, victor: Str) {
-  require victim != victor
+// Points that are left over from the division go to the victors who are listed first.
+pub fn Pot.knock_out(edit self, victim: Str, victors: [Text]) {
+  require not victors.is_empty() and are_distinct(victors) and not victors.has(victim)
   spec prize = old @purse(victim).bounty
-  spec held = old @purse(victor)
+  spec share = prize / victors.size
 
-  // The victor gets all of the bounty, in two halves, and an odd point goes on their head.
-  claim @purse(victor).banked == held.banked + prize / 2
-  claim @purse(victor).bounty == held.bounty + (prize + 1) / 2
+  // Each victor gets their share in two halves, and any odd points go on their head.
+  claim every at in 0..victors.size {
+    (held, now) = ((old self).purse(victors[at]), @purse(victors[at]))
+    now.banked == held.banked + share / 2
+      and now.bounty
+        == held.bounty + (share + 1) / 2 + if at < prize % victors.size { 1 } else { 0 }
+  }
+
   claim @purse(victim) == Purse { bounty: 0, banked: old @purse(victim).banked }
   claim every other: Text {
-    other == victim or other == victor or @purse(other) == (old self).purse(other)
+    other == victim or victors.has(other) or @purse(other) == (old self).purse(other)
   }
 
   // Nobody ever loses a point that they've banked.
   claim every player: Text { @purse(player).banked >= (old self).purse(player).banked }
   claim @total == old @total
 
-  (lost, won) = (@purse(victim), @purse(victor))
-  reward = reward_for(lost.bounty)
+  lost = @purse(victim)
   @purses[victim] = Purse { bounty: 0, banked: lost.banked }
-  @purses[victor] = Purse { bounty: won.bounty + lost.bounty - reward, banked: won.banked + reward }
+  for at, victor in victors {
+    won = share_of(lost.bounty, victors.size, at)
+    held = @purses.get(victor) else Purse { bounty: 0 }
+    @purses[victor] = Purse { bounty: held.bounty + won.bounty, banked: held.banked + won.banked }
+  }
 }
 
 // At the end of the night, whoever still has a bounty banks it.
