@@ -118,11 +118,11 @@ pub fn Viewer.own_report(self, night: Night, report_id: Str) -> Knockout {
 
 pub fn Viewer.report_to_answer(self, night: Night, report_id: Str) -> Knockout {
   claim if succeeds {
-    result.victor == @id and night.reports.any(it => it.knockout == result)
+    result.victors.has(@id) and night.reports.any(it => it.knockout == result)
   }
 
   knockout = open_report(night, report_id)
-  if knockout.victor != @id {
+  if not knockout.victors.has(@id) {
     fail calls.forbidden("Only the player who is named can answer that.")
   }
 

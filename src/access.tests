@@ -45,8 +45,8 @@ test "a newcomer can't tell who has knocked out whom" with scenarios {
     _ = worlds.secretly_either(
       owner: hal,
       outsiders: [newcomer, anonymous()],
-      () => hal.post_call(Server.rulings.record(evening.id, evening.ann.id, evening.bo.id)),
-      () => hal.post_call(Server.rulings.record(evening.id, evening.bo.id, evening.ann.id)),
+      () => hal.post_call(Server.rulings.record(evening.id, evening.ann.id, [evening.bo.id])),
+      () => hal.post_call(Server.rulings.record(evening.id, evening.bo.id, [evening.ann.id])),
     )
     (id, seen, report_id) = (evening.id, evening.seen(), evening.report(evening.cy, evening.hal))
     attempts = [
@@ -55,7 +55,7 @@ test "a newcomer can't tell who has knocked out whom" with scenarios {
       Server.knockouts.take_back(id, report_id),
       Server.knockouts.confirm(id, report_id),
       Server.knockouts.dispute(id, report_id),
-      Server.rulings.settle(id, report_id, evening.ann.id),
+      Server.rulings.settle(id, report_id, [evening.ann.id]),
       Server.rulings.dismiss(id, report_id),
       Server.rulings.undo(id, report_id),
     ]
@@ -131,9 +131,9 @@ fn use_every_route(admin: TestClient, host: Friend, player: Friend) {
   host.client.send(Server.rulings.undo(id, report_id))
   host.client.send(Server.rulings.dismiss(id, reported(id, host, player)))
   settled_id = reported(id, host, player)
-  host.client.send(Server.rulings.settle(id, settled_id, player.id))
+  host.client.send(Server.rulings.settle(id, settled_id, [player.id]))
   host.client.send(Server.rulings.undo(id, settled_id))
-  host.client.send(Server.rulings.record(id, host.id, player.id))
+  host.client.send(Server.rulings.record(id, host.id, [player.id]))
   host.client.send(Server.hosting.close(seen_by(host, id)))
 
   spare = host.client.send(Server.planning.plan(details()))

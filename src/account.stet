@@ -2,6 +2,7 @@
 import calls { Edit }
 import server/backend { Password, Session, Tx, User }
 import ../share/joining { anyone_may_join }
+import ../share/wording { listed }
 import ./access { viewer_for }
 import ./account_mail
 import ./names
@@ -11,6 +12,10 @@ import ./state { database, State }
 pub type UserName = state.UserName
 
 pub fn name_of(db: State, user_id: Str) -> UserName { db.names.get(user_id) else "Someone" }
+
+pub fn names_of(db: State, user_ids: [Text]) -> Text {
+  listed(user_ids.map(id => Text(name_of(db, id))))
+}
 
 pub data Me { id: Text, name: UserName, is_host: Bool, is_admin: Bool }
 

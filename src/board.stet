@@ -2,7 +2,7 @@
 import fields
 import server/backend { User }
 import ./access { Viewer, viewer_for }
-import ./account { name_of }
+import ./account { name_of, names_of }
 import ./game { Game, Phase }
 import ./night { Night }
 import ./planning { Details, details_of }
@@ -22,7 +22,7 @@ pub data Seat {
   banked: Int,
   reward: Int,  // what knocking them out would bank
   knockouts: Int,
-  out_by: Text?,
+  out_by: Text?,  // the names of all their victors
   place: Int?,
   is_me: Bool,
   is_most_wanted: Bool,
@@ -94,7 +94,7 @@ fn seats(db: State, viewer: Viewer, game: Game) -> List<Seat> {
     banked: points.purse(id).banked,
     reward: reward_for(points.purse(id).bounty),
     knockouts: game.knockouts_by(id),
-    out_by: game.victor_over(id).map(victor => Text(name_of(db, victor))),
+    out_by: game.victors_over(id).map(victors => names_of(db, victors)),
     place: places.of(id),
     is_me: id == viewer.id,
     is_most_wanted: wanted.has(id),
@@ -107,7 +107,7 @@ fn open_reports(night: Night, table_seats: [Seat]) -> List<OpenReport> {
   night.reports.map(report => OpenReport {
     id: report.knockout.id,
     victim: seat_of(table_seats, report.knockout.victim),
-    victor: seat_of(table_seats, report.knockout.victor),
+    victor: seat_of(table_seats, report.knockout.victors[0]),
     is_disputed: report.is_disputed,
     waits_for: night.report_naming(report.knockout.victim)
       .map(earlier => seat_of(table_seats, earlier.knockout.victim).name),

@@ -9,7 +9,18 @@ pub type Phase = seating | playing | closed
 
 // The id is made with the report, or when the host enters a knockout that has none. Later ids sort
 // after earlier ones, even if the clock goes back, so it also gives the knockout its turn.
-pub data Knockout { id: Text, victim: Text, victor: Text }
+pub data Knockout { id: Text, victim: Text, victors: List<Text> }
+
+pub Knockout is store.Row {
+  version = 2
+  fn upgrade(take old: KnockoutV1) -> Knockout {
+    Knockout { id: old.id, victim: old.victim, victors: [old.victor] }
+  }
+}
+
+// As it was saved before a knockout could be shared.
+data KnockoutV1 { id: Text, victim: Text, victor: Text }
+pub KnockoutV1 is store.Row
 
 pub type Game {
   pub readonly stake: Stake,
@@ -23,6 +34,7 @@ pub type Game {
   claim 0 <= @placed_by_turn <= @knockouts.size
   claim are_distinct(@players)
   claim is_fair(@players, @knockouts)
+  claim every knockout in @knockouts { are_in_seat_order(@players, knockout.victors) }
   claim if @phase is :seating { @knockouts.is_empty() }
   // What the evening started with is fixed during play, and a closed game never changes.
   claim every method {
@@ -42,21 +54,48 @@ pub type Refusal =
   | not_seated(Text)
   | already_out(Text)
   | own_victim
+  | no_victor
+  | named_twice
   | not_the_latest
   | already_reported(Text)
   | went_out_earlier(Text)
   | settle_first(Text)
 
+// It has a victim and some victors, who are all different.
+pub fn Knockout.is_well_formed(self) -> Bool {
+  not @victors.is_empty() and are_distinct(@victors) and not @victors.has(@victim)
+}
+
 // Nobody is knocked out twice, by themselves, by someone who is already out, or by a bystander.
 fn is_fair(players: [Text], knockouts: [Knockout]) -> Bool {
   every i in 0..knockouts.size {
-    players.has(knockouts[i].victim)
-      and players.has(knockouts[i].victor)
-      and knockouts[i].victim != knockouts[i].victor
+    knockouts[i].is_well_formed()
+      and players.has(knockouts[i].victim)
+      and knockouts[i].victors.all(victor => players.has(victor))
       and every j in 0..i {
-        knockouts[j].victim != knockouts[i].victim and knockouts[j].victim != knockouts[i].victor
+        knockouts[j].victim != knockouts[i].victim
+          and not knockouts[i].victors.has(knockouts[j].victim)
       }
   }
+}
+
+// ## Seats
+
+// Someone with no seat comes after everyone who has one.
+fn seat_number(players: [Text], player: Str) -> Int { players.find(player) else players.size }
+
+pub fn are_in_seat_order(players: [Text], victors: [Text]) -> Bool {
+  every i in 1..victors.size {
+    seat_number(players, victors[i - 1]) <= seat_number(players, victors[i])
+  }
+}
+
+// Victors are kept in the order of their seats, which is how they get odd points and are named.
+// Nobody is left out here, so that a list that can't be right is still refused.
+pub fn Game.in_seat_order(self, named: [Text]) -> List<Text> {
+  claim is_permutation(result, named) and are_in_seat_order(@players, result)
+
+  named.sorted_by(player => seat_number(@players, player))
 }
 
 // ## How things stand
@@ -65,10 +104,12 @@ pub fn Game.is_out(self, player: Str) -> Bool { @knockouts.any(it => it.victim =
 pub fn Game.is_in(self, player: Str) -> Bool { @players.has(player) and not @is_out(player) }
 pub fn Game.survivors(self) -> List<Text> { @players.filter(player => not @is_out(player)) }
 
-pub fn Game.knockouts_by(self, player: Str) -> Int { @knockouts.count(it => it.victor == player) }
+pub fn Game.knockouts_by(self, player: Str) -> Int {
+  @knockouts.count(it => it.victors.has(player))
+}
 
-pub fn Game.victor_over(self, player: Str) -> Text? {
-  @knockouts.first_where(it => it.victim == player)?.victor
+pub fn Game.victors_over(self, player: Str) -> List<Text>? {
+  @knockouts.first_where(it => it.victim == player)?.victors
 }
 
 // A night that was called early has no winner.
@@ -109,20 +150,20 @@ pub proof fn none_who_are_out_share_a_place(game: Game, one: Str, other: Str) {
   claim game.place_of(one) != game.place_of(other)
 }
 
-pub proof fn no_victor_is_below_their_victim(game: Game, knockout: Knockout) {
-  require game.knockouts.has(knockout)
-  claim if game.place_of(knockout.victor) is some(place) {
+pub proof fn no_victor_is_below_their_victim(game: Game, knockout: Knockout, victor: Str) {
+  require game.knockouts.has(knockout) and knockout.victors.has(victor)
+  claim if game.place_of(victor) is some(place) {
     game.place_of(knockout.victim) is some(victims_place) and place < victims_place
   }
 
-  // The latest victor is still in, so nobody who is out has first place.
-  spec last_victor = game.knockouts[game.knockouts.size - 1].victor
+  // The latest victors are still in, so nobody who is out has first place.
+  spec last_victor = game.knockouts[game.knockouts.size - 1].victors[0]
   prove game.knockouts.all_distinct(it => it.victim)
   prove game.players.has(last_victor) and not game.is_out(last_victor)
   pigeonhole(game.knockouts, it => it.victim, game.players)
   prove game.knockouts.size < game.players.size
   who_has_a_place(game, knockout.victim)
-  who_has_a_place(game, knockout.victor)
+  who_has_a_place(game, victor)
 }
 
 // The same knockouts give the same places, in whatever order they counted.
@@ -143,11 +184,11 @@ pub proof fn places_ignore_the_order_of_counting(one: Game, other: Game, player:
   who_has_a_place(other, player)
 }
 
-// Unless a victim reported after their victor did, the earlier report has the lower place.
+// Unless a victim reported after one of their victors did, the earlier report has the lower place.
 pub proof fn the_first_to_report_comes_last(game: Game, first: Knockout, second: Knockout) {
   require game.placed_by_turn == game.knockouts.size
   require every made in game.knockouts {
-    every own in game.knockouts { own.victim != made.victor or made.id < own.id }
+    every own in game.knockouts { not made.victors.has(own.victim) or made.id < own.id }
   }
 
   require game.knockouts.has(first) and game.knockouts.has(second) and first.id < second.id
@@ -167,7 +208,7 @@ pub proof fn an_earlier_releases_places_stay(game: Game, at: Int) {
 
 // ## Points
 
-// What's on a seated player's head after these knockouts, as SPEC.md tells it. This and
+// What's on a seated player's head after these knockouts, as NOTES.md tells it. This and
 // `winnings_after` judge the Pot, so they mustn't use it.
 spec fn bounty_after(knockouts: [Knockout], stake: Int, player: Str) -> Int {
   latest = knockouts.last() else return stake
@@ -175,8 +216,9 @@ spec fn bounty_after(knockouts: [Knockout], stake: Int, player: Str) -> Int {
   if player == latest.victim { return 0 }
 
   held = bounty_after(earlier, stake, player)
-  if player != latest.victor { return held }
-  held + (bounty_after(earlier, stake, latest.victim) + 1) / 2
+  at = latest.victors.find(player) else return held
+  (prize, ways) = (bounty_after(earlier, stake, latest.victim), latest.victors.size)
+  held + (prize / ways + 1) / 2 + if at < prize % ways { 1 } else { 0 }
 }
 
 // What a player has banked from these knockouts.
@@ -184,8 +226,8 @@ spec fn winnings_after(knockouts: [Knockout], stake: Int, player: Str) -> Int {
   latest = knockouts.last() else return 0
   earlier = knockouts[..knockouts.size - 1]
   held = winnings_after(earlier, stake, player)
-  if player != latest.victor { return held }
-  held + bounty_after(earlier, stake, latest.victim) / 2
+  if not latest.victors.has(player) { return held }
+  held + bounty_after(earlier, stake, latest.victim) / latest.victors.size / 2
 }
 
 // A player's points, as claims speak of them. `pot` is proved to give these.
@@ -207,7 +249,7 @@ fn Game.pot_in_play(self) -> Pot {
     every player in @players { result.purse(player) == Purse { bounty: @stake } }
   }
 
-  // Each bounty goes to the player who won it.
+  // Each bounty goes to the players who won it.
   claim every player in @players {
     result.purse(player).bounty == bounty_after(@knockouts, @stake, player)
       and result.purse(player).banked == winnings_after(@knockouts, @stake, player)
@@ -225,7 +267,7 @@ fn Game.pot_in_play(self) -> Pot {
         and points.purse(player).banked == winnings_after(@knockouts[..done], @stake, player)
     }
 
-    points.knock_out(knockout.victim, [knockout.victor])
+    points.knock_out(knockout.victim, knockout.victors)
   }
 
   points
@@ -275,15 +317,17 @@ fn Game.check_is_in(self, player: Str) {
 pub spec fn Game.allows(self, knockout: Knockout) -> Bool {
   @phase == :playing
     and @is_in(knockout.victim)
-    and @is_in(knockout.victor)
-    and knockout.victim != knockout.victor
+    and knockout.victors.all(victor => @is_in(victor))
+    and knockout.is_well_formed()
 }
 
 pub fn Game.check_could_happen(self, knockout: Knockout) {
   @check_phase(:playing)
   @check_is_in(knockout.victim)
-  @check_is_in(knockout.victor)
-  if knockout.victim == knockout.victor { fail Refusal.own_victim }
+  for victor in knockout.victors { @check_is_in(victor) }
+  if knockout.victors.is_empty() { fail Refusal.no_victor }
+  if knockout.victors.has(knockout.victim) { fail Refusal.own_victim }
+  if not are_distinct(knockout.victors) { fail Refusal.named_twice }
 }
 
 // ## Before play
@@ -324,23 +368,32 @@ pub fn Game.reopen_seats(edit self) {
 // ## During play
 
 pub fn Game.knock_out(edit self, knockout: Knockout) {
+  proved require are_in_seat_order(@players, knockout.victors)
+
   // The type's claims would hold if every knockout were refused, so this says when one counts.
   claim succeeds == old @allows(knockout)
   claim if succeeds { @knockouts == old @knockouts + [knockout] } else { identical(self, old self) }
   claim if succeeds { @placed_by_turn == old @placed_by_turn + 1 }
 
-  // The victor gets the whole bounty, in two halves, and nobody else's points move.
+  // Each victor gets a share in two halves, odd points go by seat, and nobody else's points move.
   spec victim = knockout.victim
-  spec victor = knockout.victor
+  spec victors = knockout.victors
+  spec prize = old @bounty_on(victim)
   claim if succeeds {
-    @banked_by(victor) == old @banked_by(victor) + old @bounty_on(victim) / 2
-      and @bounty_on(victor) == old @bounty_on(victor) + (old @bounty_on(victim) + 1) / 2
-      and @banked_by(victim) == old @banked_by(victim)
-      and @bounty_on(victim) == 0
+    every at in 0..victors.size {
+      (victor, share) = (victors[at], prize / victors.size)
+      left_over = if at < prize % victors.size { 1 } else { 0 }
+      @banked_by(victor) == (old self).banked_by(victor) + share / 2
+        and @bounty_on(victor) == (old self).bounty_on(victor) + (share + 1) / 2 + left_over
+    }
+  }
+
+  claim if succeeds {
+    @banked_by(victim) == old @banked_by(victim) and @bounty_on(victim) == 0
   }
 
   claim every other: Text {
-    if other != victim and other != victor {
+    if other != victim and not victors.has(other) {
       @bounty_on(other) == (old self).bounty_on(other)
         and @banked_by(other) == (old self).banked_by(other)
     }
@@ -366,10 +419,13 @@ pub fn Game.undo(edit self, knockout_id: Str) -> Knockout {
 
 // A knockout that has just counted can always be undone, which leaves no trace in the game.
 pub proof fn undo_puts_the_game_back(before: Game, knockout: Knockout) {
+  require are_in_seat_order(before.players, knockout.victors)
   claim identical(counted_and_undone(before, knockout), some(before))
 }
 
 fn counted_and_undone(take game: Game, knockout: Knockout) -> Game? {
+  proved require are_in_seat_order(game.players, knockout.victors)
+
   game.knock_out(knockout) catch _ { return game }
   _ = game.undo(knockout.id) catch _ { return none }
   game

@@ -6,7 +6,11 @@ pub fn game_of(players: List<Text>) -> Game {
 }
 
 // Each knockout's id is its victim's.
-pub fn out(victim: Str, victor: Str) -> Knockout { Knockout { id: victim, victim, victor } }
+pub fn out(victim: Str, victor: Str) -> Knockout { split(victim, [victor]) }
+
+pub fn split(victim: Str, victors: List<Text>) -> Knockout {
+  Knockout { id: victim, victim, victors }
+}
 
 // Leaves just the fields that were saved while places went by the order of counting.
 pub fn as_once_saved(game: Game) -> Game {
@@ -40,6 +44,23 @@ test "nobody is knocked out twice, by themselves, by someone who is out, or by a
   expect game.knock_out(out("cy", "ann")) fails Refusal.already_out("ann")
   expect game.knock_out(out("cy", "cy")) fails Refusal.own_victim
   expect game.knock_out(out("cy", "di")) fails Refusal.not_seated("di")
+}
+
+test "every victor is checked, and there has to be one" {
+  var game = game_of(["ann", "bo", "cy", "di"])
+  game.knock_out(out("di", "bo"))
+  expect game.knock_out(split("ann", [])) fails Refusal.no_victor
+  expect game.knock_out(split("ann", ["bo", "bo"])) fails Refusal.named_twice
+  expect game.knock_out(split("bo", ["ann", "bo"])) fails Refusal.own_victim
+  expect game.knock_out(split("ann", ["bo", "di"])) fails Refusal.already_out("di")
+  expect game.knock_out(split("ann", ["bo", "ed"])) fails Refusal.not_seated("ed")
+}
+
+test "someone who gives up their seat and takes another is named last" {
+  var game = Game(25)
+  for player in ["ann", "bo", "cy"] { game.set_seated(player, true) }
+  for is_seated in [false, true] { game.set_seated("ann", is_seated) }
+  expect game.in_seat_order(["cy", "ann", "bo"]) == ["bo", "cy", "ann"]
 }
 
 test "knockouts are undone from the latest back, and the points follow" {

@@ -8,7 +8,7 @@ import ./state { State }
 
 export mutation report(user: User, edit db: State, edit tx: Tx, id: Text, victor_id: Text) {
   saved = viewer_for(user).night(db, id)
-  knockout = Knockout { id: tx.new_id(), victim: user.id, victor: victor_id }
+  knockout = Knockout { id: tx.new_id(), victim: user.id, victors: [victor_id] }
   change_night(edit db, saved, night => night.report(knockout))
 }
 

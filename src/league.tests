@@ -50,6 +50,14 @@ pub fn evening_in_play(stake: Int = 25) -> Evening {
   evening
 }
 
+// Di takes a fifth seat, and is returned too.
+pub fn evening_of_five(stake: Int = 100) -> (Evening, Friend) {
+  (evening, di) = (planned_evening(stake: stake), friend("Di"))
+  di.client.send(Server.planning.set_seat(evening.id, di.id, true))
+  evening.start()
+  (evening, di)
+}
+
 pub fn Evening.board(self) -> Board { @hal.client.send(Server.board.show(@id)) }
 pub fn Evening.seen(self) -> Seen<Version> { Seen.of(@board().version) }
 pub fn Evening.start(self) { @hal.client.send(Server.hosting.start(@seen())) }

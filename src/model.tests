@@ -102,7 +102,7 @@ fn Trial.answer(edit self, answer: Answer, at: Int, actor: Int, victor: Int) {
     :dispute => (Server.knockouts.dispute(id, deed.id), actor == deed.victor)
     :dismiss => (Server.rulings.dismiss(id, deed.id), is_host and @model.drop(deed))
     :settle => (
-      Server.rulings.settle(id, deed.id, @people[victor].id),
+      Server.rulings.settle(id, deed.id, [@people[victor].id]),
       is_host and @model.count(Deed { ..deed, victor }),
     )
   }
@@ -113,7 +113,8 @@ fn Trial.answer(edit self, answer: Answer, at: Int, actor: Int, victor: Int) {
 
 fn Trial.record(edit self, victim: Int, victor: Int) {
   host = @evening.hal.client
-  reply = host.post_call(Server.rulings.record(@evening.id, @people[victim].id, @people[victor].id))
+  reply =
+    host.post_call(Server.rulings.record(@evening.id, @people[victim].id, [@people[victor].id]))
   id: Text = host.send(Server.story.lines(@evening.id))[0].undo_id else ""
   deed = Deed { id, victim, victor, turn: @step }
   expect_outcome(reply.status(), @model.is_new(deed) and @model.count(deed))

@@ -1,7 +1,7 @@
 // One evening of the league: its game, the reports that don't count yet, and the story so far.
 import time
 import server/store
-import ./game { Game, Knockout, Refusal }
+import ./game { are_in_seat_order, Game, Knockout, Refusal }
 import ./pot { Stake }
 
 // A form shows the message that follows each `where`.
@@ -47,12 +47,13 @@ pub type Night {
   pub story: List<Entry> = [],
   pub revision: Int = 0,  // goes up with each save
 }
-  // Every open report could still count: it names two players who are both still in.
+  // Every open report could still count: it only names players who are still in.
   claim @reports.is_empty() or @game.phase is :playing
   claim every report in @reports {
     @game.is_in(report.knockout.victim)
-      and @game.is_in(report.knockout.victor)
-      and report.knockout.victim != report.knockout.victor
+      and report.knockout.victors.all(victor => @game.is_in(victor))
+      and report.knockout.is_well_formed()
+      and are_in_seat_order(@game.players, report.knockout.victors)
   }
   // A player has one open report at most.
   // allow(slow-guard): there are fewer reports than players at the table
@@ -133,7 +134,7 @@ pub fn Night.report_by(self, victim: Str) -> Report? {
 }
 
 pub fn Night.report_naming(self, victor: Str) -> Report? {
-  @reports.first_where(it => it.knockout.victor == victor)
+  @reports.first_where(it => it.knockout.victors.has(victor))
 }
 
 spec fn Night.has_reported(self, player: Str) -> Bool {
@@ -141,8 +142,10 @@ spec fn Night.has_reported(self, player: Str) -> Bool {
 }
 
 pub fn Night.report(edit self, knockout: Knockout) {
+  proved require are_in_seat_order(@game.players, knockout.victors)
+
   // Only a victor who has a report of their own can be part of a circle.
-  claim if not old @has_reported(knockout.victor) {
+  claim if knockout.victors.all(victor => not (old self).has_reported(victor)) {
     succeeds == (old @game.allows(knockout) and not old @has_reported(knockout.victim))
   }
 
@@ -156,24 +159,33 @@ pub fn Night.report(edit self, knockout: Knockout) {
 
   @game.check_could_happen(knockout)
   if @report_by(knockout.victim) is not none { fail Refusal.already_reported(knockout.victim) }
-  if @closes_circle(knockout) { fail Refusal.went_out_earlier(knockout.victor) }
+
+  // If Ann says that Bo knocked her out, Bo can't say that she did it to him, even by way of
+  // others. Each report in such a circle would wait for the one before it.
+  earlier = @out_before(knockout.victim)
+  if knockout.victors.first_where(it => earlier.has(it)) is some(victor) {
+    fail Refusal.went_out_earlier(victor)
+  }
+
   @reports.push(Report { knockout })
 }
 
-// If Ann says that Bo knocked her out, Bo can't say that she did it to him, even by way of others.
-// Each report in such a circle would wait for the one before it.
-fn Night.closes_circle(self, knockout: Knockout) -> Bool {
-  claim if result { @has_reported(knockout.victor) }
+// Those whose open reports name this player, those whose reports name them, and so on.
+fn Night.out_before(self, player: Str) -> Set<Text> {
+  claim every victim in result { @has_reported(victim) }
 
-  var player = knockout.victor
-  for _ in @reports {
-    invariant player == knockout.victor or @has_reported(knockout.victor)
-
-    player = @report_by(player)?.knockout.victor else return false
-    if player == knockout.victim { return true }
+  var found = Set<Text>(), to_follow: List<Text> = [player]
+  while to_follow.pop() is some(victor) {
+    for report in @reports {
+      victim = report.knockout.victim
+      if not found.has(victim) and report.knockout.victors.has(victor) {
+        found.add(victim)
+        to_follow.push(victim)
+      }
+    }
   }
 
-  false
+  found
 }
 
 pub spec fn adds_none(earlier: [Report], later: [Report]) -> Bool {
@@ -208,10 +220,11 @@ pub fn Night.dismiss(edit self, stamp: Stamp, knockout: Knockout) {
 // ## Knockouts
 
 spec fn Night.can_count(self, knockout: Knockout) -> Bool {
-  @game.allows(knockout) and every report in @reports { report.knockout.victor != knockout.victim }
+  @game.allows(knockout) and @reports.all(it => not it.knockout.victors.has(knockout.victim))
 }
 
 pub fn Night.confirm(edit self, stamp: Stamp, knockout: Knockout) {
+  proved require are_in_seat_order(@game.players, knockout.victors)
   claim succeeds == old @can_count(knockout)
   claim if succeeds { @game.knockouts == old @game.knockouts + [knockout] }
 
@@ -220,6 +233,7 @@ pub fn Night.confirm(edit self, stamp: Stamp, knockout: Knockout) {
 }
 
 pub fn Night.rule(edit self, stamp: Stamp, knockout: Knockout) {
+  proved require are_in_seat_order(@game.players, knockout.victors)
   claim succeeds == old @can_count(knockout)
   claim if succeeds { @game.knockouts == old @game.knockouts + [knockout] }
 
@@ -230,6 +244,7 @@ pub fn Night.rule(edit self, stamp: Stamp, knockout: Knockout) {
 // Returns the bounty that was won. A player's own knockouts are settled before they go out, so that
 // their bounty is complete, and no report is left naming someone who is out.
 fn Night.count(edit self, knockout: Knockout) -> Int {
+  proved require are_in_seat_order(@game.players, knockout.victors)
   claim if succeeds {
     result == old @game.bounty_on(knockout.victim)
       and adds_none(old @reports, @reports)

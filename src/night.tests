@@ -128,7 +128,7 @@ fn take_step(edit night: Night, edit history: List<List<Piles>>, step: Step) {
     :confirm(victim) => {
       knockout = night.report_by(victim.name)?.knockout else return
       night.confirm(by_host, knockout)
-      history.push(hand_over(piles, victim, Player.from_name(knockout.victor) else never))
+      history.push(hand_over(piles, victim, Player.from_name(knockout.victors[0]) else never))
     }
     :rule(victim, victor) => {
       night.rule(by_host, out(victim.name, victor.name))
@@ -157,7 +157,9 @@ test "any evening agrees with chips that are dealt one at a time" (extra: u8, st
 
     // The night is never stuck: each report could still count, and one of them can count now.
     open = night.reports.map(report => report.knockout)
-    expect open.all(it => night.game.is_in(it.victim) and night.game.is_in(it.victor))
+    expect open.all(
+      it => night.game.is_in(it.victim) and it.victors.all(id => night.game.is_in(id))
+    )
     expect open.is_empty() or open.any(it => night.report_naming(it.victim) is none)
   }
 }
@@ -169,7 +171,7 @@ fn night_with_reports(players: List<Text>, reports: [Str], stake: Int = 25) -> N
   var night = night_in_play(players, stake)
   for turn, names in reports {
     (victim, victor) = names.cut(' ')
-    night.report(Knockout { id: "{turn}", victim, victor: victor else never })
+    night.report(Knockout { id: "{turn}", victim, victors: [victor else never] })
   }
 
   night
@@ -211,8 +213,8 @@ test "a night that was in play then keeps the places so far, and its open report
 
   // Undoing Cy's gives up that place, so Cy then takes a turn like anyone else.
   for id in ["0", "1", "2"] { night.undo(by_host, id) }
-  night.report(Knockout { id: "4", victim: "ann", victor: "hal" })
-  night.rule(by_host, Knockout { id: "5", victim: "cy", victor: "hal" })
+  night.report(Knockout { id: "4", victim: "ann", victors: ["hal"] })
+  night.rule(by_host, Knockout { id: "5", victim: "cy", victors: ["hal"] })
   confirm_each(edit night, ["ann"])
   expect places_in(night) == [4, 3, 5]
 }
@@ -230,7 +232,7 @@ fn draw_reports(edit dice: random.Rng, seats: Int) -> List<Deed> {
 }
 
 fn knockout_for(deed: Deed) -> Knockout {
-  Knockout { id: deed.id, victim: "{deed.victim}", victor: "{deed.victor}" }
+  Knockout { id: deed.id, victim: "{deed.victim}", victors: ["{deed.victor}"] }
 }
 
 test "the same reports give the same places, in whatever order they're confirmed" (seed: u32) {

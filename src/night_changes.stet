@@ -98,7 +98,7 @@ pub fn accounts_for_each_report(actor: Str, was: Night, now: Night) -> Bool {
 pub fn answers_only_for(actor: Str, was: Night, now: Night) -> Bool {
   match new_event(was, now) {
     some(:confirmed(knockout, _)) | some(:disputed(knockout)) =>
-      knockout.victor == actor and was.reports.any(it => it.knockout == knockout)
+      knockout.victors == [Text(actor)] and was.reports.any(it => it.knockout == knockout)
     else => true
   }
 }

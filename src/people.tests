@@ -132,7 +132,7 @@ test "a guest who played before accepting finds their points when they sign in" 
     guest = id_of(hal, "di")
     hal.send(Server.planning.set_seat(evening.id, guest, true))
     evening.start()
-    hal.send(Server.rulings.record(evening.id, evening.ann.id, guest))
+    hal.send(Server.rulings.record(evening.id, evening.ann.id, [guest]))
     evening.close()
 
     // Her link has run out, so the host tries to start her invitation afresh.

@@ -11,7 +11,7 @@ pub fn Places.of(self, player: Str) -> Int? {
 // None of the first `count` victims makes a knockout further on in the list.
 pub spec fn are_done(knockouts: [Knockout], count: Int) -> Bool {
   every i in 0..knockouts.size {
-    every j in 0..min(i + 1, count) { knockouts[j].victim != knockouts[i].victor }
+    every j in 0..min(i + 1, count) { not knockouts[i].victors.has(knockouts[j].victim) }
   }
 }
 
@@ -28,7 +28,7 @@ pub fn from_last_place(in_turn: [Knockout]) -> List<Knockout> {
   while not waiting.is_empty() {
     invariant is_permutation(placed + waiting, in_turn)
     invariant are_done(placed, placed.size)
-    invariant every done in placed { waiting.all(it => it.victor != done.victim) }
+    invariant every done in placed { waiting.all(it => not it.victors.has(done.victim)) }
     invariant if are_done(in_turn, placed.size) { waiting == in_turn[placed.size..] }
     invariant every i in 0..placed.size {
       if are_done(in_turn, i + 1) { placed[i] == in_turn[i] }
@@ -36,7 +36,7 @@ pub fn from_last_place(in_turn: [Knockout]) -> List<Knockout> {
 
     // This ends, since a game's knockouts never go round in a circle.
     var next = 0
-    while waiting.find_where(it => it.victor == waiting[next].victim) is some(at) {
+    while waiting.find_where(it => it.victors.has(waiting[next].victim)) is some(at) {
       invariant 0 <= next < waiting.size
       invariant if are_done(in_turn, placed.size + 1) { next == 0 }
 

@@ -83,8 +83,8 @@ test "a report keeps its turn through a dispute, and when it's settled for anoth
     evening = evening_in_play(stake: 100)
     (id, hal, anns) = (evening.id, evening.hal.client, evening.report(evening.ann, evening.bo))
     evening.bo.client.send(Server.knockouts.dispute(id, anns))
-    hal.send(Server.rulings.record(id, evening.cy.id, evening.bo.id))
-    hal.send(Server.rulings.settle(id, anns, evening.hal.id))
+    hal.send(Server.rulings.record(id, evening.cy.id, [evening.bo.id]))
+    hal.send(Server.rulings.settle(id, anns, [evening.hal.id]))
     expect places(evening) == "Ann 4, Cy 3"
   })
 }

@@ -60,12 +60,16 @@ fn outing(night: Night, player: Str) -> Outing {
 
 fn rivals(db: State, player: Str, knockouts: [Knockout]) -> List<Rival> {
   var met = Map<Text, Rival>()
-  for knockout in knockouts.filter(it => it.victor == player or it.victim == player) {
-    has_won = knockout.victor == player
-    id = if has_won { knockout.victim } else { knockout.victor }
-    edit rival = met.get_or_insert(id, Rival { id, name: name_of(db, id) })
-    if has_won { rival.won += 1 } else { rival.lost += 1 }
+  for knockout in knockouts {
+    if knockout.victors.has(player) { rival_in(edit met, db, knockout.victim).won += 1 }
+    if knockout.victim == player {
+      for victor in knockout.victors { rival_in(edit met, db, victor).lost += 1 }
+    }
   }
 
   met.values().sorted_by(rival => -(rival.won + rival.lost))
+}
+
+fn rival_in(edit met: Map<Text, Rival>, db: State, id: Str) -> edit Rival {
+  met.get_or_insert(id, Rival { id, name: name_of(db, id) })
 }

@@ -5,17 +5,21 @@ import ./game { Knockout, Refusal }
 import ./saving { change_night, stamp }
 import ./state { State }
 
-// Counts a report, for the player that it names or for someone else.
+// Counts a report, for the players that it names or for others.
 export mutation settle(
   user: User,
   edit db: State,
   edit tx: Tx,
   id: Text,
   report_id: Text,
-  victor_id: Text,
+  victor_ids: List<Text>,
 ) {
   saved = viewer_for(user).hosted_night(db, id)
-  knockout = Knockout { ..open_report(saved, report_id), victor: victor_id }
+  knockout = Knockout {
+    ..open_report(saved, report_id),
+    victors: saved.game.in_seat_order(victor_ids),
+  }
+
   change_night(edit db, saved, night => night.rule(stamp(tx), knockout))
 }
 
@@ -32,10 +36,15 @@ export mutation record(
   edit tx: Tx,
   id: Text,
   victim_id: Text,
-  victor_id: Text,
+  victor_ids: List<Text>,
 ) {
   saved = viewer_for(user).hosted_night(db, id)
-  knockout = Knockout { id: tx.new_id(), victim: victim_id, victor: victor_id }
+  knockout = Knockout {
+    id: tx.new_id(),
+    victim: victim_id,
+    victors: saved.game.in_seat_order(victor_ids),
+  }
+
   change_night(edit db, saved, night => {
     // Otherwise the host could overrule a report that they haven't seen.
     if night.report_by(victim_id) is not none { fail Refusal.already_reported(victim_id) }

@@ -1,8 +1,8 @@
 import tasks
-import test_tabs
+import test_tabs { css }
 import server/scenarios
 import ./knockouts
-import ./league { evening_in_play, friend }
+import ./league { evening_in_play, evening_of_five, friend, table_rows }
 import ./main { play }
 
 with scenarios
@@ -13,10 +13,41 @@ test "the host gives a disputed knockout to someone else, or throws it out" {
     (id, hal) = (evening.id, evening.hal.client)
     disputed = evening.report(evening.ann, evening.bo)
     evening.bo.client.send(Server.knockouts.dispute(id, disputed))
-    hal.send(Server.rulings.settle(id, disputed, evening.cy.id))
+    hal.send(Server.rulings.settle(id, disputed, [evening.cy.id]))
     hal.send(Server.rulings.dismiss(id, evening.report(evening.bo, evening.cy)))
     expect evening.purses() == "Hal 25+0, Ann 0+0, Bo 25+0, Cy 38+12"
     expect evening.board().reports.is_empty()
+  })
+}
+
+test "the host settles a report as a split pot, and enters another" with test_tabs {
+  play(() => {
+    (evening, di) = evening_of_five()
+    (id, hal, bo) = (evening.id, evening.hal, evening.bo)
+    disputed = evening.report(evening.ann, bo)
+    bo.client.send(Server.knockouts.dispute(id, disputed))
+    hal.client.send(Server.rulings.settle(id, disputed, [evening.cy.id, bo.id]))
+    hal.client.send(Server.rulings.record(id, bo.id, [di.id, hal.id]))
+    expect evening.purses() == "Hal 132+31, Ann 0+0, Bo 0+25, Cy 125+25, Di 131+31"
+
+    evening.close()
+    tab = evening.tab_of(bo)
+    expect table_rows(tab) == [
+      "1 | Hal | 1 | 163",
+      "1 | Di | 1 | 162",
+      "1 | Cy | 1 | 150",
+      "4 | Bo out to Hal and Di | 1 | 25",
+      "5 | Ann out to Bo and Cy | 0 | 0",
+    ]
+    expect tab.texts(css(".story .topic-knockout p")) == [
+      "Hal and Di knocked out Bo",
+      "Hal banked 31 and added 32 to their bounty. Di banked 31 and added 31 to their bounty. Ruled by Hal.",
+      "Bo and Cy knocked out Ann",
+      "Bo banked 25 and added 25 to their bounty. Cy banked 25 and added 25 to their bounty. Ruled by Hal.",
+    ]
+
+    tab.visit("/players/{bo.id}")
+    expect table_rows(tab, within: ".rivals") == ["Ann | 1 | 0", "Hal | 0 | 1", "Di | 0 | 1"]
   })
 }
 
@@ -25,9 +56,9 @@ test "only the night's own host rules" {
     evening = evening_in_play()
     (id, report_id) = (evening.id, evening.report(evening.ann, evening.bo))
     rulings = [
-      Server.rulings.settle(id, report_id, evening.cy.id),
+      Server.rulings.settle(id, report_id, [evening.cy.id]),
       Server.rulings.dismiss(id, report_id),
-      Server.rulings.record(id, evening.hal.id, evening.cy.id),
+      Server.rulings.record(id, evening.hal.id, [evening.cy.id]),
       Server.rulings.undo(id, report_id),
     ]
 
@@ -44,9 +75,9 @@ test "the host can't skip over an open report" {
     evening = evening_in_play()
     (id, hal) = (evening.id, evening.hal.client)
     _ = evening.report(evening.ann, evening.bo)
-    expect hal.send(Server.rulings.record(id, evening.ann.id, evening.cy.id)) fails e
+    expect hal.send(Server.rulings.record(id, evening.ann.id, [evening.cy.id])) fails e
       and e.message == "Ann already has a report open."
-    expect hal.send(Server.rulings.record(id, evening.bo.id, evening.cy.id)) fails e
+    expect hal.send(Server.rulings.record(id, evening.bo.id, [evening.cy.id])) fails e
       and e.message == "Ann's report has to be settled first."
     expect evening.close() fails e and e.message == "Ann's report has to be settled first."
   })
@@ -58,7 +89,7 @@ test "if the victor confirms just as the host rules otherwise, the bounty is pai
     report_id = evening.report(evening.ann, evening.bo)
     attempts = [
       (evening.bo.client, Server.knockouts.confirm(evening.id, report_id)),
-      (evening.hal.client, Server.rulings.settle(evening.id, report_id, evening.cy.id)),
+      (evening.hal.client, Server.rulings.settle(evening.id, report_id, [evening.cy.id])),
     ]
 
     statuses = simulate(
@@ -78,7 +109,7 @@ test "an undo that's sent twice undoes one knockout, and none once the night is 
     (first, second) =
       (evening.report(evening.ann, evening.bo), evening.report(evening.cy, evening.bo))
     for report_id in [first, second] {
-      hal.send(Server.rulings.settle(id, report_id, evening.bo.id))
+      hal.send(Server.rulings.settle(id, report_id, [evening.bo.id]))
     }
 
     hal.send(Server.rulings.undo(id, second))

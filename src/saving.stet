@@ -25,6 +25,8 @@ fn explain(db: State, refusal: Refusal) -> Text {
     :not_seated(id) => "{name_of(db, id)} has no seat at this table."
     :already_out(id) => "{name_of(db, id)} is already out. If that's wrong, the host can undo it."
     :own_victim => "Nobody can knock themselves out."
+    :no_victor => "Say who made the knockout."
+    :named_twice => "Nobody can be named twice for one knockout."
     :not_the_latest => "That's no longer the latest knockout, so nothing was undone."
     :already_reported(id) => "{name_of(db, id)} already has a report open."
     :went_out_earlier(id) => "By the open reports, {name_of(db, id)} went out before you did."

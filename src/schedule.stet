@@ -41,7 +41,7 @@ pub fn listings(db: State, viewer: Viewer, nights: [Night]) -> List<Listing> {
     still_in: night.game.survivors().size,
     has_my_seat: night.game.players.has(viewer.id),
     awaits_my_answer: night.reports.any(
-      it => it.knockout.victor == viewer.id and not it.is_disputed
+      it => it.knockout.victors.has(viewer.id) and not it.is_disputed
     ),
     winner: night.game.winner().map(id => Text(name_of(db, id))),
     my_points: night.game.pot().purse(viewer.id).banked,

@@ -1,10 +1,10 @@
 // A night's story, in words. Everyone in the league reads the same one, rulings included.
 import server/backend { User }
 import ./access { viewer_for }
-import ./account { name_of }
+import ./account { name_of, names_of }
 import ./game { Game, Knockout }
 import ./night { Entry, Event }
-import ./pot { reward_for }
+import ./pot { share_of }
 import ./state { State }
 
 pub type Topic = table_talk | knockout | ruling | finish
@@ -58,12 +58,12 @@ fn tell(db: State, game: Game, entry: Entry) -> Telling {
     :confirmed(knockout, bounty) => Telling {
       topic: :knockout,
       headline: deed(db, knockout),
-      detail: split(bounty),
+      detail: split(db, knockout.victors, bounty),
     }
     :ruled(knockout, bounty) => Telling {
       topic: :knockout,
       headline: deed(db, knockout),
-      detail: "{split(bounty)} Ruled by {actor}.",
+      detail: "{split(db, knockout.victors, bounty)} Ruled by {actor}.",
     }
     :closed => Telling {
       topic: :finish,
@@ -74,16 +74,20 @@ fn tell(db: State, game: Game, entry: Entry) -> Telling {
 }
 
 fn deed(db: State, knockout: Knockout) -> Text {
-  "{name_of(db, knockout.victor)} knocked out {name_of(db, knockout.victim)}"
+  "{names_of(db, knockout.victors)} knocked out {name_of(db, knockout.victim)}"
 }
 
 fn about(db: State, headline: Str, knockout: Knockout) -> Telling {
   Telling { topic: :ruling, headline, detail: "It said that {deed(db, knockout)}." }
 }
 
-fn split(bounty: Int) -> Text {
-  reward = reward_for(bounty)
-  "{reward.with_commas()} banked, {(bounty - reward).with_commas()} on their head."
+fn split(db: State, victors: [Text], bounty: Int) -> Text {
+  sentences = List.filled_by(victors.size, at => {
+    (name, won) = (name_of(db, victors[at]), share_of(bounty, victors.size, at))
+    "{name} banked {won.banked.with_commas()} and added {won.bounty.with_commas()} to their bounty."
+  })
+
+  sentences.join(" ")
 }
 
 fn ending(db: State, game: Game) -> Text {

@@ -14,7 +14,7 @@ test "the story keeps every dispute, ruling and undo, with who made it" with sce
       evening.cy.client.send(Server.knockouts.dispute(evening.id, report_id))
     }
 
-    evening.hal.client.send(Server.rulings.settle(evening.id, report_id, evening.hal.id))
+    evening.hal.client.send(Server.rulings.settle(evening.id, report_id, [evening.hal.id]))
     expect not evening.tab_of(evening.bo).is_visible("Undo")
 
     hal = evening.tab_of(evening.hal)
@@ -32,11 +32,11 @@ test "the story keeps every dispute, ruling and undo, with who made it" with sce
       "Hal undid a knockout",
       "It said that Hal knocked out Bo.",
       "Hal knocked out Bo",
-      "19 banked, 19 on their head. Ruled by Hal.",
+      "Hal banked 19 and added 19 to their bounty. Ruled by Hal.",
       "Cy disputed a report",
       "It said that Cy knocked out Bo.",
       "Bo knocked out Ann",
-      "12 banked, 13 on their head.",
+      "Bo banked 12 and added 13 to their bounty.",
       "Hal started play",
     ]
   })

@@ -35,5 +35,5 @@ fn columns_for(is_closed: Bool) -> List<Column> {
 
 view Player(seat: Seat) {
   <a href="/players/{seat.id}" class.me={seat.is_me}>{seat.name}</a>
-  if seat.out_by is some(victor) { <small class="muted">" out to {victor}"</small> }
+  if seat.out_by is some(victors) { <small class="muted">" out to {victors}"</small> }
 }

@@ -39,7 +39,7 @@ view RecordButton(night_id: Str, survivors: List<Seat>) {
       question="Who knocked out {victim.name}?"
       seats={survivors.filter(seat => seat.id != victim.id)}
       on.pick={
-        await Server.rulings.record(night_id, victim.id, value.id)
+        await Server.rulings.record(night_id, victim.id, [value.id])
         finish()
       }
       on.close={finish()}

@@ -14,8 +14,8 @@ pub view MySeat(board: Board, seat: Seat) {
       <div><dt class="eyebrow muted">"On your head"</dt><dd>{seat.bounty.with_commas()}</dd></div>
       <div><dt class="eyebrow muted">"Banked tonight"</dt><dd>{seat.banked.with_commas()}</dd></div>
     </dl>
-    if seat.out_by is some(victor) and seat.place is some(place) {
-      <p>"{victor} knocked you out. You came {words.ordinal(place)} of {board.seats.size}."</p>
+    if seat.out_by is some(victors) and seat.place is some(place) {
+      <p>"{victors} knocked you out. You came {words.ordinal(place)} of {board.seats.size}."</p>
     } else if @rivals.is_empty() {
       <p>"You're the last one standing! You bank your own bounty when the night is closed."</p>
     } else if not @has_reported {

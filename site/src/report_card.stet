@@ -73,7 +73,7 @@ view Rulings(board: Board, report: OpenReport) {
       <button
         class="small"
         aria-label="Count {@victim.name}'s report"
-        on.click={await Server.rulings.settle(@night_id, report.id, report.victor.id)}
+        on.click={await Server.rulings.settle(@night_id, report.id, [report.victor.id])}
       >
         "Count"
       </button>
@@ -97,7 +97,7 @@ view Rulings(board: Board, report: OpenReport) {
     <PlayerPicker
       question="Who knocked out {@victim.name}?"
       seats={board.seats.filter(seat => seat.out_by is none and seat.id != @victim.id)}
-      on.pick={await Server.rulings.settle(@night_id, report.id, value.id)}
+      on.pick={await Server.rulings.settle(@night_id, report.id, [value.id])}
       on.close={@is_picking = false}
     />
   }
