@@ -117,13 +117,11 @@ pub fn Viewer.own_report(self, night: Night, report_id: Str) -> Knockout {
 }
 
 pub fn Viewer.report_to_answer(self, night: Night, report_id: Str) -> Knockout {
-  claim if succeeds {
-    result.victors.has(@id) and night.reports.any(it => it.knockout == result)
-  }
+  claim if succeeds { night.asks(@id, result) }
 
   knockout = open_report(night, report_id)
   if not knockout.victors.has(@id) {
-    fail calls.forbidden("Only the player who is named can answer that.")
+    fail calls.forbidden("Only a player who is named can answer that.")
   }
 
   knockout

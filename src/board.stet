@@ -4,9 +4,9 @@ import server/backend { User }
 import ./access { Viewer, viewer_for }
 import ./account { name_of, names_of }
 import ./game { Game, Phase }
-import ./night { Night }
+import ./night { Answer, Night, Report }
 import ./planning { Details, details_of }
-import ./pot { reward_for }
+import ./pot { reward_for, share_of }
 import ./saved_nights { saved_night }
 import ./state { State }
 
@@ -30,10 +30,13 @@ pub data Seat {
 
 pub Seat is fields.Fields
 
+// Someone whom a report names, with what they'd bank and add to their bounty if it counted now.
+pub data Victor { key id: Text, name: Text, is_me: Bool, answer: Answer, banks: Int, adds: Int }
+
 pub data OpenReport {
   key id: Text,
   victim: Seat,
-  victor: Seat,
+  victors: List<Victor>,
   is_disputed: Bool,
   waits_for: Text?,  // the name of a player whose report has to be settled first
 }
@@ -107,10 +110,28 @@ fn open_reports(night: Night, table_seats: [Seat]) -> List<OpenReport> {
   night.reports.map(report => OpenReport {
     id: report.knockout.id,
     victim: seat_of(table_seats, report.knockout.victim),
-    victor: seat_of(table_seats, report.knockout.victors[0]),
-    is_disputed: report.is_disputed,
+    victors: victors_of(report, table_seats),
+    is_disputed: report.is_disputed(),
     waits_for: night.report_naming(report.knockout.victim)
       .map(earlier => seat_of(table_seats, earlier.knockout.victim).name),
+  })
+}
+
+fn victors_of(report: Report, table_seats: [Seat]) -> List<Victor> {
+  proved require table_seats.any(seat => seat.id == report.knockout.victim)
+  proved require every id in report.knockout.victors { table_seats.any(seat => seat.id == id) }
+
+  (ids, bounty) = (report.knockout.victors, seat_of(table_seats, report.knockout.victim).bounty)
+  List.filled_by(ids.size, at => {
+    (seat, won) = (seat_of(table_seats, ids[at]), share_of(bounty, ids.size, at))
+    Victor {
+      id: seat.id,
+      name: seat.name,
+      is_me: seat.is_me,
+      answer: report.answers[at],
+      banks: won.banked,
+      adds: won.bounty,
+    }
   })
 }
 

@@ -6,9 +6,10 @@ import ./game { Knockout }
 import ./saving { change_night, stamp }
 import ./state { State }
 
-export mutation report(user: User, edit db: State, edit tx: Tx, id: Text, victor_id: Text) {
+export mutation report(user: User, edit db: State, edit tx: Tx, id: Text, victor_ids: List<Text>) {
   saved = viewer_for(user).night(db, id)
-  knockout = Knockout { id: tx.new_id(), victim: user.id, victors: [victor_id] }
+  victors = saved.game.in_seat_order(victor_ids)
+  knockout = Knockout { id: tx.new_id(), victim: user.id, victors }
   change_night(edit db, saved, night => night.report(knockout))
 }
 

@@ -63,7 +63,7 @@ test "of two players who name each other at once, only one is believed" {
     simulate(only: [], () => {
       replies = tasks.map_index(
         2,
-        i => pair[i].client.post_call(Server.knockouts.report(evening.id, pair[1 - i].id)),
+        i => pair[i].client.post_call(Server.knockouts.report(evening.id, [pair[1 - i].id])),
       )
       expect replies.count(reply => reply.status() == 200) == 1
     })

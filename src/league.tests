@@ -68,18 +68,33 @@ pub fn Evening.purses(self) -> Text {
   @board().seats.map(seat => "{seat.name} {seat.bounty}+{seat.banked}").join(", ")
 }
 
+// Those who have a place, from last upward, as in "Ann 4, Cy 3".
+pub fn Evening.places(self) -> Text {
+  placed = @board().seats.filter_map(seat => (try seat.place, copy seat.name))
+  placed.sorted().reversed().map(((place, name)) => "{name} {place}").join(", ")
+}
+
 // Returns the report's id.
 pub fn Evening.report(self, victim: Friend, victor: Friend) -> Text {
   reported(@id, victim, victor)
 }
 
+pub fn Evening.report_split(self, victim: Friend, victors: [Friend]) -> Text {
+  victim.client.send(Server.knockouts.report(@id, victors.map(victor => victor.id)))
+  @board().reports.last()?.id else never
+}
+
 pub fn reported(night_id: Str, victim: Friend, victor: Friend) -> Text {
-  victim.client.send(Server.knockouts.report(night_id, victor.id))
+  victim.client.send(Server.knockouts.report(night_id, [victor.id]))
   victim.client.send(Server.board.show(night_id)).reports.last()?.id else never
 }
 
 pub fn Evening.confirm(self, victor: Friend, report_id: Str) {
   victor.client.send(Server.knockouts.confirm(@id, report_id))
+}
+
+pub fn Evening.dispute(self, victor: Friend, report_id: Str) {
+  victor.client.send(Server.knockouts.dispute(@id, report_id))
 }
 
 pub fn Evening.knock_out(self, victim: Friend, victor: Friend) {

@@ -88,7 +88,8 @@ type Answer = take_back | confirm | dispute | dismiss | settle
 data Trial { evening: Evening, people: List<Friend>, model: Model = Model {}, step: Int = 0 }
 
 fn Trial.report(edit self, victim: Int, victor: Int) {
-  reply = @people[victim].client.post_call(Server.knockouts.report(@evening.id, @people[victor].id))
+  reply =
+    @people[victim].client.post_call(Server.knockouts.report(@evening.id, [@people[victor].id]))
   id: Text = @evening.board().reports.last()?.id else ""
   expect_outcome(reply.status(), @model.report(Deed { id, victim, victor, turn: @step }))
 }
@@ -152,7 +153,7 @@ fn Trial.compare(self) {
   expect shown.seats.map(seat => seat.bounty) == heads
   expect shown.seats.map(seat => seat.banked) == banks
   expect shown.seats.map(seat => seat.place) == places_after(@model.counted, 4)
-  expect shown.reports.map(it => (it.victim.id, it.victor.id, it.is_disputed))
+  expect shown.reports.map(it => (it.victim.id, it.victors[0].id, it.is_disputed))
     == @model.open.map(it => (@people[it.victim].id, @people[it.victor].id, it.is_disputed))
   expect season.standings.size == 4
   for i, person in @people {

@@ -8,8 +8,35 @@ import ./pot { Stake }
 pub type Place = Text
   where not it.is_blank() and it.char_count() <= 60, "Say where it is, in up to 60 characters."
 
-// A knockout as its victim tells it. It moves no points until it's confirmed or ruled on.
-pub data Report { knockout: Knockout, is_disputed: Bool = false }
+pub type Answer = unanswered | confirmed | disputed
+
+// A knockout as its victim tells it, with each victor's latest answer, in the same order. It moves
+// no points until they've all confirmed it, or it's ruled on.
+pub data Report { knockout: Knockout, answers: List<Answer> }
+  where answers.size == knockout.victors.size
+
+pub Report is store.Row {
+  version = 2
+  fn upgrade(take old: ReportV1) -> Report {
+    answer: Answer = if old.is_disputed { :disputed } else { :unanswered }
+    Report { answers: List.filled(old.knockout.victors.size, answer), knockout: old.knockout }
+  }
+}
+
+// As it was saved while a report had one victor.
+data ReportV1 { knockout: Knockout, is_disputed: Bool = false }
+pub ReportV1 is store.Row
+
+pub fn Report.new(knockout: Knockout) -> Report {
+  Report { knockout, answers: List.filled(knockout.victors.size, Answer.unanswered) }
+}
+
+// It's none for someone who isn't named.
+pub fn Report.answer_of(self, player: Str) -> Answer? {
+  @answers[try @knockout.victors.find(player)]
+}
+
+pub fn Report.is_disputed(self) -> Bool { @answers.has(:disputed) }
 
 // `bounty` is what was on the victim's head.
 pub type Event =
@@ -150,7 +177,7 @@ pub fn Night.report(edit self, knockout: Knockout) {
   }
 
   claim if succeeds {
-    @reports == old @reports + [Report { knockout }]
+    @reports == old @reports + [Report(knockout)]
   } else {
     identical(self, old self)
   }
@@ -167,7 +194,7 @@ pub fn Night.report(edit self, knockout: Knockout) {
     fail Refusal.went_out_earlier(victor)
   }
 
-  @reports.push(Report { knockout })
+  @reports.push(Report(knockout))
 }
 
 // Those whose open reports name this player, those whose reports name them, and so on.
@@ -206,9 +233,25 @@ pub fn Night.drop_report(edit self, victim: Str) {
   @reports.retain(it => it.knockout.victim != victim)
 }
 
+// Whether this is an open report's knockout, and the player is one of its victors.
+pub spec fn Night.asks(self, player: Str, knockout: Knockout) -> Bool {
+  knockout.victors.has(player) and @reports.any(it => it.knockout == knockout)
+}
+
+// Returns the position of the report, and that of the player's answer in it.
+fn Night.find_answer(self, player: Str, knockout: Knockout) -> (Int, Int) {
+  proved require @asks(player, knockout)
+
+  at = @reports.find_where(it => it.knockout == knockout) else never
+  (at, knockout.victors.find(player) else never)
+}
+
 pub fn Night.dispute(edit self, stamp: Stamp, knockout: Knockout) {
-  at = @reports.find(Report { knockout, is_disputed: false }) else return
-  @reports[at].is_disputed = true
+  proved require @asks(stamp.actor, knockout)
+
+  (at, own) = @find_answer(stamp.actor, knockout)
+  if @reports[at].answers[own] is :disputed { return }
+  @reports[at].answers[own] = :disputed
   @note(stamp, :disputed(knockout))
 }
 
@@ -223,13 +266,29 @@ spec fn Night.can_count(self, knockout: Knockout) -> Bool {
   @game.allows(knockout) and @reports.all(it => not it.knockout.victors.has(knockout.victim))
 }
 
-pub fn Night.confirm(edit self, stamp: Stamp, knockout: Knockout) {
-  proved require are_in_seat_order(@game.players, knockout.victors)
-  claim succeeds == old @can_count(knockout)
-  claim if succeeds { @game.knockouts == old @game.knockouts + [knockout] }
+// A player's own knockouts are settled before they go out, so that their bounty is complete, and no
+// report is left naming someone who is out.
+fn Night.check_can_count(self, knockout: Knockout) {
+  claim succeeds == @can_count(knockout)
 
-  bounty = @count(knockout)
-  @note(stamp, :confirmed(knockout, bounty))
+  @game.check_could_happen(knockout)
+  if @report_naming(knockout.victim) is some(earlier) {
+    fail Refusal.settle_first(earlier.knockout.victim)
+  }
+}
+
+// The knockout counts if this is the last confirmation that it needs.
+pub fn Night.confirm(edit self, stamp: Stamp, knockout: Knockout) {
+  proved require @asks(stamp.actor, knockout)
+  claim succeeds == old @can_count(knockout)
+
+  @check_can_count(knockout)
+  (at, own) = @find_answer(stamp.actor, knockout)
+  @reports[at].answers[own] = :confirmed
+  if @reports[at].answers.all(answer => answer is :confirmed) {
+    bounty = @count(knockout)
+    @note(stamp, :confirmed(knockout, bounty))
+  }
 }
 
 pub fn Night.rule(edit self, stamp: Stamp, knockout: Knockout) {
@@ -241,8 +300,7 @@ pub fn Night.rule(edit self, stamp: Stamp, knockout: Knockout) {
   @note(stamp, :ruled(knockout, bounty))
 }
 
-// Returns the bounty that was won. A player's own knockouts are settled before they go out, so that
-// their bounty is complete, and no report is left naming someone who is out.
+// Returns the bounty that was won.
 fn Night.count(edit self, knockout: Knockout) -> Int {
   proved require are_in_seat_order(@game.players, knockout.victors)
   claim if succeeds {
@@ -253,11 +311,7 @@ fn Night.count(edit self, knockout: Knockout) -> Int {
     identical(self, old self)
   }
 
-  @game.check_could_happen(knockout)
-  if @report_naming(knockout.victim) is some(earlier) {
-    fail Refusal.settle_first(earlier.knockout.victim)
-  }
-
+  @check_can_count(knockout)
   bounty = @game.pot().purse(knockout.victim).bounty
   @drop_report(knockout.victim)
   @game.knock_out(knockout)

@@ -29,14 +29,29 @@ pub fn night_in_play(players: List<Text>, stake: Int = 25) -> Night {
 // Changes the game behind the night's back, as a faulty method could.
 pub fn tamper(edit night: Night, change: fn(edit Game) fails Refusal) { change(edit night.game) }
 
+// Counts a knockout as confirmed, whoever has answered, as a faulty method could.
+pub fn count_as_confirmed(edit night: Night, stamp: Stamp, knockout: Knockout) {
+  bounty = night.count(knockout)
+  night.note(stamp, :confirmed(knockout, bounty))
+}
+
+// Changes an answer to the latest report, and leaves the story alone.
+pub fn forge_answer(edit night: Night, at: Int, answer: Answer) {
+  night.reports[night.reports.size - 1].answers[at] = answer
+}
+
+fn confirm_all(edit night: Night, knockout: Knockout) {
+  for victor in knockout.victors { night.confirm(signed(victor), knockout) }
+}
+
 test "a player's own knockout waits for the one that they made" {
   var night = night_in_play(["ann", "bo", "cy"])
   night.report(out("bo", "cy"))
   night.report(out("ann", "bo"))
-  expect night.confirm(by_host, out("bo", "cy")) fails Refusal.settle_first("ann")
+  expect night.confirm(signed("cy"), out("bo", "cy")) fails Refusal.settle_first("ann")
 
-  night.confirm(by_host, out("ann", "bo"))
-  night.confirm(by_host, out("bo", "cy"))
+  night.confirm(signed("bo"), out("ann", "bo"))
+  night.confirm(signed("cy"), out("bo", "cy"))
   expect night.story.last()?.event == :confirmed(out("bo", "cy"), 38)
 }
 
@@ -85,7 +100,7 @@ test "of all that six players could report, only a circle is refused, and the re
     for _ in 0..named.size {
       ready = night.reports.first_where(it => night.report_naming(it.knockout.victim) is none)
       knockout = copy (ready else panic("the reports wait for each other")).knockout
-      night.confirm(by_host, knockout)
+      confirm_all(edit night, knockout)
     }
 
     expect night.reports.is_empty() and night.game.knockouts.size == named.size
@@ -127,7 +142,7 @@ fn take_step(edit night: Night, edit history: List<List<Piles>>, step: Step) {
     :dismiss(victim) => night.dismiss(by_host, night.report_by(victim.name)?.knockout else return)
     :confirm(victim) => {
       knockout = night.report_by(victim.name)?.knockout else return
-      night.confirm(by_host, knockout)
+      confirm_all(edit night, knockout)
       history.push(hand_over(piles, victim, Player.from_name(knockout.victors[0]) else never))
     }
     :rule(victim, victor) => {
@@ -179,7 +194,7 @@ fn night_with_reports(players: List<Text>, reports: [Str], stake: Int = 25) -> N
 
 fn confirm_each(edit night: Night, victims: [Str]) {
   for victim in victims {
-    night.confirm(by_host, night.report_by(victim)?.knockout else never)
+    confirm_all(edit night, night.report_by(victim)?.knockout else never)
   }
 }
 
@@ -245,7 +260,7 @@ test "the same reports give the same places, in whatever order they're confirmed
   while not open.is_empty() {
     at = dice.below(open.size)
     if open.any(it => it.victor == open[at].victim) { continue }
-    night.confirm(by_host, knockout_for(open[at]))
+    confirm_all(edit night, knockout_for(open[at]))
     counted.push(open.remove(at))
     expect players.map(player => night.game.place_of(player)) == places_after(counted, players.size)
   }

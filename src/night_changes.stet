@@ -1,7 +1,7 @@
 // What one change may do to a saved night. `State.rules` holds every mutation to these, apart from
 // the checks that the mutations make themselves. Each is given the night as it was and as it is.
 // The claims here are short cuts for the proof that every mutation passes.
-import ./night { adds_none, Event, keeps_all_but, Night, seats_the_same_but, Stamp }
+import ./night { adds_none, Event, keeps_all_but, Night, Report, seats_the_same_but, Stamp }
 import ./game { Knockout }
 
 // What the change added to the story.
@@ -64,14 +64,27 @@ pub fn reports_only_for(actor: Str, was: Night, now: Night) -> Bool {
   })
 }
 
-pub fn tells_of_each_dispute(was: Night, now: Night) -> Bool {
+// A new report has no answers, and after that each is only changed by the victor whose it is.
+pub fn keeps_others_answers(actor: Str, was: Night, now: Night) -> Bool {
   claim if adds_none(was.reports, now.reports) { result }
 
   now.reports.all(report => {
     if was.reports.has(report) { return true }
-    if report.is_disputed { return new_event(was, now) == :disputed(report.knockout) }
-    was.reports.all(it => it.knockout != report.knockout)
+    if was.reports.all(it => it.knockout != report.knockout) {
+      return report.answers.all(answer => answer is :unanswered)
+    }
+
+    is_told = new_event(was, now) == :disputed(report.knockout)
+    was.reports.any(it => has_new_answer(actor, is_told, it, report))
   })
+}
+
+// The new answer can only be a dispute if the story tells of it.
+fn has_new_answer(actor: Str, is_told: Bool, was: Report, now: Report) -> Bool {
+  now.knockout == was.knockout and every at in 0..now.answers.size {
+    is_fair = now.answers[at] is :confirmed or (now.answers[at] is :disputed and is_told)
+    now.answers[at] == was.answers[at] or (now.knockout.victors[at] == actor and is_fair)
+  }
 }
 
 fn knockout_settled_by(event: Event?) -> Knockout? {
@@ -98,9 +111,19 @@ pub fn accounts_for_each_report(actor: Str, was: Night, now: Night) -> Bool {
 pub fn answers_only_for(actor: Str, was: Night, now: Night) -> Bool {
   match new_event(was, now) {
     some(:confirmed(knockout, _)) | some(:disputed(knockout)) =>
-      knockout.victors == [Text(actor)] and was.reports.any(it => it.knockout == knockout)
+      knockout.victors.has(actor) and was.reports.any(it => it.knockout == knockout)
     else => true
   }
+}
+
+// The actor gives the last confirmation, so every other victor must have given theirs.
+pub fn waits_for_every_victor(actor: Str, was: Night, now: Night) -> Bool {
+  some(:confirmed(knockout, _)) = new_event(was, now) else return true
+  was.reports.any(report => {
+    report.knockout == knockout and every at in 0..report.answers.size {
+      report.answers[at] is :confirmed or knockout.victors[at] == actor
+    }
+  })
 }
 
 fn keeps_the_other_seats(actor: Str, was: Night, now: Night) -> Bool {

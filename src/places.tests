@@ -9,17 +9,11 @@ import ./rulings
 
 with scenarios, test_tabs
 
-// Those who have a place, from last upward, as in "Ann 4, Cy 3".
-fn places(evening: Evening) -> Text {
-  placed = evening.board().seats.filter_map(seat => (try seat.place, copy seat.name))
-  placed.sorted().reversed().map(((place, name)) => "{name} {place}").join(", ")
-}
-
 // Ann goes out before Cy, but Bo is in a hand, and confirms hers last. This returns its id.
 fn confirm_slowly(evening: Evening) -> Text {
   (anns, cys) = (evening.report(evening.ann, evening.bo), evening.report(evening.cy, evening.hal))
   evening.confirm(evening.hal, cys)
-  expect places(evening) == "Cy 4"
+  expect evening.places() == "Cy 4"
 
   kill()
   start([])
@@ -31,7 +25,7 @@ test "the first to report comes last, however slowly that's confirmed" {
   play(() => {
     evening = evening_in_play(stake: 100)
     _ = confirm_slowly(evening)
-    expect places(evening) == "Ann 4, Cy 3"
+    expect evening.places() == "Ann 4, Cy 3"
     expect evening.purses() == "Hal 150+50, Ann 0+0, Bo 150+50, Cy 0+0"
 
     tab = evening.tab_of(evening.ann)
@@ -56,9 +50,9 @@ test "a knockout that's undone loses its turn" {
   play(() => {
     evening = evening_in_play(stake: 100)
     evening.hal.client.send(Server.rulings.undo(evening.id, confirm_slowly(evening)))
-    expect places(evening) == "Cy 4"
+    expect evening.places() == "Cy 4"
     evening.knock_out(evening.ann, evening.bo)
-    expect places(evening) == "Cy 4, Ann 3"
+    expect evening.places() == "Cy 4, Ann 3"
   })
 }
 
@@ -73,7 +67,7 @@ test "a late report doesn't put a victim above their victor" {
     evening.confirm(evening.hal, dis)
     evening.confirm(evening.ann, cys)
     evening.confirm(evening.bo, anns)
-    expect places(evening) == "Cy 5, Ann 4, Di 3"
+    expect evening.places() == "Cy 5, Ann 4, Di 3"
     expect evening.purses() == "Hal 150+50, Ann 0+50, Bo 175+75, Cy 0+0, Di 0+0"
   })
 }
@@ -85,7 +79,7 @@ test "a report keeps its turn through a dispute, and when it's settled for anoth
     evening.bo.client.send(Server.knockouts.dispute(id, anns))
     hal.send(Server.rulings.record(id, evening.cy.id, [evening.bo.id]))
     hal.send(Server.rulings.settle(id, anns, [evening.hal.id]))
-    expect places(evening) == "Ann 4, Cy 3"
+    expect evening.places() == "Ann 4, Cy 3"
   })
 }
 
@@ -101,7 +95,7 @@ test "a report that's taken back or thrown out loses its turn" {
 
     evening.knock_out(evening.ann, evening.hal)
     evening.confirm(evening.hal, cys)
-    expect places(evening) == "Cy 4, Ann 3"
+    expect evening.places() == "Cy 4, Ann 3"
   })
 }
 
@@ -114,7 +108,7 @@ test "reports keep their turns if the server restarts with its clock set back" {
     start([])
     evening.knock_out(evening.cy, evening.hal)
     evening.confirm(evening.bo, anns)
-    expect places(evening) == "Ann 4, Cy 3"
+    expect evening.places() == "Ann 4, Cy 3"
   })
 }
 
@@ -127,6 +121,6 @@ test "if two victors confirm at once, the places still follow the reports" {
       only: [],
       () => tasks.map_index(2, i => evening.confirm(answers[i].0, answers[i].1)),
     )
-    expect places(evening) == "Ann 4, Cy 3"
+    expect evening.places() == "Ann 4, Cy 3"
   })
 }

@@ -40,9 +40,7 @@ pub fn listings(db: State, viewer: Viewer, nights: [Night]) -> List<Listing> {
     players: night.game.players.map(id => Text(name_of(db, id))),
     still_in: night.game.survivors().size,
     has_my_seat: night.game.players.has(viewer.id),
-    awaits_my_answer: night.reports.any(
-      it => it.knockout.victors.has(viewer.id) and not it.is_disputed
-    ),
+    awaits_my_answer: night.reports.any(it => it.answer_of(viewer.id) == :unanswered),
     winner: night.game.winner().map(id => Text(name_of(db, id))),
     my_points: night.game.pot().purse(viewer.id).banked,
   })

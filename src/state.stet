@@ -195,12 +195,20 @@ fn guard_reports(before: State, after: State, reader: Reader, edit tx: saved_sta
 
   own_answers = all_edits(before, after, reader, (was, now) => {
     night_changes.answers_only_for(tx.user_id, was, now)
-      and night_changes.tells_of_each_dispute(was, now)
+      and night_changes.keeps_others_answers(tx.user_id, was, now)
   })
 
   kept_own_answers =
-    tx.keeps_rule("only the player who is named confirms or disputes a report", own_answers)
+    tx.keeps_rule("each victor confirms or disputes a report for themselves", own_answers)
   proved require kept_own_answers
+
+  all_agree = all_edits(before, after, reader, (was, now) => {
+    night_changes.waits_for_every_victor(tx.user_id, was, now)
+  })
+
+  kept_all_agree =
+    tx.keeps_rule("a report isn't confirmed until every victor has confirmed it", all_agree)
+  proved require kept_all_agree
 
   none_lost = all_edits(before, after, reader, (was, now) => {
     night_changes.accounts_for_each_report(tx.user_id, was, now)

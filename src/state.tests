@@ -1,8 +1,11 @@
 // These tests break each rule in `State.rules` on purpose. The mutations never do, so nothing else
 // would notice if a rule were weakened or removed.
 import time
-import ./game { out }
-import ./night { by_host, Event, night_in_play, planned_night, signed, tamper }
+import ./game { out, split }
+import ./night {
+  Answer, by_host, count_as_confirmed, Event, forge_answer, night_in_play, planned_night, signed,
+  tamper,
+}
 
 fn with_night(night: Night?) -> State {
   var saved = State {}
@@ -201,8 +204,9 @@ test "even the host can't reorder the knockouts, by themselves or under cover of
 test "a knockout only counts once its victor confirms it, or the host rules on it" {
   actor = each("ann", "bo", "cy", "host")
   (stamp, reported, unreported) = (signed(actor), out("ann", "bo"), out("cy", "bo"))
-  expect may_edit(actor, mid_game(), night => night.confirm(stamp, reported)) == (actor == "bo")
-  expect not may_edit(actor, mid_game(), night => night.confirm(stamp, unreported))
+  expect may_edit(actor, mid_game(), night => count_as_confirmed(edit night, stamp, reported))
+    == (actor == "bo")
+  expect not may_edit(actor, mid_game(), night => count_as_confirmed(edit night, stamp, unreported))
   for knockout in [reported, unreported] {
     expect may_edit(actor, mid_game(), night => night.rule(stamp, knockout)) == (actor == "host")
   }
@@ -243,12 +247,13 @@ test "a host who has lost the role no longer runs their night" {
 test "only the player who is named disputes a report, and the story says so" {
   actor = each("ann", "bo", "cy", "host")
   (stamp, reported) = (signed(actor), out("ann", "bo"))
-  expect may_edit(actor, mid_game(), night => night.dispute(stamp, reported)) == (actor == "bo")
-  expect not may_edit(actor, mid_game(), night => {
-    night.dispute(stamp, reported)
-    _ = night.story.pop()
+  may_dispute = may_edit(actor, mid_game(), night => {
+    forge_answer(edit night, 0, :disputed)
+    night.note(stamp, :disputed(reported))
   })
 
+  expect may_dispute == (actor == "bo")
+  expect not may_edit(actor, mid_game(), night => forge_answer(edit night, 0, :disputed))
   expect not may_edit(actor, mid_game(), night => night.note(stamp, :disputed(out("cy", "bo"))))
 }
 
@@ -258,6 +263,48 @@ test "a dispute isn't wiped from a report that stays open" {
   expect not may_edit(each("ann", "cy", "host"), disputed, night => {
     night.drop_report("ann")
     night.report(out("ann", "bo"))
+  })
+}
+
+// Ann says that Bo and Cy knocked her out, and this is Bo's answer.
+fn split_pot(bos_answer: Answer) -> Night {
+  var night = night_in_play(["ann", "bo", "cy", "di"])
+  night.report(split("ann", ["bo", "cy"]))
+  forge_answer(edit night, 0, bos_answer)
+  night
+}
+
+test "a split pot only counts once every victor has confirmed it" {
+  (actor, bos_answer) = (each("ann", "bo", "cy", "di", "host"), each(Answer.all))
+  may_count = may_edit(actor, split_pot(bos_answer), night => {
+    count_as_confirmed(edit night, signed(actor), split("ann", ["bo", "cy"]))
+  })
+
+  expect may_count == (actor == "cy" and bos_answer is :confirmed)
+
+  // Nor can a victor leave the other out.
+  expect not may_edit(actor, split_pot(bos_answer), night => {
+    count_as_confirmed(edit night, signed(actor), out("ann", "cy"))
+  })
+}
+
+test "only Bo changes Bo's answer to a split pot, and he can't wipe it" {
+  (actor, was, now) = (each("ann", "bo", "cy", "host"), each(Answer.all), each(Answer.all))
+  if was == now { return }
+  may_change = may_edit(actor, split_pot(was), night => {
+    forge_answer(edit night, 0, now)
+    if now is :disputed {
+      night.note(signed(actor), :disputed(split("ann", ["bo", "cy"])))
+    }
+  })
+
+  expect may_change == (actor == "bo" and now != :unanswered)
+}
+
+test "a new report has no answers" {
+  answer = each(Answer.confirmed, :disputed)
+  expect not may_edit("ann", night_in_play(["ann", "bo", "cy", "di"]), night => {
+    night = split_pot(answer)
   })
 }
 

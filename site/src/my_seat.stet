@@ -27,7 +27,7 @@ pub view MySeat(board: Board, seat: Seat) {
       question="Who knocked you out?"
       seats={@rivals}
       on.pick={
-        await Server.knockouts.report(board.version.id, value.id)
+        await Server.knockouts.report(board.version.id, [value.id])
         @is_reporting = false
       }
       on.close={@is_reporting = false}

@@ -3,6 +3,8 @@
 .report h3 { font-size: 1.2rem }
 .disputed { border-color: var(--destructive); background: var(--destructive-soft) }
 .disputed > .eyebrow { color: var(--destructive) }
+.victors { --gap: .35rem; padding: 0; list-style: none }
+.victors > li { height: auto; white-space: normal }
 .answers > * { flex: 1 }
 .rulings { padding-top: .6rem; border-top: 1px solid #8884 }
 .rulings p { width: 100% }

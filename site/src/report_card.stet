@@ -1,5 +1,6 @@
 // A report that's still open, with whatever the person who is looking can do about it.
-import ../../src/board { Board, OpenReport }
+import ../../share/wording { listed }
+import ../../src/board { Board, OpenReport, Victor }
 import ../../src/knockouts
 import ../../src/rulings
 import ./player_picker { PlayerPicker }
@@ -12,7 +13,20 @@ pub view ReportCard(board: Board, report: OpenReport) {
     if report.waits_for is some(name) {
       <p class="muted">"{name}'s report comes first, since it would add to this bounty."</p>
     }
-    if report.victor.is_me { <Answers night_id={board.version.id} report={report}/> }
+    <ul class="row victors">
+      for victor in report.victors {
+        <li
+          class="badge"
+          class.success={victor.answer is :confirmed}
+          class.danger={victor.answer is :disputed}
+        >
+          {answer_of(victor)}
+        </li>
+      }
+    </ul>
+    if report.victors.first_where(victor => victor.is_me) is some(me) {
+      <Answers night_id={board.version.id} report={report} me={me}/>
+    }
     if report.victim.is_me {
       <button on.click={await Server.knockouts.take_back(board.version.id, report.id)}>
         "Take it back"
@@ -25,38 +39,51 @@ pub view ReportCard(board: Board, report: OpenReport) {
 fn status_of(report: OpenReport) -> Text {
   if report.is_disputed { return "Disputed · the host decides" }
   if report.waits_for is not none { return "Next in line" }
-  if report.victor.is_me { "Your call" } else { "Waiting for {report.victor.name}" }
+  awaited = report.victors.filter(victor => victor.answer is :unanswered)
+  if awaited.any(victor => victor.is_me) { "Your call" } else { "Waiting for {names_of(awaited)}" }
 }
 
 fn headline_of(report: OpenReport) -> Text {
-  if report.victim.is_me { return "You say {report.victor.name} knocked you out" }
-  "{report.victim.name} says {if report.victor.is_me { "you" } else { report.victor.name }} knocked them out"
+  if report.victim.is_me { return "You say {names_of(report.victors)} knocked you out" }
+  "{report.victim.name} says {names_of(report.victors)} knocked them out"
 }
 
-view Answers(night_id: Str, report: OpenReport) {
+fn names_of(victors: [Victor]) -> Text {
+  listed(victors.map(victor => if victor.is_me { "you" } else { victor.name }))
+}
+
+fn answer_of(victor: Victor) -> Text {
+  match victor.answer {
+    :unanswered => "{victor.name} hasn't answered"
+    :confirmed => "{victor.name} has confirmed"
+    :disputed => "{victor.name} disputes it"
+  }
+}
+
+view Answers(night_id: Str, report: OpenReport, me: Victor) {
   live victim = report.victim
 
+  // "It was me" could be taken to claim all of a split pot.
+  live who = if report.victors.size == 1 { "me" } else { "us" }
+
   if report.waits_for is none {
-    raise = @victim.bounty - @victim.reward
-    <p>
-      "You'd bank {words.points(@victim.reward)}, and add {raise.with_commas()} to your bounty."
-    </p>
+    <p>"You'd bank {words.points(me.banks)}, and add {me.adds.with_commas()} to your bounty."</p>
   }
   <div class="row answers">
     <button
       class="primary"
-      aria-label="It was me who knocked out {@victim.name}"
-      disabled={report.waits_for is not none}
+      aria-label="It was {@who} who knocked out {@victim.name}"
+      disabled={report.waits_for is not none or me.answer is :confirmed}
       on.click={await Server.knockouts.confirm(night_id, report.id)}
     >
-      "It was me"
+      "It was {@who}"
     </button>
-    if not report.is_disputed {
+    if me.answer != :disputed {
       <button
-        aria-label="It wasn't me who knocked out {@victim.name}"
+        aria-label="It wasn't {@who} who knocked out {@victim.name}"
         on.click={await Server.knockouts.dispute(night_id, report.id)}
       >
-        "It wasn't me"
+        "It wasn't {@who}"
       </button>
     }
   </div>
@@ -73,7 +100,9 @@ view Rulings(board: Board, report: OpenReport) {
       <button
         class="small"
         aria-label="Count {@victim.name}'s report"
-        on.click={await Server.rulings.settle(@night_id, report.id, [report.victor.id])}
+        on.click={
+          await Server.rulings.settle(@night_id, report.id, report.victors.map(it => it.id))
+        }
       >
         "Count"
       </button>
