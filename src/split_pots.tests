@@ -223,3 +223,59 @@ test "if one victor changes their mind just as the other confirms, only one of t
     expect evening.purses() == if statuses[0] == 200 { untouched } else { split_by_bo_and_cy }
   })
 }
+
+// ## Naming the victors on the page
+
+test "a player ticks those who split the pot, and needs two of them" {
+  play(() => {
+    (evening, _) = evening_of_five()
+    tab = evening.tab_of(evening.ann)
+    tab.click("I've been knocked out")
+    tab.click("Split pot")
+    tab.click("Include Di")
+    expect tab.is_disabled("Pick two or more") and not tab.is_visible("Include Ann")
+    for name in ["Hal", "Bo", "Hal"] { tab.click("Include {name}") }
+    expect tab.texts(css(".choices [aria-pressed=true]")) == ["Bo", "Di"]
+    tab.click("Bo and Di split it")
+    expect tab.is_visible("You say Bo and Di knocked you out")
+
+    // The next report starts afresh, with one tap for a sole victor.
+    tab.click("Take it back")
+    tab.click("I've been knocked out")
+    tab.click("Pick Cy")
+    expect tab.texts(css(".victors li")) == ["Cy hasn't answered"]
+  })
+}
+
+test "someone who goes out while they're ticked is dropped from the split" {
+  play(() => {
+    (evening, di) = evening_of_five()
+    tab = evening.tab_of(evening.ann)
+    for label in ["I've been knocked out", "Split pot", "Include Bo", "Include Cy", "Include Di"] {
+      tab.click(label)
+    }
+
+    evening.knock_out(di, evening.hal)
+    expect becomes_true(5s, () => tab.is_visible("Bo and Cy split it"))
+    for victim in [evening.bo, evening.cy] { evening.knock_out(victim, evening.hal) }
+    expect becomes_true(5s, () => tab.is_visible("Pick Hal") and not tab.is_visible("Split pot"))
+  })
+}
+
+test "the host reassigns a report as a split pot, and records another" {
+  play(() => {
+    (evening, _) = evening_of_five()
+    _ = evening.report(evening.ann, evening.bo)
+    tab = evening.tab_of(evening.hal)
+    for label in ["Reassign Ann's report", "Split pot", "Include Cy", "Include Bo"] {
+      tab.click(label)
+    }
+
+    tab.click("Bo and Cy split it")
+    tab.click("Record a knockout")
+    expect not tab.is_visible("Split pot")
+    for label in ["Pick Bo", "Split pot", "Include Di", "Include Hal"] { tab.click(label) }
+    tab.click("Hal and Di split it")
+    expect evening.purses() == "Hal 132+31, Ann 0+0, Bo 0+25, Cy 125+25, Di 131+31"
+  })
+}

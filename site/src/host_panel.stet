@@ -4,7 +4,7 @@ import widgets/dialog
 import ../../src/board { Board, Seat }
 import ../../src/hosting
 import ../../src/rulings
-import ./player_picker { PlayerPicker }
+import ./player_picker { PlayerPicker, VictorPicker }
 import ./words
 
 pub view HostPanel(board: Board) {
@@ -35,11 +35,11 @@ view RecordButton(night_id: Str, survivors: List<Seat>) {
 
   <button on.click={@is_recording = true}>"Record a knockout"</button>
   if @victim is some(victim) {
-    <PlayerPicker
+    <VictorPicker
       question="Who knocked out {victim.name}?"
       seats={survivors.filter(seat => seat.id != victim.id)}
       on.pick={
-        await Server.rulings.record(night_id, victim.id, [value.id])
+        await Server.rulings.record(night_id, victim.id, value)
         finish()
       }
       on.close={finish()}

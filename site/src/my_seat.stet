@@ -1,7 +1,7 @@
 // How the person who is looking stands in a night that's being played.
 import ../../src/board { Board, Seat }
 import ../../src/knockouts
-import ./player_picker { PlayerPicker }
+import ./player_picker { VictorPicker }
 import ./words
 
 pub view MySeat(board: Board, seat: Seat) {
@@ -23,11 +23,11 @@ pub view MySeat(board: Board, seat: Seat) {
     }
   </div>
   if @is_reporting {
-    <PlayerPicker
+    <VictorPicker
       question="Who knocked you out?"
       seats={@rivals}
       on.pick={
-        await Server.knockouts.report(board.version.id, [value.id])
+        await Server.knockouts.report(board.version.id, value)
         @is_reporting = false
       }
       on.close={@is_reporting = false}

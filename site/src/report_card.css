@@ -4,7 +4,7 @@
 .disputed { border-color: var(--destructive); background: var(--destructive-soft) }
 .disputed > .eyebrow { color: var(--destructive) }
 .victors { --gap: .35rem; padding: 0; list-style: none }
-.victors > li { height: auto; white-space: normal }
+.victors > li { height: auto; background: var(--background); white-space: normal }
 .answers > * { flex: 1 }
 .rulings { padding-top: .6rem; border-top: 1px solid #8884 }
 .rulings p { width: 100% }

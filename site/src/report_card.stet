@@ -3,7 +3,7 @@ import ../../share/wording { listed }
 import ../../src/board { Board, OpenReport, Victor }
 import ../../src/knockouts
 import ../../src/rulings
-import ./player_picker { PlayerPicker }
+import ./player_picker { VictorPicker }
 import ./words
 
 pub view ReportCard(board: Board, report: OpenReport) {
@@ -123,10 +123,10 @@ view Rulings(board: Board, report: OpenReport) {
     </button>
   </div>
   if @is_picking {
-    <PlayerPicker
+    <VictorPicker
       question="Who knocked out {@victim.name}?"
       seats={board.seats.filter(seat => seat.out_by is none and seat.id != @victim.id)}
-      on.pick={await Server.rulings.settle(@night_id, report.id, [value.id])}
+      on.pick={await Server.rulings.settle(@night_id, report.id, value)}
       on.close={@is_picking = false}
     />
   }

@@ -86,6 +86,7 @@ pub view HouseRules(stake: Int) {
     <li>
       "They bank half your bounty for the season. The rest goes on their head, with any odd point."
     </li>
+    <li>"Players who split the pot share the bounty. Each of them confirms."</li>
     <li>"The last player banks their own bounty."</li>
   </ol>
 }
