@@ -2,6 +2,7 @@
 // model says which requests are accepted, so a route that refuses too much fails here too.
 import random
 import server/scenarios { kill, start }
+import ./board { Victor }
 import ./hosting
 import ./knockouts
 import ./league { details, Evening, evening_in_play, Friend }
@@ -14,7 +15,13 @@ import ./story
 
 // The players are numbered by their seats, and the host has the first.
 // `turn` says when it was reported, or when the host entered it.
-pub data Deed { id: Text, victim: Int, victor: Int, turn: Int, is_disputed: Bool = false }
+pub data Deed {
+  id: Text,
+  victim: Int,
+  victors: List<Int>,  // as they were named
+  turn: Int,
+  agrees: Map<Int, Bool> = Map(),  // the latest answer of each victor who has given one
+}
 
 data Model {
   stake: Int = 25,
@@ -33,7 +40,7 @@ pub fn places_after(counted: [Deed], seats: Int) -> List<Int?> {
 
 fn give_place(edit places: List<Int?>, in_turn: [Deed], player: Int) {
   if places[player] is not none { return }
-  for deed in in_turn.filter(it => it.victor == player) {
+  for deed in in_turn.filter(it => it.victors.has(player)) {
     give_place(edit places, in_turn, deed.victim)
   }
 
@@ -44,8 +51,17 @@ fn give_place(edit places: List<Int?>, in_turn: [Deed], player: Int) {
 fn Model.chips(self) -> (List<Int>, List<Int>) {
   var heads = List.filled(4, @stake), banks = List.filled(4, 0)
   for deed in @counted {
-    for chip in 0..replace(edit heads[deed.victim], 0) {
-      if chip % 2 == 0 { heads[deed.victor] += 1 } else { banks[deed.victor] += 1 }
+    (victors, prize) = (deed.victors.sorted(), replace(edit heads[deed.victim], 0))
+    var left = prize, round = 0
+    while left > 0 {
+      // Every other round is banked, unless there aren't enough chips to finish it.
+      is_banked = round % 2 == 1 and left >= victors.size
+      for victor in victors[..min(left, victors.size)] {
+        if is_banked { banks[victor] += 1 } else { heads[victor] += 1 }
+        left -= 1
+      }
+
+      round += 1
     }
   }
 
@@ -53,19 +69,21 @@ fn Model.chips(self) -> (List<Int>, List<Int>) {
 }
 
 fn Model.is_possible(self, deed: Deed) -> Bool {
-  deed.victim != deed.victor
-    and @counted.all(it => it.victim != deed.victim and it.victim != deed.victor)
+  involved = deed.victors + [deed.victim]
+  involved.size > 1
+    and Set.of(involved).size == involved.size
+    and @counted.all(it => not involved.has(it.victim))
 }
 
 fn Model.is_new(self, deed: Deed) -> Bool { @open.all(it => it.victim != deed.victim) }
-fn is_ready(deed: Deed, open: [Deed]) -> Bool { open.all(it => it.victor != deed.victim) }
+fn is_ready(deed: Deed, open: [Deed]) -> Bool { open.all(it => not it.victors.has(deed.victim)) }
 
 fn can_all_be_settled(open: [Deed]) -> Bool {
   waiting = open.filter(deed => not is_ready(deed, open))
   open.is_empty() or (waiting.size < open.size and can_all_be_settled(waiting))
 }
 
-// This and the next two return whether the request is to be accepted.
+// This and the next three return whether the request is to be accepted.
 fn Model.report(edit self, deed: Deed) -> Bool {
   is_fair = @is_possible(deed) and @is_new(deed) and can_all_be_settled(@open + [deed])
   if is_fair { @open.push(deed) }
@@ -78,6 +96,16 @@ fn Model.count(edit self, deed: Deed) -> Bool {
   @drop(deed)
 }
 
+fn Model.respond(edit self, at: Int, actor: Int, agrees: Bool) -> Bool {
+  if not @open[at].victors.has(actor) or (agrees and not is_ready(@open[at], @open)) {
+    return false
+  }
+
+  @open[at].agrees[actor] = agrees
+  deed = copy @open[at]
+  deed.victors.any(victor => deed.agrees.get(victor) != true) or @count(deed)
+}
+
 fn Model.drop(edit self, deed: Deed) -> Bool {
   @open.retain(it => it.victim != deed.victim)
   true
@@ -87,37 +115,36 @@ type Answer = take_back | confirm | dispute | dismiss | settle
 
 data Trial { evening: Evening, people: List<Friend>, model: Model = Model {}, step: Int = 0 }
 
-fn Trial.report(edit self, victim: Int, victor: Int) {
-  reply =
-    @people[victim].client.post_call(Server.knockouts.report(@evening.id, [@people[victor].id]))
+fn Trial.ids(self, seats: [Int]) -> List<Text> { seats.map(seat => @people[seat].id) }
+
+fn Trial.report(edit self, victim: Int, victors: List<Int>) {
+  reply = @people[victim].client.post_call(Server.knockouts.report(@evening.id, @ids(victors)))
   id: Text = @evening.board().reports.last()?.id else ""
-  expect_outcome(reply.status(), @model.report(Deed { id, victim, victor, turn: @step }))
+  expect_outcome(reply.status(), @model.report(Deed { id, victim, victors, turn: @step }))
 }
 
-fn Trial.answer(edit self, answer: Answer, at: Int, actor: Int, victor: Int) {
+fn Trial.answer(edit self, answer: Answer, at: Int, actor: Int, victors: List<Int>) {
   (deed, id, is_host) = (copy @model.open[at], copy @evening.id, actor == 0)
   (request, is_accepted) = match answer {
     :take_back =>
       (Server.knockouts.take_back(id, deed.id), actor == deed.victim and @model.drop(deed))
-    :confirm => (Server.knockouts.confirm(id, deed.id), actor == deed.victor and @model.count(deed))
-    :dispute => (Server.knockouts.dispute(id, deed.id), actor == deed.victor)
+    :confirm => (Server.knockouts.confirm(id, deed.id), @model.respond(at, actor, true))
+    :dispute => (Server.knockouts.dispute(id, deed.id), @model.respond(at, actor, false))
     :dismiss => (Server.rulings.dismiss(id, deed.id), is_host and @model.drop(deed))
     :settle => (
-      Server.rulings.settle(id, deed.id, [@people[victor].id]),
-      is_host and @model.count(Deed { ..deed, victor }),
+      Server.rulings.settle(id, deed.id, @ids(victors)),
+      is_host and @model.count(Deed { ..deed, victors }),
     )
   }
 
-  if answer is :dispute and is_accepted { @model.open[at].is_disputed = true }
   expect_outcome(@people[actor].client.post_call(request).status(), is_accepted)
 }
 
-fn Trial.record(edit self, victim: Int, victor: Int) {
+fn Trial.record(edit self, victim: Int, victors: List<Int>) {
   host = @evening.hal.client
-  reply =
-    host.post_call(Server.rulings.record(@evening.id, @people[victim].id, [@people[victor].id]))
+  reply = host.post_call(Server.rulings.record(@evening.id, @people[victim].id, @ids(victors)))
   id: Text = host.send(Server.story.lines(@evening.id))[0].undo_id else ""
-  deed = Deed { id, victim, victor, turn: @step }
+  deed = Deed { id, victim, victors, turn: @step }
   expect_outcome(reply.status(), @model.is_new(deed) and @model.count(deed))
 }
 
@@ -153,12 +180,33 @@ fn Trial.compare(self) {
   expect shown.seats.map(seat => seat.bounty) == heads
   expect shown.seats.map(seat => seat.banked) == banks
   expect shown.seats.map(seat => seat.place) == places_after(@model.counted, 4)
-  expect shown.reports.map(it => (it.victim.id, it.victors[0].id, it.is_disputed))
-    == @model.open.map(it => (@people[it.victim].id, @people[it.victor].id, it.is_disputed))
+  expect shown.seats.map(seat => seat.knockouts)
+    == List.filled_by(4, seat => @model.counted.count(it => it.victors.has(seat)))
+  expect shown.reports.map(
+    it => (it.victim.id, it.victors.map(victor => victor.id), it.is_disputed)
+  )
+    == @model.open.map(
+      it => (@people[it.victim].id, @ids(it.victors.sorted()), it.agrees.values().has(false))
+    )
+  for at, deed in @model.open { @compare_victors(deed, shown.reports[at].victors) }
   expect season.standings.size == 4
   for i, person in @people {
     total = @model.from_earlier_nights[i] + banks[i]
     expect season.standings.first_where(it => it.id == person.id)?.points == total
+  }
+}
+
+fn Trial.compare_victors(self, deed: Deed, shown: [Victor]) {
+  (heads, banks) = @model.chips()
+  (new_heads, new_banks) = Model { ..@model, counted: @model.counted + [deed] }.chips()
+  for at, seat in deed.victors.sorted() {
+    expect shown[at].banks == new_banks[seat] - banks[seat]
+    expect shown[at].adds == new_heads[seat] - heads[seat]
+    expect shown[at].answer == match deed.agrees.get(seat) {
+      none => :unanswered
+      some(true) => :confirmed
+      some(false) => :disputed
+    }
   }
 }
 
@@ -170,20 +218,36 @@ fn Trial.compare_own_pages(self, seat: Int) {
   expect person.client.send(Server.schedule.calendar()).in_play.map(it => it.my_points) == [tonight]
 }
 
+// Half of these name one player. Of the rest, most are a fair split pot and some are any list at
+// all.
+fn draw_victors(edit dice: random.Rng, victim: Int) -> List<Int> {
+  var others = List.filled_by(4, seat => seat).filter(seat => seat != victim)
+  dice.shuffle(edit others)
+  match dice.below(8) {
+    0..=3 => [dice.below(4)]
+    4..=6 => others[..2 + dice.below(2)].list()
+    else => List.filled_by(dice.below(4), _ => dice.below(4))
+  }
+}
+
 test "the server agrees with a model of a whole season" (seed: u32) with scenarios {
   set_time_limit(5m)
   play(() => {
     evening = evening_in_play()
     var trial = Trial { evening, people: [evening.hal, evening.ann, evening.bo, evening.cy] }
     var dice = random.new(seed)
-    for step in 0..120 {
+    for step in 0..160 {
       trial.step = step
-      (one, other) = (dice.below(4), dice.below(4))
+      one = dice.below(4)
       (open, counted) = (trial.model.open.size, trial.model.counted.size)
-      match dice.below(50) {
-        0..=17 if open > 0 => trial.answer(Answer.all[dice.below(5)], dice.below(open), one, other)
+      match dice.below(65) {
+        0..=17 if open > 0 => {
+          at = dice.below(open)
+          victors = draw_victors(edit dice, trial.model.open[at].victim)
+          trial.answer(Answer.all[dice.below(5)], at, one, victors)
+        }
         18..=20 if counted > 0 => trial.undo(dice.below(counted))
-        21..=23 => trial.record(one, other)
+        21..=23 => trial.record(one, draw_victors(edit dice, one))
         24..=27 => trial.next_night(1 + dice.below(30))
         28 => {
           kill()
@@ -191,8 +255,15 @@ test "the server agrees with a model of a whole season" (seed: u32) with scenari
         }
         // The latest report overtakes the others, which chance alone seldom brings about.
         29..=38 if open > 1 =>
-          trial.answer(:confirm, open - 1, trial.model.open[open - 1].victor, 0)
-        else => trial.report(one, other)
+          trial.answer(:confirm, open - 1, trial.model.open[open - 1].victors[0], [])
+        // Nor would every victor of a split pot often get to answer.
+        50..=64 if open > 0 => {
+          at = dice.below(open)
+          victors = copy trial.model.open[at].victors
+          answer: Answer = if dice.below(4) == 0 { :dispute } else { :confirm }
+          trial.answer(answer, at, victors[dice.below(victors.size)], [])
+        }
+        else => trial.report(one, draw_victors(edit dice, one))
       }
 
       trial.compare()

@@ -1,5 +1,5 @@
 import random
-import ./game { as_once_saved, out }
+import ./game { as_once_saved, out, split }
 import ./model { Deed, places_after }
 
 pub const by_host = Stamp { actor: "host", at: Moment.epoch() }
@@ -105,6 +105,43 @@ test "of all that six players could report, only a circle is refused, and the re
 
     expect night.reports.is_empty() and night.game.knockouts.size == named.size
   }
+}
+
+// Each digit of `choices` has a bit for each player whom one player names.
+test "of all the split pots that four players could report, only a circle is refused" {
+  players = List.filled_by(4, seat => Text("{seat}"))
+  for choices in 0..16.pow(4) {
+    named = List.filled_by(4, victim => {
+      digit = choices / 16.pow(victim) % 16
+      List.filled_by(4, seat => seat).filter(seat => ((digit >> seat) & 1) == 1)
+    })
+
+    if any seat in 0..4 { named[seat].has(seat) } { continue }
+
+    var night = night_in_play(players), accepted = List.filled<List<Int>>(4, [])
+    for victim, victors in named {
+      if victors.is_empty() { continue }
+      reporting = split(players[victim], victors.map(seat => players[seat]))
+      if victors.any(victor => leads_to(accepted, victor, victim)) {
+        expect night.report(reporting) fails Refusal.went_out_earlier(_)
+      } else {
+        night.report(reporting)
+        accepted[victim] = victors
+      }
+    }
+
+    for _ in 0..night.reports.size {
+      ready = night.reports.first_where(it => night.report_naming(it.knockout.victim) is none)
+      knockout = copy (ready else panic("the reports wait for each other")).knockout
+      confirm_all(edit night, knockout)
+    }
+
+    expect night.game.knockouts.size == accepted.count(victors => not victors.is_empty())
+  }
+}
+
+fn leads_to(named: [List<Int>], from: Int, to: Int) -> Bool {
+  from == to or named[from].any(next => leads_to(named, next, to))
 }
 
 test "an open report stops a second one, a reopening and a close" {
@@ -234,20 +271,25 @@ test "a night that was in play then keeps the places so far, and its open report
   expect places_in(night) == [4, 3, 5]
 }
 
-// Everyone but the first seat names someone in an earlier one, and they report in any order.
+// Everyone but the first seat names one to three players in earlier ones, and they report in any
+// order.
 fn draw_reports(edit dice: random.Rng, seats: Int) -> List<Deed> {
   var victims = List.filled_by(seats - 1, i => i + 1)
   dice.shuffle(edit victims)
   List.filled_by(victims.size, turn => Deed {
     id: turn.zero_pad(2),  // The server's ids sort in the order that they're made, too.
     victim: victims[turn],
-    victor: dice.below(victims[turn]),
+    victors: Set.of(List.filled_by(1 + dice.below(3), _ => dice.below(victims[turn]))).keys(),
     turn,
   })
 }
 
 fn knockout_for(deed: Deed) -> Knockout {
-  Knockout { id: deed.id, victim: "{deed.victim}", victors: ["{deed.victor}"] }
+  Knockout {
+    id: deed.id,
+    victim: "{deed.victim}",
+    victors: deed.victors.sorted().map(seat => Text("{seat}")),
+  }
 }
 
 test "the same reports give the same places, in whatever order they're confirmed" (seed: u32) {
@@ -259,7 +301,7 @@ test "the same reports give the same places, in whatever order they're confirmed
   var counted = List<Deed>()
   while not open.is_empty() {
     at = dice.below(open.size)
-    if open.any(it => it.victor == open[at].victim) { continue }
+    if open.any(it => it.victors.has(open[at].victim)) { continue }
     confirm_all(edit night, knockout_for(open[at]))
     counted.push(open.remove(at))
     expect players.map(player => night.game.place_of(player)) == places_after(counted, players.size)
@@ -268,5 +310,7 @@ test "the same reports give the same places, in whatever order they're confirmed
   night.close(by_host)
   places = players.filter_map(player => night.game.place_of(player))
   expect places.sorted() == List.filled_by(players.size, i => i + 1)
-  for deed in counted { expect places[deed.victor] < places[deed.victim] }
+  for deed in counted {
+    expect deed.victors.all(victor => places[victor] < places[deed.victim])
+  }
 }
