@@ -211,6 +211,8 @@ pub proof fn an_earlier_releases_places_stay(game: Game, at: Int) {
 // What's on a seated player's head after these knockouts, as NOTES.md tells it. This and
 // `winnings_after` judge the Pot, so they mustn't use it.
 spec fn bounty_after(knockouts: [Knockout], stake: Int, player: Str) -> Int {
+  claim stake < 0 or result >= 0
+
   latest = knockouts.last() else return stake
   earlier = knockouts[..knockouts.size - 1]
   if player == latest.victim { return 0 }
@@ -402,6 +404,57 @@ pub fn Game.knock_out(edit self, knockout: Knockout) {
   @check_could_happen(knockout)
   @knockouts.push(knockout)
   @placed_by_turn += 1
+}
+
+// However a bounty is divided, its victors get exactly all of it, and none can feel cheated.
+pub proof fn a_split_is_whole_and_even(before: Game, after: Game, knockout: Knockout) {
+  require before.phase is :playing and after.phase is :playing
+  require after.players == before.players and after.stake == before.stake
+  require after.knockouts == before.knockouts + [knockout]
+  claim knockout.victors.sum(it => banked(before, after, it) + added(before, after, it))
+    == before.bounty_on(knockout.victim)
+  claim every one in knockout.victors {
+    every other in knockout.victors {
+      banked(before, after, one) == banked(before, after, other)
+        and added(before, after, one) - added(before, after, other) <= 1
+    }
+  }
+
+  spec victors = knockout.victors
+  spec prize = before.bounty_on(knockout.victim)
+  prove after.knockouts[before.knockouts.size] == knockout
+  prove after.knockouts[..after.knockouts.size - 1] == before.knockouts
+  prove every at in 0..victors.size {
+    banked(before, after, victors[at]) + added(before, after, victors[at])
+      == prize / victors.size + if at < prize % victors.size { 1 } else { 0 }
+  } by {
+    prove victors.find(victors[at]) == at
+    prove before.players.has(victors[at]) and victors[at] != knockout.victim
+    prove banked(before, after, victors[at]) == prize / victors.size / 2
+  }
+
+  shares_add_up(prize, victors, it => banked(before, after, it) + added(before, after, it))
+}
+
+proof fn shares_add_up(prize: Int, victors: [Text], gain: fn(Text) -> Int) {
+  require prize >= 0 and victors.size > 0
+  require every at in 0..victors.size {
+    gain(victors[at]) == prize / victors.size + if at < prize % victors.size { 1 } else { 0 }
+  }
+
+  claim victors.sum(gain) == prize
+
+  prove every done in 0..=victors.size {
+    victors[..done].sum(gain) == done * (prize / victors.size) + min(done, prize % victors.size)
+  }
+}
+
+spec fn banked(before: Game, after: Game, player: Str) -> Int {
+  after.banked_by(player) - before.banked_by(player)
+}
+
+spec fn added(before: Game, after: Game, player: Str) -> Int {
+  after.bounty_on(player) - before.bounty_on(player)
 }
 
 // Only the latest can be undone, since each bounty depends on the knockouts before it.

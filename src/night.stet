@@ -234,20 +234,20 @@ pub fn Night.drop_report(edit self, victim: Str) {
 }
 
 // Whether this is an open report's knockout, and the player is one of its victors.
-pub spec fn Night.asks(self, player: Str, knockout: Knockout) -> Bool {
+pub fn Night.asks(self, player: Str, knockout: Knockout) -> Bool {
   knockout.victors.has(player) and @reports.any(it => it.knockout == knockout)
 }
 
 // Returns the position of the report, and that of the player's answer in it.
 fn Night.find_answer(self, player: Str, knockout: Knockout) -> (Int, Int) {
-  proved require @asks(player, knockout)
+  require @asks(player, knockout)
 
   at = @reports.find_where(it => it.knockout == knockout) else never
   (at, knockout.victors.find(player) else never)
 }
 
 pub fn Night.dispute(edit self, stamp: Stamp, knockout: Knockout) {
-  proved require @asks(stamp.actor, knockout)
+  require @asks(stamp.actor, knockout)
 
   (at, own) = @find_answer(stamp.actor, knockout)
   if @reports[at].answers[own] is :disputed { return }
@@ -279,8 +279,17 @@ fn Night.check_can_count(self, knockout: Knockout) {
 
 // The knockout counts if this is the last confirmation that it needs.
 pub fn Night.confirm(edit self, stamp: Stamp, knockout: Knockout) {
-  proved require @asks(stamp.actor, knockout)
+  require @asks(stamp.actor, knockout)
+  spec is_last = every victor in knockout.victors {
+    victor == stamp.actor or (old self).report_by(knockout.victim)?.answer_of(victor) == :confirmed
+  }
+
   claim succeeds == old @can_count(knockout)
+  claim if succeeds and is_last {
+    @game.knockouts == old @game.knockouts + [knockout]
+  } else {
+    identical(@game, old @game)
+  }
 
   @check_can_count(knockout)
   (at, own) = @find_answer(stamp.actor, knockout)

@@ -71,13 +71,33 @@ pub fn Pot.knock_out(edit self, victim: Str, victors: [Text]) {
   claim every player: Text { @purse(player).banked >= (old self).purse(player).banked }
   claim @total == old @total
 
-  lost = @purse(victim)
-  @purses[victim] = Purse { bounty: 0, banked: lost.banked }
-  for at, victor in victors {
-    won = share_of(lost.bounty, victors.size, at)
-    held = @purses.get(victor) else Purse { bounty: 0 }
-    @purses[victor] = Purse { bounty: held.bounty + won.bounty, banked: held.banked + won.banked }
+  bounty = @purse(victim).bounty
+  for done, victor in victors {
+    invariant @total == old @total
+    invariant @purse(victim).bounty == prize - done * share - min(done, prize % victors.size)
+    invariant @purse(victim).banked == old @purse(victim).banked
+    invariant every at in 0..done {
+      (held, now) = ((old self).purse(victors[at]), @purse(victors[at]))
+      now.banked == held.banked + share / 2
+        and now.bounty
+          == held.bounty + (share + 1) / 2 + if at < prize % victors.size { 1 } else { 0 }
+    }
+
+    invariant every other: Text {
+      other == victim or victors[..done].has(other) or @purse(other) == (old self).purse(other)
+    }
+
+    @hand_over(victim, victor, share_of(bounty, victors.size, done))
   }
+}
+
+fn Pot.hand_over(edit self, victim: Str, victor: Str, won: Purse) {
+  require victim != victor and won.bounty >= 0 and won.banked >= 0
+  require won.bounty + won.banked <= @purse(victim).bounty
+
+  (lost, held) = (@purse(victim), @purse(victor))
+  @purses[victim] = Purse { ..lost, bounty: lost.bounty - won.bounty - won.banked }
+  @purses[victor] = Purse { bounty: held.bounty + won.bounty, banked: held.banked + won.banked }
 }
 
 // At the end of the night, whoever still has a bounty banks it.

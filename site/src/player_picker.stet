@@ -54,6 +54,7 @@ view Choices(seats: List<Seat>, on.pick: Seat) {
 
 view SplitChoices(seats: List<Seat>, on.pick: List<Text>) {
   var ticked: List<Text> = []
+
   // This leaves out anyone who has gone out since they were ticked.
   live sharing = seats.filter(seat => @ticked.has(seat.id))
 
