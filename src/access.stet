@@ -117,7 +117,9 @@ pub fn Viewer.own_report(self, night: Night, report_id: Str) -> Knockout {
 }
 
 pub fn Viewer.report_to_answer(self, night: Night, report_id: Str) -> Knockout {
-  claim if succeeds { night.asks(@id, result) }
+  claim if succeeds {
+    result.victors.has(@id) and night.reports.any(it => it.knockout == result)
+  }
 
   knockout = open_report(night, report_id)
   if not knockout.victors.has(@id) {

@@ -233,22 +233,13 @@ pub fn Night.drop_report(edit self, victim: Str) {
   @reports.retain(it => it.knockout.victim != victim)
 }
 
-// Whether this is an open report's knockout, and the player is one of its victors.
-pub fn Night.asks(self, player: Str, knockout: Knockout) -> Bool {
-  knockout.victors.has(player) and @reports.any(it => it.knockout == knockout)
-}
-
-// Returns the position of the report, and that of the player's answer in it.
-fn Night.find_answer(self, player: Str, knockout: Knockout) -> (Int, Int) {
-  require @asks(player, knockout)
-
-  at = @reports.find_where(it => it.knockout == knockout) else never
-  (at, knockout.victors.find(player) else never)
+// Returns the position of an open report, and that of this victor's answer in it.
+fn Night.find_answer(self, victor: Str, knockout: Knockout) -> (Int, Int) {
+  at = @reports.find_where(it => it.knockout == knockout) else panic("the report isn't open")
+  (at, knockout.victors.find(victor) else panic("only a victor answers a report"))
 }
 
 pub fn Night.dispute(edit self, stamp: Stamp, knockout: Knockout) {
-  require @asks(stamp.actor, knockout)
-
   (at, own) = @find_answer(stamp.actor, knockout)
   if @reports[at].answers[own] is :disputed { return }
   @reports[at].answers[own] = :disputed
@@ -279,7 +270,6 @@ fn Night.check_can_count(self, knockout: Knockout) {
 
 // The knockout counts if this is the last confirmation that it needs.
 pub fn Night.confirm(edit self, stamp: Stamp, knockout: Knockout) {
-  require @asks(stamp.actor, knockout)
   spec is_last = every victor in knockout.victors {
     victor == stamp.actor or (old self).report_by(knockout.victim)?.answer_of(victor) == :confirmed
   }
