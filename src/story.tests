@@ -4,6 +4,7 @@ import ./knockouts
 import ./league { evening_in_play }
 import ./main { play }
 import ./rulings
+import ./upgrade { night_saved_before_split_pots }
 
 test "the story keeps every dispute, ruling and undo, with who made it" with scenarios, test_tabs {
   play(() => {
@@ -54,4 +55,17 @@ test "the story tells of a report that's thrown out, and of the winner" with sce
     expect tab.is_visible("Hal threw out a report")
       and tab.is_visible("Bo won, and banked their own bounty.")
   })
+}
+
+test "an entry from before split pots says by name what its victor got" {
+  var db = State {}
+  for name in ["Hal", "Ann", "Bo", "Cy"] { db.names.put(name.lower_ascii(), name) }
+  night = night_saved_before_split_pots()
+  expect night.story[1..]
+      .map(entry => tell(db, night.game, entry))
+      .map(it => "{it.headline}: {it.detail}")
+    == [
+      "Bo knocked out Ann: Bo banked 50 and added 50 to their bounty.",
+      "Hal disputed a report: It said that Hal knocked out Cy.",
+    ]
 }
