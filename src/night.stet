@@ -233,6 +233,26 @@ pub fn Night.drop_report(edit self, victim: Str) {
   @reports.retain(it => it.knockout.victim != victim)
 }
 
+// The reports are the same but for this victor's answers, and the only new dispute is of
+// `disputed`.
+pub spec fn only_answers(
+  victor: Str,
+  disputed: Knockout?,
+  earlier: [Report],
+  later: [Report],
+) -> Bool {
+  opaque
+
+  later.size == earlier.size and every i in 0..later.size {
+    (was, now) = (earlier[i], later[i])
+    now.knockout == was.knockout and every at in 0..now.answers.size {
+      is_fair =
+        now.answers[at] is :confirmed or (now.answers[at] is :disputed and disputed == now.knockout)
+      now.answers[at] == was.answers[at] or (now.knockout.victors[at] == victor and is_fair)
+    }
+  }
+}
+
 // Returns the position of an open report, and that of this victor's answer in it.
 fn Night.find_answer(self, victor: Str, knockout: Knockout) -> (Int, Int) {
   at = @reports.find_where(it => it.knockout == knockout) else panic("the report isn't open")
@@ -240,6 +260,8 @@ fn Night.find_answer(self, victor: Str, knockout: Knockout) -> (Int, Int) {
 }
 
 pub fn Night.dispute(edit self, stamp: Stamp, knockout: Knockout) {
+  claim identical(self, old self) or only_answers(stamp.actor, knockout, old @reports, @reports)
+
   (at, own) = @find_answer(stamp.actor, knockout)
   if @reports[at].answers[own] is :disputed { return }
   @reports[at].answers[own] = :disputed
@@ -268,25 +290,42 @@ fn Night.check_can_count(self, knockout: Knockout) {
   }
 }
 
+// Its report is open, and every victor but this one has confirmed it.
+pub spec fn awaits_only(victor: Str, knockout: Knockout, reports: [Report]) -> Bool {
+  opaque
+
+  any report in reports {
+    report.knockout == knockout and every at in 0..report.answers.size {
+      report.answers[at] is :confirmed or knockout.victors[at] == victor
+    }
+  }
+}
+
 // The knockout counts if this is the last confirmation that it needs.
 pub fn Night.confirm(edit self, stamp: Stamp, knockout: Knockout) {
-  spec is_last = every victor in knockout.victors {
-    victor == stamp.actor or (old self).report_by(knockout.victim)?.answer_of(victor) == :confirmed
-  }
-
   claim succeeds == old @can_count(knockout)
-  claim if succeeds and is_last {
-    @game.knockouts == old @game.knockouts + [knockout]
-  } else {
-    identical(@game, old @game)
+  claim if succeeds {
+    if awaits_only(stamp.actor, knockout, old @reports) {
+      @game.knockouts == old @game.knockouts + [knockout]
+        and @story
+          == old @story
+            + [Entry { stamp, event: :confirmed(knockout, old @game.bounty_on(knockout.victim)) }]
+        and adds_none(old @reports, @reports)
+        and keeps_all_but(knockout.victim, old @reports, @reports)
+    } else {
+      identical(self, Night { ..old self, reports: @reports })
+        and only_answers(stamp.actor, none, old @reports, @reports)
+    }
   }
 
   @check_can_count(knockout)
   (at, own) = @find_answer(stamp.actor, knockout)
-  @reports[at].answers[own] = :confirmed
-  if @reports[at].answers.all(answer => answer is :confirmed) {
+  answers = @reports[at].answers
+  if every i in 0..answers.size { i == own or answers[i] is :confirmed } {
     bounty = @count(knockout)
     @note(stamp, :confirmed(knockout, bounty))
+  } else {
+    @reports[at].answers[own] = :confirmed
   }
 }
 

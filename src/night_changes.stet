@@ -1,7 +1,10 @@
 // What one change may do to a saved night. `State.rules` holds every mutation to these, apart from
 // the checks that the mutations make themselves. Each is given the night as it was and as it is.
 // The claims here are short cuts for the proof that every mutation passes.
-import ./night { adds_none, Event, keeps_all_but, Night, Report, seats_the_same_but, Stamp }
+import ./night {
+  adds_none, awaits_only, Event, keeps_all_but, Night, only_answers, Report, seats_the_same_but,
+  Stamp,
+}
 import ./game { Knockout }
 
 // What the change added to the story.
@@ -56,8 +59,16 @@ pub fn changes_host_only_to(actor: Str, is_admin: Bool, was: Night, now: Night) 
   }
 }
 
+spec fn is_an_answer(actor: Str, was: Night, now: Night) -> Bool {
+  match new_event(was, now) {
+    some(:disputed(knockout)) => only_answers(actor, knockout, was.reports, now.reports)
+    else => only_answers(actor, none, was.reports, now.reports)
+  }
+}
+
 pub fn reports_only_for(actor: Str, was: Night, now: Night) -> Bool {
   claim if adds_none(was.reports, now.reports) { result }
+  claim if is_an_answer(actor, was, now) { result }
 
   now.reports.all(report => {
     report.knockout.victim == actor or was.reports.any(it => it.knockout == report.knockout)
@@ -67,6 +78,7 @@ pub fn reports_only_for(actor: Str, was: Night, now: Night) -> Bool {
 // A new report has no answers, and after that each is only changed by the victor whose it is.
 pub fn keeps_others_answers(actor: Str, was: Night, now: Night) -> Bool {
   claim if adds_none(was.reports, now.reports) { result }
+  claim if is_an_answer(actor, was, now) { result }
 
   now.reports.all(report => {
     if was.reports.has(report) { return true }
@@ -96,6 +108,7 @@ fn knockout_settled_by(event: Event?) -> Knockout? {
 
 pub fn accounts_for_each_report(actor: Str, was: Night, now: Night) -> Bool {
   claim if keeps_all_but(actor, was.reports, now.reports) { result }
+  claim if is_an_answer(actor, was, now) { result }
   claim if knockout_settled_by(new_event(was, now)) is some(knockout) {
     if keeps_all_but(knockout.victim, was.reports, now.reports) { result }
   }
@@ -118,6 +131,10 @@ pub fn answers_only_for(actor: Str, was: Night, now: Night) -> Bool {
 
 // The actor gives the last confirmation, so every other victor must have given theirs.
 pub fn waits_for_every_victor(actor: Str, was: Night, now: Night) -> Bool {
+  claim if new_event(was, now) is some(:confirmed(counted, _)) {
+    if awaits_only(actor, counted, was.reports) { result }
+  }
+
   some(:confirmed(knockout, _)) = new_event(was, now) else return true
   was.reports.any(report => {
     report.knockout == knockout and every at in 0..report.answers.size {

@@ -70,10 +70,17 @@ pub fn Pot.knock_out(edit self, victim: Str, victors: [Text]) {
   // Nobody ever loses a point that they've banked.
   claim every player: Text { @purse(player).banked >= (old self).purse(player).banked }
   claim @total == old @total
+  claim every player, _ in @purses {
+    (old @purses).has(player) or player == victim or victors.has(player)
+  }
 
   bounty = @purse(victim).bounty
   for done, victor in victors {
     invariant @total == old @total
+    invariant every player, _ in @purses {
+      (old @purses).has(player) or player == victim or victors.has(player)
+    }
+
     invariant @purse(victim).bounty == prize - done * share - min(done, prize % victors.size)
     invariant @purse(victim).banked == old @purse(victim).banked
     invariant every at in 0..done {
