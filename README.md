@@ -1,8 +1,8 @@
 # Poker Night Bounties
 
-A home poker league, played for points. Knock someone out and you bank half their bounty, while the rest goes on your own head. Players report and confirm knockouts on their phones, and a live table shows who is worth chasing. The host settles disputes and closes the night, and the standings keep the score for the season. NOTES.md has the rules.
+A home poker league, played for points. Knock someone out and you bank half their bounty, while the rest goes on your own head. Those who split a pot share the bounty. Players report and confirm knockouts on their phones, and a live table shows who is worth chasing. The host settles disputes and closes the night, and the standings keep the score for the season. NOTES.md has the rules.
 
-Places follow the order of the reports, from last upward. The program knows when a knockout was reported, and not when it happened. Someone who is slow to report can therefore finish above a player who outlasted them, though never above their own victor.
+Places follow the order of the reports, from last upward. The program knows when a knockout was reported, and not when it happened. Someone who is slow to report can therefore finish above a player who outlasted them, though never above their own victors.
 
 ## Starting it
 
@@ -15,24 +15,27 @@ Sign in as that admin, set your name under your initials, and plan a night. Invi
 
 **Proved about the points** (src/pot.stet and src/game.stet):
 - Everyone starts with the same bounty. Bounties and banked points add up to that times the number of players, and none is negative.
-- A knockout's victor banks half of the victim's bounty, rounded down, and the rest goes on their head. Nobody else's points move, and no bounty is left on someone who is out.
+- A knockout's victors get equal shares of the victim's bounty, rounded down. Each banks half of their share, rounded down, and the rest goes on their head. Points left over go on their heads, one each, in the order of their seats.
+- Together they get exactly that bounty. They all bank the same, and what goes on their heads differs by one point at most. Nobody else's points move, and no bounty is left on someone who is out.
+- A knockout has at least one victor, and none twice.
 - Nobody is knocked out twice, by themselves, by someone who is already out, or by someone with no seat.
 - During play the latest knockout can always be undone, which puts the game back exactly as it was.
 - At the close, whoever still has a bounty banks exactly that.
 
 **Proved about places** (src/game.stet and src/places.stet):
 - Those who are out fill the last places, and no two of them share one. The rest have none until the close, when they share first.
-- Nobody is placed below someone they knocked out.
+- Nobody is placed below someone they knocked out, alone or with others.
 - A knockout that an earlier release placed, by the order of counting, keeps its place.
-- On a night with none of those, the same knockouts give the same places, in whatever order they counted. If no victim there reported after their victor, the earlier turn always has the lower place.
+- On a night with none of those, the same knockouts give the same places, in whatever order they counted. If no victim there reported after one of their victors, the earlier turn always has the lower place.
 
 **Proved about reports** (src/night.stet):
 - A report moves no points until it counts.
-- A player has one open report at most. It names two players who are still in, so the board always finds their seats.
-- A night in play counts any knockout between two players who are still in, unless an open report names its victim as a victor. It can be closed exactly when no report is open.
+- A player has one open report at most. It only names players who are still in, so the board always finds their seats.
+- A night in play accepts a victor's confirmation, or a ruling for any different players who are still in, exactly when no open report names the victim among its victors. A ruling counts at once, and a confirmation does if all the other victors have confirmed.
+- A night in play can be closed exactly when no report is open.
 
 **Proved of every mutation and job,** and also checked at each save (`State.rules` in src/state.stet):
-- Nobody reports in another's name. Only the player who is named confirms or disputes a report, and a knockout only counts by that confirmation or the host's ruling.
+- Nobody reports in another's name. A new report has no answers, and only a victor gives or changes their own. A knockout only counts once every one of its victors has confirmed it, or by the host's ruling.
 - A night's knockouts keep their order. One is only added at the end or undone from there, with an entry in the story that says just that.
 - Starting, reopening, closing, taking over, disputing and throwing out a report need an entry too. Each entry has the right person and time, and none is changed or taken out unless the night is canceled. A night whose story has a knockout, a dispute or a ruling is never canceled.
 - Only a host plans a night. Only its own host, while they have that role, edits it, seats others, starts, reopens, rules, undoes, closes or cancels. Only an admin takes one over.
@@ -48,15 +51,16 @@ Sign in as that admin, set your name under your initials, and plan a night. Invi
 - Any player can get a season's standings. They list everyone who played, once, with the sum of what they banked on that season's saved nights (src/seasons.stet).
 - A query or a mutation can only open a saved night as someone who has been let in. The calendar, board, story, standings and player pages give a newcomer the same reply whatever the league has saved (src/privacy.stet).
 
-**Where the proofs stop.** They trust Stet's store and its sign-in, which says who is calling and in what role. They're about calls that don't panic, and one that does saves nothing. That a night has the id it's saved under, and that a new id is free, are checked on every call. `State.rules` is about each change, so it says nothing of how an earlier release changed a night.
+**Where the proofs stop.** They trust Stet's store and its sign-in, which says who is calling and in what role. They're about calls that don't panic, and one that does saves nothing. That a night has the id it's saved under, and that a new id is free, are checked on every call. `State.rules` is about each change, so it says nothing of how an earlier release changed a night, or of how its rows are converted.
 
 **Only tested:**
-- That each mutation accepts a fair request, and acts on the night and the players that were asked for.
-- That reports never go round in a circle, and that a chain which isn't one is accepted. Every case is tried for six players.
+- That each mutation accepts a fair request, and acts on the night and the players that were asked for. That includes saving an answer that doesn't yet make a knockout count.
+- That reports never go round in a circle, and that a chain which isn't one is accepted. Every case is tried for six players with sole victors, and for four with split pots.
 - Which entries of a story keep its night from being canceled.
 - That each knockout gets the right turn. A turn is the id that the store made for the report, and the store promises that those sort in the order they're made.
-- The exact places once a victim has reported after their victor, or on a night that an earlier release began. Also that working them out always ends.
-- Wins, counts of knockouts, who is most wanted, the story's words and amounts, and what the calendar and the player pages list.
+- The exact places once a victim has reported after one of their victors, or on a night that an earlier release began. Also that working them out always ends.
+- That a night which was saved before split pots keeps its points, places, story and open reports.
+- Wins, counts of knockouts, who is most wanted, the answers and shares that an open report shows, the story's words and amounts, and what the calendar and the player pages list.
 - That a guest who has played keeps their account, and so their points.
 - Dates, unique names, who may demote or disable whom, who sees email addresses, and that the other routes tell a newcomer nothing.
 - Everything that the page shows.
@@ -67,7 +71,7 @@ The tests compare whole seasons on the server with a model that deals chips one 
 
 Start with src/pot.stet, src/game.stet and src/night.stet, which are the rules as plain functions. Points are worked out from the list of knockouts each time, so no saved total can drift. So are places, which src/places.stet puts in order. src/state.stet has what's saved, src/night_changes.stet says how a saved night may change, and src/access.stet says who may do what. Most other files in src/ export what the screens in site/src/ call. After a change to a saved type, run `stet accept`.
 
-The page uses Stet's look, data tables, dialogs, menus, toasts, avatars and icons. It leaves out the combobox: a table has few players, and large buttons are quicker than typing when you're holding cards. The poker table and the race are drawn by hand, since there's no part for either.
+The page uses Stet's look, data tables, dialogs, menus, toasts, avatars and icons. It leaves out the combobox, and its MultiSelect for a split pot: a table has few players, and large buttons are quicker than typing when you're holding cards. The poker table and the race are drawn by hand, since there's no part for either.
 
 ## Putting it online
 Stet's pages are experimental, and `stet doc KNOWN.pages` lists their known bugs.
