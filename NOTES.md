@@ -52,7 +52,7 @@ There are none.
 - A player's knockout waits for every open report that names them among its victors, even one that they've confirmed, so that their bounty is complete. While it waits, nobody can confirm it and the host can't count it. It can still be disputed, and confirmations already given stand.
 - The host can count a report as it stands, settle it for a different set of victors, or enter a knockout with no report. None of these needs a confirmation.
 - An open report shows who has confirmed, who disputes it and who has yet to answer. A victor reads what they'd bank and add to their bounty, except while the report waits, when the bounty isn't known. The calendar asks a victor for an answer until they've given their own.
-- Naming a single victor is one tap in the list of players, and a split pot is chosen in the same list.
+- Naming a single victor is one tap in the list of players, and a split pot is chosen in the same list, by ticking two or more. Someone who goes out while they're ticked is dropped.
 - Wherever a knockout's victor is named, all of them are, in the order of their seats. The story has one entry for a knockout, which says by name what each victor banked and added to their bounty.
 - Each victor is credited with one knockout. Among rivals, each has won once against the victim, who has lost once to each.
 - The host can undo knockouts until the night is closed, from the latest back. An undone knockout doesn't count, and its victim is in again.

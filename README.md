@@ -31,7 +31,7 @@ Sign in as that admin, set your name under your initials, and plan a night. Invi
 **Proved about reports** (src/night.stet):
 - A report moves no points until it counts.
 - A player has one open report at most. It only names players who are still in, so the board always finds their seats.
-- A night in play accepts a victor's confirmation, or a ruling for any different players who are still in, exactly when no open report names the victim among its victors. A ruling counts at once, and a confirmation does if all the other victors have confirmed.
+- A night in play accepts a victor's confirmation, or a ruling on any knockout that could happen, exactly when no open report names the victim among its victors. A ruling counts at once, and a confirmation does if all the other victors have confirmed.
 - A night in play can be closed exactly when no report is open.
 
 **Proved of every mutation and job,** and also checked at each save (`State.rules` in src/state.stet):
