@@ -1,7 +1,7 @@
 # Notes
 
 ## Open questions
-There are none.
+- May a correction name someone who went out *before* that knockout counted? The ticket says "any of the night's other players", but SPEC.md says that nobody is knocked out by someone already out, and half the bounty would be left on a head that nobody can win. So it's refused. If two knockouts counted in the wrong order, the host still has to undo them.
 
 ## Rules that always hold
 
@@ -9,7 +9,7 @@ There are none.
 - A visitor sees only the sign-in form. Someone who has joined sees nothing of the league until a host lets them in.
 - A player sees every night and every standing. They take or give up their own seat, report their own knockout, and confirm or dispute a report that names them among its victors.
 - A host is a player who can also plan nights, invite people, let them in, and disable or enable a player. Only hosts and admins see email addresses.
-- Only a night's own host changes its details, seats others, starts it, rules on a knockout, undoes one, and closes or cancels it.
+- Only a night's own host changes its details, seats others, starts it, rules on a knockout, corrects or undoes one, and closes or cancels it.
 - An admin is a host who can also give roles, take over someone else's night and end the season.
 - Only an admin makes anyone a host or an admin.
 
@@ -19,17 +19,19 @@ There are none.
 - The bounty is divided into equal shares, rounded down. Each victor banks half of their share, rounded down, and the rest of it goes on their head.
 - Points left over from the division go on the victors' heads, one each, in the order in which they took their seats. The order of naming or confirming makes no difference.
 - Bounties and banked points always add up to what the evening started with.
+- After a correction, everyone's bounty and banked points are what they would have been if those victors had been named in the first place.
 - The last player banks their own bounty, when the host closes the night.
 - A season total is what that player has banked on the season's nights.
 
 ### Knockouts
-- Nobody is knocked out twice, by themselves, or by someone who is already out.
+- Nobody is knocked out twice, by themselves, or by someone who is already out. For a correction, that's anyone whose own knockout counted before the one that's corrected.
 - Nobody reports a knockout in someone else's name.
 - A knockout has one victor or several, with no limit, and they're all different.
 - A knockout only counts once every one of its victors has confirmed it themselves, or the host rules on it.
 - A report moves no points until it counts. A player has one open report at most, and it only names players who are still in.
-- Knockouts keep the order in which they counted. Undoing the latest takes it back from every victor, and puts the game back exactly as it was.
-- Every knockout, undo, dispute, ruling and change of stage or host is in the night's story, with who did it and when.
+- Knockouts keep the order in which they counted. Undoing the latest takes it back from every victor, and leaves the game exactly as if it had never counted.
+- A correction changes only a knockout's victors. It keeps its victim, its turn and its position among the knockouts, and open reports keep their answers.
+- Every knockout, correction, undo, dispute, ruling and change of stage or host is in the night's story, with who did it and when.
 - While a night is in play, its players, its starting bounty and its details don't change.
 - A closed night never changes.
 - Nothing is taken out of a night's story, unless the whole night is canceled. That's only possible while its seats are open, and never once the story has a knockout, a dispute or a ruling, even one that was undone.
@@ -52,10 +54,13 @@ There are none.
 - A player's knockout waits for every open report that names them among its victors, even one that they've confirmed, so that their bounty is complete. While it waits, nobody can confirm it and the host can't count it. It can still be disputed, and confirmations already given stand.
 - The host can count a report as it stands, settle it for a different set of victors, or enter a knockout with no report. None of these needs a confirmation.
 - An open report shows who has confirmed, who disputes it and who has yet to answer. A victor reads what they'd bank and add to their bounty, except while the report waits, when the bounty isn't known. The calendar asks a victor for an answer until they've given their own.
-- Naming a single victor is one tap in the list of players, and a split pot is chosen in the same list, by ticking two or more. Someone who goes out while they're ticked is dropped.
+- Naming a single victor is one tap in the list of players, and a split pot is chosen in the same list, by ticking two or more. Someone who goes out while they're ticked is dropped, except from a correction.
 - Wherever a knockout's victor is named, all of them are, in the order of their seats. The story has one entry for a knockout, which says by name what each victor banked and added to their bounty.
 - Each victor is credited with one knockout. Among rivals, each has won once against the victim, who has lost once to each.
 - The host can undo knockouts until the night is closed, from the latest back. An undone knockout doesn't count, and its victim is in again.
+- Until the night is closed, its host can correct any knockout that still counts, any number of times, and nobody confirms that. The victors may have gone out since. The list of players leaves out those who were already out, and says so.
+- A correction adds one entry to the story, which names the host, the victim, and the old and new victors. Picking the victors that a knockout already has changes nothing, and adds no entry.
+- Earlier entries keep their words and amounts after a correction. The knockout's own is marked "Corrected", and stays so if it's corrected back or undone. An undo names the victors that the knockout has by then.
 - A player is out only once their knockout counts. Until then they can be named as a victor, and confirm it.
 - A night can't be closed while a report is open.
 - The host can call a night early, and it pays out even with no knockout. Everyone still in banks their own bounty and shares first place, and nobody is its winner.
