@@ -57,6 +57,8 @@ pub type Refusal =
   | no_victor
   | named_twice
   | not_the_latest
+  | does_not_count
+  | out_by_then(Text)
   | already_reported(Text)
   | went_out_earlier(Text)
   | settle_first(Text)
@@ -327,9 +329,13 @@ pub fn Game.check_could_happen(self, knockout: Knockout) {
   @check_phase(:playing)
   @check_is_in(knockout.victim)
   for victor in knockout.victors { @check_is_in(victor) }
-  if knockout.victors.is_empty() { fail Refusal.no_victor }
-  if knockout.victors.has(knockout.victim) { fail Refusal.own_victim }
-  if not are_distinct(knockout.victors) { fail Refusal.named_twice }
+  knockout.check_is_well_formed()
+}
+
+fn Knockout.check_is_well_formed(self) {
+  if @victors.is_empty() { fail Refusal.no_victor }
+  if @victors.has(@victim) { fail Refusal.own_victim }
+  if not are_distinct(@victors) { fail Refusal.named_twice }
 }
 
 // ## Before play
@@ -482,6 +488,23 @@ fn counted_and_undone(take game: Game, knockout: Knockout) -> Game? {
   game.knock_out(knockout) catch _ { return game }
   _ = game.undo(knockout.id) catch _ { return none }
   game
+}
+
+// Gives a knockout other victors, and returns it as it was. They may have gone out since, but not
+// before it, or their share would be left on a head that nobody can win.
+pub fn Game.correct(edit self, knockout_id: Str, victors: [Text]) -> Knockout {
+  proved require are_in_seat_order(@players, victors)
+
+  @check_phase(:playing)
+  at = @knockouts.find_where(it => it.id == knockout_id) else fail Refusal.does_not_count
+  for victor in victors {
+    if not @players.has(victor) { fail Refusal.not_seated(victor) }
+    if @knockouts[..at].any(it => it.victim == victor) { fail Refusal.out_by_then(victor) }
+  }
+
+  corrected = Knockout { ..@knockouts[at], victors }
+  corrected.check_is_well_formed()
+  replace(edit @knockouts[at], corrected)
 }
 
 pub fn Game.close(edit self) {

@@ -74,6 +74,68 @@ test "knockouts are undone from the latest back, and the points follow" {
   expect game.undo("bo") fails Refusal.not_the_latest
 }
 
+test "a corrected knockout keeps its position, and can go to someone who has gone out since" {
+  var game = game_of(["ann", "bo", "cy", "di"])
+  game.knock_out(out("ann", "bo"))
+  game.knock_out(out("cy", "di"))
+  expect game.correct("ann", ["cy"]) == out("ann", "bo")
+  expect game.knockouts == [out("ann", "cy"), out("cy", "di")]
+  expect game.players.map(player => game.pot().purse(player).banked) == [0, 0, 12, 19]
+  expect game.undo("ann") fails Refusal.not_the_latest
+}
+
+test "a correction can't name someone who was already out, or change what doesn't count" {
+  var game = game_of(["ann", "bo", "cy", "di"])
+  game.knock_out(out("ann", "bo"))
+  game.knock_out(out("cy", "bo"))
+  expect game.correct("cy", ["ann", "di"]) fails Refusal.out_by_then("ann")
+  expect game.correct("cy", []) fails Refusal.no_victor
+  expect game.correct("cy", ["cy"]) fails Refusal.own_victim
+  expect game.correct("cy", ["di", "di"]) fails Refusal.named_twice
+  expect game.correct("cy", ["di", "ed"]) fails Refusal.not_seated("ed")
+  _ = game.undo("cy")
+  expect game.correct("cy", ["di"]) fails Refusal.does_not_count
+  game.close()
+  expect game.correct("ann", ["di"]) fails Refusal.wrong_phase(:closed)
+}
+
+// Each digit of `choices` has a bit for each player who is named for one knockout.
+fn victors_for(choices: Int, at: Int, players: [Text]) -> List<Text> {
+  players.filter(player => ((choices >> (4 * at + (players.find(player) else never))) & 1) == 1)
+}
+
+// Returns none if any of them is refused.
+fn played(players: List<Text>, knockouts: [Knockout]) -> Game? {
+  var game = game_of(players)
+  for knockout in knockouts {
+    game.knock_out(knockout) catch _ { return none }
+  }
+
+  game
+}
+
+test "at a table of four, every correction ends as naming those victors at first would have" {
+  players: List<Text> = ["ann", "bo", "cy", "di"]
+  victims = ["cy", "ann", "di"]
+  for choices in 0..16.pow(3) {
+    told = List.filled_by(3, at => split(victims[at], victors_for(choices, at, players)))
+    before = played(players, told) else continue
+    for at in 0..3 {
+      for choice in 0..16 {
+        var game = copy before, truth = copy told
+        truth[at].victors = victors_for(choice, 0, players)
+        if played(players, truth) is some(expected) {
+          _ = game.correct(victims[at], truth[at].victors)
+          expect game == expected
+        } else {
+          expect game.correct(victims[at], truth[at].victors) fails _
+          expect game == before
+        }
+      }
+    }
+  }
+}
+
 test "a game needs two players, and sitting down twice is one seat" {
   var game = Game(25)
   game.set_seated("ann", true)

@@ -28,6 +28,8 @@ fn explain(db: State, refusal: Refusal) -> Text {
     :no_victor => "Say who made the knockout."
     :named_twice => "Nobody can be named twice for one knockout."
     :not_the_latest => "That's no longer the latest knockout, so nothing was undone."
+    :does_not_count => "That knockout no longer counts, so it can't be corrected."
+    :out_by_then(id) => "{name_of(db, id)} was already out before that knockout."
     :already_reported(id) => "{name_of(db, id)} already has a report open."
     :went_out_earlier(id) => "By the open reports, {name_of(db, id)} went out before you did."
     :settle_first(id) => "{name_of(db, id)}'s report has to be settled first."
