@@ -58,6 +58,7 @@ test "a newcomer can't tell who has knocked out whom" with scenarios {
       Server.rulings.settle(id, report_id, [evening.ann.id]),
       Server.rulings.dismiss(id, report_id),
       Server.rulings.undo(id, report_id),
+      Server.rulings.correct(id, report_id, [evening.ann.id]),
     ]
 
     for outsider in [newcomer, anonymous()] {
@@ -135,6 +136,16 @@ fn use_every_route(admin: TestClient, host: Friend, player: Friend) {
   host.client.send(Server.rulings.undo(id, settled_id))
   host.client.send(Server.rulings.record(id, host.id, [player.id]))
   host.client.send(Server.hosting.close(seen_by(host, id)))
+
+  // A correction takes a third player.
+  (larger, admin_id) = (host.client.send(Server.planning.plan(details())), id_of(admin, "admin"))
+  player.client.send(Server.planning.set_seat(larger, player.id, true))
+  admin.send(Server.planning.set_seat(larger, admin_id, true))
+  host.client.send(Server.hosting.start(seen_by(host, larger)))
+  knockout_id = reported(larger, host, player)
+  player.client.send(Server.knockouts.confirm(larger, knockout_id))
+  host.client.send(Server.rulings.correct(larger, knockout_id, [admin_id]))
+  host.client.send(Server.hosting.close(seen_by(host, larger)))
 
   spare = host.client.send(Server.planning.plan(details()))
   admin.send(Server.hosting.take_over(seen_by(host, spare)))

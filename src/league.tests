@@ -9,6 +9,8 @@ import ./knockouts
 import ./people { invited }
 import ./planning { Details }
 import ./roles { Role }
+import ./rulings
+import ./story
 
 pub data Friend { client: TestClient, id: Text }
 
@@ -99,6 +101,20 @@ pub fn Evening.dispute(self, victor: Friend, report_id: Str) {
 
 pub fn Evening.knock_out(self, victim: Friend, victor: Friend) {
   @confirm(victor, @report(victim, victor))
+}
+
+// The host enters it, and this returns its id.
+pub fn Evening.record(self, victim: Friend, victor: Friend) -> Text {
+  @hal.client.send(Server.rulings.record(@id, victim.id, [victor.id]))
+  @hal.client.send(Server.story.lines(@id))[0].undo_id else never
+}
+
+pub fn Evening.correct(self, knockout_id: Str, victors: [Friend]) {
+  @hal.client.send(Server.rulings.correct(@id, knockout_id, victors.map(victor => victor.id)))
+}
+
+pub fn Evening.undo(self, knockout_id: Str) {
+  @hal.client.send(Server.rulings.undo(@id, knockout_id))
 }
 
 pub fn Evening.tab_of(self, person: Friend) -> BrowserTab {

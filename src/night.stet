@@ -38,7 +38,8 @@ pub fn Report.answer_of(self, player: Str) -> Answer? {
 
 pub fn Report.is_disputed(self) -> Bool { @answers.has(:disputed) }
 
-// `bounty` is what was on the victim's head.
+// `bounty` is what was on the victim's head. A correction has the knockout as it was, and its new
+// victors.
 pub type Event =
   | started
   | reopened
@@ -47,6 +48,7 @@ pub type Event =
   | ruled(knockout: Knockout, bounty: Int)
   | dismissed(Knockout)
   | undone(Knockout)
+  | corrected(knockout: Knockout, victors: List<Text>)
   | taken_over
   | closed
 
@@ -54,6 +56,7 @@ table Event.is_about_a_knockout(self) -> Bool {
   :started or :reopened or :taken_over or :closed => false
   :confirmed(_, _) or :ruled(_, _) or :undone(_)  => true
   :disputed(_) or :dismissed(_)                   => true
+  :corrected(_, _)                                => true
 }
 
 // Who did something, and when.
@@ -88,7 +91,7 @@ pub type Night {
     every j in 0..i { @reports[j].knockout.victim != @reports[i].knockout.victim }
   }
   // Once play has started, only these change the game. So a report moves no points until it counts.
-  claim every method except [reopen_seats, confirm, rule, count, undo, close] {
+  claim every method except [reopen_seats, confirm, rule, count, undo, correct, close] {
     old @game.phase == :seating or identical(@game, old @game)
   }
 
@@ -367,4 +370,11 @@ pub fn Night.undo(edit self, stamp: Stamp, knockout_id: Str) {
 
   knockout = @game.undo(knockout_id)
   @note(stamp, :undone(knockout))
+}
+
+pub fn Night.correct(edit self, stamp: Stamp, knockout_id: Str, victors: [Text]) {
+  proved require are_in_seat_order(@game.players, victors)
+
+  was = @game.correct(knockout_id, victors)
+  if was.victors != victors { @note(stamp, :corrected(was, victors)) }
 }

@@ -36,8 +36,17 @@ pub fn tells_of_each_knockout(was: Night, now: Night) -> Bool {
     some(:confirmed(knockout, _)) | some(:ruled(knockout, _)) =>
       now.game.knockouts == was.game.knockouts + [knockout]
     some(:undone(knockout)) => was.game.knockouts == now.game.knockouts + [knockout]
+    some(:corrected(knockout, victors)) =>
+      has_new_victors(knockout, victors, was.game.knockouts, now.game.knockouts)
     else => now.game.knockouts == was.game.knockouts
   }
+}
+
+// This knockout's victors are all that has changed.
+fn has_new_victors(knockout: Knockout, victors: [Text], was: [Knockout], now: [Knockout]) -> Bool {
+  was.has(knockout)
+    and victors != knockout.victors
+    and now == was.map(it => if it == knockout { Knockout { ..it, victors } } else { it })
 }
 
 // `season` is the one that's being played.

@@ -56,3 +56,21 @@ export mutation undo(user: User, edit db: State, edit tx: Tx, id: Text, knockout
   saved = viewer_for(user).hosted_night(db, id)
   change_night(edit db, saved, night => night.undo(stamp(tx), knockout_id))
 }
+
+export mutation correct(
+  user: User,
+  edit db: State,
+  edit tx: Tx,
+  id: Text,
+  knockout_id: Text,
+  victor_ids: List<Text>,
+) {
+  saved = viewer_for(user).hosted_night(db, id)
+  victors = saved.game.in_seat_order(victor_ids)
+
+  // A save would raise the revision, and so put every open screen out of date for nothing.
+  is_right = saved.game.knockouts.any(it => it.id == knockout_id and it.victors == victors)
+  if is_right and saved.game.phase is :playing { return }
+
+  change_night(edit db, saved, night => night.correct(stamp(tx), knockout_id, victors))
+}

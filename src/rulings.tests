@@ -60,6 +60,7 @@ test "only the night's own host rules" {
       Server.rulings.dismiss(id, report_id),
       Server.rulings.record(id, evening.hal.id, [evening.cy.id]),
       Server.rulings.undo(id, report_id),
+      Server.rulings.correct(id, report_id, [evening.cy.id]),
     ]
 
     for other in [evening.cy, friend("Di", :host)] {

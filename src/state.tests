@@ -130,6 +130,7 @@ test "a night isn't removed once it has had a knockout or a ruling" {
     :confirmed(knockout, 25),
     :ruled(knockout, 25),
     :undone(knockout),
+    :corrected(knockout, ["cy"]),
     :disputed(knockout),
     :dismissed(knockout),
   ]
@@ -186,6 +187,50 @@ test "even the host can't add or undo a knockout unless the story says just that
     expect may_add == (told == :ruled(added, 25)) and may_undo == (told == :undone(latest))
     expect may_edit("host", was, night => { night = copy with_entry }) == (told is none)
   }
+}
+
+test "even the host can't correct a knockout unless the story says just that" {
+  (was, latest) = (mid_game(), out("di", "bo"))
+  events: List<Event?> = [
+    none,
+    :corrected(latest, ["cy"]),
+    :corrected(latest, ["ann"]),
+    :corrected(latest, ["bo"]),
+    :corrected(out("di", "ann"), ["cy"]),
+    :ruled(out("di", "cy"), 25),
+  ]
+  for told in events {
+    var with_entry = mid_game()
+    if told is some(event) { with_entry.note(by_host, event) }
+
+    may_correct = may_edit("host", was, night => {
+      night = copy with_entry
+      tamper(edit night, game => { _ = game.correct("di", ["cy"]) })
+    })
+
+    expect may_correct == (told == :corrected(latest, ["cy"]))
+    expect may_edit("host", was, night => { night = copy with_entry }) == (told is none)
+  }
+}
+
+test "a correction is no cover for changing another knockout, or a report" {
+  var was = mid_game()
+  was.rule(by_host, out("cy", "bo"))
+  expect not may_edit("host", was, night => {
+    night.correct(by_host, "di", ["ann"])
+    match each(0..3) {
+      0 => tamper(edit night, game => { _ = game.correct("cy", ["ann"]) })
+      1 => night.drop_report("ann")
+      else => forge_answer(edit night, 0, :confirmed)
+    }
+  })
+}
+
+test "only its own host corrects a night's knockout, and not after they've lost the role" {
+  (actor, role) = (each("host", "bo"), each(Role.player, :host, :admin))
+  expect may_edit(actor, mid_game(), role: role, night => night.correct(signed(actor), "di", [
+    "cy",
+  ])) == (actor == "host" and role != :player)
 }
 
 test "even the host can't reorder the knockouts, by themselves or under cover of a ruling" {

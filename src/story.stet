@@ -19,6 +19,7 @@ export query lines(user: User, db: State, id: Text) -> List<Line> {
   viewer = viewer_for(user)
   night = viewer.night(db, id)
   may_undo = viewer.is_host_of(night) and night.game.phase is :playing
+  counting = Set.of(night.game.knockouts.map(it => it.id))
 
   var told = List<Line>()
   for number, entry in reverse night.story {
@@ -27,7 +28,7 @@ export query lines(user: User, db: State, id: Text) -> List<Line> {
       number,
       at: entry.stamp.at,
       telling: tell(db, night.game, entry),
-      is_undone: counted is some(knockout) and not night.game.knockouts.has(knockout),
+      is_undone: counted is some(knockout) and not counting.has(knockout.id),
       undo_id: if may_undo and counted?.id == night.game.knockouts.last()?.id {
         counted?.id
       } else {
@@ -55,6 +56,11 @@ fn tell(db: State, game: Game, entry: Entry) -> Telling {
     :disputed(knockout) => about(db, "{actor} disputed a report", knockout)
     :dismissed(knockout) => about(db, "{actor} threw out a report", knockout)
     :undone(knockout) => about(db, "{actor} undid a knockout", knockout)
+    :corrected(knockout, victors) => Telling {
+      topic: :ruling,
+      headline: "{actor} corrected {name_of(db, knockout.victim)}'s knockout",
+      detail: correction(db, knockout.victors, victors),
+    }
     :confirmed(knockout, bounty) => Telling {
       topic: :knockout,
       headline: deed(db, knockout),
@@ -79,6 +85,12 @@ fn deed(db: State, knockout: Knockout) -> Text {
 
 fn about(db: State, headline: Str, knockout: Knockout) -> Telling {
   Telling { topic: :ruling, headline, detail: "It said that {deed(db, knockout)}." }
+}
+
+fn correction(db: State, old_victors: [Text], new_victors: [Text]) -> Text {
+  change =
+    "It had gone to {names_of(db, old_victors)}, and now goes to {names_of(db, new_victors)}."
+  "{change} The points were worked out again from there."
 }
 
 fn split(db: State, victors: [Text], bounty: Int) -> Text {
