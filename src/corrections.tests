@@ -1,6 +1,6 @@
 // The host corrects who made a knockout. Hal, Ann, Bo, Cy and Di took their seats in that order.
 import tasks
-import test_tabs { css }
+import test_tabs { BrowserTab, css }
 import server/scenarios { becomes_true, kill, start }
 import ./hosting
 import ./knockouts
@@ -19,6 +19,11 @@ fn corrections(evening: Evening) -> List<Text> {
   evening.bo.client.send(Server.story.lines(evening.id))
     .filter(line => line.telling.headline.contains("corrected"))
     .map(line => line.telling.detail)
+}
+
+fn marked_corrected(tab: BrowserTab) -> List<Text> {
+  expect tab.texts(css(".story .badge")).all(mark => mark == "Corrected")
+  tab.texts(css(".story li:has(.badge) .headline"))
 }
 
 test "points, places, standings and rivals follow a correction, and outlast a restart" {
@@ -53,6 +58,7 @@ test "later bounties are worked out again, while earlier entries keep their word
 
     tab = evening.tab_of(evening.bo)
     expect tab.count(css(".story :is(del, .undone)")) == 0
+    expect marked_corrected(tab) == ["Bo knocked out Ann"]
     expect tab.texts(css(".story p")) == [
       "Hal corrected Ann's knockout",
       "It had gone to Bo, and now goes to Di. The points were worked out again from there.",
@@ -205,5 +211,107 @@ test "a correction that races a confirmation, an undo or the close is whole or i
     )
     expect evening.purses() == if statuses[0] == 200 { if_corrected } else { if_refused }
     expect corrections(evening).size == if statuses[0] == 200 { 1 } else { 0 }
+  })
+}
+
+// ## On the page
+
+test "only the host has a button, on each knockout that counts, until the night is closed" {
+  play(() => {
+    (evening, di) = evening_of_five()
+    evening.knock_out(evening.ann, evening.bo)
+    evening.undo(evening.record(di, evening.bo))
+    _ = evening.record(evening.cy, evening.bo)
+    for other in [evening.bo, friend("Ed", :admin)] {
+      expect evening.tab_of(other).count(css(".story button")) == 0
+    }
+
+    tab = evening.tab_of(evening.hal)
+    expect tab.texts(css(".story button")) == ["Correct", "Undo", "Correct"]
+    expect tab.texts(css(".story li:has(button) .headline"))
+      == ["Bo knocked out Cy", "Bo knocked out Ann"]
+    tab.click("Call it early")
+    tab.click("Bank it")
+    expect tab.is_visible("Hal closed the night") and tab.count(css(".story button")) == 0
+  })
+}
+
+test "the host picks among those who were still in at the time, one or several" {
+  play(() => {
+    (evening, di) = evening_of_five()
+    evening.undo(evening.record(di, evening.bo))
+    for victim in [evening.ann, evening.cy] { _ = evening.record(victim, evening.bo) }
+    tab = evening.tab_of(evening.hal)
+    tab.click("Correct Ann's knockout")
+    expect tab.is_visible("Who really knocked out Ann?")
+    expect tab.is_visible("As it stands, Bo knocked out Ann.")
+    expect offered(tab) == ["Hal", "Bo", "Cy", "Di"]
+    tab.click("Pick Cy")
+    expect evening.purses() == "Hal 100+0, Ann 0+0, Bo 175+75, Cy 0+50, Di 100+0"
+    expect offered(tab).is_empty()
+
+    tab.click("Correct Cy's knockout")
+    expect tab.is_visible(
+      "As it stands, Bo knocked out Cy. Those who were already out aren't listed."
+    )
+    expect offered(tab) == ["Hal", "Bo", "Di"]
+    for label in ["Split pot", "Include Di", "Include Hal", "Hal and Di split it"] {
+      tab.click(label)
+    }
+
+    expect evening.purses() == "Hal 138+37, Ann 0+0, Bo 100+0, Cy 0+50, Di 138+37"
+    expect marked_corrected(tab) == ["Bo knocked out Cy", "Bo knocked out Ann"]
+  })
+}
+
+fn offered(tab: BrowserTab) -> List<Text> {
+  ["Hal", "Ann", "Bo", "Cy", "Di"]
+    .filter(name => tab.is_visible("Pick {name}"))
+    .map(name => Text(name))
+}
+
+test "an undo names the corrected victors, and the mark doesn't pass to the next knockout" {
+  play(() => {
+    (evening, _) = evening_of_five()
+    evening.correct(evening.record(evening.ann, evening.bo), [evening.cy])
+    tab = evening.tab_of(evening.hal)
+    tab.click("Undo")
+    expect tab.is_visible("Cy knocked out Ann. The points go back, and the player is in again.")
+    tab.click("Undo it")
+    expect tab.is_visible("It said that Cy knocked out Ann.")
+    expect tab.texts(css(".story del")) == ["Bo knocked out Ann"]
+
+    _ = evening.record(evening.ann, evening.hal)
+    expect becomes_true(5s, () => tab.is_visible("Hal knocked out Ann"))
+    expect marked_corrected(tab) == ["Bo knocked out Ann"]
+  })
+}
+
+test "a knockout that's corrected back is still marked, and a lost reply adds no second entry" {
+  play(() => {
+    (evening, _) = evening_of_five()
+    evening.correct(evening.record(evening.ann, evening.bo), [evening.cy])
+    tab = evening.tab_of(evening.hal)
+    tab.click("Correct Ann's knockout")
+    expect tab.is_visible("As it stands, Cy knocked out Ann.")
+    tab.set_network(:lost_reply(1))
+    tab.click("Pick Bo")
+    expect becomes_true(30s, () => offered(tab).is_empty())
+    expect corrections(evening).size == 2 and marked_corrected(tab) == ["Bo knocked out Ann"]
+  })
+}
+
+test "the question goes away if its knockout is undone meanwhile" {
+  play(() => {
+    (evening, _) = evening_of_five()
+    anns = evening.record(evening.ann, evening.bo)
+    tab = evening.tab_of(evening.hal)
+    tab.click("Correct Ann's knockout")
+    evening.undo(anns)
+    _ = evening.record(evening.ann, evening.cy)
+    expect becomes_true(5s, () => tab.is_visible("Cy knocked out Ann") and offered(tab).is_empty())
+    tab.click("Correct Ann's knockout")
+    tab.click("Pick Di")
+    expect evening.purses() == "Hal 100+0, Ann 0+0, Bo 100+0, Cy 100+0, Di 150+50"
   })
 }

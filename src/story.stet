@@ -11,26 +11,42 @@ pub type Topic = table_talk | knockout | ruling | finish
 
 pub data Telling { topic: Topic, headline: Text, detail: Text = "" }
 
-// `undo_id` is only there for the host, on the one knockout that they can undo.
-pub data Line { key number: Int, at: Moment, telling: Telling, is_undone: Bool, undo_id: Text? }
+pub data Correctable { knockout_id: Text, victim_id: Text }
+
+pub data Line {
+  key number: Int,
+  at: Moment,
+  telling: Telling,
+  is_undone: Bool,
+  is_corrected: Bool,
+  undo_id: Text?,             // only for the host, on the one knockout that they can undo
+  correctable: Correctable?,  // only for the host, on each knockout that they can correct
+}
 
 // Returns them with the latest first.
 export query lines(user: User, db: State, id: Text) -> List<Line> {
   viewer = viewer_for(user)
   night = viewer.night(db, id)
-  may_undo = viewer.is_host_of(night) and night.game.phase is :playing
+  may_rule = viewer.is_host_of(night) and night.game.phase is :playing
   counting = Set.of(night.game.knockouts.map(it => it.id))
 
-  var told = List<Line>()
+  var told = List<Line>(), corrected = Set<Text>()
   for number, entry in reverse night.story {
+    if entry.event is :corrected(knockout, _) { corrected.add(knockout.id) }
     counted = knockout_in(entry.event)
     told.push(Line {
       number,
       at: entry.stamp.at,
       telling: tell(db, night.game, entry),
       is_undone: counted is some(knockout) and not counting.has(knockout.id),
-      undo_id: if may_undo and counted?.id == night.game.knockouts.last()?.id {
+      is_corrected: counted is some(knockout) and corrected.has(knockout.id),
+      undo_id: if may_rule and counted?.id == night.game.knockouts.last()?.id {
         counted?.id
+      } else {
+        none
+      },
+      correctable: if may_rule and counted is some(knockout) and counting.has(knockout.id) {
+        Correctable { knockout_id: knockout.id, victim_id: knockout.victim }
       } else {
         none
       },

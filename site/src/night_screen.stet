@@ -45,7 +45,9 @@ view NightScreen(id: Text) at "/nights/{id}" in Shell {
       </div>
       <aside class="stack">
         if @night.phase is :seating { <HouseRules stake={@details.stake}/> }
-        if not @lines.is_empty() { <StoryList night_id={id} lines={@lines}/> }
+        if not @lines.is_empty() {
+          <StoryList night_id={id} seats={@night.seats} lines={@lines}/>
+        }
       </aside>
     </div>
   </main>

@@ -5,3 +5,4 @@
 .kinds { display: flex; width: 100% }
 .kinds button { flex: 1; min-height: 2.6rem }
 .send { height: auto; white-space: normal; overflow-wrap: anywhere }
+.hint { overflow-wrap: anywhere }

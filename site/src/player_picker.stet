@@ -12,11 +12,18 @@ pub view PlayerPicker(question: Str, seats: List<Seat>, on.pick: Seat, on.close)
 }
 
 // Sends the victors' ids. A sole victor takes one tap, and those of a split pot are ticked first.
-pub view VictorPicker(question: Str, seats: List<Seat>, on.pick: List<Text>, on.close) {
+pub view VictorPicker(
+  question: Str,
+  seats: List<Seat>,
+  hint: Str = "",
+  on.pick: List<Text>,
+  on.close,
+) {
   var wants_split = false
   live is_split = @wants_split and seats.size > 1
 
   <Question question={question} on.close={on.close()}>
+    if not hint.is_empty() { <p class="muted hint">{hint}</p> }
     if seats.size > 1 {
       <div class="segmented kinds" role="group" aria-label="How many won the pot">
         <button aria-pressed={not @is_split} on.click={@wants_split = false}>"One player"</button>
