@@ -27,6 +27,7 @@ data Model {
   stake: Int = 25,
   open: List<Deed> = [],
   counted: List<Deed> = [],
+  corrections: Int = 0,
   from_earlier_nights: List<Int> = [0, 0, 0, 0],
 }
 
@@ -83,7 +84,7 @@ fn can_all_be_settled(open: [Deed]) -> Bool {
   open.is_empty() or (waiting.size < open.size and can_all_be_settled(waiting))
 }
 
-// This and the next three return whether the request is to be accepted.
+// This and the next four return whether the request is to be accepted.
 fn Model.report(edit self, deed: Deed) -> Bool {
   is_fair = @is_possible(deed) and @is_new(deed) and can_all_be_settled(@open + [deed])
   if is_fair { @open.push(deed) }
@@ -104,6 +105,18 @@ fn Model.respond(edit self, at: Int, actor: Int, agrees: Bool) -> Bool {
   @open[at].agrees[actor] = agrees
   deed = copy @open[at]
   deed.victors.any(victor => deed.agrees.get(victor) != true) or @count(deed)
+}
+
+// It plays the night again from the start, as if these victors had been named in the first place.
+fn Model.correct(edit self, at: Int, victors: List<Int>) -> Bool {
+  var again = Model {}
+  for i, deed in @counted {
+    if not again.count(if i == at { Deed { ..deed, victors } } else { deed }) { return false }
+  }
+
+  if victors.sorted() != @counted[at].victors.sorted() { @corrections += 1 }
+  @counted = again.counted
+  true
 }
 
 fn Model.drop(edit self, deed: Deed) -> Bool {
@@ -153,6 +166,17 @@ fn Trial.undo(edit self, at: Int) {
   is_latest = at == @model.counted.size - 1
   if is_latest { @model.counted.truncate(at) }
   expect_outcome(reply.status(), is_latest)
+}
+
+fn Trial.correct(edit self, at: Int, actor: Int, victors: List<Int>) {
+  request = Server.rulings.correct(@evening.id, @model.counted[at].id, @ids(victors))
+  reply = @people[actor].client.post_call(request)
+  expect_outcome(reply.status(), actor == 0 and @model.correct(at, victors))
+
+  lines = @evening.hal.client.send(Server.story.lines(@evening.id))
+  expect lines.count(line => line.telling.headline.contains("corrected")) == @model.corrections
+  expect lines.filter_map(line => line.correctable?.knockout_id).reversed()
+    == @model.counted.map(deed => deed.id)
 }
 
 fn Trial.next_night(edit self, stake: Int) {
@@ -236,11 +260,11 @@ test "the server agrees with a model of a whole season" (seed: u32) with scenari
     evening = evening_in_play()
     var trial = Trial { evening, people: [evening.hal, evening.ann, evening.bo, evening.cy] }
     var dice = random.new(seed)
-    for step in 0..160 {
+    for step in 0..185 {
       trial.step = step
       one = dice.below(4)
       (open, counted) = (trial.model.open.size, trial.model.counted.size)
-      match dice.below(65) {
+      match dice.below(75) {
         0..=17 if open > 0 => {
           at = dice.below(open)
           victors = draw_victors(edit dice, trial.model.open[at].victim)
@@ -262,6 +286,11 @@ test "the server agrees with a model of a whole season" (seed: u32) with scenari
           victors = copy trial.model.open[at].victors
           answer: Answer = if dice.below(4) == 0 { :dispute } else { :confirm }
           trial.answer(answer, at, victors[dice.below(victors.size)], [])
+        }
+        65..=74 if counted > 0 => {
+          at = dice.below(counted)
+          victors = draw_victors(edit dice, trial.model.counted[at].victim)
+          trial.correct(at, if dice.below(4) == 0 { one } else { 0 }, victors)
         }
         else => trial.report(one, draw_victors(edit dice, one))
       }
