@@ -271,6 +271,16 @@ test "a night that was in play then keeps the places so far, and its open report
   expect places_in(night) == [4, 3, 5]
 }
 
+test "a knockout that was placed by the order of counting keeps that place when it's corrected" {
+  var night = night_with_reports(["ann", "bo", "cy", "hal"], ["ann hal", "bo hal", "cy hal"])
+  confirm_each(edit night, ["cy", "bo"])
+  night.game = as_once_saved(night.game)
+  confirm_each(edit night, ["ann"])
+  night.correct(by_host, "2", ["ann", "bo"])
+  night.correct(by_host, "1", ["ann"])
+  expect places_in(night) == [2, 3, 4]
+}
+
 // Everyone but the first seat names one to three players in earlier ones, and they report in any
 // order.
 fn draw_reports(edit dice: random.Rng, seats: Int) -> List<Deed> {
