@@ -490,10 +490,38 @@ fn counted_and_undone(take game: Game, knockout: Knockout) -> Game? {
   game
 }
 
+// They have seats, and none of them was out before the knockout at this position counted.
+spec fn Game.could_have_made(self, at: Int, victors: [Text]) -> Bool {
+  require 0 <= at < @knockouts.size
+
+  not victors.is_empty() and are_distinct(victors) and every victor in victors {
+    @players.has(victor) and every i in 0..=at { @knockouts[i].victim != victor }
+  }
+}
+
 // Gives a knockout other victors, and returns it as it was. They may have gone out since, but not
 // before it, or their share would be left on a head that nobody can win.
 pub fn Game.correct(edit self, knockout_id: Str, victors: [Text]) -> Knockout {
   proved require are_in_seat_order(@players, victors)
+  spec was = old @knockouts
+  spec position = was.find_where(it => it.id == knockout_id)
+  claim succeeds
+    == (old @phase == :playing and position is some(i) and (old self).could_have_made(i, victors))
+
+  // Its victors are all that changes, so every knockout keeps its victim, turn and position.
+  claim if fails { identical(self, old self) }
+  claim identical(self, Game { ..old self, knockouts: @knockouts }) and @knockouts.size == was.size
+  claim if succeeds {
+    position is some(i) and result == was[i] and @knockouts[i].victors == victors
+  }
+
+  claim every i in 0..was.size {
+    (@knockouts[i].id, @knockouts[i].victim) == (was[i].id, was[i].victim)
+      and (position == i or @knockouts[i] == was[i])
+  }
+
+  // Nobody comes back in, or goes out.
+  claim every player: Text { @is_out(player) == (old self).is_out(player) }
 
   @check_phase(:playing)
   at = @knockouts.find_where(it => it.id == knockout_id) else fail Refusal.does_not_count
@@ -505,6 +533,31 @@ pub fn Game.correct(edit self, knockout_id: Str, victors: [Text]) -> Knockout {
   corrected = Knockout { ..@knockouts[at], victors }
   corrected.check_is_well_formed()
   replace(edit @knockouts[at], corrected)
+}
+
+// However a game in play has been corrected, each of its knockouts would have been accepted as it
+// now stands, one after another from the start, and would have given everyone the same points.
+pub proof fn corrections_leave_no_trace_in_the_points(game: Game, player: Str) {
+  require game.phase is :playing
+  claim played_again(game) is some(again) and again.pot().purse(player) == game.pot().purse(player)
+}
+
+fn played_again(game: Game) -> Game? {
+  claim result is some(again)
+    and again.phase is :playing
+    and (again.stake, again.players, again.knockouts) == (game.stake, game.players, game.knockouts)
+
+  var again = Game { stake: game.stake, phase: :playing, players: game.players }
+  for done, knockout in game.knockouts {
+    invariant again.phase is :playing
+      and again.stake == game.stake
+      and again.players == game.players
+    invariant again.knockouts == game.knockouts[..done]
+
+    again.knock_out(knockout) catch _ { return none }
+  }
+
+  again
 }
 
 pub fn Game.close(edit self) {

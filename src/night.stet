@@ -372,8 +372,39 @@ pub fn Night.undo(edit self, stamp: Stamp, knockout_id: Str) {
   @note(stamp, :undone(knockout))
 }
 
+// The knockouts are the same, but that this one has other victors.
+pub spec fn only_new_victors(
+  knockout: Knockout,
+  victors: [Text],
+  earlier: [Knockout],
+  later: [Knockout],
+) -> Bool {
+  opaque
+
+  earlier.has(knockout)
+    and victors != knockout.victors
+    and later.size == earlier.size
+    and every i in 0..later.size {
+      (was, now) = (earlier[i], later[i])
+      if was == knockout {
+        (now.id, now.victim) == (was.id, was.victim) and now.victors == victors
+      } else {
+        now == was
+      }
+    }
+}
+
+// Naming the victors that it already has changes nothing.
 pub fn Night.correct(edit self, stamp: Stamp, knockout_id: Str, victors: [Text]) {
   proved require are_in_seat_order(@game.players, victors)
+  spec asked_for = (old @game.knockouts).first_where(it => it.id == knockout_id)
+  claim @reports == old @reports
+  claim if succeeds and asked_for is some(knockout) and knockout.victors != victors {
+    only_new_victors(knockout, victors, old @game.knockouts, @game.knockouts)
+      and @story == old @story + [Entry { stamp, event: :corrected(knockout, victors) }]
+  } else {
+    identical(self, old self)
+  }
 
   was = @game.correct(knockout_id, victors)
   if was.victors != victors { @note(stamp, :corrected(was, victors)) }

@@ -2,8 +2,8 @@
 // the checks that the mutations make themselves. Each is given the night as it was and as it is.
 // The claims here are short cuts for the proof that every mutation passes.
 import ./night {
-  adds_none, awaits_only, Event, keeps_all_but, Night, only_answers, Report, seats_the_same_but,
-  Stamp,
+  adds_none, awaits_only, Event, keeps_all_but, Night, only_answers, only_new_victors, Report,
+  seats_the_same_but, Stamp,
 }
 import ./game { Knockout }
 
@@ -44,6 +44,8 @@ pub fn tells_of_each_knockout(was: Night, now: Night) -> Bool {
 
 // This knockout's victors are all that has changed.
 fn has_new_victors(knockout: Knockout, victors: [Text], was: [Knockout], now: [Knockout]) -> Bool {
+  claim if only_new_victors(knockout, victors, was, now) { result }
+
   was.has(knockout)
     and victors != knockout.victors
     and now == was.map(it => if it == knockout { Knockout { ..it, victors } } else { it })
