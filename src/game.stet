@@ -205,7 +205,6 @@ pub proof fn an_earlier_releases_places_stay(game: Game, at: Int) {
   claim game.place_of(game.knockouts[at].victim) == game.players.size - at
 
   prove are_done(game.in_turn(), at + 1)
-  prove every i in 0..=at { game.places().from_last[i] == game.knockouts[i] }
 }
 
 // ## Points

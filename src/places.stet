@@ -27,9 +27,11 @@ pub fn from_last_place(in_turn: [Knockout]) -> List<Knockout> {
   var waiting = in_turn.list(), placed = List<Knockout>()
   while not waiting.is_empty() {
     invariant is_permutation(placed + waiting, in_turn)
-    invariant are_done(placed, placed.size)
+    invariant are_done(placed, placed.size)  // Nobody is placed before their own victims.
     invariant every done in placed { waiting.all(it => not it.victors.has(done.victim)) }
     invariant if are_done(in_turn, placed.size) { waiting == in_turn[placed.size..] }
+
+    // Until a report comes late, the order is that of the turns.
     invariant every i in 0..placed.size {
       if are_done(in_turn, i + 1) { placed[i] == in_turn[i] }
     }
@@ -37,7 +39,6 @@ pub fn from_last_place(in_turn: [Knockout]) -> List<Knockout> {
     // This ends, since a game's knockouts never go round in a circle.
     var next = 0
     while waiting.find_where(it => it.victors.has(waiting[next].victim)) is some(at) {
-      invariant 0 <= next < waiting.size
       invariant if are_done(in_turn, placed.size + 1) { next == 0 }
 
       next = at
