@@ -1,6 +1,6 @@
 # Poker Night Bounties
 
-A home poker league, played for points. Knock someone out and you bank half their bounty, while the rest goes on your own head. Those who split a pot share the bounty. Players report and confirm knockouts on their phones, and a live table shows who is worth chasing. The host settles disputes and closes the night, and the standings keep the score for the season. NOTES.md has the rules.
+A home poker league, played for points. Knock someone out and you bank half their bounty, while the rest goes on your own head. Those who split a pot share the bounty. Players report and confirm knockouts on their phones, and a live table shows who is worth chasing. The host settles disputes, corrects a knockout that went to the wrong player, and closes the night, and the standings keep the score for the season. NOTES.md has the rules.
 
 Places follow the order of the reports, from last upward. The program knows when a knockout was reported, and not when it happened. Someone who is slow to report can therefore finish above a player who outlasted them, though never above their own victors.
 
@@ -19,7 +19,9 @@ Sign in as that admin, set your name under your initials, and plan a night. Invi
 - Together they get exactly that bounty. They all bank the same, and what goes on their heads differs by one point at most. Nobody else's points move, and no bounty is left on someone who is out.
 - A knockout has at least one victor, and none twice.
 - Nobody is knocked out twice, by themselves, by someone who is already out, or by someone with no seat.
-- During play the latest knockout can always be undone, which puts the game back exactly as it was.
+- During play the latest knockout can always be undone, which takes out just that one. Unless an earlier one was corrected meanwhile, that puts the game back exactly as it was.
+- A game in play accepts a correction exactly when the knockout still counts, and it names one or more other seated players, none twice and none who was out before that knockout counted. Only that knockout's victors change, so every knockout keeps its victim, turn and position.
+- After any corrections, everyone has the points that they'd have if the game were played again from the start, with those victors named in the first place.
 - At the close, whoever still has a bounty banks exactly that.
 
 **Proved about places** (src/game.stet and src/places.stet):
@@ -32,13 +34,14 @@ Sign in as that admin, set your name under your initials, and plan a night. Invi
 - A report moves no points until it counts.
 - A player has one open report at most. It only names players who are still in, so the board always finds their seats.
 - A night in play accepts a victor's confirmation, or a ruling on any knockout that could happen, exactly when no open report names the victim among its victors. A ruling counts at once, and a confirmation does if all the other victors have confirmed.
+- A correction leaves every open report and its answers alone. One that names the victors that a knockout already has leaves the game and the story alone too.
 - A night in play can be closed exactly when no report is open.
 
 **Proved of every mutation and job,** and also checked at each save (`State.rules` in src/state.stet):
 - Nobody reports in another's name. A new report has no answers, and only a victor gives or changes their own. A knockout only counts once every one of its victors has confirmed it, or by the host's ruling.
-- A night's knockouts keep their order. One is only added at the end or undone from there, with an entry in the story that says just that.
+- A night's knockouts keep their order. One is only added at the end, undone from there or given other victors, with an entry in the story that says just that. A correction's entry has the victim, and the old and new victors.
 - Starting, reopening, closing, taking over, disputing and throwing out a report need an entry too. Each entry has the right person and time, and none is changed or taken out unless the night is canceled. A night whose story has a knockout, a dispute or a ruling is never canceled.
-- Only a host plans a night. Only its own host, while they have that role, edits it, seats others, starts, reopens, rules, undoes, closes or cancels. Only an admin takes one over.
+- Only a host plans a night. Only its own host, while they have that role, edits it, seats others, starts, reopens, rules, corrects, undoes, closes or cancels. Only an admin takes one over.
 - The players, the bounty and the details are fixed during play. A night in play isn't removed, and a closed one never changes.
 - A night counts for the season in which it started. Only an admin ends a season, once it has had a night and none is in play.
 
@@ -59,11 +62,11 @@ Sign in as that admin, set your name under your initials, and plan a night. Invi
 - Which entries of a story keep its night from being canceled.
 - That each knockout gets the right turn. A turn is the id that the store made for the report, and the store promises that those sort in the order they're made.
 - The exact places once a victim has reported after one of their victors, or on a night that an earlier release began. Also that working them out always ends.
-- That a night which was saved before split pots keeps its points, places, story and open reports.
-- Wins, counts of knockouts, who is most wanted, the answers and shares that an open report shows, the story's words and amounts, and what the calendar and the player pages list.
+- That a night which was saved before split pots keeps its points, places, story and open reports, and that one saved before there were corrections can be corrected.
+- Wins, counts of knockouts, who is most wanted, the answers and shares that an open report shows, the story's words and amounts, which entries are marked as undone or corrected, and what the calendar and the player pages list.
 - That a guest who has played keeps their account, and so their points.
 - Dates, unique names, who may demote or disable whom, who sees email addresses, and that the other routes tell a newcomer nothing.
-- Everything that the page shows.
+- Everything that the page shows, including whom it offers for a correction.
 
 The tests compare whole seasons on the server with a model that deals chips one at a time, and that says which requests to refuse. They draw histories of invitations, renames and roles too, and cover old screens, races, lost replies, crashes and strangers who call the server.
 
