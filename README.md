@@ -13,57 +13,65 @@ Sign in as that admin, set your name under your initials, and plan a night. Invi
 
 ## What's proved, and what isn't
 
+A knockout's *victim* is the player who went out, and its *victors* are those who did it. It *counts*, and moves points, once they've all confirmed it or the host rules on it. Its *turn* is when it was reported, or when the host entered it if there was no report. A *newcomer* has joined, but hasn't been let in.
+
+The first three lists are about the rules as plain functions. That the server hands each request to the right rule, with the night, players and bounty that were asked for, is only tested.
+
 **Proved about the points** (src/pot.stet and src/game.stet):
 - Everyone starts with the same bounty. Bounties and banked points add up to that times the number of players, and none is negative.
 - A knockout's victors get equal shares of the victim's bounty, rounded down. Each banks half of their share, rounded down, and the rest goes on their head. Points left over go on their heads, one each, in the order of their seats.
 - Together they get exactly that bounty. They all bank the same, and what goes on their heads differs by one point at most. Nobody else's points move, and no bounty is left on someone who is out.
 - A knockout has at least one victor, and none twice.
 - Nobody is knocked out twice, by themselves, by someone who is already out, or by someone with no seat.
-- During play the latest knockout can always be undone, which takes out just that one. Unless an earlier one was corrected meanwhile, that puts the game back exactly as it was.
-- A game in play accepts a correction exactly when the knockout still counts, and it names one or more other seated players, none twice and none who was out before that knockout counted. Only that knockout's victors change, so every knockout keeps its victim, turn and position.
+- During play the knockout that counted last can always be undone, which takes out just that one. Points and places go back exactly as they were, unless an earlier one was corrected meanwhile.
+- During play, a knockout that still counts can be corrected to any of the other seated players, each named once, except those whose own knockout counted before it. That bars them even if they reported later. Every other correction is refused.
+- A correction changes only that knockout's victors. Every knockout keeps its victim and its turn, and they stay in the same order.
 - After any corrections, everyone has the points that they'd have if the game were played again from the start, with those victors named in the first place.
 - At the close, whoever still has a bounty banks exactly that.
 
 **Proved about places** (src/game.stet and src/places.stet):
 - Those who are out fill the last places, and no two of them share one. The rest have none until the close, when they share first.
 - Nobody is placed below someone they knocked out, alone or with others.
-- A knockout that an earlier release placed, by the order of counting, keeps its place.
-- On a night with none of those, the same knockouts give the same places, in whatever order they counted. If no victim there reported after one of their victors, the earlier turn always has the lower place.
+- The same knockouts give the same places, in whatever order they counted.
+- The earlier a player's turn, the worse their place, unless some victim that night reported after one of their victors did.
+- An earlier release gave places in the order that knockouts counted. Those places are kept, so the two rules above don't cover a night that has any.
 
 **Proved about reports** (src/night.stet):
 - A report moves no points until it counts.
 - A player has one open report at most. It only names players who are still in, so the board always finds their seats.
-- A night in play accepts a victor's confirmation, or a ruling on any knockout that could happen, exactly when no open report names the victim among its victors. A ruling counts at once, and a confirmation does if all the other victors have confirmed.
-- A correction leaves every open report and its answers alone. One that names the victors that a knockout already has leaves the game and the story alone too.
+- A player's knockout waits while any open report names that player as a victor. Otherwise, during play, a victor's confirmation is accepted, and so is a ruling on any knockout that could happen.
+- A ruling counts at once, and a confirmation does if all the other victors have confirmed.
+- A correction leaves every open report and its answers alone. Picking the victors that a knockout already has changes nothing, and adds nothing to the story.
 - A night in play can be closed exactly when no report is open.
 
-**Proved of every mutation and job,** and also checked at each save (`State.rules` in src/state.stet):
+**Proved of every change that the server saves,** and also checked at each save (`State.rules` in src/state.stet):
 - Nobody reports in another's name. A new report has no answers, and only a victor gives or changes their own. A knockout only counts once every one of its victors has confirmed it, or by the host's ruling.
 - A night's knockouts keep their order. One is only added at the end, undone from there or given other victors, with an entry in the story that says just that. A correction's entry has the victim, and the old and new victors.
-- Starting, reopening, closing, taking over, disputing and throwing out a report need an entry too. Each entry has the right person and time, and none is changed or taken out unless the night is canceled. A night whose story has a knockout, a dispute or a ruling is never canceled.
+- The story also gains an entry when a night is started, reopened, closed or taken over, and when a report is disputed or the host throws out someone else's. Each entry has the right person and time, and none is changed or taken out unless the night is canceled.
+- A night is never canceled once its story has an entry about a knockout. That every knockout, dispute and ruling is recognized as such an entry is only tested.
 - Only a host plans a night. Only its own host, while they have that role, edits it, seats others, starts, reopens, rules, corrects, undoes, closes or cancels. Only an admin takes one over.
 - The players, the bounty and the details are fixed during play. A night in play isn't removed, and a closed one never changes.
 - A night counts for the season in which it started. Only an admin ends a season, once it has had a night and none is in play.
 
 **Proved about roles** (src/main.stet and src/people.stet):
 - Only an admin makes anyone a host or an admin, by an invitation or a change of role. Whoever runs the server can also add an admin, by its settings.
-- Nobody is given the role of newcomer, in which they could take another player's name.
+- Nobody is turned back into a newcomer, who could take another player's name.
 
 **Proved about what the server sends:**
 - The board has each player's bounty, banked points and place, as worked out from the saved night (src/board.stet).
 - Any player can get a season's standings. They list everyone who played, once, with the sum of what they banked on that season's saved nights (src/seasons.stet).
-- A query or a mutation can only open a saved night as someone who has been let in. The calendar, board, story, standings and player pages give a newcomer the same reply whatever the league has saved (src/privacy.stet).
+- A request can only open a saved night for someone who has been let in. The calendar, board, story, standings and player pages give a newcomer the same reply whatever the league has saved (src/privacy.stet).
 
 **Where the proofs stop.** They trust Stet's store and its sign-in, which says who is calling and in what role. They're about calls that don't panic, and one that does saves nothing. That a night has the id it's saved under, and that a new id is free, are checked on every call. `State.rules` is about each change, so it says nothing of how an earlier release changed a night, or of how its rows are converted.
 
 **Only tested:**
-- That each mutation accepts a fair request, and acts on the night and the players that were asked for. That includes saving an answer that doesn't yet make a knockout count.
+- That the server accepts and saves each fair request. That includes an answer that doesn't yet make a knockout count.
 - That reports never go round in a circle, and that a chain which isn't one is accepted. Every case is tried for six players with sole victors, and for four with split pots.
-- Which entries of a story keep its night from being canceled.
 - That each knockout gets the right turn. A turn is the id that the store made for the report, and the store promises that those sort in the order they're made.
 - The exact places once a victim has reported after one of their victors, or on a night that an earlier release began. Also that working them out always ends.
 - That a night which was saved before split pots keeps its points, places, story and open reports, and that one saved before there were corrections can be corrected.
-- Wins, counts of knockouts, who is most wanted, the answers and shares that an open report shows, the story's words and amounts, which entries are marked as undone or corrected, and what the calendar and the player pages list.
+- The rest of what the board and the standings say: names, who knocked out whom, what a bounty pays, who is most wanted, an open report's answers and shares, wins, counts of knockouts, and the standings' ranks and order.
+- The story's words and amounts, which entries are marked as undone or corrected, and what the calendar and the player pages list.
 - That a guest who has played keeps their account, and so their points.
 - Dates, unique names, who may demote or disable whom, who sees email addresses, and that the other routes tell a newcomer nothing.
 - Everything that the page shows, including whom it offers for a correction.
