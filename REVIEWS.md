@@ -1,5 +1,25 @@
 # Reviews
 
+## 2027-01-08, of bd06931 (a second look, at accounts, mail and a league that has run for years)
+
+**No bug found.** The three questions in the review below are still open.
+
+### For the owner to decide
+1. **A second invitation to a guest's address renames that guest with no warning, even on a closed night.**
+   - Hal invites Di at smiths@example.com. She wins a night and banks 300 before she accepts. Ivy, another host, then invites Ed at the same address, which he and Di share.
+   - Ivy reads "The invitation is on its way." Di is gone from the People screen, the standings give Ed her 300, and the closed night's story says "Ed won". Nothing tells of the change. The name Di can then be given to a new account, which has no points.
+   - Had Di accepted, Ivy would have been told that the address has an account. A second invitation also sets the role, so an admin who leaves the form on "player" demotes an invited host.
+   - NOTES.md says that "a guest's points and name stay with the account under which they played". The points do, but the name doesn't. I don't count it as a bug, since src/club.tests expects the new name, and it's how a host mends a guest's misspelled one. Should it ask first, or be refused once the guest has a seat?
+2. **A player can take a name that shows as nothing, or as another's.** A lone soft hyphen (U+00AD) or Hangul filler (U+3164) is accepted, and the story then reads " knocked out Di". So is "Bo" with a blank Braille cell (U+2800) after it, while Bo is in the league. It takes intent, and the owner has already accepted look-alike names.
+
+### What I tried
+- **Mail, through a relay of my own:** 16 odd addresses, recipients that are refused, deferred or hang among good ones, and a kill with mail queued. Every mail that could be sent arrived, and the links that I opened worked, as did the one that `stet run --watch` prints.
+- **Accounts:** a change of password with a second session open, a reset link after a disabling, inviting or withdrawing someone who has joined, and ADMIN_EMAIL set to a guest's address.
+- **Size:** ten seasons of 52 nights among 60 players, with split pots and early calls, and then a kill. Every standing and every player's totals agreed with my model. The standings, the calendar and a player's page each took 20 ms at most. A table of 200, with a knockout corrected to 199 victors, added up and was as quick.
+- **The page in Chromium:** joining, accepting and reporting over plain HTTP at nas.lan; losing a role, a session or the night with a screen or a question open, and then signing in as someone else; seat boxes after a reload, after Back and on a slow network; two tabs editing one night; odd bounties, dates and names; double taps in "Record a knockout"; sorted and paged tables as a night closes or the season changes; and six runs of 50 to 100 random steps, which the last review couldn't finish.
+- **Slight flaws:** on a phone, a toast covers the bar at the bottom for a few seconds. Going to another season keeps the table's page, so its standings can open at 51st place. A player's page writes 176562 in its table, and 4,713,838 above it.
+- **Not tried:** a backup and its restore, since this toolchain couldn't write out/backup.
+
 ## 2027-01-08, of 4b03dfe (after corrections were added)
 
 **No bug found.**
