@@ -6,7 +6,7 @@ import server/scenarios { TestClient }
 import ./board { Board, Version }
 import ./hosting
 import ./knockouts
-import ./people { invited }
+import ./people { id_of, invited }
 import ./planning { Details }
 import ./roles { Role }
 import ./rulings
@@ -58,6 +58,15 @@ pub fn evening_of_five(stake: Int = 100) -> (Evening, Friend) {
   di.client.send(Server.planning.set_seat(evening.id, di.id, true))
   evening.start()
   (evening, di)
+}
+
+// Hal invites a guest at `mailbox`@example.com, and seats them before they accept. This returns
+// their id.
+pub fn Evening.seat_guest(self, name: Str, mailbox: Str) -> Text {
+  @hal.client.send(Server.people.invite(name, "{mailbox}@example.com", :player))
+  guest = id_of(@hal.client, mailbox)
+  @hal.client.send(Server.planning.set_seat(@id, guest, true))
+  guest
 }
 
 pub fn Evening.board(self) -> Board { @hal.client.send(Server.board.show(@id)) }

@@ -1,8 +1,9 @@
 import test_tabs { css }
-import server/scenarios
+import server/scenarios { becomes_true }
 import ./account { signed_in }
-import ./league { details, evening_in_play, table_rows, two_evenings }
+import ./league { details, Evening, evening_in_play, planned_evening, table_rows, two_evenings }
 import ./main { play }
+import ./planning
 import ./profiles
 
 with scenarios, test_tabs
@@ -92,5 +93,39 @@ test "a new season starts a new calendar, and a player's page keeps the old nigh
     calendar = bo.client.send(Server.schedule.calendar())
     expect calendar.results.is_empty() and calendar.in_play.map(it => it.id) == [next.id]
     expect bo.client.send(Server.profiles.show(bo.id)).outings.map(it => it.banked) == [0, 200, 12]
+  })
+}
+
+// Each season has one night of 30 players. Cy won the first, and this returns the second's, which
+// has just started.
+fn two_seasons_of_thirty() -> Evening {
+  first = planned_evening()
+  guests = List.filled_by(26, number => first.seat_guest("Guest {number}", "guest{number}"))
+  first.start()
+  first.knock_out(first.ann, first.cy)
+  first.close()
+  signed_in("admin").send(Server.seasons.end(1))
+
+  second = first.plan_another(details())
+  for guest in guests {
+    second.hal.client.send(Server.planning.set_seat(second.id, guest, true))
+  }
+
+  second.start()
+  second
+}
+
+test "live points leave the standings on their page, and another season opens on its first" {
+  play(() => {
+    evening = two_seasons_of_thirty()
+    tab = evening.hal.client.open_tab("/standings")
+    tab.click("Next page")
+    expect table_rows(tab).size == 5 and table_rows(tab)[0] == "1 | Guest 21 | 0 | 0 | 0 | 1"
+
+    evening.knock_out(evening.ann, evening.bo)
+    expect becomes_true(5s, () => table_rows(tab)[0] == "2 | Guest 21 | 0 | 0 | 0 | 1")
+
+    tab.click("Season 1")
+    expect table_rows(tab)[0] == "1 | Cy | 50 | 1 | 0 | 1"
   })
 }
