@@ -129,3 +129,20 @@ test "live points leave the standings on their page, and another season opens on
     expect table_rows(tab)[0] == "1 | Cy | 50 | 1 | 0 | 1"
   })
 }
+
+test "however a season is reached, its table is the one that a new tab would show" {
+  set_time_limit(2m)
+  play(() => {
+    hal = two_seasons_of_thirty().hal.client
+    for control in ["Next page", "Player"] {
+      tab = hal.open_tab("/standings")
+      for way in ["Season 1", "Back", "Season 1", "Season 2", "Season 1", "Standings"] {
+        tab.click(control)
+        if way == "Back" { tab.back() } else { tab.click(css("a", text: way)) }
+        fresh = hal.open_tab(tab.address())
+        expect table_rows(tab) == table_rows(fresh)
+        fresh.close()
+      }
+    }
+  })
+}
