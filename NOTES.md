@@ -71,6 +71,7 @@
 - A night can't be put on a date that has passed in every time zone. The host can start it on any day.
 - A host who loses that role stops running their nights, until an admin takes them over.
 - A night counts for the season in which play starts, and its points count as soon as they're banked. Players with the same total share a rank.
+- A season's standings open on their first page, with the leader first. Points that arrive live leave the page where it is.
 - A season can only be ended once it has had a night, and while none is in play. That can't be undone.
 - Names have up to 30 characters, and no two players share one. Case, extra spaces and invisible characters don't make a name different. A newcomer whose name is taken has to change it before they're let in.
 - An invitation can't be withdrawn once the guest has played, since their points would be lost to them. A host can send it again, or disable them, which ends their link.

@@ -26,7 +26,11 @@ view StandingsScreen(season: Int? = none) at "/standings" in Shell {
     } else {
       <Podium season={@shown}/>
       <div class="columns">
-        <section><h2>"Standings"</h2><StandingsTable standings={@shown.standings}/></section>
+        <section>
+          <h2>"Standings"</h2>
+          // The screen stays when only the query string changes, and so would the table's page.
+          <StandingsTable key={@shown.number} standings={@shown.standings}/>
+        </section>
         <section><Race season={@shown}/></section>
       </div>
     }
