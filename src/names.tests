@@ -1,11 +1,13 @@
 import calls { Edit }
 import tasks
-import server/scenarios { start }
-import ./account { signed_in }
-import ./league { evening_in_play, planned_evening }
+import test_tabs { css }
+import server/scenarios { anonymous, checkpoint, start }
+import ./account { joined, mailed_code, signed_in }
+import ./league { evening_in_play, evening_of_five, friend, planned_evening, table_rows }
 import ./main { play }
 import ./people { id_of }
 import ./planning
+import ./reset
 
 with scenarios
 
@@ -90,5 +92,73 @@ test "of two players who take one name at once, only one gets it" {
       simulate(only: [], () => tasks.map_index(2, i => pair[i].0.post_call(pair[i].1).status()))
     expect statuses.count(status => status == 200) == 1
     expect evening.board().seats.count(seat => seat.name == "Sam") == 1
+  })
+}
+
+const unseen = "Enter a name that can be seen."
+
+test "a name that shows as nothing is refused wherever it's given, and no mail is sent" {
+  play(() => {
+    (di, newcomer, admin) = (friend("Di").client, joined("Ed"), signed_in("admin"))
+    since = checkpoint()
+    for name in ["\u{ad}", "\u{3164}", "\u{2800}", "\u{a0}", " \u{200b}\u{2800} \u{3164}"] {
+      for (client, was) in [(di, "Di"), (newcomer, "Ed")] {
+        expect client.send(Server.account.rename(Edit.of(was, name))) fails e
+          and e.message == unseen
+      }
+
+      expect admin.send(Server.people.invite(name, "flo@example.com", :player)) fails e
+        and e.message == unseen
+      expect anonymous()
+          .send(Server.account.join(name, "flo@example.com", "a-password", none)) fails e
+        and e.message == unseen
+    }
+
+    scenarios.wait(1m)
+    expect since.outgoing_calls("MAIL").is_empty()
+  })
+}
+
+test "a blank Braille cell doesn't make a new name, and any script does" {
+  play(() => {
+    (evening, di) = evening_of_five()
+    expect di.client.send(Server.account.rename(Edit.of("Di", "Bo\u{2800}"))) fails e
+      and e.message.ends_with("Two can't share a name.")
+    expect evening.hal.client.send(
+      Server.people.invite("Bo\u{2800}", "x@example.com", :player)
+    ) fails e and e.message.ends_with("Two can't share a name.")
+
+    for number, name in ["Zoë", "李", "🦈"] {
+      expect di.client.send(Server.account.rename(Edit.of("Di", name))) == name
+      _ = di.client.send(Server.account.rename(Edit.of(name, "Di")))
+      evening.hal.client.send(Server.people.invite(name, "guest{number}@example.com", :player))
+      anonymous().send(Server.account.join(name, "new{number}@example.com", "a-password", none))
+    }
+  })
+}
+
+// The store's journal, as an earlier release left it. Di knocked out Hal on a night of two, which
+// is closed, and then renamed herself to a soft hyphen.
+const blank_name_journal: [u8] = embed "blank_name.journal"
+
+test "a league that has saved a blank name opens, and its owner can change it" with test_tabs {
+  play(files: [("data/state.0", []), ("data/state.1", blank_name_journal)], () => {
+    // A test's password hashes only match in the run that made them.
+    since = checkpoint()
+    anonymous().send(Server.reset.send_link("di@example.com"))
+    anonymous().send(Server.reset.set_password(mailed_code("di", since), "a-password"))
+
+    tab = signed_in("di").open_tab("/standings")
+    expect table_rows(tab)[0] == "1 | \u{ad} | 200 | 1 | 1 | 1"
+    tab.click(css("td a.me"))
+    expect tab.texts(css(".outings tbody tr > :nth-child(2)")) == ["1st of 2"]
+    tab.click(css(".outings a"))
+    expect tab.is_visible("\u{ad} knocked out Hal")
+
+    tab.click("Your account")
+    tab.type("Your name at the table", "Di")
+    tab.click("Save name")
+    tab.back()
+    expect tab.is_visible("Di knocked out Hal")
   })
 }
