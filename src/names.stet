@@ -17,6 +17,8 @@ fn as_read(name: Str) -> Text {
   unicode.name_key(unicode.words(drawn).join(" "))
 }
 
+pub fn can_be_seen(name: Str) -> Bool { not as_read(name).is_empty() }
+
 // Returns the ids of all who have this name, whether or not they're in the league.
 fn people_called(db: State, name: Str) -> List<Text> {
   wanted = as_read(name)

@@ -62,7 +62,7 @@ test "a second space or an invisible character doesn't make a new name" {
   })
 }
 
-test "nothing that a reader can't see tells two names apart, and any letter or digit does" {
+test "nothing that a reader can't see is a name or tells two apart, and any letter or digit does" {
   var db = State {}
   db.names.put("bo", "Bo Li")
   (from, to) = each((0, 0x3300), (0xfe00, 0x10000), (0x1bca0, 0x1d180), (0xe0000, 0xe1000))
@@ -70,12 +70,15 @@ test "nothing that a reader can't see tells two names apart, and any letter or d
     extra = Char.of(code) else continue
     at_a_gap: List<Text> = ["{extra}Bo Li", "Bo {extra}Li", "Bo Li{extra}"]
     in_a_word: Text = "B{extra}o Li"
-    if extra.is_space() {
+    if extra.is_space() or extra == '\u{2800}' {
+      expect not can_be_seen("{extra}") and not can_be_seen("{extra} \u{ad}{extra}")
       expect at_a_gap.all(name => people_called(db, name) == ["bo"])
       expect people_called(db, "Bo{extra}Li") == ["bo"] and people_called(db, in_a_word).is_empty()
     } else if unicode.is_default_ignorable(extra) or unicode.category(extra) is :control {
+      expect not can_be_seen("{extra}") and not can_be_seen("{extra} \u{ad}{extra}")
       expect (at_a_gap + [in_a_word]).all(name => people_called(db, name) == ["bo"])
     } else if unicode.is_letter(extra) or unicode.is_digit(extra) {
+      expect can_be_seen("{extra}") and can_be_seen("\u{ad} {extra}")
       expect (at_a_gap + [in_a_word]).all(name => people_called(db, name).is_empty())
     }
   }

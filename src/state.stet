@@ -4,6 +4,7 @@ import server/members
 import server/private_rows { Private, Reader }
 import server/saved_state
 import server/store
+import ./names { can_be_seen }
 import ./night { Night, Stamp }
 import ./night_changes
 import ./roles { Role }
@@ -65,6 +66,11 @@ pub State is saved_state.Stored {
       only_own_name or rank >= Role.host.rank(),
     )
     proved require kept_names
+
+    // UserName can't say this, since a name that an earlier release saved still has to be read.
+    all_seen = names.all_new_values(before.names, name => name, name => can_be_seen(name))
+    kept_all_seen = tx.keeps_rule("nobody is given a name that shows as nothing", all_seen)
+    proved require kept_all_seen
 
     kept_season = tx.keeps_rule(
       "only an admin ends a season",

@@ -52,6 +52,16 @@ test "only a host can set someone else's name" {
   expect is_allowed("bo", :host, State {}, saved => saved.names.put("ann", "Ann"))
 }
 
+test "nobody is given a name that shows as nothing, but one that's saved is no obstacle" {
+  var with_blank = State {}
+  with_blank.names.put("di", "\u{ad}")
+  expect not is_allowed("ann", :admin, with_blank, saved => saved.names.put("ann", "\u{ad}"))
+  expect not is_allowed("di", :admin, with_blank, saved => saved.names.put("di", "\u{3164}"))
+  for id in ["ann", "di"] {
+    expect is_allowed(id, :player, with_blank, saved => saved.names.put(id, "Sam"))
+  }
+}
+
 test "only an admin ends a season" {
   played = with_night(closed_night())
   expect is_allowed("ann", :admin, played, saved => { saved.season = 2 })
