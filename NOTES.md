@@ -13,6 +13,9 @@
 - An admin is a host who can also give roles, take over someone else's night and end the season.
 - Only an admin makes anyone a host or an admin.
 
+### Names and guests
+- Nobody is given a name that has only spaces and invisible characters, by joining, by an invitation or by a change of name.
+
 ### Points
 - Every player starts the evening with the same bounty.
 - A knockout hands out exactly the victim's bounty, and only to its victors. They all bank the same, and what goes on their heads differs by one point at most.
@@ -73,7 +76,8 @@
 - A night counts for the season in which play starts, and its points count as soon as they're banked. Players with the same total share a rank.
 - A season's standings open on their first page, with the leader first. Points that arrive live leave the page where it is.
 - A season can only be ended once it has had a night, and while none is in play. That can't be undone.
-- Names have up to 30 characters, and no two players share one. Case, extra spaces and invisible characters don't make a name different. A newcomer whose name is taken has to change it before they're let in.
+- Names have up to 30 characters, and no two players share one. Case, extra spaces and invisible characters don't make a name different, and the blank Braille cell (U+2800) counts as a space. A newcomer whose name is taken has to change it before they're let in.
+- The invisible characters are the control characters and those that Unicode calls default ignorable. A name that an earlier release saved stays until its owner changes it, even if it shows as nothing or as another's.
 - An invitation can't be withdrawn once the guest has played, since their points would be lost to them. A host can send it again, or disable them, which ends their link.
 - A guest whose invitation is withdrawn keeps their name for as long as they have a seat on any night.
 - An admin who is added by the settings is called Admin, or Admin 2 and so on if that's taken.

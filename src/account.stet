@@ -36,6 +36,7 @@ export mutation rename(
   change: Edit<UserName>,
 ) -> UserName {
   name = change.over(name_of(db, user.id))
+  names.check_can_be_seen(name)
 
   // A newcomer's name is checked when they're let in, since a refusal would tell them who plays.
   if user.role >= Role.player.rank() {
@@ -60,6 +61,7 @@ export mutation join(
   safe to repeat
 
   if not anyone_may_join { fail calls.forbidden("You need an invitation to join.") }
+  names.check_can_be_seen(name)
   account_mail.check_can_send()
   backend.sign_up_with_code(edit session, email, password, code, database, (draft, user) => {
     draft.state.names.insert(user.id, name)

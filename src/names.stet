@@ -6,10 +6,12 @@ import ./access { Viewer }
 import ./roles { Role }
 import ./state { State, UserName }
 
+const blank_braille_cell = "\u{2800}"
+
 // A browser draws a run of spaces as one, and some characters not at all.
 fn as_read(name: Str) -> Text {
   var drawn: Text = ""
-  for char in name.chars {
+  for char in name.replace(blank_braille_cell, " ").chars {
     is_hidden = unicode.is_default_ignorable(char) or unicode.category(char) is :control
     if char.is_space() or not is_hidden { drawn.push_char(char) }
   }
@@ -18,6 +20,10 @@ fn as_read(name: Str) -> Text {
 }
 
 pub fn can_be_seen(name: Str) -> Bool { not as_read(name).is_empty() }
+
+pub fn check_can_be_seen(name: Str) {
+  if not can_be_seen(name) { fail calls.invalid("Enter a name that can be seen.") }
+}
 
 // Returns the ids of all who have this name, whether or not they're in the league.
 fn people_called(db: State, name: Str) -> List<Text> {

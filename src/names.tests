@@ -104,7 +104,7 @@ test "a name that shows as nothing is refused wherever it's given, and no mail i
   play(() => {
     (di, newcomer, admin) = (friend("Di").client, joined("Ed"), signed_in("admin"))
     since = checkpoint()
-    for name in ["\u{ad}", "\u{3164}", "\u{2800}", "\u{a0}", " \u{200b}\u{2800} \u{3164}"] {
+    for name in ["\u{ad}", "\u{3164}", "\u{2800}", "\u{a0}\u{ad}", " \u{200b}\u{2800} \u{3164}"] {
       for (client, was) in [(di, "Di"), (newcomer, "Ed")] {
         expect client.send(Server.account.rename(Edit.of(was, name))) fails e
           and e.message == unseen
