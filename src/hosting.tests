@@ -1,4 +1,5 @@
 import calls { Edit }
+import tasks
 import test_tabs { css }
 import server/scenarios { becomes_true, wait }
 import ./account { signed_in }
@@ -167,5 +168,52 @@ test "an admin takes a night over on the page, and reopens its seats" with test_
     expect tab.is_visible("4 seated")
     tab.click("Standings")
     expect tab.is_visible("Nobody has played yet this season.")
+  })
+}
+
+test "a night doesn't start until a guest whose invitation was withdrawn is unseated"
+    with test_tabs {
+  play(() => {
+    evening = planned_evening()
+    (hal, mistyped) = (evening.hal.client, evening.seat_guest("Jo", "typo"))
+    hal.send(Server.people.withdraw(mistyped))
+
+    tab = evening.tab_of(evening.hal)
+    tab.click("Shuffle up and deal")
+    expect evening.board().phase is :seating
+    expect tab.is_visible("Unseat Jo before you start, since their invitation was withdrawn.")
+
+    tab.click(css(".guests label", text: "Jo"))
+    _ = evening.seat_guest("Jo", "jo")
+    evening.start()
+    expect evening.purses() == "Hal 25+0, Ann 25+0, Bo 25+0, Cy 25+0, Jo 25+0"
+  })
+}
+
+test "every withdrawn guest is named, even if the seats were reopened to withdraw them" {
+  play(() => {
+    evening = planned_evening()
+    guests = ["Jo", "Kit", "Lu"].map(name => evening.seat_guest(name, name.lower_ascii()))
+    evening.start()
+    evening.hal.client.send(Server.hosting.reopen_seats(evening.seen()))
+    for guest in [guests[0], guests[2]] { evening.hal.client.send(Server.people.withdraw(guest)) }
+    expect evening.start() fails e
+      and e.message == "Unseat Jo and Lu before you start, since their invitations were withdrawn."
+  })
+}
+
+test "of a start and a withdrawal that are sent at once, only one is accepted" {
+  play(() => {
+    evening = planned_evening()
+    guest = evening.seat_guest("Jo", "typo")
+    attempts = [
+      (evening.hal.client, Server.hosting.start(evening.seen())),
+      (signed_in("admin"), Server.people.withdraw(guest)),
+    ]
+    statuses = simulate(
+      only: [],
+      () => tasks.map_index(2, i => attempts[i].0.post_call(attempts[i].1).status()),
+    )
+    expect statuses.sorted() == [200, 400]
   })
 }
