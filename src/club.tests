@@ -65,6 +65,13 @@ fn Club.set_seat(self, id: Str, is_seated: Bool) {
 
 fn Club.play_the_night(edit self) {
   if @evening.board().seats.size < 2 { return }
+  accounts = @people().map(it => it.id)
+  withdrawn = @evening.board().seats.filter(seat => not accounts.has(seat.id))
+  if not withdrawn.is_empty() {
+    expect @evening.start() fails e and withdrawn.all(seat => e.message.contains(seat.name))
+    return
+  }
+
   @evening.start()
   @evening.close()
   @evening = @evening.plan_another(details())
@@ -108,10 +115,11 @@ test "whatever is done to the league's people, no two are shown with one name" (
   })
 }
 
-// The season total of each player who has an account.
+// Each player's season total, which has to have an account to claim it.
 fn Club.totals(self) -> Map<Text, Int> {
   (accounts, season) = (@people().map(it => it.id), @admin.send(Server.seasons.show(none)))
-  Map.of(season.standings.filter(it => accounts.has(it.id)), it => (it.id, it.points))
+  expect season.standings.all(it => accounts.has(it.id))
+  Map.of(season.standings, it => (it.id, it.points))
 }
 
 test "whatever is done to the league's people, nobody is parted from their points" (seed: u32) {

@@ -6,6 +6,7 @@ import ./access { viewer_for }
 import ./board { Version, version_of }
 import ./game { Refusal }
 import ./night { Night }
+import ./saved_nights { saved_night }
 import ./saving { change_night, stamp }
 import ./state { State }
 
@@ -16,6 +17,12 @@ fn night_as_seen(user: User, db: State, seen: Seen<Version>) -> Night {
 }
 
 export mutation start(user: User, edit db: State, edit tx: Tx, seen: Seen<Version>) {
+  // Everyone who plays has an account, with which to claim their points.
+  claim if succeeds {
+    saved_night(db, seen.value.id) is some(night)
+      and night.game.players.all(player => tx.members.get(player) is not none)
+  }
+
   (saved, season) = (night_as_seen(user, db, seen), db.season)
   change_night(edit db, saved, night => night.start(stamp(tx), season))
 }

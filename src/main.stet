@@ -14,6 +14,8 @@ import server/members
 import server/private_rows
 import server/saved_state
 import ./access
+import ./hosting
+import ./night
 import ./people
 import ./privacy  // so that its claim is proved
 import ./roles { Role }
@@ -28,6 +30,9 @@ claim before members.set_role(_, _, rank, _, _) { rank >= Role.player.rank() }
 
 // Every role is given by `save_role`, whose callers have to prove that the giver may give it.
 claim never uses members.set_role except [people.save_role]
+
+// Every night is started by `hosting.start`, which proves that no guest's invitation was withdrawn.
+claim never uses night.Night.start except [hosting.start]
 
 fn main() {
   system.private_file_modes()  // so that this machine's other users can't read what it saves
