@@ -15,6 +15,7 @@
 
 ### Names and guests
 - Nobody is given a name that has only spaces and invisible characters, by joining, by an invitation or by a change of name.
+- No night starts with a guest whose invitation was withdrawn.
 
 ### Points
 - Every player starts the evening with the same bounty.
@@ -70,7 +71,7 @@
 - Nobody joins once there's a knockout or an open report. Until then, the host can reopen the seats and start again.
 - A night whose knockouts were all undone can't be canceled, only reopened and given a new date.
 - Whoever plans a night hosts it and has the first seat, which they can give up. Its details can change until play starts, which takes two players.
-- Someone who is disabled, or whose invitation is withdrawn, keeps their seat until the host unseats them.
+- Someone who is disabled, or whose invitation is withdrawn, keeps their seat until the host unseats them. A start is refused in words that name each withdrawn guest, but someone who is disabled doesn't stop it. A night that an earlier release started with a withdrawn guest can be played to its end.
 - A night can't be put on a date that has passed in every time zone. The host can start it on any day.
 - A host who loses that role stops running their nights, until an admin takes them over.
 - A night counts for the season in which play starts, and its points count as soon as they're banked. Players with the same total share a rank.

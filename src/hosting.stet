@@ -3,6 +3,7 @@
 import calls { Seen }
 import server/backend { Tx, User }
 import ./access { viewer_for }
+import ./account { names_of }
 import ./board { Version, version_of }
 import ./game { Refusal }
 import ./night { Night }
@@ -24,7 +25,19 @@ export mutation start(user: User, edit db: State, edit tx: Tx, seen: Seen<Versio
   }
 
   (saved, season) = (night_as_seen(user, db, seen), db.season)
+  if saved.game.phase is :seating { check_none_withdrawn(db, tx, saved.game.players) }
   change_night(edit db, saved, night => night.start(stamp(tx), season))
+}
+
+// A withdrawal removes a guest's account, and leaves their seat.
+fn check_none_withdrawn(db: State, tx: Tx, players: [Text]) {
+  withdrawn = players.filter(player => tx.members.get(player) is none)
+  if withdrawn.is_empty() { return }
+
+  why = if withdrawn.size == 1 { "invitation was" } else { "invitations were" }
+  fail calls.invalid(
+    "Unseat {names_of(db, withdrawn)} before you start, since their {why} withdrawn."
+  )
 }
 
 export mutation reopen_seats(user: User, edit db: State, edit tx: Tx, seen: Seen<Version>) {
