@@ -153,3 +153,52 @@ test "disabling a guest ends a link that went to the wrong address" with scenari
     expect anonymous().send(accepting) fails e and e.kind is :invalid
   })
 }
+
+test "a guest who has a seat keeps their name, whoever is invited at their address" with scenarios {
+  play(() => {
+    (evening, (ivy, _)) = (planned_evening(), invited("Ivy", :host))
+    hal = evening.hal.client
+    hal.send(Server.people.invite("Fol", "smiths@example.com", :player))
+    flo = evening.seat_guest("Flo", "smiths")
+    wait(1m)
+
+    (since, inviting_ed) = (checkpoint(), Server.people.invite("Ed", "Smiths@example.com", :player))
+    refusal = "That address is Flo's, who has a seat on a night. Use that name to send a new link."
+    expect ivy.send(inviting_ed) fails e and e.message == refusal
+    wait(1m)
+    expect since.outgoing_calls("MAIL").is_empty() and evening.board().seats[4].name == "Flo"
+
+    for name in ["Flo", " FLO"] {
+      again = checkpoint()
+      ivy.send(Server.people.invite(name, "smiths@example.com", :player))
+      _ = mailed_code("smiths", again)
+      expect evening.board().seats[4].name == "Flo"
+    }
+
+    evening.start()
+    hal.send(Server.rulings.record(evening.id, evening.ann.id, [flo]))
+    evening.close()
+    signed_in("admin").send(Server.seasons.end(1))
+    expect ivy.send(inviting_ed) fails e and e.message == refusal
+
+    // A refusal leaves her latest link working.
+    anonymous().send(Server.reset.set_password(mailed_code("smiths", since), "a-password"))
+    standings = signed_in("smiths").send(Server.seasons.show(1)).standings
+    expect standings.filter(it => it.is_me).map(it => (it.name, it.points)) == [("Flo", 50)]
+  })
+}
+
+test "inviting someone again sends a new link, and can raise their role but not lower it"
+    with scenarios {
+  play(() => {
+    (admin, roles) = (signed_in("admin"), [Role.player, :host, :admin])
+    (first, second) = (roles[each(0..3)], roles[each(0..3)])
+    for role in [first, second] {
+      since = checkpoint()
+      admin.send(Server.people.invite("Gus", "gus@example.com", role))
+      _ = mailed_code("gus", since)
+    }
+
+    expect admin.send(Server.people.list()).last()?.role.rank() == max(first.rank(), second.rank())
+  })
+}
