@@ -22,11 +22,17 @@ fn Club.new() -> Club {
 
 fn Club.people(self) -> List<Person> { @admin.send(Server.people.list()) }
 
-// The name of everyone who is in the league, at its table or in its standings, by their id.
+// The name of everyone who is at the league's table or in its standings, by their id.
+fn Club.seated(self) -> Map<Text, Text> {
+  var names = Map.of(@evening.board().seats, seat => (seat.id, seat.name))
+  for row in @admin.send(Server.seasons.show(none)).standings { names[row.id] = row.name }
+  names
+}
+
+// The same, with everyone else who is in the league.
 fn Club.shown(self) -> Map<Text, Text> {
   var names = Map.of(@people().filter(it => it.role != :newcomer), it => (it.id, it.name))
-  for seat in @evening.board().seats { names[seat.id] = seat.name }
-  for row in @admin.send(Server.seasons.show(none)).standings { names[row.id] = row.name }
+  for id, name in @seated() { names[id] = name }
   names
 }
 
@@ -46,10 +52,21 @@ fn Club.rename(self, user: Friend, name: Str) {
 }
 
 // This is a second invitation if the address has had one.
-fn Club.invite(self, email: Str, name: Str) {
-  id: Text = @people().first_where(it => it.email == email)?.id else ""
-  inviting = Server.people.invite(name, email, :player)
-  @expect_accepted_if_free(id, name, () => @admin.post_call(inviting))
+fn Club.invite(self, email: Str, name: Str, role: Role) {
+  (people, seated) = (@people(), @seated())
+  id: Text = people.first_where(it => it.email == email)?.id else ""
+  inviting = Server.people.invite(name, email, role)
+  if seated.get(id) is some(theirs) and theirs != name {
+    expect @admin.send(inviting) fails e and e.message.starts_with("That address is {theirs}'s")
+  } else {
+    @expect_accepted_if_free(id, name, () => @admin.post_call(inviting))
+  }
+
+  expect @seated() == seated
+  ranks = Map.of(@people(), it => (it.id, it.role.rank()))
+  for person in people {
+    expect ranks.get(person.id) is some(rank) and rank >= person.role.rank()
+  }
 }
 
 fn Club.let_in(self, person: Person) {
@@ -84,7 +101,7 @@ fn Club.take_step(edit self, edit dice: random.Rng, number: Int) {
   others = @people()[2..].list()
   (person, user) = (others[dice.below(others.size)], copy @users[dice.below(@users.size)])
   match dice.below(25) {
-    0..=3 => @invite("guest{dice.below(3)}@example.com", name)
+    0..=3 => @invite("guest{dice.below(3)}@example.com", name, Role.all[1 + dice.below(3)])
     4..=6 => @rename(user, name)
     7 => @let_in(person)
     8 => @users.push(Friend { client: joined("new{number}"), id: id_of(@admin, "new{number}") })

@@ -1,6 +1,6 @@
 // Finds a season's nights by the index, and proves that they're just the ones that a look through
 // every row would find. Claims read the saved nights by the spec functions here.
-import server/private_rows
+import server/private_rows { Reader }
 import ./night { Night }
 import ./state { no_season, State }
 
@@ -31,6 +31,11 @@ pub fn find_ids(db: State, season: Int) -> List<Text> {
   prove ids.all_distinct(id => id) and ids_in(db, season).all_distinct(id => id)
   proof same_ids(ids, ids_in(db, season))
   ids
+}
+
+// On any night, planned or played.
+pub fn has_a_seat(db: State, reader: Reader, player: Str) -> Bool {
+  db.nights.all().values().any(stored => stored.read(reader)?.game.players.has(player) == true)
 }
 
 proof fn index_is_right(db: State, season: Int, id: Text) {

@@ -67,6 +67,16 @@ pub State is saved_state.Stored {
     )
     proved require kept_names
 
+    seats_keep_names = names.all_changes(before.names, (member_id, old_name, _) => {
+      member_id == actor
+        or old_name is none
+        or not saved_nights.has_a_seat(before, reader, member_id)
+    })
+
+    kept_seated_names =
+      tx.keeps_rule("nobody else changes the name of someone who has a seat", seats_keep_names)
+    proved require kept_seated_names
+
     // UserName can't say this, since a name that an earlier release saved still has to be read.
     all_seen = names.all_new_values(before.names, name => name, name => can_be_seen(name))
     kept_all_seen = tx.keeps_rule("nobody is given a name that shows as nothing", all_seen)

@@ -52,6 +52,15 @@ test "only a host can set someone else's name" {
   expect is_allowed("bo", :host, State {}, saved => saved.names.put("ann", "Ann"))
 }
 
+test "nobody else changes the name of someone who has a seat" {
+  var before = with_night(each(planned_night(["ann"]), mid_game(), closed_night()))
+  for id in ["ann", "ed"] { before.names.put(id, id) }
+  expect not is_allowed("host", :admin, before, saved => saved.names.put("ann", "Sam"))
+  expect not is_allowed("host", :admin, before, saved => saved.names.remove("ann"))
+  expect is_allowed("ann", :player, before, saved => saved.names.put("ann", "Sam"))
+  expect is_allowed("host", :host, before, saved => saved.names.put("ed", "Sam"))
+}
+
 test "nobody is given a name that shows as nothing, but one that's saved is no obstacle" {
   var with_blank = State {}
   with_blank.names.put("di", "\u{ad}")
