@@ -15,6 +15,7 @@
 
 ### Names and guests
 - Nobody is given a name that has only spaces and invisible characters, by joining, by an invitation or by a change of name.
+- An invitation never puts another name on a guest's seat or points, and never lowers anyone's role.
 - No night starts with a guest whose invitation was withdrawn.
 
 ### Points
@@ -79,6 +80,7 @@
 - A season can only be ended once it has had a night, and while none is in play. That can't be undone.
 - Names have up to 30 characters, and no two players share one. Case, extra spaces and invisible characters don't make a name different, and the blank Braille cell (U+2800) counts as a space. A newcomer whose name is taken has to change it before they're let in.
 - The invisible characters are the control characters and those that Unicode calls default ignorable. A name that an earlier release saved stays until its owner changes it, even if it shows as nothing or as another's.
+- Once a guest has a seat on any night, an invitation to their address under a different name is refused, in words that name them. Their own name sends a new link, and keeps the spelling that they have. That goes for a blank one that an earlier release saved too, or they could never sign in to change it. A guest with no seat takes the name of their latest invitation.
 - An invitation can't be withdrawn once the guest has played, since their points would be lost to them. A host can send it again, or disable them, which ends their link.
 - A guest whose invitation is withdrawn keeps their name for as long as they have a seat on any night.
 - An admin who is added by the settings is called Admin, or Admin 2 and so on if that's taken.

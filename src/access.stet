@@ -59,11 +59,8 @@ pub fn Viewer.nights_played_by(self, db: State, player_id: Str) -> List<Night> {
   played
 }
 
-// Those who have a seat on any night, planned or played.
-pub fn Viewer.everyone_seated(self, db: State) -> Set<Text> {
-  var nights = @planned_nights(db)
-  for season in 1..=db.season { nights += @nights_of_season(db, season) }
-  Set.of(nights.flat_map(night => night.game.players))
+pub fn Viewer.finds_a_seat_of(self, db: State, player_id: Str) -> Bool {
+  saved_nights.has_a_seat(db, @reader, player_id)
 }
 
 // ## Hosting

@@ -37,19 +37,33 @@ fn people_called(db: State, name: Str) -> List<Text> {
 }
 
 pub fn check_is_free(viewer: Viewer, db: State, tx: Tx, user_id: Str, name: Str) {
-  seated = viewer.everyone_seated(db)
   for id in people_called(db, name).filter(other => other != user_id) {
     if tx.members.get(id) is some(member) and member.role >= Role.player.rank() {
       fail calls.invalid("The league already has a player called {name}. Two can't share a name.")
     }
 
     // A seat can outlast its account, if the invitation was withdrawn.
-    if seated.has(id) {
+    if viewer.finds_a_seat_of(db, id) {
       fail calls.invalid(
         "A guest called {name} still has a seat on a night. Two can't share a name."
       )
     }
   }
+}
+
+// A second invitation mends a guest's name until they have a seat. After that it would give their
+// seat and their points to someone else.
+pub fn give_to_guest(viewer: Viewer, edit db: State, tx: Tx, guest_id: Str, name: UserName) {
+  if db.names.get(guest_id) is some(theirs) and viewer.finds_a_seat_of(db, guest_id) {
+    if as_read(name) == as_read(theirs) { return }
+    fail calls.invalid(
+      "That address is {theirs}'s, who has a seat on a night. Use that name to send a new link."
+    )
+  }
+
+  check_can_be_seen(name)
+  check_is_free(viewer, db, tx, guest_id, name)
+  db.names.put(guest_id, name)
 }
 
 // A start can't ask for another name, so this finds one that nobody has.

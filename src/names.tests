@@ -1,7 +1,7 @@
 import calls { Edit }
 import tasks
 import test_tabs { css }
-import server/scenarios { anonymous, checkpoint, start }
+import server/scenarios { anonymous, checkpoint, start, TestClient }
 import ./account { joined, mailed_code, signed_in }
 import ./league { evening_in_play, evening_of_five, friend, planned_evening, table_rows }
 import ./main { play }
@@ -140,18 +140,26 @@ test "a blank Braille cell doesn't make a new name, and any script does" {
   })
 }
 
-// The store's journal, as an earlier release left it. Di knocked out Hal on a night of two, which
-// is closed, and then renamed herself to a soft hyphen.
+// The store's journal, as an earlier release left it. Di knocked out Hal on a night that's closed,
+// and then renamed herself to a soft hyphen. Hal invited jo@example.com under a blank Braille cell,
+// and seated that guest on the next night.
 const blank_name_journal: [u8] = embed "blank_name.journal"
 
-test "a league that has saved a blank name opens, and its owner can change it" with test_tabs {
-  play(files: [("data/state.0", []), ("data/state.1", blank_name_journal)], () => {
-    // A test's password hashes only match in the run that made them.
-    since = checkpoint()
-    anonymous().send(Server.reset.send_link("di@example.com"))
-    anonymous().send(Server.reset.set_password(mailed_code("di", since), "a-password"))
+fn play_with_blank_names(scene: fn()) {
+  play(files: [("data/state.0", blank_name_journal), ("data/state.1", [])], scene)
+}
 
-    tab = signed_in("di").open_tab("/standings")
+// A test's password hashes only match in the run that made them.
+fn signed_in_afresh(name: Str) -> TestClient {
+  since = checkpoint()
+  anonymous().send(Server.reset.send_link("{name}@example.com"))
+  anonymous().send(Server.reset.set_password(mailed_code(name, since), "a-password"))
+  signed_in(name)
+}
+
+test "a league that has saved a blank name opens, and its owner can change it" with test_tabs {
+  play_with_blank_names(() => {
+    tab = signed_in_afresh("di").open_tab("/standings")
     expect table_rows(tab)[0] == "1 | \u{ad} | 200 | 1 | 1 | 1"
     tab.click(css("td a.me"))
     expect tab.texts(css(".outings tbody tr > :nth-child(2)")) == ["1st of 2"]
@@ -163,5 +171,17 @@ test "a league that has saved a blank name opens, and its owner can change it" w
     tab.click("Save name")
     tab.back()
     expect tab.is_visible("Di knocked out Hal")
+  })
+}
+
+// Only an invitation sends a guest a link, and they need one to sign in.
+test "a seated guest whose saved name is blank can be invited again, and then change it" {
+  play_with_blank_names(() => {
+    (hal, since) = (signed_in_afresh("hal"), checkpoint())
+    expect hal.send(Server.people.invite("Ed", "jo@example.com", :player)) fails e
+      and e.message.starts_with("That address is")
+    hal.send(Server.people.invite("\u{2800}", "jo@example.com", :player))
+    anonymous().send(Server.reset.set_password(mailed_code("jo", since), "a-password"))
+    expect signed_in("jo").send(Server.account.rename(Edit.of("\u{2800}", "Jo"))) == "Jo"
   })
 }

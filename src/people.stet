@@ -69,11 +69,11 @@ data Invitation { name: UserName, email: Text, role: Role }
 Invitation is backend.Change {
   fn save(self, staff: Staff, edit db: State, edit tx: Tx) {
     if @role is not :player { roles.check_at_least(staff.role, :admin) }
-    names.check_can_be_seen(@name)
     member = password_reset.invite(edit tx, @email, members.as_staff(staff), database)
-    save_role(staff, edit tx, member.id, @role)
-    names.check_is_free(as_viewer(staff), db, tx, member.id, @name)
-    db.names.put(member.id, @name)
+
+    // Someone who is invited again keeps a higher role.
+    if @role.rank() >= member.role { save_role(staff, edit tx, member.id, @role) }
+    names.give_to_guest(as_viewer(staff), edit db, tx, member.id, @name)
   }
 }
 
