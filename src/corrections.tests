@@ -264,7 +264,7 @@ test "the host picks among those who were still in at the time, one or several" 
   })
 }
 
-fn offered(tab: BrowserTab) -> List<Text> {
+pub fn offered(tab: BrowserTab) -> List<Text> {
   ["Hal", "Ann", "Bo", "Cy", "Di"]
     .filter(name => tab.is_visible("Pick {name}"))
     .map(name => Text(name))

@@ -1,0 +1,128 @@
+// The host names a victor whose own knockout has already counted, though they outlasted the victim.
+// Hal, Ann, Bo, Cy and Di took their seats in that order.
+import test_tabs { BrowserTab, css }
+import server/scenarios { kill, start }
+import ./corrections { offered }
+import ./league { Evening, evening_of_five, Friend }
+import ./main { play }
+import ./rulings
+
+with scenarios, test_tabs
+
+fn settle(evening: Evening, report_id: Str, victors: [Friend]) {
+  evening.hal.client.send(Server.rulings.settle(evening.id, report_id, victors.map(it => it.id)))
+}
+
+// Returns the headline of the entry that had the button.
+fn undo_by_button(tab: BrowserTab) -> Text {
+  headline = tab.texts(css(".story li:has(button + button) .headline")).join(" and ")
+  tab.click("Undo")
+  tab.click("Undo it")
+  headline
+}
+
+test "a knockout that was confirmed slowly is corrected to someone who went out meanwhile" {
+  play(() => {
+    (evening, di) = evening_of_five()
+    anns = evening.report(evening.ann, evening.bo)
+    evening.knock_out(evening.cy, di)
+    evening.confirm(evening.bo, anns)
+    picking = evening.tab_of(evening.hal)
+    picking.click("Correct Ann's knockout")
+    expect offered(picking) == ["Hal", "Bo", "Cy", "Di"]
+    expect picking.is_visible("As it stands, Bo knocked out Ann.")
+    picking.click("Pick Cy")
+    kill()
+    start([])
+    expect evening.purses() == "Hal 100+0, Ann 0+0, Bo 100+0, Cy 0+50, Di 175+75"
+    expect evening.places() == "Ann 5, Cy 4"
+
+    tab = evening.tab_of(evening.hal)
+    expect tab.texts(css(".story .headline")) == [
+      "Hal corrected Ann's knockout",
+      "Bo knocked out Ann",
+      "Di knocked out Cy",
+      "Hal started play",
+    ]
+    expect undo_by_button(tab) == "Di knocked out Cy"
+    expect evening.purses() == "Hal 100+0, Ann 0+0, Bo 100+0, Cy 150+50, Di 100+0"
+  })
+}
+
+test "a disputed report is settled for someone who went out meanwhile" {
+  play(() => {
+    (evening, di) = evening_of_five()
+    evening.dispute(evening.bo, evening.report(evening.ann, evening.bo))
+    evening.knock_out(evening.cy, di)
+    tab = evening.tab_of(evening.hal)
+    tab.click("Reassign Ann's report")
+    expect offered(tab) == ["Hal", "Bo", "Cy", "Di"]
+    for label in ["Split pot", "Include Cy", "Include Hal", "Hal and Cy split it"] {
+      tab.click(label)
+    }
+
+    expect evening.purses() == "Hal 125+25, Ann 0+0, Bo 100+0, Cy 0+25, Di 163+62"
+    expect evening.places() == "Ann 5, Cy 4" and evening.board().reports.is_empty()
+    expect tab.texts(css(".story .topic-knockout p")) == [
+      "Hal and Cy knocked out Ann",
+      "Hal banked 25 and added 25 to their bounty. Cy banked 25 and added 25 to their bounty. Ruled by Hal. The points were worked out again from there.",
+      "Di knocked out Cy",
+      "Di banked 50 and added 50 to their bounty.",
+    ]
+
+    tab.click("Correct Ann's knockout")
+    tab.click("Pick Cy")
+    expect evening.purses() == "Hal 100+0, Ann 0+0, Bo 100+0, Cy 0+50, Di 175+75"
+    expect [undo_by_button(tab), undo_by_button(tab)]
+      == ["Di knocked out Cy", "Hal and Cy knocked out Ann"]
+    expect tab.count(css(".story del")) == 2
+  })
+}
+
+test "a knockout that fed the victim's bounty moves with theirs" {
+  play(() => {
+    (evening, di) = evening_of_five()
+    (hal, ann, bo, cy) = (evening.hal, evening.ann, evening.bo, evening.cy)
+    (bos, anns, cys) = (evening.report(bo, ann), evening.report(ann, hal), evening.report(cy, di))
+    for (victor, report_id) in [(di, cys), (ann, bos), (hal, anns)] {
+      evening.confirm(victor, report_id)
+    }
+
+    evening.correct(anns, [cy])
+    expect evening.purses() == "Hal 100+0, Ann 0+50, Bo 0+0, Cy 0+75, Di 188+87"
+    expect evening.places() == "Bo 5, Ann 4, Cy 3"
+
+    tab = evening.tab_of(hal)
+    expect [undo_by_button(tab), undo_by_button(tab), undo_by_button(tab)]
+      == ["Di knocked out Cy", "Hal knocked out Ann", "Ann knocked out Bo"]
+  })
+}
+
+test "those who are placed below the victim aren't offered, and are refused" {
+  play(() => {
+    (evening, di) = evening_of_five()
+    (hal, ann, bo, cy) = (evening.hal, evening.ann, evening.bo, evening.cy)
+    evening.knock_out(cy, di)
+    anns = evening.report(ann, hal)
+    evening.knock_out(bo, ann)
+
+    tab = evening.tab_of(hal)
+    tab.click("Reassign Ann's report")
+    expect offered(tab) == ["Hal", "Di"]
+    tab.click("Cancel")
+    for (victor, name) in [(cy, "Cy"), (bo, "Bo")] {
+      expect settle(evening, anns, [victor]) fails e
+        and e.message == "{name} is already out. If that's wrong, the host can undo it."
+    }
+
+    tab.click("It was me who knocked out Ann")
+    tab.click("Correct Ann's knockout")
+    expect offered(tab) == ["Hal", "Di"]
+    for (victor, name) in [(cy, "Cy"), (bo, "Bo")] {
+      expect evening.correct(anns, [di, victor]) fails e
+        and e.message == "{name} was already out before that knockout."
+    }
+
+    expect evening.purses() == "Hal 175+75, Ann 0+50, Bo 0+0, Cy 0+0, Di 150+50"
+  })
+}
