@@ -20,6 +20,7 @@ pub data Deed {
   victim: Int,
   victors: List<Int>,  // as they were named
   turn: Int,
+  entry: Int = 0,                  // where it is in the story, once it counts
   agrees: Map<Int, Bool> = Map(),  // the latest answer of each victor who has given one
 }
 
@@ -27,6 +28,7 @@ data Model {
   stake: Int = 25,
   open: List<Deed> = [],
   counted: List<Deed> = [],
+  entries: Int = 0,
   corrections: Int = 0,
   from_earlier_nights: List<Int> = [0, 0, 0, 0],
 }
@@ -46,6 +48,32 @@ fn give_place(edit places: List<Int?>, in_turn: [Deed], player: Int) {
   }
 
   places[player] = places.count(place => place is none)
+}
+
+// Returns the knockouts in the order that they count once this one has these victors, or none if
+// one of them went out before it and isn't placed above its victim.
+pub fn with_victors(counted: [Deed], at: Int, victors: List<Int>, seats: Int) -> List<Deed>? {
+  (places, deed) = (places_after(counted, seats), Deed { ..counted[at], victors })
+  own = List.filled_by(at, i => i).filter(i => victors.has(counted[i].victim))
+  if own.any(i => (places[counted[i].victim] else never) > (places[deed.victim] else never)) {
+    return none
+  }
+
+  var order = counted.list(), to = own.min() else at
+  for i in to..=at {
+    if i == at or has_fed(counted, counted[i], deed.victim) {
+      _ = order.remove(i)
+      order.insert(to, if i == at { deed } else { counted[i] })
+      to += 1
+    }
+  }
+
+  order
+}
+
+fn has_fed(counted: [Deed], deed: Deed, player: Int) -> Bool {
+  deed.victors.has(player)
+    or counted.any(next => deed.victors.has(next.victim) and has_fed(counted, next, player))
 }
 
 // Returns everyone's bounties and banked points, dealing the chips one at a time.
@@ -84,7 +112,7 @@ fn can_all_be_settled(open: [Deed]) -> Bool {
   open.is_empty() or (waiting.size < open.size and can_all_be_settled(waiting))
 }
 
-// This and the next four return whether the request is to be accepted.
+// This and the next five return whether the request is to be accepted.
 fn Model.report(edit self, deed: Deed) -> Bool {
   is_fair = @is_possible(deed) and @is_new(deed) and can_all_be_settled(@open + [deed])
   if is_fair { @open.push(deed) }
@@ -93,7 +121,8 @@ fn Model.report(edit self, deed: Deed) -> Bool {
 
 fn Model.count(edit self, deed: Deed) -> Bool {
   if not (@is_possible(deed) and is_ready(deed, @open)) { return false }
-  @counted.push(deed)
+  @counted.push(Deed { ..deed, entry: @entries })
+  @entries += 1
   @drop(deed)
 }
 
@@ -107,21 +136,35 @@ fn Model.respond(edit self, at: Int, actor: Int, agrees: Bool) -> Bool {
   deed.victors.any(victor => deed.agrees.get(victor) != true) or @count(deed)
 }
 
-// It plays the night again from the start, as if these victors had been named in the first place.
 fn Model.correct(edit self, at: Int, victors: List<Int>) -> Bool {
-  var again = Model {}
-  for i, deed in @counted {
-    if not again.count(if i == at { Deed { ..deed, victors } } else { deed }) { return false }
-  }
-
+  order = @played_again(at, victors) else return false
   if victors.sorted() != @counted[at].victors.sorted() { @corrections += 1 }
-  @counted = again.counted
+  @counted = order
+  true
+}
+
+fn Model.settle(edit self, report: Deed, victors: List<Int>) -> Bool {
+  var settled = copy self
+  if not settled.count(report) { return false }
+  settled.counted = settled.played_again(@counted.size, victors) else return false
+  self = settled
   true
 }
 
 fn Model.drop(edit self, deed: Deed) -> Bool {
   @open.retain(it => it.victim != deed.victim)
   true
+}
+
+// It plays the night again from the start, as if these victors had been named in the first place.
+fn Model.played_again(self, at: Int, victors: List<Int>) -> List<Deed>? {
+  order = try with_victors(@counted, at, victors, 4)
+  var again = Model {}
+  for deed in order {
+    if not again.count(deed) { return none }
+  }
+
+  order
 }
 
 type Answer = take_back | confirm | dispute | dismiss | settle
@@ -144,10 +187,8 @@ fn Trial.answer(edit self, answer: Answer, at: Int, actor: Int, victors: List<In
     :confirm => (Server.knockouts.confirm(id, deed.id), @model.respond(at, actor, true))
     :dispute => (Server.knockouts.dispute(id, deed.id), @model.respond(at, actor, false))
     :dismiss => (Server.rulings.dismiss(id, deed.id), is_host and @model.drop(deed))
-    :settle => (
-      Server.rulings.settle(id, deed.id, @ids(victors)),
-      is_host and @model.count(Deed { ..deed, victors }),
-    )
+    :settle =>
+      (Server.rulings.settle(id, deed.id, @ids(victors)), is_host and @model.settle(deed, victors))
   }
 
   expect_outcome(@people[actor].client.post_call(request).status(), is_accepted)
@@ -176,7 +217,7 @@ fn Trial.correct(edit self, at: Int, actor: Int, victors: List<Int>) {
   lines = @evening.hal.client.send(Server.story.lines(@evening.id))
   expect lines.count(line => line.telling.headline.contains("corrected")) == @model.corrections
   expect lines.filter_map(line => line.correctable?.knockout_id).reversed()
-    == @model.counted.map(deed => deed.id)
+    == @model.counted.sorted_by(deed => deed.entry).map(deed => deed.id)
 }
 
 fn Trial.next_night(edit self, stake: Int) {

@@ -1,6 +1,6 @@
 import random
 import ./game { as_once_saved, out, split }
-import ./model { Deed, places_after }
+import ./model { Deed, places_after, with_victors }
 
 pub const by_host = Stamp { actor: "host", at: Moment.epoch() }
 
@@ -322,5 +322,57 @@ test "the same reports give the same places, in whatever order they're confirmed
   expect places.sorted() == List.filled_by(players.size, i => i + 1)
   for deed in counted {
     expect deed.victors.all(victor => places[victor] < places[deed.victim])
+  }
+}
+
+// ## Naming other victors
+
+// These are reported in their turns, and then confirmed in any order that's allowed.
+fn confirmed_in_any_order(
+  edit dice: random.Rng,
+  seats: Int,
+  reports: [Deed],
+) -> (Night, List<Deed>) {
+  var night = night_in_play(List.filled_by(seats, seat => Text("{seat}")), 1001)
+  var open = reports.sorted_by(deed => deed.turn), counted = List<Deed>()
+  for deed in open { night.report(knockout_for(deed)) }
+  while not open.is_empty() {
+    at = dice.below(open.size)
+    if open.any(it => it.victors.has(open[at].victim)) { continue }
+    confirm_all(edit night, knockout_for(open[at]))
+    counted.push(open.remove(at))
+  }
+
+  (night, counted)
+}
+
+fn draw_others(edit dice: random.Rng, seats: Int, victim: Int) -> List<Int> {
+  others = List.filled_by(1 + dice.below(3), _ => (victim + 1 + dice.below(seats - 1)) % seats)
+  Set.of(others).keys().sorted()
+}
+
+fn expect_as_if_named_at_first(edit dice: random.Rng, night: Night, counted: [Deed]) {
+  (at_first, _) = confirmed_in_any_order(edit dice, night.game.players.size, counted)
+  expect night.game.pot() == at_first.game.pot() and places_in(night) == places_in(at_first)
+  expect night.game.knockouts == counted.map(knockout_for)
+}
+
+test "in whatever order they counted, a knockout can go to anyone above its victim" (seed: u32) {
+  var dice = random.new(seed)
+  seats = 3 + dice.below(10)
+  reports = draw_reports(edit dice, seats)
+  var (night, counted) = confirmed_in_any_order(edit dice, seats, reports)
+  for _ in 0..10 {
+    at = dice.below(counted.size)
+    victors = draw_others(edit dice, seats, counted[at].victim)
+    named = knockout_for(Deed { ..counted[at], victors })
+    if with_victors(counted, at, victors, seats) is some(order) {
+      night.correct(by_host, named.id, named.victors)
+      counted = order
+    } else {
+      expect night.correct(by_host, named.id, named.victors) fails Refusal.out_by_then(_)
+    }
+
+    expect_as_if_named_at_first(edit dice, night, counted)
   }
 }
