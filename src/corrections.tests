@@ -156,11 +156,11 @@ test "only the host corrects, to other seated players, a knockout that counts on
   })
 }
 
-test "someone whose own knockout counted first can't be named, even if they reported later" {
+test "someone who both reported and counted first can't be named" {
   play(() => {
     (evening, di) = evening_of_five()
-    anns = evening.report(evening.ann, evening.bo)
     evening.knock_out(evening.cy, evening.hal)
+    anns = evening.report(evening.ann, evening.bo)
     evening.confirm(evening.bo, anns)
     for victors in [[evening.cy].list(), [di, evening.cy].list()] {
       expect evening.correct(anns, victors) fails e

@@ -2,6 +2,7 @@
 // are worked out from that, so there's no saved total that could drift. It doesn't know who is
 // asking, which is for access.stet.
 import server/store
+import ./order { with_victors }
 import ./places { are_done, from_last_place, Places }
 import ./pot { are_distinct, Pot, Purse, Stake }
 
@@ -26,7 +27,7 @@ pub type Game {
   pub readonly stake: Stake,
   pub readonly phase: Phase = :seating,
   pub readonly players: List<Text> = [],
-  pub readonly knockouts: List<Knockout> = [],  // in the order that they counted
+  pub readonly knockouts: List<Knockout> = [],  // in the order that they count
   // How many of the latest knockouts are placed by their turns. Any others were saved by a release
   // that went by the order in which they counted, and they keep the places that it gave them.
   placed_by_turn: Int = 0,
@@ -489,34 +490,51 @@ fn counted_and_undone(take game: Game, knockout: Knockout) -> Game? {
   game
 }
 
-// They have seats, and none of them was out before the knockout at this position counted.
-spec fn Game.could_have_made(self, at: Int, victors: [Text]) -> Bool {
+// ## Naming other victors
+
+// They have a seat, and were still in when the knockout at this position counted, or else are
+// placed above its victim.
+spec fn Game.could_have_made(self, at: Int, player: Str) -> Bool {
   require 0 <= at < @knockouts.size
 
-  not victors.is_empty() and are_distinct(victors) and every victor in victors {
-    @players.has(victor) and every i in 0..=at { @knockouts[i].victim != victor }
-  }
+  victim = @knockouts[at].victim
+  was_in = every i in 0..at { @knockouts[i].victim != player }
+  is_above = @place_of(player) is some(own) and @place_of(victim) is some(theirs) and own < theirs
+  @players.has(player) and player != victim and (was_in or is_above)
 }
 
-// Gives a knockout other victors, and returns it as it was. They may have gone out since, but not
-// before it, or their share would be left on a head that nobody can win.
+spec fn Game.could_have_shared(self, at: Int, victors: [Text]) -> Bool {
+  require 0 <= at < @knockouts.size
+
+  not victors.is_empty()
+    and are_distinct(victors)
+    and every victor in victors { @could_have_made(at, victor) }
+}
+
+// Those who went out before the knockout at this position, both by when theirs counted and by
+// place.
+fn Game.out_by_then(self, at: Int) -> List<Text> {
+  require 0 <= at < @knockouts.size
+
+  places = @places()
+  victims_place = places.of(@knockouts[at].victim) else panic("everyone who is out has a place")
+  @knockouts[..at]
+    .map(it => it.victim)
+    .filter(id => places.of(id) is some(own) and own > victims_place)
+}
+
+// Gives a knockout other victors, and returns it as it was.
 pub fn Game.correct(edit self, knockout_id: Str, victors: [Text]) -> Knockout {
   proved require are_in_seat_order(@players, victors)
   spec was = old @knockouts
   spec position = was.find_where(it => it.id == knockout_id)
   claim succeeds
-    == (old @phase == :playing and position is some(i) and (old self).could_have_made(i, victors))
+    == (old @phase == :playing and position is some(i) and (old self).could_have_shared(i, victors))
 
-  // Its victors are all that changes, so every knockout keeps its victim, turn and position.
   claim if fails { identical(self, old self) }
-  claim identical(self, Game { ..old self, knockouts: @knockouts }) and @knockouts.size == was.size
+  claim identical(self, Game { ..old self, knockouts: @knockouts })
   claim if succeeds {
-    position is some(i) and result == was[i] and @knockouts[i].victors == victors
-  }
-
-  claim every i in 0..was.size {
-    (@knockouts[i].id, @knockouts[i].victim) == (was[i].id, was[i].victim)
-      and (position == i or @knockouts[i] == was[i])
+    position is some(i) and result == was[i] and @knockouts == with_victors(was, i, victors)
   }
 
   // Nobody comes back in, or goes out.
@@ -524,14 +542,23 @@ pub fn Game.correct(edit self, knockout_id: Str, victors: [Text]) -> Knockout {
 
   @check_phase(:playing)
   at = @knockouts.find_where(it => it.id == knockout_id) else fail Refusal.does_not_count
+  knockout = copy @knockouts[at]
+  @give_to(at, victors)
+  knockout
+}
+
+fn Game.give_to(edit self, at: Int, victors: [Text]) {
+  proved require @phase is :playing and 0 <= at < @knockouts.size
+  proved require are_in_seat_order(@players, victors)
+
+  too_early = @out_by_then(at)
   for victor in victors {
     if not @players.has(victor) { fail Refusal.not_seated(victor) }
-    if @knockouts[..at].any(it => it.victim == victor) { fail Refusal.out_by_then(victor) }
+    if too_early.has(victor) { fail Refusal.out_by_then(victor) }
   }
 
-  corrected = Knockout { ..@knockouts[at], victors }
-  corrected.check_is_well_formed()
-  replace(edit @knockouts[at], corrected)
+  Knockout { ..@knockouts[at], victors }.check_is_well_formed()
+  @knockouts = with_victors(@knockouts, at, victors)
 }
 
 // However a game in play has been corrected, each of its knockouts would have been accepted as it
@@ -558,6 +585,8 @@ fn played_again(game: Game) -> Game? {
 
   again
 }
+
+// ## The close
 
 pub fn Game.close(edit self) {
   claim succeeds == (old @phase == :playing)

@@ -124,11 +124,15 @@ test "at a table of four, every correction ends as naming those victors at first
       for choice in 0..16 {
         var game = copy before, truth = copy told
         truth[at].victors = victors_for(choice, 0, players)
+        victors = copy truth[at].victors
+
+        // Ann's turn is before Cy's, so hers counts first if it goes to him.
+        if at == 1 and victors.has("cy") { truth.swap(0, 1) }
         if played(players, truth) is some(expected) {
-          _ = game.correct(victims[at], truth[at].victors)
+          _ = game.correct(victims[at], victors)
           expect game == expected
         } else {
-          expect game.correct(victims[at], truth[at].victors) fails _
+          expect game.correct(victims[at], victors) fails _
           expect game == before
         }
       }

@@ -52,7 +52,7 @@ fn give_place(edit places: List<Int?>, in_turn: [Deed], player: Int) {
 
 // Returns the knockouts in the order that they count once this one has these victors, or none if
 // one of them went out before it and isn't placed above its victim.
-pub fn with_victors(counted: [Deed], at: Int, victors: List<Int>, seats: Int) -> List<Deed>? {
+pub fn order_with_victors(counted: [Deed], at: Int, victors: List<Int>, seats: Int) -> List<Deed>? {
   (places, deed) = (places_after(counted, seats), Deed { ..counted[at], victors })
   own = List.filled_by(at, i => i).filter(i => victors.has(counted[i].victim))
   if own.any(i => (places[counted[i].victim] else never) > (places[deed.victim] else never)) {
@@ -158,7 +158,7 @@ fn Model.drop(edit self, deed: Deed) -> Bool {
 
 // It plays the night again from the start, as if these victors had been named in the first place.
 fn Model.played_again(self, at: Int, victors: List<Int>) -> List<Deed>? {
-  order = try with_victors(@counted, at, victors, 4)
+  order = try order_with_victors(@counted, at, victors, 4)
   var again = Model {}
   for deed in order {
     if not again.count(deed) { return none }

@@ -2,6 +2,7 @@
 import time
 import server/store
 import ./game { are_in_seat_order, Game, Knockout, Refusal }
+import ./order { with_victors }
 import ./pot { Stake }
 
 // A form shows the message that follows each `where`.
@@ -372,7 +373,7 @@ pub fn Night.undo(edit self, stamp: Stamp, knockout_id: Str) {
   @note(stamp, :undone(knockout))
 }
 
-// The knockouts are the same, but that this one has other victors.
+// This knockout has other victors, and only what has to move for them has moved.
 pub spec fn only_new_victors(
   knockout: Knockout,
   victors: [Text],
@@ -381,17 +382,9 @@ pub spec fn only_new_victors(
 ) -> Bool {
   opaque
 
-  earlier.has(knockout)
-    and victors != knockout.victors
-    and later.size == earlier.size
-    and every i in 0..later.size {
-      (was, now) = (earlier[i], later[i])
-      if was == knockout {
-        (now.id, now.victim) == (was.id, was.victim) and now.victors == victors
-      } else {
-        now == was
-      }
-    }
+  victors != knockout.victors
+    and earlier.find(knockout) is some(at)
+    and later == with_victors(earlier, at, victors)
 }
 
 // Naming the victors that it already has changes nothing.

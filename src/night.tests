@@ -1,6 +1,6 @@
 import random
 import ./game { as_once_saved, out, split }
-import ./model { Deed, places_after, with_victors }
+import ./model { Deed, order_with_victors, places_after }
 
 pub const by_host = Stamp { actor: "host", at: Moment.epoch() }
 
@@ -366,7 +366,7 @@ test "in whatever order they counted, a knockout can go to anyone above its vict
     at = dice.below(counted.size)
     victors = draw_others(edit dice, seats, counted[at].victim)
     named = knockout_for(Deed { ..counted[at], victors })
-    if with_victors(counted, at, victors, seats) is some(order) {
+    if order_with_victors(counted, at, victors, seats) is some(order) {
       night.correct(by_host, named.id, named.victors)
       counted = order
     } else {
@@ -375,4 +375,15 @@ test "in whatever order they counted, a knockout can go to anyone above its vict
 
     expect_as_if_named_at_first(edit dice, night, counted)
   }
+}
+
+test "nothing moves ahead of a knockout that was placed by the order of counting" {
+  var night = night_with_reports(["ann", "bo", "cy", "hal"], ["ann hal", "bo hal", "cy hal"])
+  confirm_each(edit night, ["cy"])
+  night.game = as_once_saved(night.game)
+  confirm_each(edit night, ["bo", "ann"])
+  expect night.correct(by_host, "0", ["cy"]) fails Refusal.out_by_then("cy")
+  night.correct(by_host, "0", ["bo"])
+  expect night.game.knockouts.map(it => it.victim) == ["cy", "ann", "bo"]
+  expect places_in(night) == [3, 2, 4]
 }

@@ -6,6 +6,7 @@ import ./night {
   seats_the_same_but, Stamp,
 }
 import ./game { Knockout }
+import ./order { with_victors }
 
 // What the change added to the story.
 fn new_event(was: Night, now: Night) -> Event? { now.story.get(was.story.size)?.event }
@@ -42,13 +43,12 @@ pub fn tells_of_each_knockout(was: Night, now: Night) -> Bool {
   }
 }
 
-// This knockout's victors are all that has changed.
+// This knockout's victors are all that has changed, but for what has to move for them.
 fn has_new_victors(knockout: Knockout, victors: [Text], was: [Knockout], now: [Knockout]) -> Bool {
   claim if only_new_victors(knockout, victors, was, now) { result }
 
-  was.has(knockout)
-    and victors != knockout.victors
-    and now == was.map(it => if it == knockout { Knockout { ..it, victors } } else { it })
+  at = was.find(knockout) else return false
+  victors != knockout.victors and now == with_victors(was, at, victors)
 }
 
 // `season` is the one that's being played.

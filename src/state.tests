@@ -1,7 +1,7 @@
 // These tests break each rule in `State.rules` on purpose. The mutations never do, so nothing else
 // would notice if a rule were weakened or removed.
 import time
-import ./game { out, split }
+import ./game { Knockout, out, split }
 import ./night {
   Answer, by_host, count_as_confirmed, Event, forge_answer, night_in_play, planned_night, signed,
   tamper,
@@ -263,6 +263,34 @@ test "even the host can't reorder the knockouts, by themselves or under cover of
 
     if has_cover { night.rule(by_host, out("di", "bo")) }
   })
+}
+
+// Bo knocked out Di, Cy and then Ann, whose turn was the first. Ed says that he did it to him too.
+fn slowly_confirmed() -> Night {
+  var night = night_in_play(["ann", "bo", "cy", "di", "ed"])
+  night.report(Knockout { ..out("ed", "bo"), id: "0" })
+  for victim in ["di", "cy", "ann"] { night.rule(by_host, out(victim, "bo")) }
+  night
+}
+
+fn put_in_order(edit night: Night, victims: [Str]) {
+  tamper(edit night, game => {
+    var undone = List<Knockout>()
+    while game.knockouts.last()?.id is some(id) { undone.push(game.undo(copy id)) }
+    for victim in victims {
+      game.knock_out(undone.first_where(it => it.victim == victim) else never)
+    }
+  })
+}
+
+test "a correction only moves a knockout to just before its victor's own" {
+  order = each(["di", "ann", "cy"], ["ann", "di", "cy"], ["ann", "cy", "di"])
+  may_move = may_edit("host", slowly_confirmed(), night => {
+    night.correct(by_host, "ann", ["cy"])
+    put_in_order(edit night, order)
+  })
+
+  expect may_move == (order[0] == "di")
 }
 
 test "a knockout only counts once its victor confirms it, or the host rules on it" {
