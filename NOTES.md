@@ -1,7 +1,7 @@
 # Notes
 
 ## Open questions
-- May a correction name someone who went out *before* that knockout counted? The ticket says "any of the night's other players", but SPEC.md says that nobody is knocked out by someone already out, and half the bounty would be left on a head that nobody can win. So it's refused. If two knockouts counted in the wrong order, the host still has to undo them.
+None.
 
 ## Rules that always hold
 
@@ -24,18 +24,19 @@
 - The bounty is divided into equal shares, rounded down. Each victor banks half of their share, rounded down, and the rest of it goes on their head.
 - Points left over from the division go on the victors' heads, one each, in the order in which they took their seats. The order of naming or confirming makes no difference.
 - Bounties and banked points always add up to what the evening started with.
-- After a correction, everyone's bounty and banked points are what they would have been if those victors had been named in the first place.
+- After a correction or a ruling, everyone's bounty and banked points are what they would have been if those victors had been named in the first place.
 - The last player banks their own bounty, when the host closes the night.
 - A season total is what that player has banked on the season's nights.
 
 ### Knockouts
-- Nobody is knocked out twice, by themselves, or by someone who is already out. For a correction, that's anyone whose own knockout counted before the one that's corrected.
+- Nobody is knocked out twice, by themselves, or by someone who is already out. When the host corrects a knockout or settles a report, someone who is placed above its victim wasn't out yet, even if their own knockout counted first.
 - Nobody reports a knockout in someone else's name.
 - A knockout has one victor or several, with no limit, and they're all different.
 - A knockout only counts once every one of its victors has confirmed it themselves, or the host rules on it.
 - A report moves no points until it counts. A player has one open report at most, and it only names players who are still in.
-- Knockouts keep the order in which they counted. Undoing the latest takes it back from every victor, and leaves the game exactly as if it had never counted.
-- A correction changes only a knockout's victors. It keeps its victim, its turn and its position among the knockouts, and open reports keep their answers.
+- Knockouts keep the order in which they counted, unless the host names a victor whose own counted earlier. That knockout then counts as just before the first of its victors' own. So do any in between that fed its victim's bounty, directly or through others, in their order.
+- Undoing the latest knockout in that order takes it back from every victor, and leaves the game exactly as if it had never counted.
+- A correction changes only a knockout's victors. Every knockout keeps its victim and its turn, nothing moves but as above, and open reports keep their answers.
 - Every knockout, correction, undo, dispute, ruling and change of stage or host is in the night's story, with who did it and when.
 - While a night is in play, its players, its starting bounty and its details don't change.
 - A closed night never changes.
@@ -50,7 +51,7 @@
 - A knockout takes its turn from when its report was made, even if that was disputed, or settled for other victors. One that the host enters with no report takes its turn from when it's entered.
 - A report that's taken back or thrown out loses its turn and its answers. A knockout that's undone loses its turn too.
 - Places are given from last upward, in the order of the turns. But before a player is placed, everyone they knocked out who has no place yet is placed, by these same rules. Each victor of a shared knockout knocked its victim out.
-- Only knockouts that count give places, so a place can still move during play. Points, the story and undo follow the order in which knockouts counted.
+- Only knockouts that count give places, so a place can still move during play. Points and undo follow the order in which knockouts count. The story keeps the order in which things were done, so after a move the Undo button needn't be on its latest knockout.
 - The most wanted are those with the largest bounty, unless everyone who is still in has the same. During play a phone names them all above the drawn table, with that bounty and what it pays.
 - What the table says a bounty pays is what a sole victor would bank.
 - A player can take their report back until it counts, even if it's disputed. Reports can't go round in a circle by way of any victor.
@@ -58,12 +59,13 @@
 - A report is disputed while any victor disputes it. Each dispute goes in the story, and a confirmation only does if it's the one that makes the knockout count.
 - A player's knockout waits for every open report that names them among its victors, even one that they've confirmed, so that their bounty is complete. While it waits, nobody can confirm it and the host can't count it. It can still be disputed, and confirmations already given stand.
 - The host can count a report as it stands, settle it for a different set of victors, or enter a knockout with no report. None of these needs a confirmation.
+- The host can settle a report for anyone who is in, or who would be placed above its victim if it counted as it stands. If that moves it, its entry says that the points were worked out again. A knockout that the host enters with no report only names those who are in.
 - An open report shows who has confirmed, who disputes it and who has yet to answer. A victor reads what they'd bank and add to their bounty, except while the report waits, when the bounty isn't known. The calendar asks a victor for an answer until they've given their own.
-- Naming a single victor is one tap in the list of players, and a split pot is chosen in the same list, by ticking two or more. Someone who goes out while they're ticked is dropped, except from a correction.
+- Naming a single victor is one tap in the list of players, and a split pot is chosen in the same list, by ticking two or more. Someone who goes out while they're ticked is dropped, unless the host may still name them.
 - Wherever a knockout's victor is named, all of them are, in the order of their seats. The story has one entry for a knockout, which says by name what each victor banked and added to their bounty.
 - Each victor is credited with one knockout. Among rivals, each has won once against the victim, who has lost once to each.
 - The host can undo knockouts until the night is closed, from the latest back. An undone knockout doesn't count, and its victim is in again.
-- Until the night is closed, its host can correct any knockout that still counts, any number of times, and nobody confirms that. The victors may have gone out since. The list of players leaves out those who were already out, and says so.
+- Until the night is closed, its host can correct any knockout that still counts, any number of times, and nobody confirms that. It can go to anyone who was in when it counted, or whom the board places above its victim. The list of players leaves out the rest, and says so. A knockout that has moved doesn't move back when it's corrected again.
 - A correction adds one entry to the story, which names the host, the victim, and the old and new victors. Picking the victors that a knockout already has changes nothing, and adds no entry.
 - Earlier entries keep their words and amounts after a correction. The knockout's own is marked "Corrected", and stays so if it's corrected back or undone. An undo names the victors that the knockout has by then.
 - A player is out only once their knockout counts. Until then they can be named as a victor, and confirm it.

@@ -547,6 +547,21 @@ pub fn Game.correct(edit self, knockout_id: Str, victors: [Text]) -> Knockout {
   knockout
 }
 
+// The game once a report has counted for these victors. It's as if the report counted as it stands,
+// and was corrected at once.
+pub fn Game.settled(self, report: Knockout, victors: [Text]) -> Game {
+  proved require are_in_seat_order(@players, report.victors)
+  proved require are_in_seat_order(@players, victors)
+
+  var game = copy self
+  game.knock_out(report)
+  game.give_to(@knockouts.size, victors) catch :out_by_then(victor) {
+    fail Refusal.already_out(victor)
+  }
+
+  game
+}
+
 fn Game.give_to(edit self, at: Int, victors: [Text]) {
   proved require @phase is :playing and 0 <= at < @knockouts.size
   proved require are_in_seat_order(@players, victors)

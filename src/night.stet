@@ -39,14 +39,16 @@ pub fn Report.answer_of(self, player: Str) -> Answer? {
 
 pub fn Report.is_disputed(self) -> Bool { @answers.has(:disputed) }
 
-// `bounty` is what was on the victim's head. A correction has the knockout as it was, and its new
-// victors.
+// `bounty` is what was on the victim's head. `ruled_earlier` is a report that was settled for
+// someone who was out, so that it counts before their knockout. A correction has the knockout as it
+// was, and its new victors.
 pub type Event =
   | started
   | reopened
   | disputed(Knockout)
   | confirmed(knockout: Knockout, bounty: Int)
   | ruled(knockout: Knockout, bounty: Int)
+  | ruled_earlier(knockout: Knockout, bounty: Int)
   | dismissed(Knockout)
   | undone(Knockout)
   | corrected(knockout: Knockout, victors: List<Text>)
@@ -57,7 +59,7 @@ table Event.is_about_a_knockout(self) -> Bool {
   :started or :reopened or :taken_over or :closed => false
   :confirmed(_, _) or :ruled(_, _) or :undone(_)  => true
   :disputed(_) or :dismissed(_)                   => true
-  :corrected(_, _)                                => true
+  :ruled_earlier(_, _) or :corrected(_, _)        => true
 }
 
 // Who did something, and when.
@@ -92,7 +94,7 @@ pub type Night {
     every j in 0..i { @reports[j].knockout.victim != @reports[i].knockout.victim }
   }
   // Once play has started, only these change the game. So a report moves no points until it counts.
-  claim every method except [reopen_seats, confirm, rule, count, undo, correct, close] {
+  claim every method except [reopen_seats, confirm, rule, settle, count, undo, correct, close] {
     old @game.phase == :seating or identical(@game, old @game)
   }
 
@@ -340,6 +342,20 @@ pub fn Night.rule(edit self, stamp: Stamp, knockout: Knockout) {
 
   bounty = @count(knockout)
   @note(stamp, :ruled(knockout, bounty))
+}
+
+// Counts an open report for these victors, who may be out if they're placed above its victim.
+pub fn Night.settle(edit self, stamp: Stamp, report: Knockout, victors: [Text]) {
+  proved require are_in_seat_order(@game.players, report.victors)
+  proved require are_in_seat_order(@game.players, victors)
+
+  @check_can_count(report)
+  (knockout, settled) = (Knockout { ..report, victors }, @game.settled(report, victors))
+  bounty = @game.pot().purse(report.victim).bounty
+  is_moved = victors.any(victor => @game.is_out(victor))
+  @drop_report(report.victim)
+  @game = settled
+  @note(stamp, if is_moved { :ruled_earlier(knockout, bounty) } else { :ruled(knockout, bounty) })
 }
 
 // Returns the bounty that was won.

@@ -377,6 +377,36 @@ test "in whatever order they counted, a knockout can go to anyone above its vict
   }
 }
 
+test "however late it's settled, a report can go to anyone above its victim" (seed: u32) {
+  var dice = random.new(seed)
+  seats = 3 + dice.below(10)
+  var reports = draw_reports(edit dice, seats)
+
+  // Any report that only names the winner can be left until the others have counted.
+  left = reports.remove(reports.find_where(deed => deed.victim == 1) else never)
+  (others, counted) = confirmed_in_any_order(edit dice, seats, reports)
+  for _ in 0..10 {
+    var night = copy others
+    night.report(knockout_for(left))
+    victors = draw_others(edit dice, seats, left.victim)
+    named = knockout_for(Deed { ..left, victors })
+    order = order_with_victors(counted + [left], counted.size, victors, seats) else {
+      expect night.settle(by_host, knockout_for(left), named.victors) fails Refusal.already_out(_)
+      continue
+    }
+
+    night.settle(by_host, knockout_for(left), named.victors)
+    expect_as_if_named_at_first(edit dice, night, order)
+
+    // The entry has the bounty that was on the victim's head where the knockout now counts.
+    var then = copy night.game
+    while then.is_out(named.victim) { _ = then.undo(then.knockouts.last()?.id else never) }
+    bounty = then.pot().purse(named.victim).bounty
+    expect night.story.last()?.event
+      == if victors == [0] { :ruled(named, bounty) } else { :ruled_earlier(named, bounty) }
+  }
+}
+
 test "nothing moves ahead of a knockout that was placed by the order of counting" {
   var night = night_with_reports(["ann", "bo", "cy", "hal"], ["ann hal", "bo hal", "cy hal"])
   confirm_each(edit night, ["cy"])

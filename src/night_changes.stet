@@ -6,7 +6,7 @@ import ./night {
   seats_the_same_but, Stamp,
 }
 import ./game { Knockout }
-import ./order { with_victors }
+import ./order { with_knockout, with_victors }
 
 // What the change added to the story.
 fn new_event(was: Night, now: Night) -> Event? { now.story.get(was.story.size)?.event }
@@ -36,6 +36,9 @@ pub fn tells_of_each_knockout(was: Night, now: Night) -> Bool {
   match new_event(was, now) {
     some(:confirmed(knockout, _)) | some(:ruled(knockout, _)) =>
       now.game.knockouts == was.game.knockouts + [knockout]
+    some(:ruled_earlier(knockout, _)) =>
+      knockout.victors.any(victor => was.game.is_out(victor))
+        and now.game.knockouts == with_knockout(was.game.knockouts, knockout)
     some(:undone(knockout)) => was.game.knockouts == now.game.knockouts + [knockout]
     some(:corrected(knockout, victors)) =>
       has_new_victors(knockout, victors, was.game.knockouts, now.game.knockouts)
@@ -112,7 +115,8 @@ fn has_new_answer(actor: Str, is_told: Bool, was: Report, now: Report) -> Bool {
 
 fn knockout_settled_by(event: Event?) -> Knockout? {
   match try event {
-    :confirmed(knockout, _) | :ruled(knockout, _) | :dismissed(knockout) => knockout
+    :confirmed(knockout, _) | :dismissed(knockout) => knockout
+    :ruled(knockout, _) | :ruled_earlier(knockout, _) => knockout
     else => none
   }
 }

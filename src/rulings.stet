@@ -15,12 +15,8 @@ export mutation settle(
   victor_ids: List<Text>,
 ) {
   saved = viewer_for(user).hosted_night(db, id)
-  knockout = Knockout {
-    ..open_report(saved, report_id),
-    victors: saved.game.in_seat_order(victor_ids),
-  }
-
-  change_night(edit db, saved, night => night.rule(stamp(tx), knockout))
+  (report, victors) = (open_report(saved, report_id), saved.game.in_seat_order(victor_ids))
+  change_night(edit db, saved, night => night.settle(stamp(tx), report, victors))
 }
 
 export mutation dismiss(user: User, edit db: State, edit tx: Tx, id: Text, report_id: Text) {

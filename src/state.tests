@@ -3,8 +3,8 @@
 import time
 import ./game { Knockout, out, split }
 import ./night {
-  Answer, by_host, count_as_confirmed, Event, forge_answer, night_in_play, planned_night, signed,
-  tamper,
+  Answer, by_host, count_as_confirmed, Entry, Event, forge_answer, night_in_play, planned_night,
+  signed, tamper,
 }
 
 fn with_night(night: Night?) -> State {
@@ -148,6 +148,7 @@ test "a night isn't removed once it has had a knockout or a ruling" {
   lasting: List<Event> = [
     :confirmed(knockout, 25),
     :ruled(knockout, 25),
+    :ruled_earlier(knockout, 25),
     :undone(knockout),
     :corrected(knockout, ["cy"]),
     :disputed(knockout),
@@ -185,6 +186,7 @@ test "even the host can't add or undo a knockout unless the story says just that
     none,
     :ruled(added, 25),
     :ruled(out("cy", "ann"), 25),
+    :ruled_earlier(added, 25),
     :undone(latest),
     :undone(added),
   ]
@@ -291,6 +293,22 @@ test "a correction only moves a knockout to just before its victor's own" {
   })
 
   expect may_move == (order[0] == "di")
+}
+
+test "only the host's ruling moves a report, just that far, and the story says that it moved" {
+  (actor, was) = (each("host", "cy"), slowly_confirmed())
+  order = each(["di", "ed", "cy", "ann"], ["ed", "di", "cy", "ann"], ["di", "ann", "ed", "cy"])
+  is_told = each(true, false)
+  may_move = may_edit(actor, was, night => {
+    night.settle(signed(actor), was.reports[0].knockout, ["cy"])
+    put_in_order(edit night, order)
+    if not is_told
+        and night.story.pop() is some(Entry { stamp, event: :ruled_earlier(moved, bounty) }) {
+      night.note(stamp, :ruled(moved, bounty))
+    }
+  })
+
+  expect may_move == (actor == "host" and order[1] == "ed" and is_told)
 }
 
 test "a knockout only counts once its victor confirms it, or the host rules on it" {

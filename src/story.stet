@@ -58,10 +58,12 @@ export query lines(user: User, db: State, id: Text) -> List<Line> {
 
 fn knockout_in(event: Event) -> Knockout? {
   match event {
-    :confirmed(knockout, _) | :ruled(knockout, _) => knockout
+    :confirmed(knockout, _) | :ruled(knockout, _) | :ruled_earlier(knockout, _) => knockout
     else => none
   }
 }
+
+const worked_out_again = "The points were worked out again from there."
 
 fn tell(db: State, game: Game, entry: Entry) -> Telling {
   actor = name_of(db, entry.stamp.actor)
@@ -87,6 +89,11 @@ fn tell(db: State, game: Game, entry: Entry) -> Telling {
       headline: deed(db, knockout),
       detail: "{split(db, knockout.victors, bounty)} Ruled by {actor}.",
     }
+    :ruled_earlier(knockout, bounty) => Telling {
+      topic: :knockout,
+      headline: deed(db, knockout),
+      detail: "{split(db, knockout.victors, bounty)} Ruled by {actor}. {worked_out_again}",
+    }
     :closed => Telling {
       topic: :finish,
       headline: "{actor} closed the night",
@@ -106,7 +113,7 @@ fn about(db: State, headline: Str, knockout: Knockout) -> Telling {
 fn correction(db: State, old_victors: [Text], new_victors: [Text]) -> Text {
   change =
     "It had gone to {names_of(db, old_victors)}, and now goes to {names_of(db, new_victors)}."
-  "{change} The points were worked out again from there."
+  "{change} {worked_out_again}"
 }
 
 fn split(db: State, victors: [Text], bounty: Int) -> Text {
