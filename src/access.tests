@@ -64,6 +64,7 @@ test "a newcomer can't tell who has knocked out whom" with scenarios {
     for outsider in [newcomer, anonymous()] {
       try_hosting(outsider)
       for attempt in attempts { _ = outsider.post_call(attempt) }
+      _ = outsider.post_call(Server.rulings.possible_victors(id, report_id))
     }
   })
 }
@@ -144,6 +145,7 @@ fn use_every_route(admin: TestClient, host: Friend, player: Friend) {
   host.client.send(Server.hosting.start(seen_by(host, larger)))
   knockout_id = reported(larger, host, player)
   player.client.send(Server.knockouts.confirm(larger, knockout_id))
+  _ = host.client.send(Server.rulings.possible_victors(larger, knockout_id))
   host.client.send(Server.rulings.correct(larger, knockout_id, [admin_id]))
   host.client.send(Server.hosting.close(seen_by(host, larger)))
 

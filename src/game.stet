@@ -523,6 +523,18 @@ fn Game.out_by_then(self, at: Int) -> List<Text> {
     .filter(id => places.of(id) is some(own) and own > victims_place)
 }
 
+// Everyone to whom this knockout can be corrected, in the order of their seats.
+pub fn Game.possible_victors(self, knockout_id: Str) -> List<Text> {
+  spec position = @knockouts.find_where(it => it.id == knockout_id)
+  claim every player: Text {
+    result.has(player) == (position is some(i) and @could_have_made(i, player))
+  }
+
+  at = @knockouts.find_where(it => it.id == knockout_id) else return []
+  too_early = @out_by_then(at)
+  @players.filter(player => player != @knockouts[at].victim and not too_early.has(player))
+}
+
 // Gives a knockout other victors, and returns it as it was.
 pub fn Game.correct(edit self, knockout_id: Str, victors: [Text]) -> Knockout {
   proved require are_in_seat_order(@players, victors)

@@ -275,6 +275,26 @@ fn Trial.compare_victors(self, deed: Deed, shown: [Victor]) {
   }
 }
 
+// The host is offered just those whom the model would accept, and can undo its latest knockout.
+fn Trial.compare_hosts_choices(self) {
+  for at in 0..@model.counted.size { @compare_offer(@model.counted, at) }
+  for report in @model.open {
+    @compare_offer(@model.counted + [report], @model.counted.size)
+  }
+
+  lines = @evening.hal.client.send(Server.story.lines(@evening.id))
+  expect lines.filter_map(line => line.undo_id).last() == @model.counted.last()?.id
+}
+
+fn Trial.compare_offer(self, counted: [Deed], at: Int) {
+  possible = [0, 1, 2, 3].filter(seat => {
+    seat != counted[at].victim and order_with_victors(counted, at, [seat], 4) is not none
+  })
+
+  asking = Server.rulings.possible_victors(@evening.id, counted[at].id)
+  expect @evening.hal.client.send(asking) == @ids(possible)
+}
+
 fn Trial.compare_own_pages(self, seat: Int) {
   (person, tonight) = (@people[seat], @model.chips().1[seat])
   outings = person.client.send(Server.profiles.show(person.id)).outings
@@ -337,6 +357,7 @@ test "the server agrees with a model of a whole season" (seed: u32) with scenari
       }
 
       trial.compare()
+      trial.compare_hosts_choices()
       trial.compare_own_pages(one)
     }
   })

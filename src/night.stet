@@ -344,6 +344,16 @@ pub fn Night.rule(edit self, stamp: Stamp, knockout: Knockout) {
   @note(stamp, :ruled(knockout, bounty))
 }
 
+// Everyone whom the host can name for this open report or knockout. There's nobody if it's neither.
+pub fn Night.possible_victors(self, knockout_id: Str) -> List<Text> {
+  var game = copy @game
+  if @reports.first_where(it => it.knockout.id == knockout_id) is some(report) {
+    game.knock_out(report.knockout) catch _ { panic("every open report could count") }
+  }
+
+  game.possible_victors(knockout_id)
+}
+
 // Counts an open report for these victors, who may be out if they're placed above its victim.
 pub fn Night.settle(edit self, stamp: Stamp, report: Knockout, victors: [Text]) {
   proved require are_in_seat_order(@game.players, report.victors)

@@ -36,9 +36,8 @@ pub fn tells_of_each_knockout(was: Night, now: Night) -> Bool {
   match new_event(was, now) {
     some(:confirmed(knockout, _)) | some(:ruled(knockout, _)) =>
       now.game.knockouts == was.game.knockouts + [knockout]
-    some(:ruled_earlier(knockout, _)) =>
-      knockout.victors.any(victor => was.game.is_out(victor))
-        and now.game.knockouts == with_knockout(was.game.knockouts, knockout)
+    some(:ruled_earlier(knockout, _)) => knockout.victors.any(victor => was.game.is_out(victor))
+      and now.game.knockouts == with_knockout(was.game.knockouts, knockout)
     some(:undone(knockout)) => was.game.knockouts == now.game.knockouts + [knockout]
     some(:corrected(knockout, victors)) =>
       has_new_victors(knockout, victors, was.game.knockouts, now.game.knockouts)

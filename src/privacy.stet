@@ -5,12 +5,20 @@ import ./account
 import ./board
 import ./profiles
 import ./roles { Role }
+import ./rulings
 import ./schedule
 import ./seasons
 import ./state { State }
 import ./story
 
-pub type Screen = me | calendar | board(Text) | story(Text) | profile(Text) | season(Int?)
+pub type Screen =
+  | me
+  | calendar
+  | board(Text)
+  | story(Text)
+  | possible_victors(Text, Text)
+  | profile(Text)
+  | season(Int?)
 
 type Outcome<T, E> = replied(T) | refused(E)
 
@@ -40,6 +48,8 @@ pub fn newcomer_sees_no_difference(
     :calendar => looks_alike(one, other, db => schedule.calendar(user, db))
     :board(id) => looks_alike(one, other, db => board.show(user, db, id))
     :story(id) => looks_alike(one, other, db => story.lines(user, db, id))
+    :possible_victors(id, knockout_id) =>
+      looks_alike(one, other, db => rulings.possible_victors(user, db, id, knockout_id))
     :profile(id) => looks_alike(one, other, db => profiles.show(user, db, id))
     :season(number) => looks_alike(one, other, db => seasons.show(user, db, number))
   }

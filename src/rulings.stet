@@ -5,6 +5,11 @@ import ./game { Knockout, Refusal }
 import ./saving { change_night, stamp }
 import ./state { State }
 
+// The ids of those for whom an open report can be settled, or to whom a knockout can be corrected.
+export query possible_victors(user: User, db: State, id: Text, knockout_id: Text) -> List<Text> {
+  viewer_for(user).hosted_night(db, id).possible_victors(knockout_id)
+}
+
 // Counts a report, for the players that it names or for others.
 export mutation settle(
   user: User,

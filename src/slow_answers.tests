@@ -1,8 +1,10 @@
 // The host names a victor whose own knockout has already counted, though they outlasted the victim.
 // Hal, Ann, Bo, Cy and Di took their seats in that order.
+import tasks
 import test_tabs { BrowserTab, css }
-import server/scenarios { kill, start }
+import server/scenarios { becomes_true, kill, start, wait }
 import ./corrections { offered }
+import ./knockouts
 import ./league { Evening, evening_of_five, Friend }
 import ./main { play }
 import ./rulings
@@ -124,5 +126,64 @@ test "those who are placed below the victim aren't offered, and are refused" {
     }
 
     expect evening.purses() == "Hal 175+75, Ann 0+50, Bo 0+0, Cy 0+0, Di 150+50"
+  })
+}
+
+test "an open question follows the table, and keeps someone who goes out above the victim" {
+  play(() => {
+    (evening, di) = evening_of_five()
+    bos = evening.report(evening.bo, di)
+    _ = evening.report(evening.ann, evening.hal)
+    tab = evening.tab_of(evening.hal)
+    for label in ["Reassign Ann's report", "Split pot", "Include Bo", "Include Cy", "Include Di"] {
+      tab.click(label)
+    }
+
+    evening.knock_out(evening.cy, di)
+    evening.confirm(di, bos)
+    expect becomes_true(5s, () => tab.is_visible("Cy and Di split it"))
+    tab.click("Cy and Di split it")
+    expect evening.purses() == "Hal 100+0, Ann 0+0, Bo 0+0, Cy 0+25, Di 238+137"
+  })
+}
+
+test "a player's own report, and a knockout that the host enters, only name those who are in" {
+  play(() => {
+    (evening, di) = evening_of_five()
+    anns = evening.report(evening.ann, evening.bo)
+    evening.knock_out(evening.cy, di)
+    expect evening.report(evening.bo, evening.cy) fails e and e.message.starts_with("Cy is already")
+    expect evening.record(di, evening.cy) fails e and e.message.starts_with("Cy is already")
+    expect di.client.send(Server.rulings.possible_victors(evening.id, anns)) fails e
+      and e.kind is :forbidden
+  })
+}
+
+test "whether the host's ruling comes before or after the victor's own knockout, it ends the same" {
+  play(() => {
+    (evening, di) = evening_of_five()
+    (anns, cys) = (evening.report(evening.ann, evening.bo), evening.report(evening.cy, di))
+    attempts = [
+      (evening.hal.client, Server.rulings.settle(evening.id, anns, [evening.cy.id])),
+      (di.client, Server.knockouts.confirm(evening.id, cys)),
+    ]
+    _ = simulate(only: [], () => tasks.map_index(2, i => attempts[i].0.send(attempts[i].1)))
+    expect evening.purses() == "Hal 100+0, Ann 0+0, Bo 100+0, Cy 0+50, Di 175+75"
+    expect evening.places() == "Ann 5, Cy 4"
+  })
+}
+
+test "a question that's opened with no connection says so, and fills in once there is one" {
+  play(() => {
+    (evening, _) = evening_of_five()
+    _ = evening.record(evening.ann, evening.bo)
+    tab = evening.tab_of(evening.hal)
+    tab.set_network(:offline)
+    tab.click("Correct Ann's knockout")
+    wait(1m)
+    expect offered(tab).is_empty()
+    expect tab.texts(css("dialog .hint"))[0].contains("The server can't be reached.")
+    tab.set_network(:ok)
+    expect becomes_true(1m, () => offered(tab) == ["Hal", "Bo", "Cy", "Di"])
   })
 }

@@ -4,6 +4,7 @@ import icons { Icon }
 import widgets/dialog { Dialog }
 import ../../share/wording { listed }
 import ../../src/board { Seat }
+import ../../src/rulings
 
 pub view PlayerPicker(question: Str, seats: List<Seat>, on.pick: Seat, on.close) {
   <Question question={question} on.close={on.close()}>
@@ -38,6 +39,32 @@ pub view VictorPicker(
   </Question>
 }
 
+// Offers the host those whom the server would accept for an open report or a knockout.
+pub view RulingPicker(
+  night_id: Str,
+  knockout_id: Str,
+  question: Str,
+  seats: List<Seat>,
+  hint: Str = "",
+  on.pick: List<Text>,
+  on.close,
+) {
+  live possible = Server.rulings.possible_victors(night_id, knockout_id)
+  live note: Text = match @possible {
+    none => @possible.failure?.message else "Finding the players…"
+    some(ids) if ids.size < seats.size - 1 => "Those who were already out aren't listed."
+    some(_) => ""
+  }
+
+  <VictorPicker
+    question={question}
+    hint={"{hint} {@note}".trim()}
+    seats={seats.filter(seat => @possible?.has(seat.id) == true)}
+    on.pick={await on.pick(value)}
+    on.close={on.close()}
+  />
+}
+
 view Question(question: Str, on.close, children: view()) {
   <Dialog aria-label={question} on.close={on.close()}>
     <div class="stack">
@@ -62,7 +89,7 @@ view Choices(seats: List<Seat>, on.pick: Seat) {
 view SplitChoices(seats: List<Seat>, on.pick: List<Text>) {
   var ticked: List<Text> = []
 
-  // This leaves out anyone who has gone out since they were ticked.
+  // This leaves out anyone who is no longer offered.
   live sharing = seats.filter(seat => @ticked.has(seat.id))
 
   fn toggle(id: Text) {

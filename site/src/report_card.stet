@@ -3,7 +3,7 @@ import ../../share/wording { listed }
 import ../../src/board { Board, OpenReport, Victor }
 import ../../src/knockouts
 import ../../src/rulings
-import ./player_picker { VictorPicker }
+import ./player_picker { RulingPicker }
 import ./words
 
 pub view ReportCard(board: Board, report: OpenReport) {
@@ -123,9 +123,11 @@ view Rulings(board: Board, report: OpenReport) {
     </button>
   </div>
   if @is_picking {
-    <VictorPicker
+    <RulingPicker
+      night_id={@night_id}
+      knockout_id={report.id}
       question="Who knocked out {@victim.name}?"
-      seats={board.seats.filter(seat => seat.out_by is none and seat.id != @victim.id)}
+      seats={board.seats}
       on.pick={await Server.rulings.settle(@night_id, report.id, value)}
       on.close={@is_picking = false}
     />

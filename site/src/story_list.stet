@@ -5,7 +5,7 @@ import widgets/dialog
 import ../../src/board { Seat }
 import ../../src/rulings
 import ../../src/story { Correctable, Line }
-import ./player_picker { VictorPicker }
+import ./player_picker { RulingPicker }
 
 pub view StoryList(night_id: Str, seats: List<Seat>, lines: List<Line>) {
   var correcting: Int? = none  // the number of a line
@@ -21,12 +21,11 @@ pub view StoryList(night_id: Str, seats: List<Seat>, lines: List<Line>) {
       />
     }
   </ol>
-  if @correcting is some(number) {
+  if lines.first_where(it => it.number == @correcting)?.correctable is some(knockout) {
     <CorrectionPicker
       night_id={night_id}
       seats={seats}
-      lines={lines}
-      number={number}
+      knockout={knockout}
       on.close={@correcting = none}
     />
   }
@@ -83,19 +82,15 @@ view UndoButton(night_id: Str, knockout_id: Str, victim: Seat) {
   </button>
 }
 
-// Offers everyone who was still in when this line's knockout counted.
-view CorrectionPicker(night_id: Str, seats: List<Seat>, lines: List<Line>, number: Int, on.close) {
-  live out_before =
-    lines.filter(it => it.number < number).filter_map(it => it.correctable?.victim_id)
-
-  knockout = lines.first_where(it => it.number == number)?.correctable else return
+view CorrectionPicker(night_id: Str, seats: List<Seat>, knockout: Correctable, on.close) {
   victim = victim_of(knockout, seats) else return
-  left_out = if @out_before.is_empty() { "" } else { " Those who were already out aren't listed." }
 
-  <VictorPicker
+  <RulingPicker
+    night_id={night_id}
+    knockout_id={knockout.knockout_id}
     question="Who really knocked out {victim.name}?"
-    hint="As it stands, {deed_as_it_stands(victim)}.{left_out}"
-    seats={seats.filter(seat => seat.id != victim.id and not @out_before.has(seat.id))}
+    hint="As it stands, {deed_as_it_stands(victim)}."
+    seats={seats}
     on.pick={
       await Server.rulings.correct(night_id, knockout.knockout_id, value)
       await on.close()
