@@ -61,10 +61,10 @@ export mutation join(
   safe to repeat
 
   if not anyone_may_join { fail calls.forbidden("You need an invitation to join.") }
-  names.check_can_be_seen(name)
+  names.check_can_be_seen(name)  // before the code is mailed
   account_mail.check_can_send()
   backend.sign_up_with_code(edit session, email, password, code, database, (draft, user) => {
-    draft.state.names.insert(user.id, name)
+    names.add(edit draft.state, user.id, name)
   })
 }
 

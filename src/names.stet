@@ -51,6 +51,13 @@ pub fn check_is_free(viewer: Viewer, db: State, tx: Tx, user_id: Str, name: Str)
   }
 }
 
+// For an account that has just been made.
+pub fn add(edit db: State, user_id: Str, name: UserName) {
+  require can_be_seen(name)
+
+  db.names.insert(user_id, name)
+}
+
 // A second invitation mends a guest's name until they have a seat. After that it would give their
 // seat and their points to someone else.
 pub fn give_to_guest(viewer: Viewer, edit db: State, tx: Tx, guest_id: Str, name: UserName) {

@@ -26,7 +26,7 @@ pub fn add_first_admin() {
     database,
     Role.admin.rank(),
     (draft, admin) => {
-      draft.state.names.insert(admin.id, names.for_new_admin(draft.state))
+      names.add(edit draft.state, admin.id, names.for_new_admin(draft.state))
     },
   )
 }
