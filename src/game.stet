@@ -2,7 +2,7 @@
 // are worked out from that, so there's no saved total that could drift. It doesn't know who is
 // asking, which is for access.stet.
 import server/store
-import ./order { with_victors }
+import ./order { agrees_with, joined, with_knockout, with_victors }
 import ./places { are_done, from_last_place, Places }
 import ./pot { are_distinct, Pot, Purse, Stake }
 
@@ -515,6 +515,20 @@ spec fn Game.could_have_shared(self, at: Int, victors: [Text]) -> Bool {
 // place.
 fn Game.out_by_then(self, at: Int) -> List<Text> {
   require 0 <= at < @knockouts.size
+  claim every player in @players {
+    @could_have_made(at, player) == (player != @knockouts[at].victim and not result.has(player))
+  }
+
+  claim not result.has(@knockouts[at].victim)
+
+  proof who_has_a_place(self, @knockouts[at].victim)
+  prove every earlier in @knockouts[..at] {
+    @place_of(earlier.victim) is not none
+      and @place_of(earlier.victim) != @place_of(@knockouts[at].victim)
+  } by {
+    who_has_a_place(self, earlier.victim)
+    none_who_are_out_share_a_place(self, earlier.victim, @knockouts[at].victim)
+  }
 
   places = @places()
   victims_place = places.of(@knockouts[at].victim) else panic("everyone who is out has a place")
@@ -549,6 +563,13 @@ pub fn Game.correct(edit self, knockout_id: Str, victors: [Text]) -> Knockout {
     position is some(i) and result == was[i] and @knockouts == with_victors(was, i, victors)
   }
 
+  // Every knockout keeps its victim and its turn, and none moves unless a victor's own was earlier.
+  claim if succeeds and position is some(i) {
+    in_place = was[..i] + [Knockout { ..was[i], victors }] + was[i + 1..]
+    is_permutation(@knockouts, in_place)
+      and (was[..i].any(it => victors.has(it.victim)) or @knockouts == in_place)
+  }
+
   // Nobody comes back in, or goes out.
   claim every player: Text { @is_out(player) == (old self).is_out(player) }
 
@@ -559,11 +580,33 @@ pub fn Game.correct(edit self, knockout_id: Str, victors: [Text]) -> Knockout {
   knockout
 }
 
+// `knock_out` as a function that a claim can call.
+fn counted(take game: Game, knockout: Knockout) -> Game? {
+  proved require are_in_seat_order(game.players, knockout.victors)
+
+  game.knock_out(knockout) catch _ { return none }
+  game
+}
+
 // The game once a report has counted for these victors. It's as if the report counted as it stands,
 // and was corrected at once.
 pub fn Game.settled(self, report: Knockout, victors: [Text]) -> Game {
   proved require are_in_seat_order(@players, report.victors)
   proved require are_in_seat_order(@players, victors)
+  claim succeeds
+    == (counted(self, report) is some(as_it_stands)
+      and as_it_stands.could_have_shared(@knockouts.size, victors))
+  claim if succeeds {
+    result.knockouts == with_knockout(@knockouts, Knockout { ..report, victors })
+      and identical(result, Game {
+        ..self,
+        knockouts: result.knockouts,
+        placed_by_turn: @placed_by_turn + 1,
+      })
+      and every player: Text {
+        result.is_out(player) == (@is_out(player) or player == report.victim)
+      }
+  }
 
   var game = copy self
   game.knock_out(report)
@@ -577,6 +620,15 @@ pub fn Game.settled(self, report: Knockout, victors: [Text]) -> Game {
 fn Game.give_to(edit self, at: Int, victors: [Text]) {
   proved require @phase is :playing and 0 <= at < @knockouts.size
   proved require are_in_seat_order(@players, victors)
+  claim succeeds == (old self).could_have_shared(at, victors)
+  claim if succeeds {
+    @knockouts == with_victors(old @knockouts, at, victors)
+  } else {
+    identical(self, old self)
+  }
+
+  claim identical(self, Game { ..old self, knockouts: @knockouts })
+  claim every player: Text { @is_out(player) == (old self).is_out(player) }
 
   too_early = @out_by_then(at)
   for victor in victors {
@@ -585,11 +637,113 @@ fn Game.give_to(edit self, at: Int, victors: [Text]) {
   }
 
   Knockout { ..@knockouts[at], victors }.check_is_well_formed()
+  proof new_victors_are_fair(self, at, victors)
   @knockouts = with_victors(@knockouts, at, victors)
 }
 
-// However a game in play has been corrected, each of its knockouts would have been accepted as it
-// now stands, one after another from the start, and would have given everyone the same points.
+// ## Why the new order is fair
+
+proof fn victors_are_higher(game: Game, knockout: Knockout, victor: Str) {
+  require game.knockouts.has(knockout) and knockout.victors.has(victor)
+  claim game.places().rank(victor) < game.places().rank(knockout.victim)
+
+  prove game.knockouts.all_distinct(it => it.victim)
+
+  pigeonhole(game.knockouts, it => it.victim, game.players)
+  who_has_a_place(game, knockout.victim)
+  no_victor_is_below_their_victim(game, knockout, victor)
+}
+
+proof fn fair_means(players: [Text], knockouts: [Knockout]) {
+  claim is_fair(players, knockouts)
+    == (are_done(knockouts, knockouts.size)
+      and knockouts.all_distinct(it => it.victim)
+      and every knockout in knockouts {
+        knockout.is_well_formed()
+          and players.has(knockout.victim)
+          and knockout.victors.all(victor => players.has(victor))
+      })
+}
+
+proof fn new_victors_are_still_in(game: Game, at: Int, victors: [Text]) {
+  require 0 <= at < game.knockouts.size and game.could_have_shared(at, victors)
+
+  spec earlier = game.knockouts[..at]
+  spec corrected = Knockout { ..game.knockouts[at], victors }
+  claim are_done(with_knockout(earlier, corrected), at + 1)
+
+  fair_means(game.players, game.knockouts)
+  prove are_done(earlier, earlier.size)
+  prove every made in earlier {
+    every victor in made.victors { game.places().rank(victor) < game.places().rank(made.victim) }
+  } by {
+    victors_are_higher(game, made, victor)
+  }
+
+  prove every own in earlier {
+    if victors.has(own.victim) {
+      game.places().rank(own.victim) < game.places().rank(corrected.victim)
+    }
+  } by {
+    prove game.could_have_made(at, own.victim)
+  }
+
+  prove agrees_with(game.places(), earlier, corrected)
+}
+
+proof fn new_victors_are_fair(game: Game, at: Int, victors: [Text]) {
+  require 0 <= at < game.knockouts.size and game.could_have_shared(at, victors)
+  claim is_fair(game.players, with_victors(game.knockouts, at, victors))
+
+  spec (earlier, later) = (game.knockouts[..at], game.knockouts[at + 1..])
+  spec corrected = Knockout { ..game.knockouts[at], victors }
+  spec reordered = with_victors(game.knockouts, at, victors)
+  fair_means(game.players, game.knockouts)
+  new_victors_are_still_in(game, at, victors)
+  prove are_done(later, later.size)
+  prove every done in earlier + [corrected] { later.all(it => not it.victors.has(done.victim)) }
+  joined(with_knockout(earlier, corrected), later)
+  prove are_done(reordered, reordered.size)
+  prove (earlier + [corrected] + later).all_distinct(it => it.victim)
+  permutation_distinct(reordered, earlier + [corrected] + later, it => it.victim)
+  fair_means(game.players, reordered)
+}
+
+// Those who were placed by the order of counting are below everyone else, so no move reaches them.
+pub proof fn a_move_leaves_an_earlier_releases_places(
+  game: Game,
+  at: Int,
+  victors: [Text],
+  kept: Int,
+) {
+  require 0 <= at < game.knockouts.size and game.could_have_shared(at, victors)
+  require 0 <= kept < game.knockouts.size - game.placed_by_turn
+  claim with_victors(game.knockouts, at, victors)[kept].victim == game.knockouts[kept].victim
+
+  prove every i in 0..min(kept + 1, at) { not victors.has(game.knockouts[i].victim) } by {
+    kept_places_are_the_lowest(game, i, at)
+    prove not game.could_have_made(at, game.knockouts[i].victim)
+  }
+}
+
+proof fn kept_places_are_the_lowest(game: Game, kept: Int, at: Int) {
+  require 0 <= kept < game.knockouts.size - game.placed_by_turn and kept < at < game.knockouts.size
+  claim game.places().rank(game.knockouts[at].victim)
+    < game.places().rank(game.knockouts[kept].victim)
+
+  spec victim = game.knockouts[at].victim
+  spec from_last = game.players.size - game.places().rank(victim)
+  who_has_a_place(game, victim)
+  an_earlier_releases_places_stay(game, kept)
+  if from_last <= kept {
+    an_earlier_releases_places_stay(game, from_last)
+    none_who_are_out_share_a_place(game, victim, game.knockouts[from_last].victim)
+  }
+}
+
+// However a game in play has been corrected or ruled on, each of its knockouts would have been
+// accepted as it now stands, one after another from the start, and would have given everyone the
+// same points.
 pub proof fn corrections_leave_no_trace_in_the_points(game: Game, player: Str) {
   require game.phase is :playing
   claim played_again(game) is some(again) and again.pot().purse(player) == game.pot().purse(player)

@@ -2,7 +2,7 @@
 import time
 import server/store
 import ./game { are_in_seat_order, Game, Knockout, Refusal }
-import ./order { with_victors }
+import ./order { with_knockout, with_victors }
 import ./pot { Stake }
 
 // A form shows the message that follows each `where`.
@@ -94,9 +94,17 @@ pub type Night {
     every j in 0..i { @reports[j].knockout.victim != @reports[i].knockout.victim }
   }
   // Once play has started, only these change the game. So a report moves no points until it counts.
-  claim every method except [reopen_seats, confirm, rule, settle, count, undo, correct, close] {
-    old @game.phase == :seating or identical(@game, old @game)
-  }
+  claim every method except [
+    reopen_seats,
+    confirm,
+    rule,
+    settle,
+    count,
+    count_earlier,
+    undo,
+    correct,
+    close,
+  ] { old @game.phase == :seating or identical(@game, old @game) }
 
 pub Night is store.Row
 
@@ -359,13 +367,36 @@ pub fn Night.settle(edit self, stamp: Stamp, report: Knockout, victors: [Text]) 
   proved require are_in_seat_order(@game.players, report.victors)
   proved require are_in_seat_order(@game.players, victors)
 
+  knockout = Knockout { ..report, victors }
+  if @game.knockouts.any(it => victors.has(it.victim)) {
+    bounty = @count_earlier(report, knockout)
+    @note(stamp, :ruled_earlier(knockout, bounty))
+  } else {
+    @rule(stamp, knockout)
+  }
+}
+
+// `knockout` is the report with other victors. This returns the bounty that was won.
+fn Night.count_earlier(edit self, report: Knockout, knockout: Knockout) -> Int {
+  proved require are_in_seat_order(@game.players, report.victors)
+  proved require are_in_seat_order(@game.players, knockout.victors)
+  proved require (knockout.id, knockout.victim) == (report.id, report.victim)
+  claim identical(self, Night { ..old self, game: @game, reports: @reports })
+  claim (@game.phase, @game.players, @game.stake) == old (@game.phase, @game.players, @game.stake)
+  claim if succeeds {
+    @game.knockouts == with_knockout(old @game.knockouts, knockout)
+      and adds_none(old @reports, @reports)
+      and keeps_all_but(knockout.victim, old @reports, @reports)
+  } else {
+    identical(self, old self)
+  }
+
   @check_can_count(report)
-  (knockout, settled) = (Knockout { ..report, victors }, @game.settled(report, victors))
+  settled = @game.settled(report, knockout.victors)
   bounty = @game.pot().purse(report.victim).bounty
-  is_moved = victors.any(victor => @game.is_out(victor))
   @drop_report(report.victim)
   @game = settled
-  @note(stamp, if is_moved { :ruled_earlier(knockout, bounty) } else { :ruled(knockout, bounty) })
+  bounty
 }
 
 // Returns the bounty that was won.
@@ -417,7 +448,7 @@ pub spec fn only_new_victors(
 pub fn Night.correct(edit self, stamp: Stamp, knockout_id: Str, victors: [Text]) {
   proved require are_in_seat_order(@game.players, victors)
   spec asked_for = (old @game.knockouts).first_where(it => it.id == knockout_id)
-  claim @reports == old @reports
+  claim @reports == old @reports and adds_none(old @reports, @reports)
   claim if succeeds and asked_for is some(knockout) and knockout.victors != victors {
     only_new_victors(knockout, victors, old @game.knockouts, @game.knockouts)
       and @story == old @story + [Entry { stamp, event: :corrected(knockout, victors) }]

@@ -36,13 +36,18 @@ pub fn tells_of_each_knockout(was: Night, now: Night) -> Bool {
   match new_event(was, now) {
     some(:confirmed(knockout, _)) | some(:ruled(knockout, _)) =>
       now.game.knockouts == was.game.knockouts + [knockout]
-    some(:ruled_earlier(knockout, _)) => knockout.victors.any(victor => was.game.is_out(victor))
-      and now.game.knockouts == with_knockout(was.game.knockouts, knockout)
+    some(:ruled_earlier(knockout, _)) =>
+      is_moved_up(knockout, was.game.knockouts, now.game.knockouts)
     some(:undone(knockout)) => was.game.knockouts == now.game.knockouts + [knockout]
     some(:corrected(knockout, victors)) =>
       has_new_victors(knockout, victors, was.game.knockouts, now.game.knockouts)
     else => now.game.knockouts == was.game.knockouts
   }
+}
+
+// One of its victors was out, and it has been added ahead of their knockout.
+fn is_moved_up(knockout: Knockout, was: [Knockout], now: [Knockout]) -> Bool {
+  was.any(it => knockout.victors.has(it.victim)) and now == with_knockout(was, knockout)
 }
 
 // This knockout's victors are all that has changed, but for what has to move for them.

@@ -1,28 +1,72 @@
 // Where a knockout counts among the others. Each has to come before its victors' own, or their
 // shares would be left on heads that nobody can win.
 import ./game { Knockout }
+import ./places { are_done, Places }
 
 // Adds a knockout at the end, unless one of its victors is out. It then goes just before the first
 // of their knockouts, along with any since then that fed its victim's bounty.
 pub fn with_knockout(earlier: [Knockout], knockout: Knockout) -> List<Knockout> {
-  first = earlier.find_where(it => knockout.victors.has(it.victim)) else earlier.size
-  between = earlier[first..]
-  feeding = feeding_into(knockout.victim, between)
-  earlier[..first]
-    + between.filter(it => feeding.has(it.victim))
-    + [knockout]
-    + between.filter(it => not feeding.has(it.victim))
-}
+  claim never panics
+  claim is_permutation(result, earlier + [knockout])
+  claim if earlier.all(it => not knockout.victors.has(it.victim)) { result == earlier + [knockout] }
 
-// This player, those whom they knocked out, those whom any of them knocked out, and so on.
-fn feeding_into(player: Str, knockouts: [Knockout]) -> Set<Text> {
-  var found = Set<Text>()
-  found.add(player)
-  for knockout in reverse knockouts {
-    if knockout.victors.any(victor => found.has(victor)) { found.add(knockout.victim) }
+  // Nothing ahead of the victors' own knockouts moves.
+  claim every count in 0..=earlier.size {
+    if every i in 0..count { not knockout.victors.has(earlier[i].victim) } {
+      result[..count] == earlier[..count]
+    }
   }
 
-  found
+  // Nobody is left making a knockout after their own.
+  claim every places: Places {
+    if agrees_with(places, earlier, knockout) { are_done(result, result.size) }
+  }
+
+  first = earlier.find_where(it => knockout.victors.has(it.victim)) else earlier.size
+  var moved: List<Knockout> = [knockout], passed = List<Knockout>()
+  for at in reverse first..earlier.size {
+    invariant is_permutation(moved + passed, earlier[at..] + [knockout])
+    invariant if at == earlier.size { moved == [knockout] and passed.is_empty() }
+
+    invariant if are_done(earlier, earlier.size) {
+      every done in earlier[..at] {
+        passed.all(it => not it.victors.has(done.victim))
+          and moved.all(it => it == knockout or not it.victors.has(done.victim))
+      }
+    }
+
+    // What moves is placed below the victim, so it's never a victor's own knockout.
+    invariant every places: Places {
+      if agrees_with(places, earlier, knockout) {
+        moved.all(it => places.rank(it.victim) >= places.rank(knockout.victim))
+          and are_done(moved, moved.size)
+          and are_done(passed, passed.size)
+          and every done in moved { passed.all(it => not it.victors.has(done.victim)) }
+      }
+    }
+
+    if moved.any(it => earlier[at].victors.has(it.victim)) {
+      moved.insert(0, earlier[at])
+    } else {
+      passed.insert(0, earlier[at])
+    }
+  }
+
+  proof joined(earlier[..first], moved)
+  proof joined(earlier[..first] + moved, passed)
+  earlier[..first] + moved + passed
+}
+
+// The earlier knockouts are in a fair order, with every victor placed above their victim. So are
+// those of this one's victors who are out.
+pub spec fn agrees_with(places: Places, earlier: [Knockout], knockout: Knockout) -> Bool {
+  are_done(earlier, earlier.size)
+    and not knockout.victors.has(knockout.victim)
+    and every made in earlier {
+      made.victors.all(victor => places.rank(victor) < places.rank(made.victim))
+        and (not knockout.victors.has(made.victim)
+          or places.rank(made.victim) < places.rank(knockout.victim))
+    }
 }
 
 // Gives the knockout at this position other victors.
@@ -30,4 +74,11 @@ pub fn with_victors(knockouts: [Knockout], at: Int, victors: [Text]) -> List<Kno
   require 0 <= at < knockouts.size
 
   with_knockout(knockouts[..at], Knockout { ..knockouts[at], victors }) + knockouts[at + 1..]
+}
+
+pub proof fn joined(front: [Knockout], back: [Knockout]) {
+  spec are_apart = every done in front { back.all(it => not it.victors.has(done.victim)) }
+  claim if are_done(front, front.size) and are_done(back, back.size) and are_apart {
+    are_done(front + back, front.size + back.size)
+  }
 }

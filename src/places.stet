@@ -8,6 +8,9 @@ pub fn Places.of(self, player: Str) -> Int? {
   if @sharing_first.has(player) { 1 } else { none }
 }
 
+// Those who have no place yet are above everyone who has one.
+pub spec fn Places.rank(self, player: Str) -> Int { @of(player) else 0 }
+
 // None of the first `count` victims makes a knockout further on in the list.
 pub spec fn are_done(knockouts: [Knockout], count: Int) -> Bool {
   every i in 0..knockouts.size {
