@@ -647,10 +647,8 @@ proof fn victors_are_higher(game: Game, knockout: Knockout, victor: Str) {
   require game.knockouts.has(knockout) and knockout.victors.has(victor)
   claim game.places().rank(victor) < game.places().rank(knockout.victim)
 
-  prove game.knockouts.all_distinct(it => it.victim)
-
+  // There are no more victims than players, so the victim's place is at least 1.
   pigeonhole(game.knockouts, it => it.victim, game.players)
-  who_has_a_place(game, knockout.victim)
   no_victor_is_below_their_victim(game, knockout, victor)
 }
 
@@ -673,19 +671,10 @@ proof fn new_victors_are_still_in(game: Game, at: Int, victors: [Text]) {
   claim are_done(with_knockout(earlier, corrected), at + 1)
 
   fair_means(game.players, game.knockouts)
-  prove are_done(earlier, earlier.size)
   prove every made in earlier {
     every victor in made.victors { game.places().rank(victor) < game.places().rank(made.victim) }
   } by {
     victors_are_higher(game, made, victor)
-  }
-
-  prove every own in earlier {
-    if victors.has(own.victim) {
-      game.places().rank(own.victim) < game.places().rank(corrected.victim)
-    }
-  } by {
-    prove game.could_have_made(at, own.victim)
   }
 
   prove agrees_with(game.places(), earlier, corrected)
@@ -701,12 +690,10 @@ proof fn new_victors_are_fair(game: Game, at: Int, victors: [Text]) {
   fair_means(game.players, game.knockouts)
   new_victors_are_still_in(game, at, victors)
   prove are_done(later, later.size)
-  prove every done in earlier + [corrected] { later.all(it => not it.victors.has(done.victim)) }
   joined(with_knockout(earlier, corrected), later)
   prove are_done(reordered, reordered.size)
   prove (earlier + [corrected] + later).all_distinct(it => it.victim)
   permutation_distinct(reordered, earlier + [corrected] + later, it => it.victim)
-  fair_means(game.players, reordered)
 }
 
 // Those who were placed by the order of counting are below everyone else, so no move reaches them.
