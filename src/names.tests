@@ -4,7 +4,7 @@ import test_tabs { css }
 import server/scenarios { anonymous, checkpoint, start, TestClient }
 import ./account { joined, mailed_code, signed_in }
 import ./league { evening_in_play, evening_of_five, friend, planned_evening, table_rows }
-import ./main { play }
+import ./main { play, play_on_disk }
 import ./people { id_of }
 import ./planning
 import ./reset
@@ -146,7 +146,7 @@ test "a blank Braille cell doesn't make a new name, and any script does" {
 const blank_name_journal: [u8] = embed "blank_name.journal"
 
 fn play_with_blank_names(scene: fn()) {
-  play(files: [("data/state.0", blank_name_journal), ("data/state.1", [])], scene)
+  play_on_disk([("data/state.0", blank_name_journal), ("data/state.1", [])], scene)
 }
 
 // A test's password hashes only match in the run that made them.
