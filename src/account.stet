@@ -64,6 +64,7 @@ export mutation join(
   names.check_can_be_seen(name)  // before the code is mailed
   account_mail.check_can_send()
   backend.sign_up_with_code(edit session, email, password, code, database, (draft, user) => {
+    // allow(slow-guard): a name has 30 characters at most
     names.add(edit draft.state, user.id, name)
   })
 }

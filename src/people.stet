@@ -26,6 +26,7 @@ pub fn add_first_admin() {
     database,
     Role.admin.rank(),
     (draft, admin) => {
+      // allow(slow-guard): a name has 30 characters at most
       names.add(edit draft.state, admin.id, names.for_new_admin(draft.state))
     },
   )
