@@ -90,6 +90,7 @@ None.
 
 ### Known limits
 - A host may rule on their own dispute, and nobody corrects a closed night, not even an admin. The only check is that the story shows each ruling with the host's name.
+- A newcomer whose blank name was saved by an earlier release can still be let in under it.
 - A guest's points and name stay with the account under which they played, even if its address was wrong or its invitation was withdrawn. Nobody can change an address or merge two accounts.
 - Any host may disable or enable a player, even one at another host's table or one whom an admin disabled. No story tells of it.
 - Players are friends, so nothing more guards against look-alike names, such as by Cyrillic letters, or against a story that's made very long.
