@@ -13,7 +13,7 @@ Sign in as that admin, set your name under your initials, and plan a night. Invi
 
 ## What's proved, and what isn't
 
-A knockout's *victim* is the player who went out, and its *victors* are those who did it. It *counts*, and moves points, once they've all confirmed it or the host rules on it. Its *turn* is when it was reported, or when the host entered it if there was no report. A *newcomer* has joined, but hasn't been let in.
+A knockout's *victim* is the player who went out, and its *victors* are those who did it. It *counts*, and moves points, once they've all confirmed it or the host rules on it. Its *turn* is when it was reported, or when the host entered it if there was no report. A *newcomer* has joined, but hasn't been let in. A *guest* has been invited, but hasn't accepted.
 
 The first three lists are about the rules as plain functions. That the server hands each request to the right rule, with the night, players and bounty that were asked for, is only tested.
 
