@@ -417,3 +417,19 @@ test "nothing moves ahead of a knockout that was placed by the order of counting
   expect night.game.knockouts.map(it => it.victim) == ["cy", "ann", "bo"]
   expect places_in(night) == [3, 2, 4]
 }
+
+test "a settlement that has two faults is refused for the first, and changes nothing" {
+  var night = night_with_reports(["ann", "bo", "cy", "di", "hal"], ["di hal", "bo hal", "cy hal"])
+  confirm_each(edit night, ["di", "cy"])
+  (bos, before) = (copy night.reports[0].knockout, copy night)
+  expect night.settle(by_host, bos, ["di", "ed"]) fails Refusal.already_out("di")
+  expect night.settle(by_host, bos, ["bo", "cy", "ed"]) fails Refusal.not_seated("ed")
+  expect night.settle(by_host, bos, ["bo", "cy", "cy"]) fails Refusal.own_victim
+  expect night == before
+
+  // While it waits, the victors are only looked at first if none of them is out.
+  night.report(out("ann", "bo"))
+  expect night.settle(by_host, bos, ["hal", "hal"]) fails Refusal.named_twice
+  expect night.settle(by_host, bos, ["cy", "cy"]) fails Refusal.settle_first("ann")
+  expect night.settle(by_host, bos, ["di"]) fails Refusal.settle_first("ann")
+}

@@ -202,3 +202,13 @@ test "inviting someone again sends a new link, and can raise their role but not 
     expect admin.send(Server.people.list()).last()?.role.rank() == max(first.rank(), second.rank())
   })
 }
+
+test "a host can't invite again someone who was invited as a host" with scenarios {
+  play(() => {
+    (admin, (hal, _)) = (signed_in("admin"), invited("Hal", :host))
+    admin.send(Server.people.invite("Gus", "gus@example.com", :host))
+    expect hal.send(Server.people.invite("Gus", "gus@example.com", :player)) fails e
+      and e.kind is :forbidden
+    expect admin.send(Server.people.list()).first_where(it => it.name == "Gus")?.role == :host
+  })
+}

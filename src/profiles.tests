@@ -1,7 +1,9 @@
 import test_tabs { css }
 import server/scenarios
-import ./league { table_rows, two_evenings }
+import ./league { friend, planned_evening, table_rows, two_evenings }
 import ./main { play }
+import ./people
+import ./planning
 
 test "a player's page has their totals, their nights and their rivals" with scenarios, test_tabs {
   play(() => {
@@ -16,5 +18,22 @@ test "a player's page has their totals, their nights and their rivals" with scen
 
     tab.click("Cy")
     expect tab.texts(css(".stats dd")) == ["88", "2", "1", "88"]
+  })
+}
+
+test "a player has no page until they play, which they can do while they're disabled"
+    with scenarios, test_tabs {
+  play(() => {
+    (evening, di) = (planned_evening(stake: 100), friend("Di"))
+    di.client.send(Server.planning.set_seat(evening.id, di.id, true))
+    tab = evening.hal.client.open_tab("/players/{di.id}")
+    expect tab.is_visible("That player hasn't played a night yet.")
+
+    evening.hal.client.send(Server.people.set_disabled(di.id, true))
+    evening.start()
+    _ = evening.record(evening.ann, di)
+    expect evening.purses() == "Hal 100+0, Ann 0+0, Bo 100+0, Cy 100+0, Di 150+50"
+    tab.visit("/standings")
+    expect table_rows(tab)[0] == "1 | Di | 50 | 1 | 0 | 1"
   })
 }

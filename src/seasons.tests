@@ -1,7 +1,9 @@
 import test_tabs { css }
 import server/scenarios { becomes_true }
 import ./account { signed_in }
-import ./league { details, Evening, evening_in_play, planned_evening, table_rows, two_evenings }
+import ./league {
+  details, Evening, evening_in_play, evening_of_five, planned_evening, table_rows, two_evenings,
+}
 import ./main { play }
 import ./planning
 import ./profiles
@@ -78,6 +80,22 @@ test "the podium and the race show those who have points" {
 
     // Bo has 12 points and then 62, where the top is Cy's 88.
     expect tab.attribute(css("polyline.line-1"), "points") == "0,1000 500,864 1000,296"
+  })
+}
+
+test "those who tie for the lead share the season, though a night that's called early has no winner" {
+  play(() => {
+    (evening, di) = evening_of_five()
+    evening.knock_out(evening.ann, evening.bo)
+    evening.knock_out(di, evening.cy)
+    evening.close()
+    signed_in("admin").send(Server.seasons.end(1))
+
+    tab = di.client.open_tab("/standings?season=1")
+    expect tab.is_visible("Won by Bo and Cy, over 1 night.")
+    expect tab.texts(css(".podium :is(.eyebrow, .name, b)"))
+      == ["1st", "Bo", "200", "1st", "Cy", "200", "3rd", "Hal", "100"]
+    expect di.client.send(Server.seasons.show(1)).standings.map(it => it.wins) == [0, 0, 0, 0, 0]
   })
 }
 

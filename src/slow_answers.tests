@@ -5,8 +5,9 @@ import test_tabs { BrowserTab, css }
 import server/scenarios { becomes_true, kill, start, wait }
 import ./corrections { offered }
 import ./knockouts
-import ./league { Evening, evening_of_five, Friend }
+import ./league { Evening, evening_of_five, friend, Friend, planned_evening }
 import ./main { play }
+import ./planning
 import ./rulings
 
 with scenarios, test_tabs
@@ -97,6 +98,64 @@ test "a knockout that fed the victim's bounty moves with theirs" {
     tab = evening.tab_of(hal)
     expect [undo_by_button(tab), undo_by_button(tab), undo_by_button(tab)]
       == ["Di knocked out Cy", "Hal knocked out Ann", "Ann knocked out Bo"]
+  })
+}
+
+test "a knockout that has moved doesn't move back when it's corrected again" {
+  play(() => {
+    (evening, di) = evening_of_five()
+    anns = evening.report(evening.ann, evening.bo)
+    evening.knock_out(evening.cy, di)
+    evening.confirm(evening.bo, anns)
+    for victor in [evening.cy, evening.bo] { evening.correct(anns, [victor]) }
+    expect evening.purses() == "Hal 100+0, Ann 0+0, Bo 150+50, Cy 0+0, Di 150+50"
+    expect undo_by_button(evening.tab_of(evening.hal)) == "Di knocked out Cy"
+    expect evening.purses() == "Hal 100+0, Ann 0+0, Bo 150+50, Cy 100+0, Di 100+0"
+  })
+}
+
+test "a knockout that moves also passes those that have nothing to do with it" {
+  play(() => {
+    (evening, di, ed) = (planned_evening(stake: 100), friend("Di"), friend("Ed"))
+    for guest in [di, ed] {
+      guest.client.send(Server.planning.set_seat(evening.id, guest.id, true))
+    }
+
+    evening.start()
+    anns = evening.report(evening.ann, evening.bo)
+    evening.knock_out(evening.cy, evening.hal)
+    evening.knock_out(di, ed)
+    evening.confirm(evening.bo, anns)
+    evening.correct(anns, [evening.cy])
+    expect evening.purses() == "Hal 175+75, Ann 0+0, Bo 100+0, Cy 0+50, Di 0+0, Ed 150+50"
+    expect evening.places() == "Ann 6, Cy 5, Di 4"
+
+    tab = evening.tab_of(evening.hal)
+    expect [undo_by_button(tab), undo_by_button(tab), undo_by_button(tab)]
+      == ["Ed knocked out Di", "Hal knocked out Cy", "Bo knocked out Ann"]
+  })
+}
+
+test "a report that waits for another can only be thrown out, and is then settled like any" {
+  play(() => {
+    (evening, di) = evening_of_five()
+    (hal, ann, bo, cy) = (evening.hal, evening.ann, evening.bo, evening.cy)
+    bos = evening.report(bo, hal)
+    evening.knock_out(cy, di)
+    anns = evening.report(ann, bo)
+    tab = evening.tab_of(hal)
+    expect tab.texts(css(".report:first-of-type > .eyebrow")) == ["Next in line"]
+    expect tab.texts(css(".report:first-of-type .rulings button")) == ["Throw out"]
+    expect settle(evening, bos, [cy]) fails e
+      and e.message == "Ann's report has to be settled first."
+
+    evening.confirm(bo, anns)
+    expect becomes_true(5s, () => tab.is_visible("Reassign Bo's report"))
+    tab.click("Reassign Bo's report")
+    expect offered(tab) == ["Hal", "Cy", "Di"]
+    tab.click("Pick Cy")
+    expect evening.purses() == "Hal 100+0, Ann 0+0, Bo 0+50, Cy 0+75, Di 188+87"
+    expect evening.places() == "Ann 5, Bo 4, Cy 3"
   })
 }
 
