@@ -2,9 +2,11 @@
 // are worked out from that, so there's no saved total that could drift. It doesn't know who is
 // asking, which is for access.stet.
 import server/store
-import ./order { agrees_with, joined, with_knockout, with_victors }
+import ./order { agrees_with, with_knockout, with_victors }
 import ./places { are_done, from_last_place, Places }
 import ./pot { are_distinct, Pot, Purse, Stake }
+
+part game/points_proofs, game/places_proofs, game/order_proofs
 
 pub type Phase = seating | playing | closed
 
@@ -137,76 +139,6 @@ pub fn Game.places(self) -> Places {
 }
 
 pub fn Game.place_of(self, player: Str) -> Int? { @places().of(player) }
-
-// Those who are out fill the last places, and the rest have none until they share first.
-pub proof fn who_has_a_place(game: Game, player: Str) {
-  spec (size, place) = (game.players.size, game.place_of(player))
-  claim if game.is_out(player) {
-    place is some(number) and size - game.knockouts.size < number <= size
-  } else {
-    place == if game.phase is :closed and game.players.has(player) { some(1) } else { none }
-  }
-}
-
-pub proof fn none_who_are_out_share_a_place(game: Game, one: Str, other: Str) {
-  require game.is_out(one) and game.is_out(other) and one != other
-  claim game.place_of(one) != game.place_of(other)
-}
-
-pub proof fn no_victor_is_below_their_victim(game: Game, knockout: Knockout, victor: Str) {
-  require game.knockouts.has(knockout) and knockout.victors.has(victor)
-  claim if game.place_of(victor) is some(place) {
-    game.place_of(knockout.victim) is some(victims_place) and place < victims_place
-  }
-
-  // The latest victors are still in, so nobody who is out has first place.
-  spec last_victor = game.knockouts[game.knockouts.size - 1].victors[0]
-  prove game.knockouts.all_distinct(it => it.victim)
-  prove game.players.has(last_victor) and not game.is_out(last_victor)
-  pigeonhole(game.knockouts, it => it.victim, game.players)
-  prove game.knockouts.size < game.players.size
-  who_has_a_place(game, knockout.victim)
-  who_has_a_place(game, victor)
-}
-
-// The same knockouts give the same places, in whatever order they counted.
-pub proof fn places_ignore_the_order_of_counting(one: Game, other: Game, player: Str) {
-  require one.players == other.players and one.phase == other.phase
-  require is_permutation(one.knockouts, other.knockouts) and one.knockouts.all_distinct(it => it.id)
-  require one.placed_by_turn == one.knockouts.size and other.placed_by_turn == other.knockouts.size
-  claim one.place_of(player) == other.place_of(player)
-
-  prove is_permutation(one.in_turn(), other.in_turn())
-
-  permutation_distinct(other.in_turn(), one.knockouts, it => it.id)
-  permutation_sorted(one.in_turn(), other.in_turn(), (a, b) => a.id < b.id)
-  prove identical(one.in_turn(), other.in_turn())
-  prove identical(one.places().from_last, other.places().from_last)
-  prove one.is_out(player) == other.is_out(player)
-  who_has_a_place(one, player)
-  who_has_a_place(other, player)
-}
-
-// Unless a victim reported after one of their victors did, the earlier report has the lower place.
-pub proof fn the_first_to_report_comes_last(game: Game, first: Knockout, second: Knockout) {
-  require game.placed_by_turn == game.knockouts.size
-  require every made in game.knockouts {
-    every own in game.knockouts { not made.victors.has(own.victim) or made.id < own.id }
-  }
-
-  require game.knockouts.has(first) and game.knockouts.has(second) and first.id < second.id
-  claim (game.place_of(first.victim) else 0) > (game.place_of(second.victim) else 0)
-
-  prove are_done(game.in_turn(), game.knockouts.size)
-  prove game.places().from_last == game.in_turn()
-}
-
-pub proof fn an_earlier_releases_places_stay(game: Game, at: Int) {
-  require 0 <= at < game.knockouts.size - game.placed_by_turn
-  claim game.place_of(game.knockouts[at].victim) == game.players.size - at
-
-  prove are_done(game.in_turn(), at + 1)
-}
 
 // ## Points
 
@@ -412,57 +344,6 @@ pub fn Game.knock_out(edit self, knockout: Knockout) {
   @placed_by_turn += 1
 }
 
-// However a bounty is divided, its victors get exactly all of it, and none can feel cheated.
-pub proof fn a_split_is_whole_and_even(before: Game, after: Game, knockout: Knockout) {
-  require before.phase is :playing and after.phase is :playing
-  require after.players == before.players and after.stake == before.stake
-  require after.knockouts == before.knockouts + [knockout]
-  claim knockout.victors.sum(it => banked(before, after, it) + added(before, after, it))
-    == before.bounty_on(knockout.victim)
-  claim every one in knockout.victors {
-    every other in knockout.victors {
-      banked(before, after, one) == banked(before, after, other)
-        and added(before, after, one) - added(before, after, other) <= 1
-    }
-  }
-
-  spec victors = knockout.victors
-  spec prize = before.bounty_on(knockout.victim)
-  prove after.knockouts[before.knockouts.size] == knockout
-  prove after.knockouts[..after.knockouts.size - 1] == before.knockouts
-  prove every at in 0..victors.size {
-    banked(before, after, victors[at]) + added(before, after, victors[at])
-      == prize / victors.size + if at < prize % victors.size { 1 } else { 0 }
-  } by {
-    prove victors.find(victors[at]) == at
-    prove before.players.has(victors[at]) and victors[at] != knockout.victim
-    prove banked(before, after, victors[at]) == prize / victors.size / 2
-  }
-
-  shares_add_up(prize, victors, it => banked(before, after, it) + added(before, after, it))
-}
-
-proof fn shares_add_up(prize: Int, victors: [Text], gain: fn(Text) -> Int) {
-  require prize >= 0 and victors.size > 0
-  require every at in 0..victors.size {
-    gain(victors[at]) == prize / victors.size + if at < prize % victors.size { 1 } else { 0 }
-  }
-
-  claim victors.sum(gain) == prize
-
-  prove every done in 0..=victors.size {
-    victors[..done].sum(gain) == done * (prize / victors.size) + min(done, prize % victors.size)
-  }
-}
-
-spec fn banked(before: Game, after: Game, player: Str) -> Int {
-  after.banked_by(player) - before.banked_by(player)
-}
-
-spec fn added(before: Game, after: Game, player: Str) -> Int {
-  after.bounty_on(player) - before.bounty_on(player)
-}
-
 // Only the latest can be undone, since each bounty depends on the knockouts before it.
 pub fn Game.undo(edit self, knockout_id: Str) -> Knockout {
   claim succeeds == (old @phase == :playing and (old @knockouts).last()?.id == knockout_id)
@@ -474,20 +355,6 @@ pub fn Game.undo(edit self, knockout_id: Str) -> Knockout {
   if @knockouts.last()?.id != knockout_id { fail Refusal.not_the_latest }
   if @placed_by_turn > 0 { @placed_by_turn -= 1 }
   @knockouts.remove(@knockouts.size - 1)
-}
-
-// A knockout that has just counted can always be undone, which leaves no trace in the game.
-pub proof fn undo_puts_the_game_back(before: Game, knockout: Knockout) {
-  require are_in_seat_order(before.players, knockout.victors)
-  claim identical(counted_and_undone(before, knockout), some(before))
-}
-
-fn counted_and_undone(take game: Game, knockout: Knockout) -> Game? {
-  proved require are_in_seat_order(game.players, knockout.victors)
-
-  game.knock_out(knockout) catch _ { return game }
-  _ = game.undo(knockout.id) catch _ { return none }
-  game
 }
 
 // ## Naming other victors
@@ -580,14 +447,6 @@ pub fn Game.correct(edit self, knockout_id: Str, victors: [Text]) -> Knockout {
   knockout
 }
 
-// `knock_out` as a function that a claim can call.
-fn counted(take game: Game, knockout: Knockout) -> Game? {
-  proved require are_in_seat_order(game.players, knockout.victors)
-
-  game.knock_out(knockout) catch _ { return none }
-  game
-}
-
 // The game once a report has counted for these victors. It's as if the report counted as it stands,
 // and was corrected at once.
 pub fn Game.settled(self, report: Knockout, victors: [Text]) -> Game {
@@ -639,119 +498,6 @@ fn Game.give_to(edit self, at: Int, victors: [Text]) {
   Knockout { ..@knockouts[at], victors }.check_is_well_formed()
   proof new_victors_are_fair(self, at, victors)
   @knockouts = with_victors(@knockouts, at, victors)
-}
-
-// ## Why the new order is fair
-
-proof fn victors_are_higher(game: Game, knockout: Knockout, victor: Str) {
-  require game.knockouts.has(knockout) and knockout.victors.has(victor)
-  claim game.places().rank(victor) < game.places().rank(knockout.victim)
-
-  // There are no more victims than players, so the victim's place is at least 1.
-  pigeonhole(game.knockouts, it => it.victim, game.players)
-  no_victor_is_below_their_victim(game, knockout, victor)
-}
-
-proof fn fair_means(players: [Text], knockouts: [Knockout]) {
-  claim is_fair(players, knockouts)
-    == (are_done(knockouts, knockouts.size)
-      and knockouts.all_distinct(it => it.victim)
-      and every knockout in knockouts {
-        knockout.is_well_formed()
-          and players.has(knockout.victim)
-          and knockout.victors.all(victor => players.has(victor))
-      })
-}
-
-proof fn new_victors_are_still_in(game: Game, at: Int, victors: [Text]) {
-  require 0 <= at < game.knockouts.size and game.could_have_shared(at, victors)
-
-  spec earlier = game.knockouts[..at]
-  spec corrected = Knockout { ..game.knockouts[at], victors }
-  claim are_done(with_knockout(earlier, corrected), at + 1)
-
-  fair_means(game.players, game.knockouts)
-  prove every made in earlier {
-    every victor in made.victors { game.places().rank(victor) < game.places().rank(made.victim) }
-  } by {
-    victors_are_higher(game, made, victor)
-  }
-
-  prove agrees_with(game.places(), earlier, corrected)
-}
-
-proof fn new_victors_are_fair(game: Game, at: Int, victors: [Text]) {
-  require 0 <= at < game.knockouts.size and game.could_have_shared(at, victors)
-  claim is_fair(game.players, with_victors(game.knockouts, at, victors))
-
-  spec (earlier, later) = (game.knockouts[..at], game.knockouts[at + 1..])
-  spec corrected = Knockout { ..game.knockouts[at], victors }
-  spec reordered = with_victors(game.knockouts, at, victors)
-  fair_means(game.players, game.knockouts)
-  new_victors_are_still_in(game, at, victors)
-  prove are_done(later, later.size)
-  joined(with_knockout(earlier, corrected), later)
-  prove are_done(reordered, reordered.size)
-  prove (earlier + [corrected] + later).all_distinct(it => it.victim)
-  permutation_distinct(reordered, earlier + [corrected] + later, it => it.victim)
-}
-
-// Those who were placed by the order of counting are below everyone else, so no move reaches them.
-pub proof fn a_move_leaves_an_earlier_releases_places(
-  game: Game,
-  at: Int,
-  victors: [Text],
-  kept: Int,
-) {
-  require 0 <= at < game.knockouts.size and game.could_have_shared(at, victors)
-  require 0 <= kept < game.knockouts.size - game.placed_by_turn
-  claim with_victors(game.knockouts, at, victors)[kept].victim == game.knockouts[kept].victim
-
-  prove every i in 0..min(kept + 1, at) { not victors.has(game.knockouts[i].victim) } by {
-    kept_places_are_the_lowest(game, i, at)
-    prove not game.could_have_made(at, game.knockouts[i].victim)
-  }
-}
-
-proof fn kept_places_are_the_lowest(game: Game, kept: Int, at: Int) {
-  require 0 <= kept < game.knockouts.size - game.placed_by_turn and kept < at < game.knockouts.size
-  claim game.places().rank(game.knockouts[at].victim)
-    < game.places().rank(game.knockouts[kept].victim)
-
-  spec victim = game.knockouts[at].victim
-  spec from_last = game.players.size - game.places().rank(victim)
-  who_has_a_place(game, victim)
-  an_earlier_releases_places_stay(game, kept)
-  if from_last <= kept {
-    an_earlier_releases_places_stay(game, from_last)
-    none_who_are_out_share_a_place(game, victim, game.knockouts[from_last].victim)
-  }
-}
-
-// However a game in play has been corrected or ruled on, each of its knockouts would have been
-// accepted as it now stands, one after another from the start, and would have given everyone the
-// same points.
-pub proof fn corrections_leave_no_trace_in_the_points(game: Game, player: Str) {
-  require game.phase is :playing
-  claim played_again(game) is some(again) and again.pot().purse(player) == game.pot().purse(player)
-}
-
-fn played_again(game: Game) -> Game? {
-  claim result is some(again)
-    and again.phase is :playing
-    and (again.stake, again.players, again.knockouts) == (game.stake, game.players, game.knockouts)
-
-  var again = Game { stake: game.stake, phase: :playing, players: game.players }
-  for done, knockout in game.knockouts {
-    invariant again.phase is :playing
-      and again.stake == game.stake
-      and again.players == game.players
-    invariant again.knockouts == game.knockouts[..done]
-
-    again.knock_out(knockout) catch _ { return none }
-  }
-
-  again
 }
 
 // ## The close

@@ -1,6 +1,7 @@
 // Where a knockout counts among the others. Each has to come before its victors' own, or their
-// shares would be left on heads that nobody can win.
-import ./game { Knockout }
+// shares would be left on heads that nobody can win. The proofs that rest on the claims here are in
+// game/order_proofs.stet.
+import ./game { joined, Knockout }
 import ./places { are_done, Places }
 
 // Adds a knockout at the end, unless one of its victors is out. It then goes just before the first
@@ -74,11 +75,4 @@ pub fn with_victors(knockouts: [Knockout], at: Int, victors: [Text]) -> List<Kno
   require 0 <= at < knockouts.size
 
   with_knockout(knockouts[..at], Knockout { ..knockouts[at], victors }) + knockouts[at + 1..]
-}
-
-pub proof fn joined(front: [Knockout], back: [Knockout]) {
-  spec are_apart = every done in front { back.all(it => not it.victors.has(done.victim)) }
-  claim if are_done(front, front.size) and are_done(back, back.size) and are_apart {
-    are_done(front + back, front.size + back.size)
-  }
 }
