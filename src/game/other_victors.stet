@@ -1,0 +1,143 @@
+// Whom the host can name in place of a knockout's victors, by a correction or by settling a report.
+part of game
+
+// They have a seat, and were still in when the knockout at this position counted, or else are
+// placed above its victim.
+spec fn Game.could_have_made(self, at: Int, player: Str) -> Bool {
+  require 0 <= at < @knockouts.size
+
+  victim = @knockouts[at].victim
+  was_in = every i in 0..at { @knockouts[i].victim != player }
+  is_above = @place_of(player) is some(own) and @place_of(victim) is some(theirs) and own < theirs
+  @players.has(player) and player != victim and (was_in or is_above)
+}
+
+spec fn Game.could_have_shared(self, at: Int, victors: [Text]) -> Bool {
+  require 0 <= at < @knockouts.size
+
+  not victors.is_empty()
+    and are_distinct(victors)
+    and every victor in victors { @could_have_made(at, victor) }
+}
+
+// Those who went out before the knockout at this position, both by when theirs counted and by
+// place.
+fn Game.out_by_then(self, at: Int) -> List<Text> {
+  require 0 <= at < @knockouts.size
+  claim every player in @players {
+    @could_have_made(at, player) == (player != @knockouts[at].victim and not result.has(player))
+  }
+
+  claim not result.has(@knockouts[at].victim)
+
+  proof who_has_a_place(self, @knockouts[at].victim)
+  prove every earlier in @knockouts[..at] {
+    @place_of(earlier.victim) is not none
+      and @place_of(earlier.victim) != @place_of(@knockouts[at].victim)
+  } by {
+    who_has_a_place(self, earlier.victim)
+    none_who_are_out_share_a_place(self, earlier.victim, @knockouts[at].victim)
+  }
+
+  places = @places()
+  victims_place = places.of(@knockouts[at].victim) else panic("everyone who is out has a place")
+  @knockouts[..at]
+    .map(it => it.victim)
+    .filter(id => places.of(id) is some(own) and own > victims_place)
+}
+
+// Everyone to whom this knockout can be corrected, in the order of their seats.
+pub fn Game.possible_victors(self, knockout_id: Str) -> List<Text> {
+  spec position = @knockouts.find_where(it => it.id == knockout_id)
+  claim every player: Text {
+    result.has(player) == (position is some(i) and @could_have_made(i, player))
+  }
+
+  at = @knockouts.find_where(it => it.id == knockout_id) else return []
+  too_early = @out_by_then(at)
+  @players.filter(player => player != @knockouts[at].victim and not too_early.has(player))
+}
+
+// Gives a knockout other victors, and returns it as it was.
+pub fn Game.correct(edit self, knockout_id: Str, victors: [Text]) -> Knockout {
+  proved require are_in_seat_order(@players, victors)
+  spec was = old @knockouts
+  spec position = was.find_where(it => it.id == knockout_id)
+  claim succeeds
+    == (old @phase == :playing and position is some(i) and (old self).could_have_shared(i, victors))
+
+  claim if fails { identical(self, old self) }
+  claim identical(self, Game { ..old self, knockouts: @knockouts })
+  claim if succeeds {
+    position is some(i) and result == was[i] and @knockouts == with_victors(was, i, victors)
+  }
+
+  // Every knockout keeps its victim and its turn, and none moves unless a victor's own was earlier.
+  claim if succeeds and position is some(i) {
+    in_place = was[..i] + [Knockout { ..was[i], victors }] + was[i + 1..]
+    is_permutation(@knockouts, in_place)
+      and (was[..i].any(it => victors.has(it.victim)) or @knockouts == in_place)
+  }
+
+  // Nobody comes back in, or goes out.
+  claim every player: Text { @is_out(player) == (old self).is_out(player) }
+
+  @check_phase(:playing)
+  at = @knockouts.find_where(it => it.id == knockout_id) else fail Refusal.does_not_count
+  knockout = copy @knockouts[at]
+  @give_to(at, victors)
+  knockout
+}
+
+// The game once a report has counted for these victors. It's as if the report counted as it stands,
+// and was corrected at once.
+pub fn Game.settled(self, report: Knockout, victors: [Text]) -> Game {
+  proved require are_in_seat_order(@players, report.victors)
+  proved require are_in_seat_order(@players, victors)
+  claim succeeds
+    == (counted(self, report) is some(as_it_stands)
+      and as_it_stands.could_have_shared(@knockouts.size, victors))
+  claim if succeeds {
+    result.knockouts == with_knockout(@knockouts, Knockout { ..report, victors })
+      and identical(result, Game {
+        ..self,
+        knockouts: result.knockouts,
+        placed_by_turn: @placed_by_turn + 1,
+      })
+      and every player: Text {
+        result.is_out(player) == (@is_out(player) or player == report.victim)
+      }
+  }
+
+  var game = copy self
+  game.knock_out(report)
+  game.give_to(@knockouts.size, victors) catch :out_by_then(victor) {
+    fail Refusal.already_out(victor)
+  }
+
+  game
+}
+
+fn Game.give_to(edit self, at: Int, victors: [Text]) {
+  proved require @phase is :playing and 0 <= at < @knockouts.size
+  proved require are_in_seat_order(@players, victors)
+  claim succeeds == (old self).could_have_shared(at, victors)
+  claim if succeeds {
+    @knockouts == with_victors(old @knockouts, at, victors)
+  } else {
+    identical(self, old self)
+  }
+
+  claim identical(self, Game { ..old self, knockouts: @knockouts })
+  claim every player: Text { @is_out(player) == (old self).is_out(player) }
+
+  too_early = @out_by_then(at)
+  for victor in victors {
+    if not @players.has(victor) { fail Refusal.not_seated(victor) }
+    if too_early.has(victor) { fail Refusal.out_by_then(victor) }
+  }
+
+  Knockout { ..@knockouts[at], victors }.check_is_well_formed()
+  proof new_victors_are_fair(self, at, victors)
+  @knockouts = with_victors(@knockouts, at, victors)
+}
