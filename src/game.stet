@@ -5,7 +5,7 @@
 // This file follows an evening from seating to the close. In game/, points.stet works out the
 // points, other_victors.stet has the host's corrections, and the other files only have proofs.
 import server/store
-import ./order { agrees_with, with_knockout, with_victors }
+import ./order { agrees_with, order_after_adding, order_after_correcting }
 import ./places { are_done, from_last_place, Places }
 import ./pot { are_distinct, Pot, Purse, Stake }
 

@@ -2,7 +2,7 @@
 import time
 import server/store
 import ./game { are_in_seat_order, Game, Knockout, Refusal }
-import ./order { with_knockout, with_victors }
+import ./order { order_after_adding, order_after_correcting }
 import ./pot { Stake }
 
 // A form shows the message that follows each `where`.
@@ -384,7 +384,7 @@ fn Night.count_earlier(edit self, report: Knockout, knockout: Knockout) -> Int {
   claim identical(self, Night { ..old self, game: @game, reports: @reports })
   claim (@game.phase, @game.players, @game.stake) == old (@game.phase, @game.players, @game.stake)
   claim if succeeds {
-    @game.knockouts == with_knockout(old @game.knockouts, knockout)
+    @game.knockouts == order_after_adding(old @game.knockouts, knockout)
       and adds_none(old @reports, @reports)
       and keeps_all_but(knockout.victim, old @reports, @reports)
   } else {
@@ -441,7 +441,7 @@ pub spec fn only_new_victors(
 
   victors != knockout.victors
     and earlier.find(knockout) is some(at)
-    and later == with_victors(earlier, at, victors)
+    and later == order_after_correcting(earlier, at, victors)
 }
 
 // Naming the victors that it already has changes nothing.

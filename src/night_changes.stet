@@ -6,7 +6,7 @@ import ./night {
   seats_the_same_but, Stamp,
 }
 import ./game { Knockout }
-import ./order { with_knockout, with_victors }
+import ./order { order_after_adding, order_after_correcting }
 
 // What the change added to the story.
 fn new_event(was: Night, now: Night) -> Event? { now.story.get(was.story.size)?.event }
@@ -47,7 +47,7 @@ pub fn tells_of_each_knockout(was: Night, now: Night) -> Bool {
 
 // One of its victors was out, and it has been added ahead of their knockout.
 fn is_moved_up(knockout: Knockout, was: [Knockout], now: [Knockout]) -> Bool {
-  was.any(it => knockout.victors.has(it.victim)) and now == with_knockout(was, knockout)
+  was.any(it => knockout.victors.has(it.victim)) and now == order_after_adding(was, knockout)
 }
 
 // This knockout's victors are all that has changed, but for what has to move for them.
@@ -55,7 +55,7 @@ fn has_new_victors(knockout: Knockout, victors: [Text], was: [Knockout], now: [K
   claim if only_new_victors(knockout, victors, was, now) { result }
 
   at = was.find(knockout) else return false
-  victors != knockout.victors and now == with_victors(was, at, victors)
+  victors != knockout.victors and now == order_after_correcting(was, at, victors)
 }
 
 // `season` is the one that's being played.

@@ -6,7 +6,7 @@ import ./places { are_done, Places }
 
 // Adds a knockout at the end, unless one of its victors is out. It then goes just before the first
 // of their knockouts, along with any since then that fed its victim's bounty.
-pub fn with_knockout(earlier: [Knockout], knockout: Knockout) -> List<Knockout> {
+pub fn order_after_adding(earlier: [Knockout], knockout: Knockout) -> List<Knockout> {
   claim never panics
   claim is_permutation(result, earlier + [knockout])
   claim if earlier.all(it => not knockout.victors.has(it.victim)) { result == earlier + [knockout] }
@@ -70,9 +70,9 @@ pub spec fn agrees_with(places: Places, earlier: [Knockout], knockout: Knockout)
     }
 }
 
-// Gives the knockout at this position other victors.
-pub fn with_victors(knockouts: [Knockout], at: Int, victors: [Text]) -> List<Knockout> {
+// Gives the knockout at this position other victors, and moves it as if it were added with them.
+pub fn order_after_correcting(knockouts: [Knockout], at: Int, victors: [Text]) -> List<Knockout> {
   require 0 <= at < knockouts.size
 
-  with_knockout(knockouts[..at], Knockout { ..knockouts[at], victors }) + knockouts[at + 1..]
+  order_after_adding(knockouts[..at], Knockout { ..knockouts[at], victors }) + knockouts[at + 1..]
 }

@@ -5,15 +5,15 @@ part of game
 
 proof fn new_victors_are_fair(game: Game, at: Int, victors: [Text]) {
   require 0 <= at < game.knockouts.size and game.could_have_shared(at, victors)
-  claim is_fair(game.players, with_victors(game.knockouts, at, victors))
+  claim is_fair(game.players, order_after_correcting(game.knockouts, at, victors))
 
   spec (earlier, later) = (game.knockouts[..at], game.knockouts[at + 1..])
   spec corrected = Knockout { ..game.knockouts[at], victors }
-  spec reordered = with_victors(game.knockouts, at, victors)
+  spec reordered = order_after_correcting(game.knockouts, at, victors)
   fair_means(game.players, game.knockouts)
   new_victors_are_still_in(game, at, victors)
   prove are_done(later, later.size)
-  joined(with_knockout(earlier, corrected), later)
+  joined(order_after_adding(earlier, corrected), later)
   prove are_done(reordered, reordered.size)
   prove (earlier + [corrected] + later).all_distinct(it => it.victim)
   permutation_distinct(reordered, earlier + [corrected] + later, it => it.victim)
@@ -24,7 +24,7 @@ proof fn new_victors_are_still_in(game: Game, at: Int, victors: [Text]) {
 
   spec earlier = game.knockouts[..at]
   spec corrected = Knockout { ..game.knockouts[at], victors }
-  claim are_done(with_knockout(earlier, corrected), at + 1)
+  claim are_done(order_after_adding(earlier, corrected), at + 1)
 
   fair_means(game.players, game.knockouts)
   prove every made in earlier {
@@ -74,7 +74,8 @@ pub proof fn a_move_leaves_an_earlier_releases_places(
 ) {
   require 0 <= at < game.knockouts.size and game.could_have_shared(at, victors)
   require 0 <= kept < game.knockouts.size - game.placed_by_turn
-  claim with_victors(game.knockouts, at, victors)[kept].victim == game.knockouts[kept].victim
+  claim order_after_correcting(game.knockouts, at, victors)[kept].victim
+    == game.knockouts[kept].victim
 
   prove every i in 0..min(kept + 1, at) { not victors.has(game.knockouts[i].victim) } by {
     kept_places_are_the_lowest(game, i, at)

@@ -69,7 +69,9 @@ pub fn Game.correct(edit self, knockout_id: Str, victors: [Text]) -> Knockout {
   claim if fails { identical(self, old self) }
   claim identical(self, Game { ..old self, knockouts: @knockouts })
   claim if succeeds {
-    position is some(i) and result == was[i] and @knockouts == with_victors(was, i, victors)
+    position is some(i)
+      and result == was[i]
+      and @knockouts == order_after_correcting(was, i, victors)
   }
 
   // Every knockout keeps its victim and its turn, and none moves unless a victor's own was earlier.
@@ -98,7 +100,7 @@ pub fn Game.settled(self, report: Knockout, victors: [Text]) -> Game {
     == (counted(self, report) is some(as_it_stands)
       and as_it_stands.could_have_shared(@knockouts.size, victors))
   claim if succeeds {
-    result.knockouts == with_knockout(@knockouts, Knockout { ..report, victors })
+    result.knockouts == order_after_adding(@knockouts, Knockout { ..report, victors })
       and identical(result, Game {
         ..self,
         knockouts: result.knockouts,
@@ -123,7 +125,7 @@ fn Game.give_to(edit self, at: Int, victors: [Text]) {
   proved require are_in_seat_order(@players, victors)
   claim succeeds == (old self).could_have_shared(at, victors)
   claim if succeeds {
-    @knockouts == with_victors(old @knockouts, at, victors)
+    @knockouts == order_after_correcting(old @knockouts, at, victors)
   } else {
     identical(self, old self)
   }
@@ -139,5 +141,5 @@ fn Game.give_to(edit self, at: Int, victors: [Text]) {
 
   Knockout { ..@knockouts[at], victors }.check_is_well_formed()
   proof new_victors_are_fair(self, at, victors)
-  @knockouts = with_victors(@knockouts, at, victors)
+  @knockouts = order_after_correcting(@knockouts, at, victors)
 }
