@@ -94,17 +94,9 @@ pub type Night {
     every j in 0..i { @reports[j].knockout.victim != @reports[i].knockout.victim }
   }
   // Once play has started, only these change the game. So a report moves no points until it counts.
-  claim every method except [
-    reopen_seats,
-    confirm,
-    rule,
-    settle,
-    count,
-    count_earlier,
-    undo,
-    correct,
-    close,
-  ] { old @game.phase == :seating or identical(@game, old @game) }
+  claim every method except [reopen_seats, confirm, rule, settle, count, undo, correct, close] {
+    old @game.phase == :seating or identical(@game, old @game)
+  }
 
 pub Night is store.Row
 
@@ -353,50 +345,46 @@ pub fn Night.rule(edit self, stamp: Stamp, knockout: Knockout) {
 }
 
 // Everyone whom the host can name for this open report or knockout. There's nobody if it's neither.
-pub fn Night.possible_victors(self, knockout_id: Str) -> List<Text> {
-  var game = copy @game
-  if @reports.first_where(it => it.knockout.id == knockout_id) is some(report) {
-    game.knock_out(report.knockout) catch _ { panic("every open report could count") }
+pub fn Night.possible_victors(self, id: Str) -> List<Text> {
+  match @reports.first_where(it => it.knockout.id == id) {
+    some(report) => @game.if_counted(report.knockout).possible_victors(id)
+    none => @game.possible_victors(id)
   }
-
-  game.possible_victors(knockout_id)
 }
 
 // Counts an open report for these victors, who may be out if they're placed above its victim.
 pub fn Night.settle(edit self, stamp: Stamp, report: Knockout, victors: [Text]) {
   proved require are_in_seat_order(@game.players, report.victors)
   proved require are_in_seat_order(@game.players, victors)
-
-  knockout = Knockout { ..report, victors }
-  if @game.knockouts.any(it => victors.has(it.victim)) {
-    bounty = @count_earlier(report, knockout)
-    @note(stamp, :ruled_earlier(knockout, bounty))
+  spec before = old @game
+  spec settled = Knockout { ..report, victors }
+  claim if before.knockouts.any(it => victors.has(it.victim)) {
+    succeeds == (old @can_count(report) and before.could_settle(report, victors))
+      and (fails or @game.knockouts == order_after_adding(before.knockouts, settled))
   } else {
-    @rule(stamp, knockout)
+    succeeds == old @can_count(settled)
+      and (fails or @game.knockouts == before.knockouts + [settled])
   }
-}
 
-// `knockout` is the report with other victors. This returns the bounty that was won.
-fn Night.count_earlier(edit self, report: Knockout, knockout: Knockout) -> Int {
-  proved require are_in_seat_order(@game.players, report.victors)
-  proved require are_in_seat_order(@game.players, knockout.victors)
-  proved require (knockout.id, knockout.victim) == (report.id, report.victim)
-  claim identical(self, Night { ..old self, game: @game, reports: @reports })
-  claim (@game.phase, @game.players, @game.stake) == old (@game.phase, @game.players, @game.stake)
+  claim identical(self, Night { ..old self, game: @game, reports: @reports, story: @story })
   claim if succeeds {
-    @game.knockouts == order_after_adding(old @game.knockouts, knockout)
+    @game.only_puts_out(report.victim, before)
       and adds_none(old @reports, @reports)
-      and keeps_all_but(knockout.victim, old @reports, @reports)
+      and keeps_all_but(report.victim, old @reports, @reports)
   } else {
     identical(self, old self)
   }
 
+  knockout = Knockout { ..report, victors }
+  if not @game.knockouts.any(it => victors.has(it.victim)) { return @rule(stamp, knockout) }
+
+  // One of them is out, so the report counts as it stands and is corrected at once. Both steps are
+  // checked first, so that a refusal changes nothing.
   @check_can_count(report)
-  settled = @game.settled(report, knockout.victors)
-  bounty = @game.pot().purse(report.victim).bounty
-  @drop_report(report.victim)
-  @game = settled
-  bounty
+  @game.check_could_settle(report, victors)
+  bounty = @count(report)
+  @game.set_victors(@game.knockouts.size - 1, victors)
+  @note(stamp, :ruled_earlier(knockout, bounty))
 }
 
 // Returns the bounty that was won.

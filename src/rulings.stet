@@ -6,6 +6,7 @@ import ./saving { change_night, stamp }
 import ./state { State }
 
 // The ids of those for whom an open report can be settled, or to whom a knockout can be corrected.
+// A report keeps its id once it counts, so `knockout_id` serves for both.
 export query possible_victors(user: User, db: State, id: Text, knockout_id: Text) -> List<Text> {
   viewer_for(user).hosted_night(db, id).possible_victors(knockout_id)
 }
