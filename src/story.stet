@@ -79,21 +79,10 @@ fn tell(db: State, game: Game, entry: Entry) -> Telling {
       headline: "{actor} corrected {name_of(db, knockout.victim)}'s knockout",
       detail: correction(db, knockout.victors, victors),
     }
-    :confirmed(knockout, bounty) => Telling {
-      topic: :knockout,
-      headline: deed(db, knockout),
-      detail: split(db, knockout.victors, bounty),
-    }
-    :ruled(knockout, bounty) => Telling {
-      topic: :knockout,
-      headline: deed(db, knockout),
-      detail: "{split(db, knockout.victors, bounty)} Ruled by {actor}.",
-    }
-    :ruled_earlier(knockout, bounty) => Telling {
-      topic: :knockout,
-      headline: deed(db, knockout),
-      detail: "{split(db, knockout.victors, bounty)} Ruled by {actor}. {worked_out_again}",
-    }
+    :confirmed(knockout, bounty) => payout(db, knockout, bounty, [])
+    :ruled(knockout, bounty) => payout(db, knockout, bounty, [ruled_by(actor)])
+    :ruled_earlier(knockout, bounty) =>
+      payout(db, knockout, bounty, [ruled_by(actor), worked_out_again])
     :closed => Telling {
       topic: :finish,
       headline: "{actor} closed the night",
@@ -116,14 +105,18 @@ fn correction(db: State, old_victors: [Text], new_victors: [Text]) -> Text {
   "{change} {worked_out_again}"
 }
 
-fn split(db: State, victors: [Text], bounty: Int) -> Text {
-  sentences = List.filled_by(victors.size, at => {
+// The entry of a knockout that counts: what each victor got, and then any remarks.
+fn payout(db: State, knockout: Knockout, bounty: Int, remarks: [Text]) -> Telling {
+  victors = knockout.victors
+  shares = List.filled_by(victors.size, at => {
     (name, won) = (name_of(db, victors[at]), share_of(bounty, victors.size, at))
     "{name} banked {won.banked.with_commas()} and added {won.bounty.with_commas()} to their bounty."
   })
 
-  sentences.join(" ")
+  Telling { topic: :knockout, headline: deed(db, knockout), detail: (shares + remarks).join(" ") }
 }
+
+fn ruled_by(host: Str) -> Text { "Ruled by {host}." }
 
 fn ending(db: State, game: Game) -> Text {
   winner = game.winner() else return "Everyone who was still in banked their own bounty."
