@@ -7,7 +7,7 @@ import ./account { joined, signed_in }
 import ./board { Version }
 import ./hosting
 import ./knockouts
-import ./league { details, evening_in_play, friend, Friend, reported }
+import ./league { details, evening_in_play, Friend, friend }
 import ./main { play }
 import ./people { id_of, invited }
 import ./rulings
@@ -48,7 +48,7 @@ test "a newcomer can't tell who has knocked out whom" with scenarios {
       () => hal.post_call(Server.rulings.record(evening.id, evening.ann.id, [evening.bo.id])),
       () => hal.post_call(Server.rulings.record(evening.id, evening.bo.id, [evening.ann.id])),
     )
-    (id, seen, report_id) = (evening.id, evening.seen(), evening.report(evening.cy, evening.hal))
+    (id, seen, report_id) = (evening.id, evening.seen(), evening.report(evening.cy, [evening.hal]))
     attempts = [
       Server.hosting.reopen_seats(seen),
       Server.hosting.close(seen),
@@ -154,6 +154,13 @@ fn use_every_route(admin: TestClient, host: Friend, player: Friend) {
   admin.send(Server.hosting.cancel(seen_by(host, spare)))
 }
 
+// These nights have other people than an Evening's, so they can't use its helpers.
 fn seen_by(person: Friend, id: Str) -> Seen<Version> {
   Seen.of(person.client.send(Server.board.show(id)).version)
+}
+
+// Returns the report's id.
+fn reported(night_id: Str, victim: Friend, victor: Friend) -> Text {
+  victim.client.send(Server.knockouts.report(night_id, [victor.id]))
+  victim.client.send(Server.board.show(night_id)).reports.last()?.id else never
 }

@@ -29,7 +29,7 @@ fn marked_corrected(tab: BrowserTab) -> List<Text> {
 test "points, places, standings and rivals follow a correction, and outlast a restart" {
   play(() => {
     (evening, di) = evening_of_five()
-    (ann, anns) = (evening.ann, evening.report(evening.ann, evening.bo))
+    (ann, anns) = (evening.ann, evening.report(evening.ann, [evening.bo]))
     evening.confirm(evening.bo, anns)
     evening.knock_out(di, evening.hal)
     evening.correct(anns, [evening.cy])
@@ -51,8 +51,8 @@ test "points, places, standings and rivals follow a correction, and outlast a re
 test "later bounties are worked out again, while earlier entries keep their words and amounts" {
   play(() => {
     (evening, di) = evening_of_five()
-    anns = evening.record(evening.ann, evening.bo)
-    _ = evening.record(evening.bo, evening.cy)
+    anns = evening.record(evening.ann, [evening.bo])
+    _ = evening.record(evening.bo, [evening.cy])
     evening.correct(anns, [di])
     expect evening.purses() == "Hal 100+0, Ann 0+0, Bo 0+0, Cy 150+50, Di 150+50"
 
@@ -74,7 +74,8 @@ test "later bounties are worked out again, while earlier entries keep their word
 test "a knockout goes to someone who has gone out since, and undo still works from the latest" {
   play(() => {
     (evening, _) = evening_of_five()
-    (anns, cys) = (evening.record(evening.ann, evening.bo), evening.record(evening.cy, evening.hal))
+    (anns, cys) =
+      (evening.record(evening.ann, [evening.bo]), evening.record(evening.cy, [evening.hal]))
     evening.correct(anns, [evening.cy])
     expect evening.purses() == "Hal 175+75, Ann 0+0, Bo 100+0, Cy 0+50, Di 100+0"
     expect evening.undo(anns) fails e and e.message.contains("no longer the latest")
@@ -89,7 +90,7 @@ test "a knockout goes to someone who has gone out since, and undo still works fr
 test "a knockout is corrected to a split pot and back, and the same victors change nothing" {
   play(() => {
     (evening, di) = evening_of_five(stake: 101)
-    anns = evening.record(evening.ann, evening.bo)
+    anns = evening.record(evening.ann, [evening.bo])
     evening.correct(anns, [di, evening.cy, evening.bo])
     expect evening.purses() == "Hal 101+0, Ann 0+0, Bo 119+16, Cy 119+16, Di 118+16"
 
@@ -109,8 +110,8 @@ test "a knockout is corrected to a split pot and back, and the same victors chan
 test "an open report keeps its answers, and shows its new shares" {
   play(() => {
     (evening, di) = evening_of_five()
-    anns = evening.record(evening.ann, evening.bo)
-    evening.confirm(evening.hal, evening.report_split(evening.cy, [evening.hal, di]))
+    anns = evening.record(evening.ann, [evening.bo])
+    evening.confirm(evening.hal, evening.report(evening.cy, [evening.hal, di]))
     tab = evening.tab_of(di)
     expect tab.is_visible("You'd bank 25 points, and add 25 to your bounty.")
 
@@ -128,7 +129,7 @@ test "only the host corrects, to other seated players, a knockout that counts on
   play(() => {
     (evening, _) = evening_of_five()
     (id, ann, bo, cy) = (evening.id, evening.ann, evening.bo, evening.cy)
-    anns = evening.record(ann, bo)
+    anns = evening.record(ann, [bo])
     for victor in [cy, bo] {
       expect bo.client.send(Server.rulings.correct(id, anns, [victor.id])) fails e
         and e.kind is :forbidden
@@ -141,7 +142,7 @@ test "only the host corrects, to other seated players, a knockout that counts on
       and e.message == "Ed has no seat at this table."
 
     evening.undo(anns)
-    again = evening.record(ann, bo)
+    again = evening.record(ann, [bo])
     for victor in [cy, bo] {
       expect evening.correct(anns, [victor]) fails e and e.message.contains("no longer counts")
     }
@@ -160,7 +161,7 @@ test "someone who both reported and counted first can't be named" {
   play(() => {
     (evening, di) = evening_of_five()
     evening.knock_out(evening.cy, evening.hal)
-    anns = evening.report(evening.ann, evening.bo)
+    anns = evening.report(evening.ann, [evening.bo])
     evening.confirm(evening.bo, anns)
     for victors in [[evening.cy].list(), [di, evening.cy].list()] {
       expect evening.correct(anns, victors) fails e
@@ -174,8 +175,8 @@ test "someone who both reported and counted first can't be named" {
 test "a corrected knockout keeps its turn, but its victim is placed below the new victor" {
   play(() => {
     (evening, di) = evening_of_five()
-    anns = evening.report(evening.ann, evening.bo)
-    (dis, cys) = (evening.record(di, evening.bo), evening.record(evening.cy, evening.bo))
+    anns = evening.report(evening.ann, [evening.bo])
+    (dis, cys) = (evening.record(di, [evening.bo]), evening.record(evening.cy, [evening.bo]))
     evening.confirm(evening.bo, anns)
     evening.correct(dis, [evening.hal])
     expect evening.places() == "Ann 5, Di 4, Cy 3"
@@ -187,11 +188,11 @@ test "a corrected knockout keeps its turn, but its victim is placed below the ne
 test "a correction that races a confirmation, an undo or the close is whole or is refused" {
   play(() => {
     (evening, di) = evening_of_five()
-    (id, hal, anns) = (evening.id, evening.hal.client, evening.record(evening.ann, evening.bo))
+    (id, hal, anns) = (evening.id, evening.hal.client, evening.record(evening.ann, [evening.bo]))
     (client, rival, if_corrected, if_refused) = match each(0..3) {
       0 => (
         di.client,
-        Server.knockouts.confirm(id, evening.report(evening.cy, di)),
+        Server.knockouts.confirm(id, evening.report(evening.cy, [di])),
         "Hal 100+0, Ann 0+0, Bo 100+0, Cy 0+50, Di 175+75",
         "never",
       )
@@ -220,8 +221,8 @@ test "only the host has a button, on each knockout that counts, until the night 
   play(() => {
     (evening, di) = evening_of_five()
     evening.knock_out(evening.ann, evening.bo)
-    evening.undo(evening.record(di, evening.bo))
-    _ = evening.record(evening.cy, evening.bo)
+    evening.undo(evening.record(di, [evening.bo]))
+    _ = evening.record(evening.cy, [evening.bo])
     for other in [evening.bo, friend("Ed", :admin)] {
       expect evening.tab_of(other).count(css(".story button")) == 0
     }
@@ -239,8 +240,8 @@ test "only the host has a button, on each knockout that counts, until the night 
 test "the host picks among those who were still in at the time, one or several" {
   play(() => {
     (evening, di) = evening_of_five()
-    evening.undo(evening.record(di, evening.bo))
-    for victim in [evening.ann, evening.cy] { _ = evening.record(victim, evening.bo) }
+    evening.undo(evening.record(di, [evening.bo]))
+    for victim in [evening.ann, evening.cy] { _ = evening.record(victim, [evening.bo]) }
     tab = evening.tab_of(evening.hal)
     tab.click("Correct Ann's knockout")
     expect tab.is_visible("Who really knocked out Ann?")
@@ -273,7 +274,7 @@ pub fn offered(tab: BrowserTab) -> List<Text> {
 test "an undo names the corrected victors, and the mark doesn't pass to the next knockout" {
   play(() => {
     (evening, _) = evening_of_five()
-    evening.correct(evening.record(evening.ann, evening.bo), [evening.cy])
+    evening.correct(evening.record(evening.ann, [evening.bo]), [evening.cy])
     tab = evening.tab_of(evening.hal)
     tab.click("Undo")
     expect tab.is_visible("Cy knocked out Ann. The points go back, and the player is in again.")
@@ -281,7 +282,7 @@ test "an undo names the corrected victors, and the mark doesn't pass to the next
     expect tab.is_visible("It said that Cy knocked out Ann.")
     expect tab.texts(css(".story del")) == ["Bo knocked out Ann"]
 
-    _ = evening.record(evening.ann, evening.hal)
+    _ = evening.record(evening.ann, [evening.hal])
     expect becomes_true(5s, () => tab.is_visible("Hal knocked out Ann"))
     expect marked_corrected(tab) == ["Bo knocked out Ann"]
   })
@@ -290,7 +291,7 @@ test "an undo names the corrected victors, and the mark doesn't pass to the next
 test "a knockout that's corrected back is still marked, and a lost reply adds no second entry" {
   play(() => {
     (evening, _) = evening_of_five()
-    evening.correct(evening.record(evening.ann, evening.bo), [evening.cy])
+    evening.correct(evening.record(evening.ann, [evening.bo]), [evening.cy])
     tab = evening.tab_of(evening.hal)
     tab.click("Correct Ann's knockout")
     expect tab.is_visible("As it stands, Cy knocked out Ann.")
@@ -304,11 +305,11 @@ test "a knockout that's corrected back is still marked, and a lost reply adds no
 test "the question goes away if its knockout is undone meanwhile" {
   play(() => {
     (evening, _) = evening_of_five()
-    anns = evening.record(evening.ann, evening.bo)
+    anns = evening.record(evening.ann, [evening.bo])
     tab = evening.tab_of(evening.hal)
     tab.click("Correct Ann's knockout")
     evening.undo(anns)
-    _ = evening.record(evening.ann, evening.cy)
+    _ = evening.record(evening.ann, [evening.cy])
     expect becomes_true(5s, () => tab.is_visible("Cy knocked out Ann") and offered(tab).is_empty())
     tab.click("Correct Ann's knockout")
     tab.click("Pick Di")

@@ -10,7 +10,7 @@ with scenarios
 test "a knockout moves no points until it's confirmed, and only its victor can answer it" {
   play(() => {
     evening = evening_in_play()
-    report_id = evening.report(evening.ann, evening.bo)
+    report_id = evening.report(evening.ann, [evening.bo])
     confirming = Server.knockouts.confirm(evening.id, report_id)
     for other in [evening.ann.client, evening.cy.client, evening.hal.client, joined("mal")] {
       expect other.send(confirming) fails e and e.kind is :forbidden
@@ -29,28 +29,28 @@ test "a report that can't be true is refused in plain words" {
   play(() => {
     evening = planned_evening()
     (ann, bo, cy, di) = (evening.ann, evening.bo, evening.cy, friend("Di"))
-    expect evening.report(ann, bo) fails e and e.message == "Play hasn't started yet."
+    expect evening.report(ann, [bo]) fails e and e.message == "Play hasn't started yet."
     evening.start()
     evening.knock_out(ann, bo)
-    expect evening.report(ann, cy) fails e and e.message.starts_with("Ann is already out.")
-    expect evening.report(cy, ann) fails e and e.message.starts_with("Ann is already out.")
-    expect evening.report(cy, cy) fails e and e.message == "Nobody can knock themselves out."
-    expect evening.report(cy, di) fails e and e.message == "Di has no seat at this table."
-    expect evening.report(di, cy) fails e and e.message == "Di has no seat at this table."
+    expect evening.report(ann, [cy]) fails e and e.message.starts_with("Ann is already out.")
+    expect evening.report(cy, [ann]) fails e and e.message.starts_with("Ann is already out.")
+    expect evening.report(cy, [cy]) fails e and e.message == "Nobody can knock themselves out."
+    expect evening.report(cy, [di]) fails e and e.message == "Di has no seat at this table."
+    expect evening.report(di, [cy]) fails e and e.message == "Di has no seat at this table."
     evening.close()
-    expect evening.report(cy, bo) fails e and e.message.starts_with("This night is closed")
+    expect evening.report(cy, [bo]) fails e and e.message.starts_with("This night is closed")
   })
 }
 
 test "only its victim takes a report back, and an answer to it doesn't count for their next" {
   play(() => {
     evening = evening_in_play()
-    first = evening.report(evening.ann, evening.bo)
+    first = evening.report(evening.ann, [evening.bo])
     taking_back = Server.knockouts.take_back(evening.id, first)
     expect evening.bo.client.send(taking_back) fails e and e.kind is :forbidden
     evening.ann.client.send(taking_back)
 
-    _ = evening.report(evening.ann, evening.bo)
+    _ = evening.report(evening.ann, [evening.bo])
     expect evening.bo.client.send(Server.knockouts.confirm(evening.id, first)) fails e
       and e.message == "That report has already been settled or taken back."
   })
@@ -73,7 +73,7 @@ test "of two players who name each other at once, only one is believed" {
 test "a confirmation counts once, through crashes, lost replies and a restart" {
   play(() => {
     evening = evening_in_play()
-    confirming = Server.knockouts.confirm(evening.id, evening.report(evening.ann, evening.bo))
+    confirming = Server.knockouts.confirm(evening.id, evening.report(evening.ann, [evening.bo]))
     same_call = evening.bo.client.with_header("idempotency-key", "first")
     _ = simulate(() => same_call.post_call(confirming))
     same_call.send(confirming)
@@ -114,7 +114,7 @@ test "one player reports a knockout, and the other confirms it" with test_tabs {
 test "a player disputes a report, and its victim takes it back" with test_tabs {
   play(() => {
     evening = evening_in_play()
-    _ = evening.report(evening.ann, evening.bo)
+    _ = evening.report(evening.ann, [evening.bo])
     evening.tab_of(evening.bo).click("It wasn't me who knocked out Ann")
     expect evening.bo.client.open_tab("/").is_visible("Playing now")
     ann = evening.tab_of(evening.ann)
@@ -127,7 +127,8 @@ test "a player disputes a report, and its victim takes it back" with test_tabs {
 test "a knockout can't be confirmed while the victim's own is open" with test_tabs {
   play(() => {
     evening = evening_in_play()
-    (_, later) = (evening.report(evening.ann, evening.bo), evening.report(evening.bo, evening.cy))
+    (_, later) =
+      (evening.report(evening.ann, [evening.bo]), evening.report(evening.bo, [evening.cy]))
     tab = evening.tab_of(evening.cy)
     expect tab.is_visible("Ann's report comes first, since it would add to this bounty.")
     expect tab.is_disabled("It was me who knocked out Bo")
@@ -139,7 +140,7 @@ test "a knockout can't be confirmed while the victim's own is open" with test_ta
 test "a slow confirmation of a report that was taken back is explained" with test_tabs {
   play(() => {
     evening = evening_in_play()
-    report_id = evening.report(evening.ann, evening.bo)
+    report_id = evening.report(evening.ann, [evening.bo])
     tab = evening.tab_of(evening.bo)
     tab.set_network(:late_request(2s))
     tab.click("It was me who knocked out Ann")
@@ -152,7 +153,7 @@ test "a slow confirmation of a report that was taken back is explained" with tes
 test "a confirmation counts once, whatever the network does" with test_tabs {
   play(() => {
     evening = evening_in_play()
-    _ = evening.report(evening.ann, evening.bo)
+    _ = evening.report(evening.ann, [evening.bo])
     tab = evening.tab_of(evening.bo)
     tab.set_network(each(:lost_request(1), :lost_reply(1), :repeat(5s)))
     tab.click("It was me who knocked out Ann")

@@ -19,6 +19,8 @@ pub fn friend(name: Str, role: Role = :player) -> Friend {
   Friend { client, id }
 }
 
+fn ids_of(friends: [Friend]) -> List<Text> { friends.map(it => it.id) }
+
 // Hal is the host. The stake is odd, so that a wrong rounding shows.
 pub data Evening { id: Text, hal: Friend, ann: Friend, bo: Friend, cy: Friend }
 
@@ -86,18 +88,9 @@ pub fn Evening.places(self) -> Text {
 }
 
 // Returns the report's id.
-pub fn Evening.report(self, victim: Friend, victor: Friend) -> Text {
-  reported(@id, victim, victor)
-}
-
-pub fn Evening.report_split(self, victim: Friend, victors: [Friend]) -> Text {
-  victim.client.send(Server.knockouts.report(@id, victors.map(victor => victor.id)))
-  @board().reports.last()?.id else never
-}
-
-pub fn reported(night_id: Str, victim: Friend, victor: Friend) -> Text {
-  victim.client.send(Server.knockouts.report(night_id, [victor.id]))
-  victim.client.send(Server.board.show(night_id)).reports.last()?.id else never
+pub fn Evening.report(self, victim: Friend, victors: [Friend]) -> Text {
+  victim.client.send(Server.knockouts.report(@id, ids_of(victors)))
+  victim.client.send(Server.board.show(@id)).reports.last()?.id else never
 }
 
 pub fn Evening.confirm(self, victor: Friend, report_id: Str) {
@@ -109,17 +102,17 @@ pub fn Evening.dispute(self, victor: Friend, report_id: Str) {
 }
 
 pub fn Evening.knock_out(self, victim: Friend, victor: Friend) {
-  @confirm(victor, @report(victim, victor))
+  @confirm(victor, @report(victim, [victor]))
 }
 
 // The host enters it, and this returns its id.
-pub fn Evening.record(self, victim: Friend, victor: Friend) -> Text {
-  @hal.client.send(Server.rulings.record(@id, victim.id, [victor.id]))
+pub fn Evening.record(self, victim: Friend, victors: [Friend]) -> Text {
+  @hal.client.send(Server.rulings.record(@id, victim.id, ids_of(victors)))
   @hal.client.send(Server.story.lines(@id))[0].undo_id else never
 }
 
 pub fn Evening.correct(self, knockout_id: Str, victors: [Friend]) {
-  @hal.client.send(Server.rulings.correct(@id, knockout_id, victors.map(victor => victor.id)))
+  @hal.client.send(Server.rulings.correct(@id, knockout_id, ids_of(victors)))
 }
 
 pub fn Evening.undo(self, knockout_id: Str) {

@@ -11,7 +11,8 @@ with scenarios, test_tabs
 
 // Ann goes out before Cy, but Bo is in a hand, and confirms hers last. This returns its id.
 fn confirm_slowly(evening: Evening) -> Text {
-  (anns, cys) = (evening.report(evening.ann, evening.bo), evening.report(evening.cy, evening.hal))
+  (anns, cys) =
+    (evening.report(evening.ann, [evening.bo]), evening.report(evening.cy, [evening.hal]))
   evening.confirm(evening.hal, cys)
   expect evening.places() == "Cy 4"
 
@@ -61,9 +62,9 @@ test "a late report doesn't put a victim above their victor" {
     (evening, di) = (planned_evening(stake: 100), friend("Di"))
     di.client.send(Server.planning.set_seat(evening.id, di.id, true))
     evening.start()
-    anns = evening.report(evening.ann, evening.bo)
-    dis = evening.report(di, evening.hal)
-    cys = evening.report(evening.cy, evening.ann)
+    anns = evening.report(evening.ann, [evening.bo])
+    dis = evening.report(di, [evening.hal])
+    cys = evening.report(evening.cy, [evening.ann])
     evening.confirm(evening.hal, dis)
     evening.confirm(evening.ann, cys)
     evening.confirm(evening.bo, anns)
@@ -75,9 +76,9 @@ test "a late report doesn't put a victim above their victor" {
 test "a report keeps its turn through a dispute, and when it's settled for another victor" {
   play(() => {
     evening = evening_in_play(stake: 100)
-    (id, hal, anns) = (evening.id, evening.hal.client, evening.report(evening.ann, evening.bo))
+    (id, hal, anns) = (evening.id, evening.hal.client, evening.report(evening.ann, [evening.bo]))
     evening.bo.client.send(Server.knockouts.dispute(id, anns))
-    hal.send(Server.rulings.record(id, evening.cy.id, [evening.bo.id]))
+    _ = evening.record(evening.cy, [evening.bo])
     hal.send(Server.rulings.settle(id, anns, [evening.hal.id]))
     expect evening.places() == "Ann 4, Cy 3"
   })
@@ -86,7 +87,8 @@ test "a report keeps its turn through a dispute, and when it's settled for anoth
 test "a report that's taken back or thrown out loses its turn" {
   play(() => {
     evening = evening_in_play(stake: 100)
-    (anns, cys) = (evening.report(evening.ann, evening.bo), evening.report(evening.cy, evening.hal))
+    (anns, cys) =
+      (evening.report(evening.ann, [evening.bo]), evening.report(evening.cy, [evening.hal]))
     if each(true, false) {
       evening.ann.client.send(Server.knockouts.take_back(evening.id, anns))
     } else {
@@ -102,7 +104,7 @@ test "a report that's taken back or thrown out loses its turn" {
 test "reports keep their turns if the server restarts with its clock set back" {
   play(() => {
     evening = evening_in_play()
-    anns = evening.report(evening.ann, evening.bo)
+    anns = evening.report(evening.ann, [evening.bo])
     kill()
     move_clock(-1h)
     start([])
@@ -115,7 +117,8 @@ test "reports keep their turns if the server restarts with its clock set back" {
 test "if two victors confirm at once, the places still follow the reports" {
   play(() => {
     evening = evening_in_play()
-    (anns, cys) = (evening.report(evening.ann, evening.bo), evening.report(evening.cy, evening.hal))
+    (anns, cys) =
+      (evening.report(evening.ann, [evening.bo]), evening.report(evening.cy, [evening.hal]))
     answers = [(evening.hal, cys), (evening.bo, anns)]
     _ = simulate(
       only: [],

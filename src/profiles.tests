@@ -31,7 +31,7 @@ test "a player has no page until they play, which they can do while they're disa
 
     evening.hal.client.send(Server.people.set_disabled(di.id, true))
     evening.start()
-    _ = evening.record(evening.ann, di)
+    _ = evening.record(evening.ann, [di])
     expect evening.purses() == "Hal 100+0, Ann 0+0, Bo 100+0, Cy 100+0, Di 150+50"
     tab.visit("/standings")
     expect table_rows(tab)[0] == "1 | Di | 50 | 1 | 0 | 1"

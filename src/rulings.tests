@@ -11,10 +11,10 @@ test "the host gives a disputed knockout to someone else, or throws it out" {
   play(() => {
     evening = evening_in_play()
     (id, hal) = (evening.id, evening.hal.client)
-    disputed = evening.report(evening.ann, evening.bo)
+    disputed = evening.report(evening.ann, [evening.bo])
     evening.bo.client.send(Server.knockouts.dispute(id, disputed))
     hal.send(Server.rulings.settle(id, disputed, [evening.cy.id]))
-    hal.send(Server.rulings.dismiss(id, evening.report(evening.bo, evening.cy)))
+    hal.send(Server.rulings.dismiss(id, evening.report(evening.bo, [evening.cy])))
     expect evening.purses() == "Hal 25+0, Ann 0+0, Bo 25+0, Cy 38+12"
     expect evening.board().reports.is_empty()
   })
@@ -24,10 +24,10 @@ test "the host settles a report as a split pot, and enters another" with test_ta
   play(() => {
     (evening, di) = evening_of_five()
     (id, hal, bo) = (evening.id, evening.hal, evening.bo)
-    disputed = evening.report(evening.ann, bo)
+    disputed = evening.report(evening.ann, [bo])
     bo.client.send(Server.knockouts.dispute(id, disputed))
     hal.client.send(Server.rulings.settle(id, disputed, [evening.cy.id, bo.id]))
-    hal.client.send(Server.rulings.record(id, bo.id, [di.id, hal.id]))
+    _ = evening.record(bo, [di, hal])
     expect evening.purses() == "Hal 132+31, Ann 0+0, Bo 0+25, Cy 125+25, Di 131+31"
 
     evening.close()
@@ -54,7 +54,7 @@ test "the host settles a report as a split pot, and enters another" with test_ta
 test "only the night's own host rules" {
   play(() => {
     evening = evening_in_play()
-    (id, report_id) = (evening.id, evening.report(evening.ann, evening.bo))
+    (id, report_id) = (evening.id, evening.report(evening.ann, [evening.bo]))
     rulings = [
       Server.rulings.settle(id, report_id, [evening.cy.id]),
       Server.rulings.dismiss(id, report_id),
@@ -74,11 +74,10 @@ test "only the night's own host rules" {
 test "the host can't skip over an open report" {
   play(() => {
     evening = evening_in_play()
-    (id, hal) = (evening.id, evening.hal.client)
-    _ = evening.report(evening.ann, evening.bo)
-    expect hal.send(Server.rulings.record(id, evening.ann.id, [evening.cy.id])) fails e
+    _ = evening.report(evening.ann, [evening.bo])
+    expect evening.record(evening.ann, [evening.cy]) fails e
       and e.message == "Ann already has a report open."
-    expect hal.send(Server.rulings.record(id, evening.bo.id, [evening.cy.id])) fails e
+    expect evening.record(evening.bo, [evening.cy]) fails e
       and e.message == "Ann's report has to be settled first."
     expect evening.close() fails e and e.message == "Ann's report has to be settled first."
   })
@@ -87,7 +86,7 @@ test "the host can't skip over an open report" {
 test "if the victor confirms just as the host rules otherwise, the bounty is paid once" {
   play(() => {
     evening = evening_in_play()
-    report_id = evening.report(evening.ann, evening.bo)
+    report_id = evening.report(evening.ann, [evening.bo])
     attempts = [
       (evening.bo.client, Server.knockouts.confirm(evening.id, report_id)),
       (evening.hal.client, Server.rulings.settle(evening.id, report_id, [evening.cy.id])),
@@ -108,7 +107,7 @@ test "an undo that's sent twice undoes one knockout, and none once the night is 
     evening = evening_in_play()
     (id, hal) = (evening.id, evening.hal.client)
     (first, second) =
-      (evening.report(evening.ann, evening.bo), evening.report(evening.cy, evening.bo))
+      (evening.report(evening.ann, [evening.bo]), evening.report(evening.cy, [evening.bo]))
     for report_id in [first, second] {
       hal.send(Server.rulings.settle(id, report_id, [evening.bo.id]))
     }
@@ -126,7 +125,10 @@ test "an undo that's sent twice undoes one knockout, and none once the night is 
 test "the host counts, reassigns, throws out and records knockouts on the page" with test_tabs {
   play(() => {
     evening = evening_in_play()
-    for victim in [evening.ann, evening.cy, evening.hal] { _ = evening.report(victim, evening.bo) }
+    for victim in [evening.ann, evening.cy, evening.hal] {
+      _ = evening.report(victim, [evening.bo])
+    }
+
     bo = evening.tab_of(evening.bo)
     expect not bo.is_visible("Count Ann's report") and not bo.is_visible("Record a knockout")
 

@@ -27,7 +27,7 @@ fn undo_by_button(tab: BrowserTab) -> Text {
 test "a knockout that was confirmed slowly is corrected to someone who went out meanwhile" {
   play(() => {
     (evening, di) = evening_of_five()
-    anns = evening.report(evening.ann, evening.bo)
+    anns = evening.report(evening.ann, [evening.bo])
     evening.knock_out(evening.cy, di)
     evening.confirm(evening.bo, anns)
     picking = evening.tab_of(evening.hal)
@@ -55,7 +55,7 @@ test "a knockout that was confirmed slowly is corrected to someone who went out 
 test "a disputed report is settled for someone who went out meanwhile" {
   play(() => {
     (evening, di) = evening_of_five()
-    evening.dispute(evening.bo, evening.report(evening.ann, evening.bo))
+    evening.dispute(evening.bo, evening.report(evening.ann, [evening.bo]))
     evening.knock_out(evening.cy, di)
     tab = evening.tab_of(evening.hal)
     tab.click("Reassign Ann's report")
@@ -86,7 +86,8 @@ test "a knockout that fed the victim's bounty moves with theirs" {
   play(() => {
     (evening, di) = evening_of_five()
     (hal, ann, bo, cy) = (evening.hal, evening.ann, evening.bo, evening.cy)
-    (bos, anns, cys) = (evening.report(bo, ann), evening.report(ann, hal), evening.report(cy, di))
+    (bos, anns, cys) =
+      (evening.report(bo, [ann]), evening.report(ann, [hal]), evening.report(cy, [di]))
     for (victor, report_id) in [(di, cys), (ann, bos), (hal, anns)] {
       evening.confirm(victor, report_id)
     }
@@ -104,7 +105,7 @@ test "a knockout that fed the victim's bounty moves with theirs" {
 test "a knockout that has moved doesn't move back when it's corrected again" {
   play(() => {
     (evening, di) = evening_of_five()
-    anns = evening.report(evening.ann, evening.bo)
+    anns = evening.report(evening.ann, [evening.bo])
     evening.knock_out(evening.cy, di)
     evening.confirm(evening.bo, anns)
     for victor in [evening.cy, evening.bo] { evening.correct(anns, [victor]) }
@@ -122,7 +123,7 @@ test "a knockout that moves also passes those that have nothing to do with it" {
     }
 
     evening.start()
-    anns = evening.report(evening.ann, evening.bo)
+    anns = evening.report(evening.ann, [evening.bo])
     evening.knock_out(evening.cy, evening.hal)
     evening.knock_out(di, ed)
     evening.confirm(evening.bo, anns)
@@ -140,9 +141,9 @@ test "a report that waits for another can only be thrown out, and is then settle
   play(() => {
     (evening, di) = evening_of_five()
     (hal, ann, bo, cy) = (evening.hal, evening.ann, evening.bo, evening.cy)
-    bos = evening.report(bo, hal)
+    bos = evening.report(bo, [hal])
     evening.knock_out(cy, di)
-    anns = evening.report(ann, bo)
+    anns = evening.report(ann, [bo])
     tab = evening.tab_of(hal)
     expect tab.texts(css(".report:first-of-type > .eyebrow")) == ["Next in line"]
     expect tab.texts(css(".report:first-of-type .rulings button")) == ["Throw out"]
@@ -164,7 +165,7 @@ test "those who are placed below the victim aren't offered, and are refused" {
     (evening, di) = evening_of_five()
     (hal, ann, bo, cy) = (evening.hal, evening.ann, evening.bo, evening.cy)
     evening.knock_out(cy, di)
-    anns = evening.report(ann, hal)
+    anns = evening.report(ann, [hal])
     evening.knock_out(bo, ann)
 
     tab = evening.tab_of(hal)
@@ -191,8 +192,8 @@ test "those who are placed below the victim aren't offered, and are refused" {
 test "an open question follows the table, and keeps someone who goes out above the victim" {
   play(() => {
     (evening, di) = evening_of_five()
-    bos = evening.report(evening.bo, di)
-    _ = evening.report(evening.ann, evening.hal)
+    bos = evening.report(evening.bo, [di])
+    _ = evening.report(evening.ann, [evening.hal])
     tab = evening.tab_of(evening.hal)
     for label in ["Reassign Ann's report", "Split pot", "Include Bo", "Include Cy", "Include Di"] {
       tab.click(label)
@@ -209,10 +210,11 @@ test "an open question follows the table, and keeps someone who goes out above t
 test "a player's own report, and a knockout that the host enters, only name those who are in" {
   play(() => {
     (evening, di) = evening_of_five()
-    anns = evening.report(evening.ann, evening.bo)
+    anns = evening.report(evening.ann, [evening.bo])
     evening.knock_out(evening.cy, di)
-    expect evening.report(evening.bo, evening.cy) fails e and e.message.starts_with("Cy is already")
-    expect evening.record(di, evening.cy) fails e and e.message.starts_with("Cy is already")
+    expect evening.report(evening.bo, [evening.cy]) fails e
+      and e.message.starts_with("Cy is already")
+    expect evening.record(di, [evening.cy]) fails e and e.message.starts_with("Cy is already")
     expect di.client.send(Server.rulings.possible_victors(evening.id, anns)) fails e
       and e.kind is :forbidden
   })
@@ -221,7 +223,7 @@ test "a player's own report, and a knockout that the host enters, only name thos
 test "whether the host's ruling comes before or after the victor's own knockout, it ends the same" {
   play(() => {
     (evening, di) = evening_of_five()
-    (anns, cys) = (evening.report(evening.ann, evening.bo), evening.report(evening.cy, di))
+    (anns, cys) = (evening.report(evening.ann, [evening.bo]), evening.report(evening.cy, [di]))
     attempts = [
       (evening.hal.client, Server.rulings.settle(evening.id, anns, [evening.cy.id])),
       (di.client, Server.knockouts.confirm(evening.id, cys)),
@@ -235,7 +237,7 @@ test "whether the host's ruling comes before or after the victor's own knockout,
 test "a question that's opened with no connection says so, and fills in once there is one" {
   play(() => {
     (evening, _) = evening_of_five()
-    _ = evening.record(evening.ann, evening.bo)
+    _ = evening.record(evening.ann, [evening.bo])
     tab = evening.tab_of(evening.hal)
     tab.set_network(:offline)
     tab.click("Correct Ann's knockout")

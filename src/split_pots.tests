@@ -19,7 +19,7 @@ test "a split pot counts once both victors have confirmed it, and credits each o
   play(() => {
     (evening, di) = evening_of_five()
     (ann, bo, cy) = (evening.ann, evening.bo, evening.cy)
-    report_id = evening.report_split(ann, [bo, cy])
+    report_id = evening.report(ann, [bo, cy])
     for _ in 0..2 { evening.confirm(bo, report_id) }
     expect evening.confirm(di, report_id) fails e and e.kind is :forbidden
     expect evening.purses() == untouched and evening.places() == ""
@@ -59,7 +59,7 @@ test "points that are left over go by seat, and an undo takes every share back" 
   play(() => {
     (evening, di) = evening_of_five(stake: 101)
     victors = [di, evening.cy, evening.bo]
-    report_id = evening.report_split(evening.ann, victors)
+    report_id = evening.report(evening.ann, victors)
     expect evening.tab_of(di).is_visible("You'd bank 16 points, and add 17 to your bounty.")
     expect evening.tab_of(evening.cy).is_visible("You'd bank 16 points, and add 18 to your bounty.")
     expect evening.tab_of(evening.ann).is_visible("You say Bo, Cy and Di knocked you out")
@@ -76,7 +76,7 @@ test "points that are left over go by seat, and an undo takes every share back" 
 test "a single point goes to the victor who sat down first" {
   play(() => {
     (evening, _) = evening_of_five(stake: 1)
-    report_id = evening.report_split(evening.ann, [evening.cy, evening.bo])
+    report_id = evening.report(evening.ann, [evening.cy, evening.bo])
     for victor in [evening.cy, evening.bo] { evening.confirm(victor, report_id) }
     expect evening.purses() == "Hal 1+0, Ann 0+0, Bo 2+0, Cy 1+0, Di 1+0"
   })
@@ -85,7 +85,7 @@ test "a single point goes to the victor who sat down first" {
 test "a victor can change their answer either way, and the latest stands" {
   play(() => {
     (evening, _) = evening_of_five()
-    report_id = evening.report_split(evening.ann, [evening.bo, evening.cy])
+    report_id = evening.report(evening.ann, [evening.bo, evening.cy])
     bo = evening.tab_of(evening.bo)
     bo.click("It was us who knocked out Ann")
     expect bo.is_visible("Waiting for Cy") and bo.is_disabled("It was us who knocked out Ann")
@@ -111,7 +111,7 @@ test "a report is disputed while any victor disputes it, and the story has each 
   play(() => {
     (evening, _) = evening_of_five()
     (bo, cy) = (evening.bo, evening.cy)
-    report_id = evening.report_split(evening.ann, [bo, cy])
+    report_id = evening.report(evening.ann, [bo, cy])
     evening.dispute(bo, report_id)
     evening.confirm(bo, report_id)
     expect not evening.board().reports[0].is_disputed
@@ -134,9 +134,9 @@ test "a confirmation stands while its report waits for a later one" {
   play(() => {
     (evening, di) = evening_of_five()
     (ann, bo, cy) = (evening.ann, evening.bo, evening.cy)
-    anns = evening.report_split(ann, [bo, cy])
+    anns = evening.report(ann, [bo, cy])
     evening.confirm(bo, anns)
-    dis = evening.report(di, ann)
+    dis = evening.report(di, [ann])
     waits = "Di's report has to be settled first."
     expect evening.confirm(cy, anns) fails e and e.message == waits
     expect evening.hal.client.send(Server.rulings.settle(evening.id, anns, [bo.id, cy.id])) fails e
@@ -153,8 +153,8 @@ test "a victor's own knockout waits for a split pot, even one that they've confi
   play(() => {
     (evening, di) = evening_of_five()
     (hal, bo, cy) = (evening.hal, evening.bo, evening.cy)
-    (cys, dis) = (evening.report(cy, hal), evening.report(di, hal))
-    anns = evening.report_split(evening.ann, [bo, cy])
+    (cys, dis) = (evening.report(cy, [hal]), evening.report(di, [hal]))
+    anns = evening.report(evening.ann, [bo, cy])
     evening.confirm(hal, dis)
     evening.confirm(cy, anns)
     expect evening.confirm(hal, cys) fails e
@@ -171,16 +171,15 @@ test "a list of victors that can't be true is refused, and a new report needs ne
   play(() => {
     (evening, di) = evening_of_five()
     (hal, ann, bo, cy) = (evening.hal, evening.ann, evening.bo, evening.cy)
-    hal.client.send(Server.rulings.record(evening.id, di.id, [hal.id]))
-    expect evening.report_split(ann, []) fails e and e.message == "Say who made the knockout."
-    expect evening.report_split(ann, [bo, bo]) fails e and e.message.contains("named twice")
-    expect evening.report_split(ann, [bo, ann]) fails e and e.message.contains("themselves")
-    expect evening.report_split(ann, [bo, di]) fails e
-      and e.message.starts_with("Di is already out")
+    _ = evening.record(di, [hal])
+    expect evening.report(ann, []) fails e and e.message == "Say who made the knockout."
+    expect evening.report(ann, [bo, bo]) fails e and e.message.contains("named twice")
+    expect evening.report(ann, [bo, ann]) fails e and e.message.contains("themselves")
+    expect evening.report(ann, [bo, di]) fails e and e.message.starts_with("Di is already out")
 
-    first = evening.report_split(ann, [bo, cy])
+    first = evening.report(ann, [bo, cy])
     evening.confirm(bo, first)
-    expect evening.report_split(cy, [hal, ann]) fails e
+    expect evening.report(cy, [hal, ann]) fails e
       and e.message == "By the open reports, Ann went out before you did."
 
     if each(true, false) {
@@ -189,7 +188,7 @@ test "a list of victors that can't be true is refused, and a new report needs ne
       hal.client.send(Server.rulings.dismiss(evening.id, first))
     }
 
-    evening.confirm(cy, evening.report_split(ann, [bo, cy]))
+    evening.confirm(cy, evening.report(ann, [bo, cy]))
     expect evening.board().reports[0].victors.map(it => it.answer) == [:unanswered, :confirmed]
     expect evening.purses() == "Hal 150+50, Ann 100+0, Bo 100+0, Cy 100+0, Di 0+0"
   })
@@ -199,7 +198,7 @@ test "if the victors all confirm at once, the pot is split once" {
   play(() => {
     (evening, _) = evening_of_five()
     victors = [evening.bo, evening.cy]
-    report_id = evening.report_split(evening.ann, victors)
+    report_id = evening.report(evening.ann, victors)
     _ = simulate(only: [], () => tasks.map_index(2, i => evening.confirm(victors[i], report_id)))
     expect evening.purses() == split_by_bo_and_cy
   })
@@ -208,7 +207,7 @@ test "if the victors all confirm at once, the pot is split once" {
 test "if one victor changes their mind just as the other confirms, only one of them is in time" {
   play(() => {
     (evening, _) = evening_of_five()
-    report_id = evening.report_split(evening.ann, [evening.bo, evening.cy])
+    report_id = evening.report(evening.ann, [evening.bo, evening.cy])
     evening.confirm(evening.bo, report_id)
     attempts = [
       (evening.bo.client, Server.knockouts.dispute(evening.id, report_id)),
@@ -265,7 +264,7 @@ test "someone who goes out while they're ticked is dropped from the split" {
 test "the host reassigns a report as a split pot, and records another" {
   play(() => {
     (evening, _) = evening_of_five()
-    _ = evening.report(evening.ann, evening.bo)
+    _ = evening.report(evening.ann, [evening.bo])
     tab = evening.tab_of(evening.hal)
     for label in ["Reassign Ann's report", "Split pot", "Include Cy", "Include Bo"] {
       tab.click(label)

@@ -10,7 +10,7 @@ test "the story keeps every dispute, ruling and undo, with who made it" with sce
   play(() => {
     evening = evening_in_play()
     evening.knock_out(evening.ann, evening.bo)
-    report_id = evening.report(evening.bo, evening.cy)
+    report_id = evening.report(evening.bo, [evening.cy])
     for _ in 0..2 {
       evening.cy.client.send(Server.knockouts.dispute(evening.id, report_id))
     }
@@ -46,9 +46,9 @@ test "the story keeps every dispute, ruling and undo, with who made it" with sce
 test "the story tells of a report that's thrown out, and of the winner" with scenarios, test_tabs {
   play(() => {
     evening = evening_in_play()
-    evening.hal.client.send(
-      Server.rulings.dismiss(evening.id, evening.report(evening.bo, evening.cy))
-    )
+    evening.hal.client.send(Server.rulings.dismiss(evening.id, evening.report(evening.bo, [
+      evening.cy,
+    ])))
     for victim in [evening.ann, evening.cy, evening.hal] { evening.knock_out(victim, evening.bo) }
     evening.close()
     tab = evening.tab_of(evening.ann)
