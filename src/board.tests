@@ -1,9 +1,8 @@
 import test_tabs { css }
 import server/scenarios { becomes_true }
 import ./game { Phase }
-import ./league { evening_in_play, friend, planned_evening, table_rows }
+import ./league { evening_in_play, evening_of_five, planned_evening, table_rows }
 import ./main { play }
-import ./planning
 
 with scenarios, test_tabs
 
@@ -45,9 +44,7 @@ test "during play a phone says who is most wanted, above the drawn table" {
 
 test "a phone names everyone who ties as most wanted, and a wide screen leaves it to the plates" {
   play(() => {
-    (evening, di) = (planned_evening(stake: 1001), friend("Di"))
-    di.client.send(Server.planning.set_seat(evening.id, di.id, true))
-    evening.start()
+    (evening, di) = evening_of_five(stake: 1001)
     evening.knock_out(evening.ann, evening.bo)
     evening.knock_out(di, evening.hal)
     tab = evening.tab_of(evening.cy)

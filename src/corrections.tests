@@ -4,15 +4,13 @@ import test_tabs { BrowserTab, css }
 import server/scenarios { becomes_true, kill, start }
 import ./hosting
 import ./knockouts
-import ./league { Evening, evening_of_five, friend, table_rows }
+import ./league { Evening, evening_of_five, friend, offered, table_rows, untouched }
 import ./main { play }
 import ./rulings
 import ./seasons
 import ./story
 
 with scenarios, test_tabs
-
-const untouched = "Hal 100+0, Ann 100+0, Bo 100+0, Cy 100+0, Di 100+0"
 
 // What each correction in the story says, with the latest first.
 fn corrections(evening: Evening) -> List<Text> {
@@ -263,12 +261,6 @@ test "the host picks among those who were still in at the time, one or several" 
     expect evening.purses() == "Hal 138+37, Ann 0+0, Bo 100+0, Cy 0+50, Di 138+37"
     expect marked_corrected(tab) == ["Bo knocked out Cy", "Bo knocked out Ann"]
   })
-}
-
-pub fn offered(tab: BrowserTab) -> List<Text> {
-  ["Hal", "Ann", "Bo", "Cy", "Di"]
-    .filter(name => tab.is_visible("Pick {name}"))
-    .map(name => Text(name))
 }
 
 test "an undo names the corrected victors, and the mark doesn't pass to the next knockout" {

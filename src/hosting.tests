@@ -78,7 +78,7 @@ test "a host who is knocked out can't erase it by undoing it, reopening the seat
     evening = evening_in_play()
     (hal, reading) = (evening.hal.client, Server.story.lines(evening.id))
     evening.knock_out(evening.hal, evening.bo)
-    hal.send(Server.rulings.undo(evening.id, hal.send(reading)[0].undo_id else never))
+    evening.undo(hal.send(reading)[0].undo_id else never)
     hal.send(Server.hosting.reopen_seats(evening.seen()))
 
     expect hal.send(Server.hosting.cancel(evening.seen())) fails e

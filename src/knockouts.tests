@@ -46,12 +46,11 @@ test "only its victim takes a report back, and an answer to it doesn't count for
   play(() => {
     evening = evening_in_play()
     first = evening.report(evening.ann, [evening.bo])
-    taking_back = Server.knockouts.take_back(evening.id, first)
-    expect evening.bo.client.send(taking_back) fails e and e.kind is :forbidden
-    evening.ann.client.send(taking_back)
+    expect evening.take_back(evening.bo, first) fails e and e.kind is :forbidden
+    evening.take_back(evening.ann, first)
 
     _ = evening.report(evening.ann, [evening.bo])
-    expect evening.bo.client.send(Server.knockouts.confirm(evening.id, first)) fails e
+    expect evening.confirm(evening.bo, first) fails e
       and e.message == "That report has already been settled or taken back."
   })
 }
@@ -132,7 +131,7 @@ test "a knockout can't be confirmed while the victim's own is open" with test_ta
     tab = evening.tab_of(evening.cy)
     expect tab.is_visible("Ann's report comes first, since it would add to this bounty.")
     expect tab.is_disabled("It was me who knocked out Bo")
-    expect evening.cy.client.send(Server.knockouts.confirm(evening.id, later)) fails e
+    expect evening.confirm(evening.cy, later) fails e
       and e.message == "Ann's report has to be settled first."
   })
 }
@@ -144,7 +143,7 @@ test "a slow confirmation of a report that was taken back is explained" with tes
     tab = evening.tab_of(evening.bo)
     tab.set_network(:late_request(2s))
     tab.click("It was me who knocked out Ann")
-    evening.ann.client.send(Server.knockouts.take_back(evening.id, report_id))
+    evening.take_back(evening.ann, report_id)
     expect becomes_true(10s, () => tab.has_text(css("body"), "already been settled or taken back"))
     expect evening.purses() == "Hal 25+0, Ann 25+0, Bo 25+0, Cy 25+0"
   })

@@ -1,4 +1,5 @@
-// The people and the nights that most scenes begin with.
+// The people and the nights that most scenes begin with, and the steps that they take. A scene only
+// spells out a request if it's sent by someone else than usual, or isn't sent straight away.
 import calls { Seen }
 import test_tabs { BrowserTab, css }
 import time
@@ -11,6 +12,8 @@ import ./planning { Details }
 import ./roles { Role }
 import ./rulings
 import ./story
+
+// ## Setting up
 
 pub data Friend { client: TestClient, id: Text }
 
@@ -56,10 +59,20 @@ pub fn evening_in_play(stake: Int = 25) -> Evening {
 
 // Di takes a fifth seat, and is returned too.
 pub fn evening_of_five(stake: Int = 100) -> (Evening, Friend) {
-  (evening, di) = (planned_evening(stake: stake), friend("Di"))
-  di.client.send(Server.planning.set_seat(evening.id, di.id, true))
+  evening = planned_evening(stake: stake)
+  di = evening.seat_friend("Di")
   evening.start()
   (evening, di)
+}
+
+// The purses of an evening of five, while no knockout counts.
+pub const untouched = "Hal 100+0, Ann 100+0, Bo 100+0, Cy 100+0, Di 100+0"
+
+// A new player takes the next seat.
+pub fn Evening.seat_friend(self, name: Str) -> Friend {
+  player = friend(name)
+  player.client.send(Server.planning.set_seat(@id, player.id, true))
+  player
 }
 
 // Hal invites a guest at `mailbox`@example.com, and seats them before they accept. This returns
@@ -69,66 +82,6 @@ pub fn Evening.seat_guest(self, name: Str, mailbox: Str) -> Text {
   guest = id_of(@hal.client, mailbox)
   @hal.client.send(Server.planning.set_seat(@id, guest, true))
   guest
-}
-
-pub fn Evening.board(self) -> Board { @hal.client.send(Server.board.show(@id)) }
-pub fn Evening.seen(self) -> Seen<Version> { Seen.of(@board().version) }
-pub fn Evening.start(self) { @hal.client.send(Server.hosting.start(@seen())) }
-pub fn Evening.close(self) { @hal.client.send(Server.hosting.close(@seen())) }
-
-// Each player's bounty and banked points, as in "Bo 38+12".
-pub fn Evening.purses(self) -> Text {
-  @board().seats.map(seat => "{seat.name} {seat.bounty}+{seat.banked}").join(", ")
-}
-
-// Those who have a place, from last upward, as in "Ann 4, Cy 3".
-pub fn Evening.places(self) -> Text {
-  placed = @board().seats.filter_map(seat => (try seat.place, copy seat.name))
-  placed.sorted().reversed().map(((place, name)) => "{name} {place}").join(", ")
-}
-
-// Returns the report's id.
-pub fn Evening.report(self, victim: Friend, victors: [Friend]) -> Text {
-  victim.client.send(Server.knockouts.report(@id, ids_of(victors)))
-  victim.client.send(Server.board.show(@id)).reports.last()?.id else never
-}
-
-pub fn Evening.confirm(self, victor: Friend, report_id: Str) {
-  victor.client.send(Server.knockouts.confirm(@id, report_id))
-}
-
-pub fn Evening.dispute(self, victor: Friend, report_id: Str) {
-  victor.client.send(Server.knockouts.dispute(@id, report_id))
-}
-
-pub fn Evening.knock_out(self, victim: Friend, victor: Friend) {
-  @confirm(victor, @report(victim, [victor]))
-}
-
-// The host enters it, and this returns its id.
-pub fn Evening.record(self, victim: Friend, victors: [Friend]) -> Text {
-  @hal.client.send(Server.rulings.record(@id, victim.id, ids_of(victors)))
-  @hal.client.send(Server.story.lines(@id))[0].undo_id else never
-}
-
-pub fn Evening.correct(self, knockout_id: Str, victors: [Friend]) {
-  @hal.client.send(Server.rulings.correct(@id, knockout_id, ids_of(victors)))
-}
-
-pub fn Evening.undo(self, knockout_id: Str) {
-  @hal.client.send(Server.rulings.undo(@id, knockout_id))
-}
-
-pub fn Evening.tab_of(self, person: Friend) -> BrowserTab {
-  person.client.open_tab("/nights/{@id}")
-}
-
-// Each row of the screen's table, as in "Bo | 38 | 19".
-pub fn table_rows(tab: BrowserTab, within: Str = "main") -> List<Text> {
-  List.filled_by(
-    tab.count(css("{within} tbody tr")),
-    row => tab.texts(css("{within} tbody tr:nth-child({row + 1}) > *")).join(" | "),
-  )
 }
 
 // On the first night Cy banks 88 and Bo 12. The second, which this returns, is for 100 points a
@@ -144,4 +97,91 @@ pub fn two_evenings() -> Evening {
   second.start()
   second.knock_out(second.ann, second.bo)
   second
+}
+
+// ## What the players do
+
+// Returns the report's id.
+pub fn Evening.report(self, victim: Friend, victors: [Friend]) -> Text {
+  victim.client.send(Server.knockouts.report(@id, ids_of(victors)))
+  victim.client.send(Server.board.show(@id)).reports.last()?.id else never
+}
+
+pub fn Evening.confirm(self, victor: Friend, report_id: Str) {
+  victor.client.send(Server.knockouts.confirm(@id, report_id))
+}
+
+pub fn Evening.dispute(self, victor: Friend, report_id: Str) {
+  victor.client.send(Server.knockouts.dispute(@id, report_id))
+}
+
+pub fn Evening.take_back(self, victim: Friend, report_id: Str) {
+  victim.client.send(Server.knockouts.take_back(@id, report_id))
+}
+
+// The victim reports it, and the victor confirms.
+pub fn Evening.knock_out(self, victim: Friend, victor: Friend) {
+  @confirm(victor, @report(victim, [victor]))
+}
+
+// ## What the host does
+
+pub fn Evening.start(self) { @hal.client.send(Server.hosting.start(@seen())) }
+pub fn Evening.close(self) { @hal.client.send(Server.hosting.close(@seen())) }
+
+pub fn Evening.settle(self, report_id: Str, victors: [Friend]) {
+  @hal.client.send(Server.rulings.settle(@id, report_id, ids_of(victors)))
+}
+
+pub fn Evening.dismiss(self, report_id: Str) {
+  @hal.client.send(Server.rulings.dismiss(@id, report_id))
+}
+
+// Returns the knockout's id.
+pub fn Evening.record(self, victim: Friend, victors: [Friend]) -> Text {
+  @hal.client.send(Server.rulings.record(@id, victim.id, ids_of(victors)))
+  @hal.client.send(Server.story.lines(@id))[0].undo_id else never
+}
+
+pub fn Evening.correct(self, knockout_id: Str, victors: [Friend]) {
+  @hal.client.send(Server.rulings.correct(@id, knockout_id, ids_of(victors)))
+}
+
+pub fn Evening.undo(self, knockout_id: Str) {
+  @hal.client.send(Server.rulings.undo(@id, knockout_id))
+}
+
+// ## Reading back
+
+pub fn Evening.board(self) -> Board { @hal.client.send(Server.board.show(@id)) }
+pub fn Evening.seen(self) -> Seen<Version> { Seen.of(@board().version) }
+
+// Each player's bounty and banked points, as in "Bo 38+12".
+pub fn Evening.purses(self) -> Text {
+  @board().seats.map(seat => "{seat.name} {seat.bounty}+{seat.banked}").join(", ")
+}
+
+// Those who have a place, from last upward, as in "Ann 4, Cy 3".
+pub fn Evening.places(self) -> Text {
+  placed = @board().seats.filter_map(seat => (try seat.place, copy seat.name))
+  placed.sorted().reversed().map(((place, name)) => "{name} {place}").join(", ")
+}
+
+pub fn Evening.tab_of(self, person: Friend) -> BrowserTab {
+  person.client.open_tab("/nights/{@id}")
+}
+
+// Each row of the screen's table, as in "Bo | 38 | 19".
+pub fn table_rows(tab: BrowserTab, within: Str = "main") -> List<Text> {
+  List.filled_by(
+    tab.count(css("{within} tbody tr")),
+    row => tab.texts(css("{within} tbody tr:nth-child({row + 1}) > *")).join(" | "),
+  )
+}
+
+// Those whom the open question offers as a sole victor.
+pub fn offered(tab: BrowserTab) -> List<Text> {
+  ["Hal", "Ann", "Bo", "Cy", "Di"]
+    .filter(name => tab.is_visible("Pick {name}"))
+    .map(name => Text(name))
 }

@@ -5,7 +5,7 @@ import server/scenarios { anonymous, checkpoint, start, TestClient }
 import ./account { joined, mailed_code, signed_in }
 import ./league { evening_in_play, evening_of_five, friend, planned_evening, table_rows }
 import ./main { play, play_on_disk }
-import ./people { id_of }
+import ./people
 import ./planning
 import ./reset
 
@@ -14,10 +14,7 @@ with scenarios
 test "a guest whose invitation was withdrawn keeps their name until they're unseated" {
   play(() => {
     evening = planned_evening()
-    hal = evening.hal.client
-    hal.send(Server.people.invite("Di", "typo@example.com", :player))
-    guest = id_of(hal, "typo")
-    hal.send(Server.planning.set_seat(evening.id, guest, true))
+    (hal, guest) = (evening.hal.client, evening.seat_guest("Di", "typo"))
     hal.send(Server.people.withdraw(guest))
 
     inviting = Server.people.invite("Di", "di@example.com", :player)

@@ -127,10 +127,7 @@ test "letting in someone who is already in leaves their role alone" with scenari
 test "a guest who played before accepting finds their points when they sign in" with scenarios {
   play(() => {
     evening = planned_evening()
-    hal = evening.hal.client
-    hal.send(Server.people.invite("Di", "di@example.com", :player))
-    guest = id_of(hal, "di")
-    hal.send(Server.planning.set_seat(evening.id, guest, true))
+    (hal, guest) = (evening.hal.client, evening.seat_guest("Di", "di"))
     evening.start()
     hal.send(Server.rulings.record(evening.id, evening.ann.id, [guest]))
     evening.close()

@@ -2,10 +2,8 @@ import tasks
 import test_tabs { css }
 import server/scenarios { kill, move_clock, start }
 import ./knockouts
-import ./league { Evening, evening_in_play, friend, planned_evening, table_rows }
+import ./league { Evening, evening_in_play, evening_of_five, table_rows }
 import ./main { play }
-import ./planning
-import ./rulings
 
 with scenarios, test_tabs
 
@@ -50,7 +48,7 @@ test "the first to report comes last, however slowly that's confirmed" {
 test "a knockout that's undone loses its turn" {
   play(() => {
     evening = evening_in_play(stake: 100)
-    evening.hal.client.send(Server.rulings.undo(evening.id, confirm_slowly(evening)))
+    evening.undo(confirm_slowly(evening))
     expect evening.places() == "Cy 4"
     evening.knock_out(evening.ann, evening.bo)
     expect evening.places() == "Cy 4, Ann 3"
@@ -59,9 +57,7 @@ test "a knockout that's undone loses its turn" {
 
 test "a late report doesn't put a victim above their victor" {
   play(() => {
-    (evening, di) = (planned_evening(stake: 100), friend("Di"))
-    di.client.send(Server.planning.set_seat(evening.id, di.id, true))
-    evening.start()
+    (evening, di) = evening_of_five()
     anns = evening.report(evening.ann, [evening.bo])
     dis = evening.report(di, [evening.hal])
     cys = evening.report(evening.cy, [evening.ann])
@@ -76,10 +72,10 @@ test "a late report doesn't put a victim above their victor" {
 test "a report keeps its turn through a dispute, and when it's settled for another victor" {
   play(() => {
     evening = evening_in_play(stake: 100)
-    (id, hal, anns) = (evening.id, evening.hal.client, evening.report(evening.ann, [evening.bo]))
-    evening.bo.client.send(Server.knockouts.dispute(id, anns))
+    anns = evening.report(evening.ann, [evening.bo])
+    evening.dispute(evening.bo, anns)
     _ = evening.record(evening.cy, [evening.bo])
-    hal.send(Server.rulings.settle(id, anns, [evening.hal.id]))
+    evening.settle(anns, [evening.hal])
     expect evening.places() == "Ann 4, Cy 3"
   })
 }
@@ -89,11 +85,7 @@ test "a report that's taken back or thrown out loses its turn" {
     evening = evening_in_play(stake: 100)
     (anns, cys) =
       (evening.report(evening.ann, [evening.bo]), evening.report(evening.cy, [evening.hal]))
-    if each(true, false) {
-      evening.ann.client.send(Server.knockouts.take_back(evening.id, anns))
-    } else {
-      evening.hal.client.send(Server.rulings.dismiss(evening.id, anns))
-    }
+    if each(true, false) { evening.take_back(evening.ann, anns) } else { evening.dismiss(anns) }
 
     evening.knock_out(evening.ann, evening.hal)
     evening.confirm(evening.hal, cys)

@@ -81,10 +81,7 @@ test "the host can unseat someone who was disabled, or whose invitation was with
     with test_tabs {
   play(() => {
     evening = planned_evening()
-    hal = evening.hal.client
-    hal.send(Server.people.invite("Di", "di@example.com", :player))
-    di = id_of(hal, "di")
-    hal.send(Server.planning.set_seat(evening.id, di, true))
+    (hal, di) = (evening.hal.client, evening.seat_guest("Di", "di"))
     hal.send(Server.people.withdraw(di))
     hal.send(Server.people.set_disabled(evening.bo.id, true))
 

@@ -1,9 +1,8 @@
 import test_tabs { css }
 import server/scenarios
-import ./league { friend, planned_evening, table_rows, two_evenings }
+import ./league { planned_evening, table_rows, two_evenings }
 import ./main { play }
 import ./people
-import ./planning
 
 test "a player's page has their totals, their nights and their rivals" with scenarios, test_tabs {
   play(() => {
@@ -24,8 +23,8 @@ test "a player's page has their totals, their nights and their rivals" with scen
 test "a player has no page until they play, which they can do while they're disabled"
     with scenarios, test_tabs {
   play(() => {
-    (evening, di) = (planned_evening(stake: 100), friend("Di"))
-    di.client.send(Server.planning.set_seat(evening.id, di.id, true))
+    evening = planned_evening(stake: 100)
+    di = evening.seat_friend("Di")
     tab = evening.hal.client.open_tab("/players/{di.id}")
     expect tab.is_visible("That player hasn't played a night yet.")
 

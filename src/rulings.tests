@@ -10,11 +10,10 @@ with scenarios
 test "the host gives a disputed knockout to someone else, or throws it out" {
   play(() => {
     evening = evening_in_play()
-    (id, hal) = (evening.id, evening.hal.client)
     disputed = evening.report(evening.ann, [evening.bo])
-    evening.bo.client.send(Server.knockouts.dispute(id, disputed))
-    hal.send(Server.rulings.settle(id, disputed, [evening.cy.id]))
-    hal.send(Server.rulings.dismiss(id, evening.report(evening.bo, [evening.cy])))
+    evening.dispute(evening.bo, disputed)
+    evening.settle(disputed, [evening.cy])
+    evening.dismiss(evening.report(evening.bo, [evening.cy]))
     expect evening.purses() == "Hal 25+0, Ann 0+0, Bo 25+0, Cy 38+12"
     expect evening.board().reports.is_empty()
   })
@@ -23,10 +22,10 @@ test "the host gives a disputed knockout to someone else, or throws it out" {
 test "the host settles a report as a split pot, and enters another" with test_tabs {
   play(() => {
     (evening, di) = evening_of_five()
-    (id, hal, bo) = (evening.id, evening.hal, evening.bo)
+    (hal, bo) = (evening.hal, evening.bo)
     disputed = evening.report(evening.ann, [bo])
-    bo.client.send(Server.knockouts.dispute(id, disputed))
-    hal.client.send(Server.rulings.settle(id, disputed, [evening.cy.id, bo.id]))
+    evening.dispute(bo, disputed)
+    evening.settle(disputed, [evening.cy, bo])
     _ = evening.record(bo, [di, hal])
     expect evening.purses() == "Hal 132+31, Ann 0+0, Bo 0+25, Cy 125+25, Di 131+31"
 
@@ -105,20 +104,16 @@ test "if the victor confirms just as the host rules otherwise, the bounty is pai
 test "an undo that's sent twice undoes one knockout, and none once the night is closed" {
   play(() => {
     evening = evening_in_play()
-    (id, hal) = (evening.id, evening.hal.client)
     (first, second) =
       (evening.report(evening.ann, [evening.bo]), evening.report(evening.cy, [evening.bo]))
-    for report_id in [first, second] {
-      hal.send(Server.rulings.settle(id, report_id, [evening.bo.id]))
-    }
+    for report_id in [first, second] { evening.settle(report_id, [evening.bo]) }
 
-    hal.send(Server.rulings.undo(id, second))
-    expect hal.send(Server.rulings.undo(id, second)) fails e
-      and e.message.contains("no longer the latest")
+    evening.undo(second)
+    expect evening.undo(second) fails e and e.message.contains("no longer the latest")
     expect evening.purses() == "Hal 25+0, Ann 0+0, Bo 38+12, Cy 25+0"
 
     evening.close()
-    expect hal.send(Server.rulings.undo(id, first)) fails e and e.message.contains("is closed")
+    expect evening.undo(first) fails e and e.message.contains("is closed")
   })
 }
 

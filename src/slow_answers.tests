@@ -3,18 +3,12 @@
 import tasks
 import test_tabs { BrowserTab, css }
 import server/scenarios { becomes_true, kill, start, wait }
-import ./corrections { offered }
 import ./knockouts
-import ./league { Evening, evening_of_five, friend, Friend, planned_evening }
+import ./league { evening_of_five, offered, planned_evening }
 import ./main { play }
-import ./planning
 import ./rulings
 
 with scenarios, test_tabs
-
-fn settle(evening: Evening, report_id: Str, victors: [Friend]) {
-  evening.hal.client.send(Server.rulings.settle(evening.id, report_id, victors.map(it => it.id)))
-}
 
 // Returns the headline of the entry that had the button.
 fn undo_by_button(tab: BrowserTab) -> Text {
@@ -117,11 +111,8 @@ test "a knockout that has moved doesn't move back when it's corrected again" {
 
 test "a knockout that moves also passes those that have nothing to do with it" {
   play(() => {
-    (evening, di, ed) = (planned_evening(stake: 100), friend("Di"), friend("Ed"))
-    for guest in [di, ed] {
-      guest.client.send(Server.planning.set_seat(evening.id, guest.id, true))
-    }
-
+    evening = planned_evening(stake: 100)
+    (di, ed) = (evening.seat_friend("Di"), evening.seat_friend("Ed"))
     evening.start()
     anns = evening.report(evening.ann, [evening.bo])
     evening.knock_out(evening.cy, evening.hal)
@@ -147,7 +138,7 @@ test "a report that waits for another can only be thrown out, and is then settle
     tab = evening.tab_of(hal)
     expect tab.texts(css(".report:first-of-type > .eyebrow")) == ["Next in line"]
     expect tab.texts(css(".report:first-of-type .rulings button")) == ["Throw out"]
-    expect settle(evening, bos, [cy]) fails e
+    expect evening.settle(bos, [cy]) fails e
       and e.message == "Ann's report has to be settled first."
 
     evening.confirm(bo, anns)
@@ -173,7 +164,7 @@ test "those who are placed below the victim aren't offered, and are refused" {
     expect offered(tab) == ["Hal", "Di"]
     tab.click("Cancel")
     for (victor, name) in [(cy, "Cy"), (bo, "Bo")] {
-      expect settle(evening, anns, [victor]) fails e
+      expect evening.settle(anns, [victor]) fails e
         and e.message == "{name} is already out. If that's wrong, the host can undo it."
     }
 

@@ -3,7 +3,7 @@ import tasks
 import test_tabs { css }
 import server/scenarios { becomes_true, kill, start }
 import ./knockouts
-import ./league { evening_of_five, table_rows }
+import ./league { evening_of_five, table_rows, untouched }
 import ./main { play }
 import ./rulings
 import ./schedule
@@ -12,7 +12,6 @@ import ./story
 
 with scenarios, test_tabs
 
-const untouched = "Hal 100+0, Ann 100+0, Bo 100+0, Cy 100+0, Di 100+0"
 const split_by_bo_and_cy = "Hal 100+0, Ann 0+0, Bo 125+25, Cy 125+25, Di 100+0"
 
 test "a split pot counts once both victors have confirmed it, and credits each of them" {
@@ -66,7 +65,7 @@ test "points that are left over go by seat, and an undo takes every share back" 
     for victor in victors { evening.confirm(victor, report_id) }
     expect evening.purses() == "Hal 101+0, Ann 0+0, Bo 119+16, Cy 119+16, Di 118+16"
 
-    evening.hal.client.send(Server.rulings.undo(evening.id, report_id))
+    evening.undo(report_id)
     expect evening.purses() == "Hal 101+0, Ann 101+0, Bo 101+0, Cy 101+0, Di 101+0"
     expect evening.board().reports.is_empty() and evening.places() == ""
     expect evening.tab_of(di).texts(css(".story del")) == ["Bo, Cy and Di knocked out Ann"]
@@ -139,8 +138,7 @@ test "a confirmation stands while its report waits for a later one" {
     dis = evening.report(di, [ann])
     waits = "Di's report has to be settled first."
     expect evening.confirm(cy, anns) fails e and e.message == waits
-    expect evening.hal.client.send(Server.rulings.settle(evening.id, anns, [bo.id, cy.id])) fails e
-      and e.message == waits
+    expect evening.settle(anns, [bo, cy]) fails e and e.message == waits
 
     evening.confirm(ann, dis)
     evening.confirm(cy, anns)
@@ -182,11 +180,7 @@ test "a list of victors that can't be true is refused, and a new report needs ne
     expect evening.report(cy, [hal, ann]) fails e
       and e.message == "By the open reports, Ann went out before you did."
 
-    if each(true, false) {
-      ann.client.send(Server.knockouts.take_back(evening.id, first))
-    } else {
-      hal.client.send(Server.rulings.dismiss(evening.id, first))
-    }
+    if each(true, false) { evening.take_back(ann, first) } else { evening.dismiss(first) }
 
     evening.confirm(cy, evening.report(ann, [bo, cy]))
     expect evening.board().reports[0].victors.map(it => it.answer) == [:unanswered, :confirmed]

@@ -11,11 +11,9 @@ test "the story keeps every dispute, ruling and undo, with who made it" with sce
     evening = evening_in_play()
     evening.knock_out(evening.ann, evening.bo)
     report_id = evening.report(evening.bo, [evening.cy])
-    for _ in 0..2 {
-      evening.cy.client.send(Server.knockouts.dispute(evening.id, report_id))
-    }
+    for _ in 0..2 { evening.dispute(evening.cy, report_id) }
 
-    evening.hal.client.send(Server.rulings.settle(evening.id, report_id, [evening.hal.id]))
+    evening.settle(report_id, [evening.hal])
     expect not evening.tab_of(evening.bo).is_visible("Undo")
 
     hal = evening.tab_of(evening.hal)
