@@ -1,10 +1,9 @@
 // The host corrects who made a knockout. Hal, Ann, Bo, Cy and Di took their seats in that order.
-import tasks
 import test_tabs { BrowserTab, css }
 import server/scenarios { becomes_true, kill, start }
 import ./hosting
 import ./knockouts
-import ./league { Evening, evening_of_five, friend, offered, table_rows, untouched }
+import ./league { Evening, evening_of_five, friend, offered, race, table_rows, untouched }
 import ./main { play }
 import ./rulings
 import ./seasons
@@ -203,11 +202,7 @@ test "a correction that races a confirmation, an undo or the close is whole or i
       )
     }
 
-    attempts = [(hal, Server.rulings.correct(id, anns, [evening.cy.id])), (client, rival)]
-    statuses = simulate(
-      only: [],
-      () => tasks.map_index(2, i => attempts[i].0.post_call(attempts[i].1).status()),
-    )
+    statuses = race((hal, Server.rulings.correct(id, anns, [evening.cy.id])), (client, rival))
     expect evening.purses() == if statuses[0] == 200 { if_corrected } else { if_refused }
     expect corrections(evening).size == if statuses[0] == 200 { 1 } else { 0 }
   })

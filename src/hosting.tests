@@ -1,9 +1,8 @@
 import calls { Edit }
-import tasks
 import test_tabs { css }
 import server/scenarios { becomes_true, wait }
 import ./account { signed_in }
-import ./league { details, evening_in_play, friend, planned_evening }
+import ./league { details, evening_in_play, friend, planned_evening, race }
 import ./main { play }
 import ./people
 import ./planning
@@ -206,13 +205,9 @@ test "of a start and a withdrawal that are sent at once, only one is accepted" {
   play(() => {
     evening = planned_evening()
     guest = evening.seat_guest("Jo", "typo")
-    attempts = [
+    statuses = race(
       (evening.hal.client, Server.hosting.start(evening.seen())),
       (signed_in("admin"), Server.people.withdraw(guest)),
-    ]
-    statuses = simulate(
-      only: [],
-      () => tasks.map_index(2, i => attempts[i].0.post_call(attempts[i].1).status()),
     )
     expect statuses.sorted() == [200, 400]
   })

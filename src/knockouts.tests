@@ -1,8 +1,7 @@
-import tasks
 import test_tabs { css }
 import server/scenarios { anonymous, becomes_true, kill, start, wait }
 import ./account { joined }
-import ./league { evening_in_play, friend, planned_evening }
+import ./league { evening_in_play, friend, planned_evening, race }
 import ./main { play }
 
 with scenarios
@@ -58,14 +57,11 @@ test "only its victim takes a report back, and an answer to it doesn't count for
 test "of two players who name each other at once, only one is believed" {
   play(() => {
     evening = evening_in_play()
-    pair = [evening.ann, evening.bo]
-    simulate(only: [], () => {
-      replies = tasks.map_index(
-        2,
-        i => pair[i].client.post_call(Server.knockouts.report(evening.id, [pair[1 - i].id])),
-      )
-      expect replies.count(reply => reply.status() == 200) == 1
-    })
+    statuses = race(
+      (evening.ann.client, Server.knockouts.report(evening.id, [evening.bo.id])),
+      (evening.bo.client, Server.knockouts.report(evening.id, [evening.ann.id])),
+    )
+    expect statuses.count(status => status == 200) == 1
   })
 }
 

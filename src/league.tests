@@ -1,6 +1,7 @@
 // The people and the nights that most scenes begin with, and the steps that they take. A scene only
 // spells out a request if it's sent by someone else than usual, or isn't sent straight away.
-import calls { Seen }
+import calls { ExportCall, Seen }
+import tasks
 import test_tabs { BrowserTab, css }
 import time
 import server/scenarios { TestClient }
@@ -149,6 +150,15 @@ pub fn Evening.correct(self, knockout_id: Str, victors: [Friend]) {
 
 pub fn Evening.undo(self, knockout_id: Str) {
   @hal.client.send(Server.rulings.undo(@id, knockout_id))
+}
+
+// ## Two at once
+
+// Sends the requests at the same time, and returns their statuses. The rest of the scene is played
+// once for each order that's tried.
+pub fn race<T: Owned>(one: (TestClient, ExportCall<T>), other: (TestClient, ExportCall<T>)) -> List<Int> {
+  attempts = [one, other]
+  simulate(only: [], () => tasks.map_index(2, i => attempts[i].0.post_call(attempts[i].1).status()))
 }
 
 // ## Reading back

@@ -1,9 +1,8 @@
 import calls { Edit }
-import tasks
 import test_tabs { css }
 import server/scenarios { anonymous, checkpoint, start, TestClient }
 import ./account { joined, mailed_code, signed_in }
-import ./league { evening_in_play, evening_of_five, friend, planned_evening, table_rows }
+import ./league { evening_in_play, evening_of_five, friend, planned_evening, race, table_rows }
 import ./main { play, play_on_disk }
 import ./people
 import ./planning
@@ -84,12 +83,10 @@ test "nothing that a reader can't see is a name or tells two apart, and any lett
 test "of two players who take one name at once, only one gets it" {
   play(() => {
     evening = planned_evening()
-    pair = [
+    statuses = race(
       (evening.ann.client, Server.account.rename(Edit.of("Ann", "Sam"))),
       (evening.bo.client, Server.account.rename(Edit.of("Bo", "Sam"))),
-    ]
-    statuses =
-      simulate(only: [], () => tasks.map_index(2, i => pair[i].0.post_call(pair[i].1).status()))
+    )
     expect statuses.count(status => status == 200) == 1
     expect evening.board().seats.count(seat => seat.name == "Sam") == 1
   })

@@ -1,8 +1,7 @@
-import tasks
 import test_tabs { css }
 import server/scenarios { kill, move_clock, start }
 import ./knockouts
-import ./league { Evening, evening_in_play, evening_of_five, table_rows }
+import ./league { Evening, evening_in_play, evening_of_five, race, table_rows }
 import ./main { play }
 
 with scenarios, test_tabs
@@ -111,11 +110,11 @@ test "if two victors confirm at once, the places still follow the reports" {
     evening = evening_in_play()
     (anns, cys) =
       (evening.report(evening.ann, [evening.bo]), evening.report(evening.cy, [evening.hal]))
-    answers = [(evening.hal, cys), (evening.bo, anns)]
-    _ = simulate(
-      only: [],
-      () => tasks.map_index(2, i => evening.confirm(answers[i].0, answers[i].1)),
+    statuses = race(
+      (evening.hal.client, Server.knockouts.confirm(evening.id, cys)),
+      (evening.bo.client, Server.knockouts.confirm(evening.id, anns)),
     )
+    expect statuses == [200, 200]
     expect evening.places() == "Ann 4, Cy 3"
   })
 }

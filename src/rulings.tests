@@ -1,8 +1,7 @@
-import tasks
 import test_tabs { css }
 import server/scenarios
 import ./knockouts
-import ./league { evening_in_play, evening_of_five, friend, table_rows }
+import ./league { evening_in_play, evening_of_five, friend, race, table_rows }
 import ./main { play }
 
 with scenarios
@@ -86,14 +85,9 @@ test "if the victor confirms just as the host rules otherwise, the bounty is pai
   play(() => {
     evening = evening_in_play()
     report_id = evening.report(evening.ann, [evening.bo])
-    attempts = [
+    statuses = race(
       (evening.bo.client, Server.knockouts.confirm(evening.id, report_id)),
       (evening.hal.client, Server.rulings.settle(evening.id, report_id, [evening.cy.id])),
-    ]
-
-    statuses = simulate(
-      only: [],
-      () => tasks.map_index(2, i => attempts[i].0.post_call(attempts[i].1).status()),
     )
     expect statuses.count(status => status == 200) == 1
     winnings = if statuses[0] == 200 { "Bo 38+12, Cy 25+0" } else { "Bo 25+0, Cy 38+12" }

@@ -1,10 +1,9 @@
 // The host names a victor whose own knockout has already counted, though they outlasted the victim.
 // Hal, Ann, Bo, Cy and Di took their seats in that order.
-import tasks
 import test_tabs { BrowserTab, css }
 import server/scenarios { becomes_true, kill, start, wait }
 import ./knockouts
-import ./league { evening_of_five, offered, planned_evening }
+import ./league { evening_of_five, offered, planned_evening, race }
 import ./main { play }
 import ./rulings
 
@@ -215,11 +214,11 @@ test "whether the host's ruling comes before or after the victor's own knockout,
   play(() => {
     (evening, di) = evening_of_five()
     (anns, cys) = (evening.report(evening.ann, [evening.bo]), evening.report(evening.cy, [di]))
-    attempts = [
+    statuses = race(
       (evening.hal.client, Server.rulings.settle(evening.id, anns, [evening.cy.id])),
       (di.client, Server.knockouts.confirm(evening.id, cys)),
-    ]
-    _ = simulate(only: [], () => tasks.map_index(2, i => attempts[i].0.send(attempts[i].1)))
+    )
+    expect statuses == [200, 200]
     expect evening.purses() == "Hal 100+0, Ann 0+0, Bo 100+0, Cy 0+50, Di 175+75"
     expect evening.places() == "Ann 5, Cy 4"
   })

@@ -1,9 +1,8 @@
 // Knockouts that several victors share. Hal, Ann, Bo, Cy and Di took their seats in that order.
-import tasks
 import test_tabs { css }
 import server/scenarios { becomes_true, kill, start }
 import ./knockouts
-import ./league { evening_of_five, table_rows, untouched }
+import ./league { evening_of_five, race, table_rows, untouched }
 import ./main { play }
 import ./rulings
 import ./schedule
@@ -191,9 +190,9 @@ test "a list of victors that can't be true is refused, and a new report needs ne
 test "if the victors all confirm at once, the pot is split once" {
   play(() => {
     (evening, _) = evening_of_five()
-    victors = [evening.bo, evening.cy]
-    report_id = evening.report(evening.ann, victors)
-    _ = simulate(only: [], () => tasks.map_index(2, i => evening.confirm(victors[i], report_id)))
+    report_id = evening.report(evening.ann, [evening.bo, evening.cy])
+    confirming = Server.knockouts.confirm(evening.id, report_id)
+    expect race((evening.bo.client, confirming), (evening.cy.client, confirming)) == [200, 200]
     expect evening.purses() == split_by_bo_and_cy
   })
 }
@@ -203,14 +202,9 @@ test "if one victor changes their mind just as the other confirms, only one of t
     (evening, _) = evening_of_five()
     report_id = evening.report(evening.ann, [evening.bo, evening.cy])
     evening.confirm(evening.bo, report_id)
-    attempts = [
+    statuses = race(
       (evening.bo.client, Server.knockouts.dispute(evening.id, report_id)),
       (evening.cy.client, Server.knockouts.confirm(evening.id, report_id)),
-    ]
-
-    statuses = simulate(
-      only: [],
-      () => tasks.map_index(2, i => attempts[i].0.post_call(attempts[i].1).status()),
     )
     expect statuses[1] == 200
     expect evening.purses() == if statuses[0] == 200 { untouched } else { split_by_bo_and_cy }
