@@ -6,7 +6,6 @@ import ./league { details, evening_in_play, friend, planned_evening, race }
 import ./main { play }
 import ./people
 import ./planning
-import ./rulings
 import ./story
 
 with scenarios

@@ -156,7 +156,10 @@ pub fn Evening.undo(self, knockout_id: Str) {
 
 // Sends the requests at the same time, and returns their statuses. The rest of the scene is played
 // once for each order that's tried.
-pub fn race<T: Owned>(one: (TestClient, ExportCall<T>), other: (TestClient, ExportCall<T>)) -> List<Int> {
+pub fn race<T: Owned>(
+  one: (TestClient, ExportCall<T>),
+  other: (TestClient, ExportCall<T>),
+) -> List<Int> {
   attempts = [one, other]
   simulate(only: [], () => tasks.map_index(2, i => attempts[i].0.post_call(attempts[i].1).status()))
 }

@@ -5,7 +5,6 @@ import ./account { joined, mailed_code, signed_in }
 import ./league { planned_evening }
 import ./main { play }
 import ./people
-import ./planning
 import ./reset
 import ./roles { Role }
 import ./rulings

@@ -4,7 +4,6 @@ import server/scenarios { becomes_true, kill, start }
 import ./knockouts
 import ./league { evening_of_five, race, table_rows, untouched }
 import ./main { play }
-import ./rulings
 import ./schedule
 import ./seasons
 import ./story

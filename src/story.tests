@@ -1,6 +1,5 @@
 import test_tabs { css }
 import server/scenarios
-import ./knockouts
 import ./league { evening_in_play }
 import ./main { play }
 import ./rulings
