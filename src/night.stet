@@ -347,8 +347,8 @@ pub fn Night.rule(edit self, stamp: Stamp, knockout: Knockout) {
 // Everyone whom the host can name for this open report or knockout. There's nobody if it's neither.
 pub fn Night.possible_victors(self, id: Str) -> List<Text> {
   match @reports.first_where(it => it.knockout.id == id) {
-    some(report) => @game.if_counted(report.knockout).possible_victors(id)
-    none => @game.possible_victors(id)
+    some(report) => @game.victors_to_settle(report.knockout)
+    none => @game.victors_to_correct(id)
   }
 }
 
@@ -356,35 +356,46 @@ pub fn Night.possible_victors(self, id: Str) -> List<Text> {
 pub fn Night.settle(edit self, stamp: Stamp, report: Knockout, victors: [Text]) {
   proved require are_in_seat_order(@game.players, report.victors)
   proved require are_in_seat_order(@game.players, victors)
-  spec before = old @game
-  spec settled = Knockout { ..report, victors }
-  claim if before.knockouts.any(it => victors.has(it.victim)) {
-    succeeds == (old @can_count(report) and before.could_settle(report, victors))
-      and (fails or @game.knockouts == order_after_adding(before.knockouts, settled))
-  } else {
-    succeeds == old @can_count(settled)
-      and (fails or @game.knockouts == before.knockouts + [settled])
-  }
-
+  spec was = old @game.knockouts
+  spec moves = was.any(it => victors.has(it.victim))
   claim identical(self, Night { ..old self, game: @game, reports: @reports, story: @story })
+  claim (@game.phase, @game.players, @game.stake) == old (@game.phase, @game.players, @game.stake)
   claim if succeeds {
-    @game.only_puts_out(report.victim, before)
+    (added, won) = (Knockout { ..report, victors }, old @game.bounty_on(report.victim))
+    event: Event = if moves { :ruled_earlier(added, won) } else { :ruled(added, won) }
+    @story == old @story + [Entry { stamp, event }]
+      and (if moves {
+        @game.knockouts == order_after_adding(was, added)
+      } else {
+        @game.knockouts == was + [added]
+      })
       and adds_none(old @reports, @reports)
       and keeps_all_but(report.victim, old @reports, @reports)
   } else {
     identical(self, old self)
   }
 
+  claim if moves {
+    succeeds == (old @can_count(report) and old @game.could_settle(report, victors))
+      and (fails or @game.only_puts_out(report.victim, old @game))
+  }
+
   knockout = Knockout { ..report, victors }
   if not @game.knockouts.any(it => victors.has(it.victim)) { return @rule(stamp, knockout) }
 
-  // One of them is out, so the report counts as it stands and is corrected at once. Both steps are
-  // checked first, so that a refusal changes nothing.
-  @check_can_count(report)
-  @game.check_could_settle(report, victors)
-  bounty = @count(report)
-  @game.set_victors(@game.knockouts.size - 1, victors)
-  @note(stamp, :ruled_earlier(knockout, bounty))
+  // Only a correction can name someone who is out, so the report counts as it stands and is
+  // corrected at once.
+  var settled = copy self  // so that a refusal changes nothing
+  bounty = settled.count(report)
+
+  // `out_by_then` speaks of "that knockout", but the host is looking at a report. So they read what
+  // anyone does who names a player who is out, which says that an undo would bring them back.
+  settled.game.reassign(@game.knockouts.size, victors) catch :out_by_then(victor) {
+    fail Refusal.already_out(victor)
+  }
+
+  settled.note(stamp, :ruled_earlier(knockout, bounty))
+  self = settled
 }
 
 // Returns the bounty that was won.

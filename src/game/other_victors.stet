@@ -14,7 +14,7 @@ spec fn Game.could_have_made(self, at: Int, player: Str) -> Bool {
   @players.has(player) and player != victim and (was_in or is_above)
 }
 
-pub spec fn Game.could_have_shared(self, at: Int, victors: [Text]) -> Bool {
+spec fn Game.could_have_shared(self, at: Int, victors: [Text]) -> Bool {
   require 0 <= at < @knockouts.size
 
   not victors.is_empty()
@@ -49,7 +49,7 @@ fn Game.out_by_then(self, at: Int) -> List<Text> {
 }
 
 // Everyone to whom this knockout can be corrected, in the order of their seats.
-pub fn Game.possible_victors(self, knockout_id: Str) -> List<Text> {
+pub fn Game.victors_to_correct(self, knockout_id: Str) -> List<Text> {
   spec position = @knockouts.find_where(it => it.id == knockout_id)
   claim every player: Text {
     result.has(player) == (position is some(i) and @could_have_made(i, player))
@@ -58,19 +58,6 @@ pub fn Game.possible_victors(self, knockout_id: Str) -> List<Text> {
   at = @knockouts.find_where(it => it.id == knockout_id) else return []
   too_early = @out_by_then(at)
   @players.filter(player => player != @knockouts[at].victim and not too_early.has(player))
-}
-
-fn Game.check_could_have_shared(self, at: Int, victors: [Text]) {
-  proved require 0 <= at < @knockouts.size
-  claim succeeds == @could_have_shared(at, victors)
-
-  too_early = @out_by_then(at)
-  for victor in victors {
-    if not @players.has(victor) { fail Refusal.not_seated(victor) }
-    if too_early.has(victor) { fail Refusal.out_by_then(victor) }
-  }
-
-  Knockout { ..@knockouts[at], victors }.check_is_well_formed()
 }
 
 // ## Correcting a knockout
@@ -103,57 +90,65 @@ pub fn Game.correct(edit self, knockout_id: Str, victors: [Text]) -> Knockout {
 
   @check_phase(:playing)
   at = @knockouts.find_where(it => it.id == knockout_id) else fail Refusal.does_not_count
-  @check_could_have_shared(at, victors)
   knockout = copy @knockouts[at]
-  @set_victors(at, victors)
+  @reassign(at, victors)
   knockout
 }
 
-// The knockout moves if one of them went out earlier. The caller has to have checked them.
-pub fn Game.set_victors(edit self, at: Int, victors: [Text]) {
+// What a correction does, once it has found the knockout. That moves if a victor went out earlier.
+pub fn Game.reassign(edit self, at: Int, victors: [Text]) {
   proved require @phase is :playing and 0 <= at < @knockouts.size
-  proved require @could_have_shared(at, victors) and are_in_seat_order(@players, victors)
-  claim @knockouts == order_after_correcting(old @knockouts, at, victors)
+  proved require are_in_seat_order(@players, victors)
+  claim succeeds == (old self).could_have_shared(at, victors)
+  claim if succeeds {
+    @knockouts == order_after_correcting(old @knockouts, at, victors)
+  } else {
+    identical(self, old self)
+  }
+
   claim identical(self, Game { ..old self, knockouts: @knockouts })
   claim every player: Text { @is_out(player) == (old self).is_out(player) }
 
+  too_early = @out_by_then(at)
+  for victor in victors {
+    if not @players.has(victor) { fail Refusal.not_seated(victor) }
+    if too_early.has(victor) { fail Refusal.out_by_then(victor) }
+  }
+
+  Knockout { ..@knockouts[at], victors }.check_is_well_formed()
   proof new_victors_are_fair(self, at, victors)
   @knockouts = order_after_correcting(@knockouts, at, victors)
 }
 
 // ## Settling a report
 
+// Everyone for whom this open report can be settled. Its victim has no place until it counts, so
+// this asks a copy of the game in which it has.
+pub fn Game.victors_to_settle(self, report: Knockout) -> List<Text> {
+  proved require are_in_seat_order(@players, report.victors)
+
+  var as_it_stands = copy self
+  as_it_stands.knock_out(report) catch _ { panic("every open report could count") }
+  as_it_stands.victors_to_correct(report.id)
+}
+
+// The claims on `Night.settle` use these two. They're opaque because the proof of `State.rules`
+// doesn't need what's in them, and runs out of search if it looks.
+
 // A report can be settled for those to whom it could be corrected if it counted as it stands.
 pub spec fn Game.could_settle(self, report: Knockout, victors: [Text]) -> Bool {
+  opaque
+
   require are_in_seat_order(@players, report.victors)
 
   counted(self, report) is some(as_it_stands)
     and as_it_stands.could_have_shared(@knockouts.size, victors)
 }
 
-// A report's victim has no place until it counts. So questions about who is above them go to this
-// copy of the game, in which it has counted as it stands.
-pub fn Game.if_counted(self, report: Knockout) -> Game {
-  proved require @allows(report) and are_in_seat_order(@players, report.victors)
-
-  var game = copy self
-  game.knock_out(report) catch _ { panic("the game allows this knockout") }
-  game
-}
-
-pub fn Game.check_could_settle(self, report: Knockout, victors: [Text]) {
-  proved require @allows(report) and are_in_seat_order(@players, report.victors)
-  claim succeeds == @could_settle(report, victors)
-
-  // `out_by_then` speaks of "that knockout", but the host is looking at a report. So they're told
-  // what anyone is who names a player who is out, and that an undo would bring the player back.
-  @if_counted(report).check_could_have_shared(@knockouts.size, victors) catch :out_by_then(victor) {
-    fail Refusal.already_out(victor)
-  }
-}
-
 // This player is out now, and is placed by their turn. Nothing has changed but the knockouts.
 pub spec fn Game.only_puts_out(self, victim: Str, before: Game) -> Bool {
+  opaque
+
   by_turn = before.placed_by_turn + 1
   identical(self, Game { ..before, knockouts: @knockouts, placed_by_turn: by_turn })
     and every player: Text {
