@@ -1,47 +1,8 @@
 import random
 import ./game { as_once_saved, out, split }
 import ./model { Deed, order_with_victors, places_after }
-
-pub const by_host = Stamp { actor: "host", at: Moment.epoch() }
-
-pub fn signed(actor: Str) -> Stamp { Stamp { actor, at: Moment.epoch() } }
-
-pub fn planned_night(players: List<Text>, stake: Int = 25) -> Night {
-  var night = Night {
-    id: "night",
-    host_id: "host",
-    place: "The kitchen",
-    date: time.Date.parse("2027-03-05") else never,
-    starts: time.TimeOfDay.parse("19:30") else never,
-    game: Game(stake),
-  }
-
-  for player in players { night.set_seated(player, true) }
-  night
-}
-
-pub fn night_in_play(players: List<Text>, stake: Int = 25) -> Night {
-  var night = planned_night(players, stake)
-  night.start(by_host, 1)
-  night
-}
-
-// Changes the game behind the night's back, as a faulty method could.
-pub fn tamper(edit night: Night, change: fn(edit Game) fails Refusal) { change(edit night.game) }
-
-// Counts a knockout as confirmed, whoever has answered, as a faulty method could.
-pub fn count_as_confirmed(edit night: Night, stamp: Stamp, knockout: Knockout) {
-  bounty = night.count(knockout)
-  night.note(stamp, :confirmed(knockout, bounty))
-}
-
-// Changes an answer to the latest report, and leaves the story alone.
-pub fn forge_answer(edit night: Night, at: Int, answer: Answer) {
-  night.reports[night.reports.size - 1].answers[at] = answer
-}
-
-fn confirm_all(edit night: Night, knockout: Knockout) {
-  for victor in knockout.victors { night.confirm(signed(victor), knockout) }
+import ./sample_nights {
+  by_host, confirm_all, confirm_each, night_in_play, night_with_reports, places_in, signed,
 }
 
 test "a player's own knockout waits for the one that they made" {
@@ -152,92 +113,23 @@ test "an open report stops a second one, a reopening and a close" {
   expect night.close(by_host) fails Refusal.settle_first("ann")
 }
 
-// ## Against a model
+test "a settlement that has two faults is refused for the first, and changes nothing" {
+  var night = night_with_reports(["ann", "bo", "cy", "di", "hal"], ["di hal", "bo hal", "cy hal"])
+  confirm_each(edit night, ["di", "cy"])
+  (bos, before) = (copy night.reports[0].knockout, copy night)
+  expect night.settle(by_host, bos, ["di", "ed"]) fails Refusal.already_out("di")
+  expect night.settle(by_host, bos, ["bo", "cy", "ed"]) fails Refusal.not_seated("ed")
+  expect night.settle(by_host, bos, ["bo", "cy", "cy"]) fails Refusal.own_victim
+  expect night == before
 
-type Player = ann | bo | cy | di | ed
-type Step = report(Player, Player) | confirm(Player) | rule(Player, Player) | dismiss(Player) | undo
-
-// The model keeps chips in piles, as the players would at a real table.
-data Piles { head: Int, bank: Int = 0, is_out: Bool = false }
-
-fn hand_over(take piles: List<Piles>, victim: Player, victor: Player) -> List<Piles> {
-  expect victim != victor and not piles[Int(victim)].is_out and not piles[Int(victor)].is_out
-  for chip in 0..piles[Int(victim)].head {
-    if chip % 2 == 0 { piles[Int(victor)].head += 1 } else { piles[Int(victor)].bank += 1 }
-  }
-
-  piles[Int(victim)].head = 0
-  piles[Int(victim)].is_out = true
-  piles
-}
-
-// `history` has the piles after each knockout, so that an undo can put them back.
-fn take_step(edit night: Night, edit history: List<List<Piles>>, step: Step) {
-  piles = copy history[history.size - 1]
-  match step {
-    :report(victim, victor) => night.report(out(victim.name, victor.name))
-    :dismiss(victim) => night.dismiss(by_host, night.report_by(victim.name)?.knockout else return)
-    :confirm(victim) => {
-      knockout = night.report_by(victim.name)?.knockout else return
-      confirm_all(edit night, knockout)
-      history.push(hand_over(piles, victim, Player.from_name(knockout.victors[0]) else never))
-    }
-    :rule(victim, victor) => {
-      night.rule(by_host, out(victim.name, victor.name))
-      history.push(hand_over(piles, victim, victor))
-    }
-    :undo => {
-      latest: Text = night.game.knockouts.last()?.id else ""
-      night.undo(by_host, latest)
-      _ = history.pop()
-    }
-  }
-}
-
-test "any evening agrees with chips that are dealt one at a time" (extra: u8, steps: List<Step>) {
-  stake = Int(extra) + 1
-  var night = night_in_play(Player.all.map(it => Text(it.name)), stake)
-  var history: List<List<Piles>> = [List.filled(5, Piles { head: stake })]
-  for step in steps {
-    before = copy night
-    take_step(edit night, edit history, step) catch _ { expect night == before }
-
-    for i, piles in history[history.size - 1] {
-      purse = night.game.pot().purse(Player.all[i].name)
-      expect (purse.bounty, purse.banked) == (piles.head, piles.bank)
-    }
-
-    // The night is never stuck: each report could still count, and one of them can count now.
-    open = night.reports.map(report => report.knockout)
-    expect open.all(
-      it => night.game.is_in(it.victim) and it.victors.all(id => night.game.is_in(id))
-    )
-    expect open.is_empty() or open.any(it => night.report_naming(it.victim) is none)
-  }
+  // While it waits, the victors are only looked at first if none of them is out.
+  night.report(out("ann", "bo"))
+  expect night.settle(by_host, bos, ["hal", "hal"]) fails Refusal.named_twice
+  expect night.settle(by_host, bos, ["cy", "cy"]) fails Refusal.settle_first("ann")
+  expect night.settle(by_host, bos, ["di"]) fails Refusal.settle_first("ann")
 }
 
 // ## Places
-
-// Makes these reports in order, as in "ann bo" for Ann naming Bo.
-fn night_with_reports(players: List<Text>, reports: [Str], stake: Int = 25) -> Night {
-  var night = night_in_play(players, stake)
-  for turn, names in reports {
-    (victim, victor) = names.cut(' ')
-    night.report(Knockout { id: "{turn}", victim, victors: [victor else never] })
-  }
-
-  night
-}
-
-fn confirm_each(edit night: Night, victims: [Str]) {
-  for victim in victims {
-    confirm_all(edit night, night.report_by(victim)?.knockout else never)
-  }
-}
-
-fn places_in(night: Night) -> List<Int> {
-  night.game.players.filter_map(player => night.game.place_of(player))
-}
 
 test "a player's victims are placed in their turns, each just after their own victims" {
   reports = ["ann hal", "di cy", "bo ann", "cy ann"]
@@ -418,18 +310,21 @@ test "nothing moves ahead of a knockout that was placed by the order of counting
   expect places_in(night) == [3, 2, 4]
 }
 
-test "a settlement that has two faults is refused for the first, and changes nothing" {
-  var night = night_with_reports(["ann", "bo", "cy", "di", "hal"], ["di hal", "bo hal", "cy hal"])
-  confirm_each(edit night, ["di", "cy"])
-  (bos, before) = (copy night.reports[0].knockout, copy night)
-  expect night.settle(by_host, bos, ["di", "ed"]) fails Refusal.already_out("di")
-  expect night.settle(by_host, bos, ["bo", "cy", "ed"]) fails Refusal.not_seated("ed")
-  expect night.settle(by_host, bos, ["bo", "cy", "cy"]) fails Refusal.own_victim
-  expect night == before
+// ## Tampering
 
-  // While it waits, the victors are only looked at first if none of them is out.
-  night.report(out("ann", "bo"))
-  expect night.settle(by_host, bos, ["hal", "hal"]) fails Refusal.named_twice
-  expect night.settle(by_host, bos, ["cy", "cy"]) fails Refusal.settle_first("ann")
-  expect night.settle(by_host, bos, ["di"]) fails Refusal.settle_first("ann")
+// Other tests use these to make nights that no method would. They have to be in this file, since no
+// other can reach a Night's private parts.
+
+// Changes the game behind the night's back, as a faulty method could.
+pub fn tamper(edit night: Night, change: fn(edit Game) fails Refusal) { change(edit night.game) }
+
+// Counts a knockout as confirmed, whoever has answered, as a faulty method could.
+pub fn count_as_confirmed(edit night: Night, stamp: Stamp, knockout: Knockout) {
+  bounty = night.count(knockout)
+  night.note(stamp, :confirmed(knockout, bounty))
+}
+
+// Changes an answer to the latest report, and leaves the story alone.
+pub fn forge_answer(edit night: Night, at: Int, answer: Answer) {
+  night.reports[night.reports.size - 1].answers[at] = answer
 }

@@ -2,10 +2,8 @@
 // would notice if a rule were weakened or removed.
 import time
 import ./game { Knockout, out, split }
-import ./night {
-  Answer, by_host, count_as_confirmed, Entry, Event, forge_answer, night_in_play, planned_night,
-  signed, tamper,
-}
+import ./night { Answer, count_as_confirmed, Entry, Event, forge_answer, tamper }
+import ./sample_nights { by_host, night_in_play, planned_night, signed }
 
 fn with_night(night: Night?) -> State {
   var saved = State {}

@@ -1,7 +1,8 @@
 // Nights that earlier releases saved.
 import bytes
 import codec
-import ./night { by_host, Night, signed }
+import ./night { Night }
+import ./sample_nights { by_host, signed }
 
 // This row was written before a knockout could be shared. It's for 100 points a head, and seats
 // Hal, Ann, Bo, Cy and Di. Ann named Bo, who confirmed. Cy named Hal, who disputed it. Di named Bo,
