@@ -1,8 +1,6 @@
-import random
-import ./game { as_once_saved, out, split }
-import ./model { Deed, order_with_victors, places_after }
+import ./game { out, split }
 import ./sample_nights {
-  by_host, confirm_all, confirm_each, night_in_play, night_with_reports, places_in, signed,
+  by_host, confirm_all, confirm_each, night_in_play, night_with_reports, signed,
 }
 
 test "a player's own knockout waits for the one that they made" {
@@ -127,187 +125,6 @@ test "a settlement that has two faults is refused for the first, and changes not
   expect night.settle(by_host, bos, ["hal", "hal"]) fails Refusal.named_twice
   expect night.settle(by_host, bos, ["cy", "cy"]) fails Refusal.settle_first("ann")
   expect night.settle(by_host, bos, ["di"]) fails Refusal.settle_first("ann")
-}
-
-// ## Places
-
-test "a player's victims are placed in their turns, each just after their own victims" {
-  reports = ["ann hal", "di cy", "bo ann", "cy ann"]
-  var night = night_with_reports(["ann", "bo", "cy", "di", "hal"], reports)
-  confirm_each(edit night, ["di", "cy", "bo", "ann"])
-  expect places_in(night) == [2, 5, 3, 4]
-}
-
-test "a night that was closed while places went by the order of counting keeps them" {
-  var night = night_with_reports(["hal", "ann", "bo", "cy"], ["ann bo", "cy hal"], stake: 100)
-  confirm_each(edit night, ["cy", "ann"])
-  night.close(by_host)
-  night.game = as_once_saved(night.game)
-  expect places_in(night) == [1, 3, 1, 4]
-  expect night.game.players.map(player => night.game.pot().purse(player).banked) == [200, 0, 200, 0]
-}
-
-test "a night that was in play then keeps the places so far, and its open reports their turns" {
-  reports = ["ann hal", "bo hal", "cy hal", "di hal"]
-  var night = night_with_reports(["ann", "bo", "cy", "di", "hal"], reports)
-  confirm_each(edit night, ["di", "cy"])
-  night.game = as_once_saved(night.game)
-  confirm_each(edit night, ["bo", "ann"])
-  expect places_in(night) == [3, 2, 4, 5]
-
-  // Undoing Cy's gives up that place, so Cy then takes a turn like anyone else.
-  for id in ["0", "1", "2"] { night.undo(by_host, id) }
-  night.report(Knockout { id: "4", victim: "ann", victors: ["hal"] })
-  night.rule(by_host, Knockout { id: "5", victim: "cy", victors: ["hal"] })
-  confirm_each(edit night, ["ann"])
-  expect places_in(night) == [4, 3, 5]
-}
-
-test "a knockout that was placed by the order of counting keeps that place when it's corrected" {
-  var night = night_with_reports(["ann", "bo", "cy", "hal"], ["ann hal", "bo hal", "cy hal"])
-  confirm_each(edit night, ["cy", "bo"])
-  night.game = as_once_saved(night.game)
-  confirm_each(edit night, ["ann"])
-  night.correct(by_host, "2", ["ann", "bo"])
-  night.correct(by_host, "1", ["ann"])
-  expect places_in(night) == [2, 3, 4]
-}
-
-// Everyone but the first seat names one to three players in earlier ones, and they report in any
-// order.
-fn draw_reports(edit dice: random.Rng, seats: Int) -> List<Deed> {
-  var victims = List.filled_by(seats - 1, i => i + 1)
-  dice.shuffle(edit victims)
-  List.filled_by(victims.size, turn => Deed {
-    id: turn.zero_pad(2),  // The server's ids sort in the order that they're made, too.
-    victim: victims[turn],
-    victors: Set.of(List.filled_by(1 + dice.below(3), _ => dice.below(victims[turn]))).keys(),
-    turn,
-  })
-}
-
-fn knockout_for(deed: Deed) -> Knockout {
-  Knockout {
-    id: deed.id,
-    victim: "{deed.victim}",
-    victors: deed.victors.sorted().map(seat => Text("{seat}")),
-  }
-}
-
-test "the same reports give the same places, in whatever order they're confirmed" (seed: u32) {
-  var dice = random.new(seed)
-  players = List.filled_by(2 + dice.below(11), seat => Text("{seat}"))
-  var night = night_in_play(players), open = draw_reports(edit dice, players.size)
-  for deed in open { night.report(knockout_for(deed)) }
-
-  var counted = List<Deed>()
-  while not open.is_empty() {
-    at = dice.below(open.size)
-    if open.any(it => it.victors.has(open[at].victim)) { continue }
-    confirm_all(edit night, knockout_for(open[at]))
-    counted.push(open.remove(at))
-    expect players.map(player => night.game.place_of(player)) == places_after(counted, players.size)
-  }
-
-  night.close(by_host)
-  places = players.filter_map(player => night.game.place_of(player))
-  expect places.sorted() == List.filled_by(players.size, i => i + 1)
-  for deed in counted {
-    expect deed.victors.all(victor => places[victor] < places[deed.victim])
-  }
-}
-
-// ## Naming other victors
-
-// These are reported in their turns, and then confirmed in any order that's allowed.
-fn confirmed_in_any_order(
-  edit dice: random.Rng,
-  seats: Int,
-  reports: [Deed],
-) -> (Night, List<Deed>) {
-  var night = night_in_play(List.filled_by(seats, seat => Text("{seat}")), 1001)
-  var open = reports.sorted_by(deed => deed.turn), counted = List<Deed>()
-  for deed in open { night.report(knockout_for(deed)) }
-  while not open.is_empty() {
-    at = dice.below(open.size)
-    if open.any(it => it.victors.has(open[at].victim)) { continue }
-    confirm_all(edit night, knockout_for(open[at]))
-    counted.push(open.remove(at))
-  }
-
-  (night, counted)
-}
-
-fn draw_others(edit dice: random.Rng, seats: Int, victim: Int) -> List<Int> {
-  others = List.filled_by(1 + dice.below(3), _ => (victim + 1 + dice.below(seats - 1)) % seats)
-  Set.of(others).keys().sorted()
-}
-
-fn expect_as_if_named_at_first(edit dice: random.Rng, night: Night, counted: [Deed]) {
-  (at_first, _) = confirmed_in_any_order(edit dice, night.game.players.size, counted)
-  expect night.game.pot() == at_first.game.pot() and places_in(night) == places_in(at_first)
-  expect night.game.knockouts == counted.map(knockout_for)
-}
-
-test "in whatever order they counted, a knockout can go to anyone above its victim" (seed: u32) {
-  var dice = random.new(seed)
-  seats = 3 + dice.below(10)
-  reports = draw_reports(edit dice, seats)
-  var (night, counted) = confirmed_in_any_order(edit dice, seats, reports)
-  for _ in 0..10 {
-    at = dice.below(counted.size)
-    victors = draw_others(edit dice, seats, counted[at].victim)
-    named = knockout_for(Deed { ..counted[at], victors })
-    if order_with_victors(counted, at, victors, seats) is some(order) {
-      night.correct(by_host, named.id, named.victors)
-      counted = order
-    } else {
-      expect night.correct(by_host, named.id, named.victors) fails Refusal.out_by_then(_)
-    }
-
-    expect_as_if_named_at_first(edit dice, night, counted)
-  }
-}
-
-test "however late it's settled, a report can go to anyone above its victim" (seed: u32) {
-  var dice = random.new(seed)
-  seats = 3 + dice.below(10)
-  var reports = draw_reports(edit dice, seats)
-
-  // Any report that only names the winner can be left until the others have counted.
-  left = reports.remove(reports.find_where(deed => deed.victim == 1) else never)
-  (others, counted) = confirmed_in_any_order(edit dice, seats, reports)
-  for _ in 0..10 {
-    var night = copy others
-    night.report(knockout_for(left))
-    victors = draw_others(edit dice, seats, left.victim)
-    named = knockout_for(Deed { ..left, victors })
-    order = order_with_victors(counted + [left], counted.size, victors, seats) else {
-      expect night.settle(by_host, knockout_for(left), named.victors) fails Refusal.already_out(_)
-      continue
-    }
-
-    night.settle(by_host, knockout_for(left), named.victors)
-    expect_as_if_named_at_first(edit dice, night, order)
-
-    // The entry has the bounty that was on the victim's head where the knockout now counts.
-    var then = copy night.game
-    while then.is_out(named.victim) { _ = then.undo(then.knockouts.last()?.id else never) }
-    bounty = then.pot().purse(named.victim).bounty
-    expect night.story.last()?.event
-      == if victors == [0] { :ruled(named, bounty) } else { :ruled_earlier(named, bounty) }
-  }
-}
-
-test "nothing moves ahead of a knockout that was placed by the order of counting" {
-  var night = night_with_reports(["ann", "bo", "cy", "hal"], ["ann hal", "bo hal", "cy hal"])
-  confirm_each(edit night, ["cy"])
-  night.game = as_once_saved(night.game)
-  confirm_each(edit night, ["bo", "ann"])
-  expect night.correct(by_host, "0", ["cy"]) fails Refusal.out_by_then("cy")
-  night.correct(by_host, "0", ["bo"])
-  expect night.game.knockouts.map(it => it.victim) == ["cy", "ann", "bo"]
-  expect places_in(night) == [3, 2, 4]
 }
 
 // ## Tampering

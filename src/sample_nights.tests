@@ -1,7 +1,7 @@
 // Nights for the tests that call the rules as plain functions, with no server.
 import time
-import ./game { Knockout }
-import ./night { Night, Stamp }
+import ./game { as_once_saved, Knockout }
+import ./night { Night, Stamp, tamper }
 
 pub const by_host = Stamp { actor: "host", at: Moment.epoch() }
 
@@ -44,4 +44,9 @@ pub fn confirm_each(edit night: Night, victims: [Str]) {
 
 pub fn places_in(night: Night) -> List<Int> {
   night.game.players.filter_map(player => night.game.place_of(player))
+}
+
+// Leaves the night as it was saved while places went by the order of counting.
+pub fn forget_turns(edit night: Night) {
+  tamper(edit night, game => { game = as_once_saved(game) })
 }
