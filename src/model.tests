@@ -315,6 +315,59 @@ fn draw_victors(edit dice: random.Rng, victim: Int) -> List<Int> {
   }
 }
 
+// How often each step comes up, out of 75. One that can't be taken yet becomes a report. Chance
+// alone would seldom have the latest report overtake the others, or let every victor of a split pot
+// answer, so those have steps of their own.
+table Step         | weight: Int {
+  anyone_answers   | 18
+  a_victor_answers | 15
+  report           | 11
+  latest_overtakes | 10
+  correct          | 10
+  next_night       | 4
+  record           | 3
+  undo             | 3
+  restart          | 1
+}
+
+fn draw_step(edit dice: random.Rng) -> Step {
+  steps = Step.all.flat_map(step => List.filled(step.weight, step))
+  steps[dice.below(steps.size)]
+}
+
+// `one` is the seat of whoever acts or goes out, where the step leaves that to chance.
+fn Trial.take_step(edit self, edit dice: random.Rng, one: Int) {
+  (open, counted) = (@model.open.size, @model.counted.size)
+  match draw_step(edit dice) {
+    :anyone_answers if open > 0 => {
+      at = dice.below(open)
+      victors = draw_victors(edit dice, @model.open[at].victim)
+      @answer(Answer.all[dice.below(5)], at, one, victors)
+    }
+    :a_victor_answers if open > 0 => {
+      at = dice.below(open)
+      victors = copy @model.open[at].victors
+      answer: Answer = if dice.below(4) == 0 { :dispute } else { :confirm }
+      @answer(answer, at, victors[dice.below(victors.size)], [])
+    }
+    :latest_overtakes if open > 1 =>
+      @answer(:confirm, open - 1, @model.open[open - 1].victors[0], [])
+    :correct if counted > 0 => {
+      at = dice.below(counted)
+      victors = draw_victors(edit dice, @model.counted[at].victim)
+      @correct(at, if dice.below(4) == 0 { one } else { 0 }, victors)
+    }
+    :next_night => @next_night(1 + dice.below(30))
+    :record => @record(one, draw_victors(edit dice, one))
+    :undo if counted > 0 => @undo(dice.below(counted))
+    :restart => {
+      kill()
+      start([])
+    }
+    else => @report(one, draw_victors(edit dice, one))
+  }
+}
+
 test "the server agrees with a model of a whole season" (seed: u32) with scenarios {
   set_time_limit(5m)
   play(() => {
@@ -324,38 +377,7 @@ test "the server agrees with a model of a whole season" (seed: u32) with scenari
     for step in 0..185 {
       trial.step = step
       one = dice.below(4)
-      (open, counted) = (trial.model.open.size, trial.model.counted.size)
-      match dice.below(75) {
-        0..=17 if open > 0 => {
-          at = dice.below(open)
-          victors = draw_victors(edit dice, trial.model.open[at].victim)
-          trial.answer(Answer.all[dice.below(5)], at, one, victors)
-        }
-        18..=20 if counted > 0 => trial.undo(dice.below(counted))
-        21..=23 => trial.record(one, draw_victors(edit dice, one))
-        24..=27 => trial.next_night(1 + dice.below(30))
-        28 => {
-          kill()
-          start([])
-        }
-        // The latest report overtakes the others, which chance alone seldom brings about.
-        29..=38 if open > 1 =>
-          trial.answer(:confirm, open - 1, trial.model.open[open - 1].victors[0], [])
-        // Nor would every victor of a split pot often get to answer.
-        50..=64 if open > 0 => {
-          at = dice.below(open)
-          victors = copy trial.model.open[at].victors
-          answer: Answer = if dice.below(4) == 0 { :dispute } else { :confirm }
-          trial.answer(answer, at, victors[dice.below(victors.size)], [])
-        }
-        65..=74 if counted > 0 => {
-          at = dice.below(counted)
-          victors = draw_victors(edit dice, trial.model.counted[at].victim)
-          trial.correct(at, if dice.below(4) == 0 { one } else { 0 }, victors)
-        }
-        else => trial.report(one, draw_victors(edit dice, one))
-      }
-
+      trial.take_step(edit dice, one)
       trial.compare()
       trial.compare_hosts_choices()
       trial.compare_own_pages(one)
