@@ -5,8 +5,8 @@
 // This file follows an evening from seating to the close. In game/, points.stet works out the
 // points, other_victors.stet has the host's corrections, and the other files only have proofs.
 import server/store
-import ./order { agrees_with, order_after_adding, order_after_correcting }
-import ./places { are_done, from_last_place, Places }
+import ./order { puts_victors_above_victims, order_after_adding, order_after_correcting }
+import ./places { victims_stay_out, from_last_place, Places }
 import ./pot { are_distinct, Pot, Purse, Stake }
 
 part game/points, game/other_victors

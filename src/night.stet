@@ -6,7 +6,7 @@ import ./order { order_after_adding, order_after_correcting }
 import ./pot { Stake }
 
 // A form shows the message that follows each `where`.
-pub type Place = Text
+pub type Venue = Text
   where not it.is_blank() and it.char_count() <= 60, "Say where it is, in up to 60 characters."
 
 pub type Answer = unanswered | confirmed | disputed
@@ -70,7 +70,7 @@ pub data Entry { stamp: Stamp, event: Event }
 pub type Night {
   pub readonly id: Text,
   pub host_id: Text,
-  pub place: Place,
+  pub place: Venue,  // It's saved under this name. Elsewhere a place is where a player comes.
   // The date and the time are those on the host's wall, so they have no time zone.
   pub date: time.Date,
   pub starts: time.TimeOfDay,
@@ -103,12 +103,12 @@ pub Night is store.Row
 pub fn Night.new(
   id: Text,
   host_id: Text,
-  place: Place,
+  venue: Venue,
   date: time.Date,
   starts: time.TimeOfDay,
   stake: Stake,
 ) -> Night {
-  Night { id, host_id, place, date, starts, game: Game(stake) }
+  Night { id, host_id, place: venue, date, starts, game: Game(stake) }
 }
 
 pub fn Night.note(edit self, stamp: Stamp, event: Event) { @story.push(Entry { stamp, event }) }

@@ -1,8 +1,8 @@
 // Where a knockout counts among the others. Each has to come before its victors' own, or their
 // shares would be left on heads that nobody can win. The proofs that rest on the claims here are in
 // game/order_proofs.stet.
-import ./game { joined, Knockout }
-import ./places { are_done, Places }
+import ./game { victims_stay_out_when_joined, Knockout }
+import ./places { victims_stay_out, Places }
 
 // Adds a knockout at the end, unless one of its victors is out. It then goes just before the first
 // of their knockouts, along with any since then that fed its victim's bounty.
@@ -20,7 +20,9 @@ pub fn order_after_adding(earlier: [Knockout], knockout: Knockout) -> List<Knock
 
   // Nobody is left making a knockout after their own.
   claim every places: Places {
-    if agrees_with(places, earlier, knockout) { are_done(result, result.size) }
+    if puts_victors_above_victims(places, earlier, knockout) {
+      victims_stay_out(result, result.size)
+    }
   }
 
   first = earlier.find_where(it => knockout.victors.has(it.victim)) else earlier.size
@@ -29,7 +31,7 @@ pub fn order_after_adding(earlier: [Knockout], knockout: Knockout) -> List<Knock
     invariant is_permutation(moved + passed, earlier[at..] + [knockout])
     invariant if at == earlier.size { moved == [knockout] and passed.is_empty() }
 
-    invariant if are_done(earlier, earlier.size) {
+    invariant if victims_stay_out(earlier, earlier.size) {
       every done in earlier[..at] {
         passed.all(it => not it.victors.has(done.victim))
           and moved.all(it => it == knockout or not it.victors.has(done.victim))
@@ -38,10 +40,10 @@ pub fn order_after_adding(earlier: [Knockout], knockout: Knockout) -> List<Knock
 
     // What moves is placed below the victim, so it's never a victor's own knockout.
     invariant every places: Places {
-      if agrees_with(places, earlier, knockout) {
+      if puts_victors_above_victims(places, earlier, knockout) {
         moved.all(it => places.rank(it.victim) >= places.rank(knockout.victim))
-          and are_done(moved, moved.size)
-          and are_done(passed, passed.size)
+          and victims_stay_out(moved, moved.size)
+          and victims_stay_out(passed, passed.size)
           and every done in moved { passed.all(it => not it.victors.has(done.victim)) }
       }
     }
@@ -53,15 +55,19 @@ pub fn order_after_adding(earlier: [Knockout], knockout: Knockout) -> List<Knock
     }
   }
 
-  proof joined(earlier[..first], moved)
-  proof joined(earlier[..first] + moved, passed)
+  proof victims_stay_out_when_joined(earlier[..first], moved)
+  proof victims_stay_out_when_joined(earlier[..first] + moved, passed)
   earlier[..first] + moved + passed
 }
 
-// The earlier knockouts are in a fair order, with every victor placed above their victim. So are
-// those of this one's victors who are out.
-pub spec fn agrees_with(places: Places, earlier: [Knockout], knockout: Knockout) -> Bool {
-  are_done(earlier, earlier.size)
+// These places put each earlier victor above their victim, and those of this knockout's victors who
+// are out above its own. Also, nobody makes a knockout after their own, or knocks themselves out.
+pub spec fn puts_victors_above_victims(
+  places: Places,
+  earlier: [Knockout],
+  knockout: Knockout,
+) -> Bool {
+  victims_stay_out(earlier, earlier.size)
     and not knockout.victors.has(knockout.victim)
     and every made in earlier {
       made.victors.all(victor => places.rank(victor) < places.rank(made.victim))

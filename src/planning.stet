@@ -5,12 +5,12 @@ import unicode
 import server/backend { Tx, User }
 import ./access { viewer_for }
 import ./account { name_of }
-import ./night { Night, Place }
+import ./night { Night, Venue }
 import ./pot { Stake }
 import ./saving { change_night }
 import ./state { database, State }
 
-pub data Details { place: Place, date: time.Date, starts: time.TimeOfDay, stake: Stake }
+pub data Details { place: Venue, date: time.Date, starts: time.TimeOfDay, stake: Stake }
 
 pub fn details_of(night: Night) -> Details {
   Details { place: night.place, date: night.date, starts: night.starts, stake: night.game.stake }

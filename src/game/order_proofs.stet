@@ -12,9 +12,9 @@ proof fn new_victors_are_fair(game: Game, at: Int, victors: [Text]) {
   spec reordered = order_after_correcting(game.knockouts, at, victors)
   fair_means(game.players, game.knockouts)
   new_victors_are_still_in(game, at, victors)
-  prove are_done(later, later.size)
-  joined(order_after_adding(earlier, corrected), later)
-  prove are_done(reordered, reordered.size)
+  prove victims_stay_out(later, later.size)
+  victims_stay_out_when_joined(order_after_adding(earlier, corrected), later)
+  prove victims_stay_out(reordered, reordered.size)
   prove (earlier + [corrected] + later).all_distinct(it => it.victim)
   permutation_distinct(reordered, earlier + [corrected] + later, it => it.victim)
 }
@@ -24,7 +24,7 @@ proof fn new_victors_are_still_in(game: Game, at: Int, victors: [Text]) {
 
   spec earlier = game.knockouts[..at]
   spec corrected = Knockout { ..game.knockouts[at], victors }
-  claim are_done(order_after_adding(earlier, corrected), at + 1)
+  claim victims_stay_out(order_after_adding(earlier, corrected), at + 1)
 
   fair_means(game.players, game.knockouts)
   prove every made in earlier {
@@ -33,7 +33,7 @@ proof fn new_victors_are_still_in(game: Game, at: Int, victors: [Text]) {
     victors_are_higher(game, made, victor)
   }
 
-  prove agrees_with(game.places(), earlier, corrected)
+  prove puts_victors_above_victims(game.places(), earlier, corrected)
 }
 
 proof fn victors_are_higher(game: Game, knockout: Knockout, victor: Str) {
@@ -47,7 +47,7 @@ proof fn victors_are_higher(game: Game, knockout: Knockout, victor: Str) {
 
 proof fn fair_means(players: [Text], knockouts: [Knockout]) {
   claim is_fair(players, knockouts)
-    == (are_done(knockouts, knockouts.size)
+    == (victims_stay_out(knockouts, knockouts.size)
       and knockouts.all_distinct(it => it.victim)
       and every knockout in knockouts {
         knockout.is_well_formed()
@@ -56,10 +56,10 @@ proof fn fair_means(players: [Text], knockouts: [Knockout]) {
       })
 }
 
-pub proof fn joined(front: [Knockout], back: [Knockout]) {
+pub proof fn victims_stay_out_when_joined(front: [Knockout], back: [Knockout]) {
   spec are_apart = every done in front { back.all(it => not it.victors.has(done.victim)) }
-  claim if are_done(front, front.size) and are_done(back, back.size) and are_apart {
-    are_done(front + back, front.size + back.size)
+  claim if victims_stay_out(front, front.size) and victims_stay_out(back, back.size) and are_apart {
+    victims_stay_out(front + back, front.size + back.size)
   }
 }
 

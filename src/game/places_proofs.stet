@@ -60,7 +60,7 @@ pub proof fn the_first_to_report_comes_last(game: Game, first: Knockout, second:
   require game.knockouts.has(first) and game.knockouts.has(second) and first.id < second.id
   claim (game.place_of(first.victim) else 0) > (game.place_of(second.victim) else 0)
 
-  prove are_done(game.in_turn(), game.knockouts.size)
+  prove victims_stay_out(game.in_turn(), game.knockouts.size)
   prove game.places().from_last == game.in_turn()
 }
 
@@ -68,5 +68,5 @@ pub proof fn an_earlier_releases_places_stay(game: Game, at: Int) {
   require 0 <= at < game.knockouts.size - game.placed_by_turn
   claim game.place_of(game.knockouts[at].victim) == game.players.size - at
 
-  prove are_done(game.in_turn(), at + 1)
+  prove victims_stay_out(game.in_turn(), at + 1)
 }
