@@ -2,7 +2,10 @@
 import time
 import server/store
 import ./game { are_in_seat_order, Game, Knockout, Refusal }
-import ./order { order_after_adding, order_after_correcting }
+import ./night_effects {
+  adds_none, awaits_only, keeps_all_but, only_answers, only_new_victors, seats_the_same_but,
+}
+import ./order { order_after_adding }
 import ./pot { Stake }
 
 // A form shows the message that follows each `where`.
@@ -120,12 +123,6 @@ pub fn Night.tells_of_a_knockout(self) -> Bool {
 
 // ## Before play
 
-pub spec fn seats_the_same_but(player: Str, earlier: [Text], later: [Text]) -> Bool {
-  opaque
-
-  later.filter(id => id != player) == earlier.filter(id => id != player)
-}
-
 pub fn Night.set_seated(edit self, player: Str, is_seated: Bool) {
   claim seats_the_same_but(player, old @game.players, @game.players)
 
@@ -221,42 +218,10 @@ fn Night.out_before(self, player: Str) -> Set<Text> {
   found
 }
 
-pub spec fn adds_none(earlier: [Report], later: [Report]) -> Bool {
-  opaque
-
-  every report in later { earlier.has(report) }
-}
-
-pub spec fn keeps_all_but(victim: Str, earlier: [Report], later: [Report]) -> Bool {
-  opaque
-
-  every report in earlier { report.knockout.victim == victim or later.has(report) }
-}
-
 pub fn Night.drop_report(edit self, victim: Str) {
   claim adds_none(old @reports, @reports) and keeps_all_but(victim, old @reports, @reports)
 
   @reports.retain(it => it.knockout.victim != victim)
-}
-
-// The reports are the same but for this victor's answers, and the only new dispute is of
-// `disputed`.
-pub spec fn only_answers(
-  victor: Str,
-  disputed: Knockout?,
-  earlier: [Report],
-  later: [Report],
-) -> Bool {
-  opaque
-
-  later.size == earlier.size and every i in 0..later.size {
-    (was, now) = (earlier[i], later[i])
-    now.knockout == was.knockout and every at in 0..now.answers.size {
-      is_fair =
-        now.answers[at] is :confirmed or (now.answers[at] is :disputed and disputed == now.knockout)
-      now.answers[at] == was.answers[at] or (now.knockout.victors[at] == victor and is_fair)
-    }
-  }
 }
 
 // Returns the position of an open report, and that of this victor's answer in it.
@@ -293,17 +258,6 @@ fn Night.check_can_count(self, knockout: Knockout) {
   @game.check_could_happen(knockout)
   if @report_naming(knockout.victim) is some(earlier) {
     fail Refusal.settle_first(earlier.knockout.victim)
-  }
-}
-
-// Its report is open, and every victor but this one has confirmed it.
-pub spec fn awaits_only(victor: Str, knockout: Knockout, reports: [Report]) -> Bool {
-  opaque
-
-  any report in reports {
-    report.knockout == knockout and every at in 0..report.answers.size {
-      report.answers[at] is :confirmed or knockout.victors[at] == victor
-    }
   }
 }
 
@@ -427,20 +381,6 @@ pub fn Night.undo(edit self, stamp: Stamp, knockout_id: Str) {
 
   knockout = @game.undo(knockout_id)
   @note(stamp, :undone(knockout))
-}
-
-// This knockout has other victors, and only what has to move for them has moved.
-pub spec fn only_new_victors(
-  knockout: Knockout,
-  victors: [Text],
-  earlier: [Knockout],
-  later: [Knockout],
-) -> Bool {
-  opaque
-
-  victors != knockout.victors
-    and earlier.find(knockout) is some(at)
-    and later == order_after_correcting(earlier, at, victors)
 }
 
 // Naming the victors that it already has changes nothing.

@@ -1,11 +1,9 @@
 // What one change may do to a saved night. `State.rules` holds every mutation to these, apart from
 // the checks that the mutations make themselves. Each is given the night as it was and as it is.
-// The claims here are short cuts for the proof that every mutation passes.
-import ./night {
-  adds_none, awaits_only, Event, keeps_all_but, Night, only_answers, only_new_victors, Report,
-  seats_the_same_but, Stamp,
-}
+// The claims here are short cuts for the proof that every mutation passes (see night_effects.stet).
+import ./night { Event, Night, Report, Stamp }
 import ./game { Knockout }
+import ./night_effects { adds_none, awaits_only, keeps_all_but, only_answers, only_new_victors, seats_the_same_but }
 import ./order { order_after_adding, order_after_correcting }
 
 // What the change added to the story.
@@ -79,7 +77,8 @@ pub fn changes_host_only_to(actor: Str, is_admin: Bool, was: Night, now: Night) 
 
 spec fn is_an_answer(actor: Str, was: Night, now: Night) -> Bool {
   match new_event(was, now) {
-    some(:disputed(knockout)) => only_answers(actor, knockout, was.reports, now.reports)
+    some(:disputed(knockout)) =>
+      only_answers(actor, knockout, was.reports, now.reports)
     else => only_answers(actor, none, was.reports, now.reports)
   }
 }
