@@ -3,13 +3,10 @@ import calls { Edit }
 import server/backend { Password, Session, Tx, User }
 import ../share/joining { anyone_may_join }
 import ../share/wording { listed }
-import ./access { viewer_for }
 import ./account_mail
-import ./names
+import ./names { UserName }
 import ./roles { Role }
 import ./state { database, State }
-
-pub type UserName = state.UserName
 
 pub fn name_of(db: State, user_id: Str) -> UserName { db.names.get(user_id) else "Someone" }
 
@@ -36,14 +33,7 @@ export mutation rename(
   change: Edit<UserName>,
 ) -> UserName {
   name = change.over(name_of(db, user.id))
-  names.check_can_be_seen(name)
-
-  // A newcomer's name is checked when they're let in, since a refusal would tell them who plays.
-  if user.role >= Role.player.rank() {
-    names.check_is_free(viewer_for(user), db, tx, user.id, name)
-  }
-
-  db.names.put(user.id, name)
+  names.give_to_self(user, edit db, tx, name)
   name
 }
 
@@ -65,7 +55,7 @@ export mutation join(
   account_mail.check_can_send()
   backend.sign_up_with_code(edit session, email, password, code, database, (draft, user) => {
     // allow(slow-guard): a name has 30 characters at most
-    names.add(edit draft.state, user.id, name)
+    names.give_to_new_account(edit draft.state, user.id, name)
   })
 }
 

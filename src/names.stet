@@ -1,10 +1,20 @@
-// Players pick their victor by name, so no two people whom the league sees may share one.
+// The rules about names, and every function that saves one. `guard_names` in state.stet backs them
+// up at each save.
+//
+// Every new name has to be seen. Players pick their victor by name, so a player's also has to be
+// free. A newcomer's only has to be once they're let in, since a refusal would tell them who plays.
 import calls
 import unicode
-import server/backend { Tx }
-import ./access { Viewer }
+import server/backend { Tx, User }
+import ./access { Viewer, viewer_for }
 import ./roles { Role }
-import ./state { State, UserName }
+import ./state { State }
+
+// A form shows the message that follows each `where`.
+pub type UserName = Text
+  where not it.is_blank() and it.char_count() <= 30, "Enter a name of up to 30 characters."
+
+// ## The checks
 
 const blank_braille_cell = "\u{2800}"
 
@@ -51,11 +61,24 @@ pub fn check_is_free(viewer: Viewer, db: State, tx: Tx, user_id: Str, name: Str)
   }
 }
 
-// For an account that has just been made.
-pub fn add(edit db: State, user_id: Str, name: UserName) {
+// ## Saving a name
+
+// For a newcomer, or an admin whom the settings add. The caller has checked or chosen the name, but
+// a proof can't carry that into the transaction that adds the account. So this tests it again,
+// which is how `State.rules` is proved there.
+pub fn give_to_new_account(edit db: State, user_id: Str, name: UserName) {
   require can_be_seen(name)
 
   db.names.insert(user_id, name)
+}
+
+pub fn give_to_self(user: User, edit db: State, tx: Tx, name: UserName) {
+  if user.role >= Role.player.rank() {
+    give_to_player(viewer_for(user), edit db, tx, user.id, name)
+  } else {
+    check_can_be_seen(name)
+    db.names.put(user.id, name)
+  }
 }
 
 // A second invitation mends a guest's name until they have a seat. After that it would give their
@@ -68,9 +91,13 @@ pub fn give_to_guest(viewer: Viewer, edit db: State, tx: Tx, guest_id: Str, name
     )
   }
 
+  give_to_player(viewer, edit db, tx, guest_id, name)
+}
+
+fn give_to_player(viewer: Viewer, edit db: State, tx: Tx, player_id: Str, name: UserName) {
   check_can_be_seen(name)
-  check_is_free(viewer, db, tx, guest_id, name)
-  db.names.put(guest_id, name)
+  check_is_free(viewer, db, tx, player_id, name)
+  db.names.put(player_id, name)
 }
 
 // A start can't ask for another name, so this finds one that nobody has.

@@ -10,9 +10,8 @@ import server/members
 import server/password_reset
 import ./access { Viewer, viewer_for }
 import ./account
-import ./account { UserName }
 import ./account_mail
-import ./names
+import ./names { UserName }
 import ./roles
 import ./roles { Role }
 import ./state { database, State }
@@ -27,7 +26,7 @@ pub fn add_first_admin() {
     Role.admin.rank(),
     (draft, admin) => {
       // allow(slow-guard): a name has 30 characters at most
-      names.add(edit draft.state, admin.id, names.for_new_admin(draft.state))
+      names.give_to_new_account(edit draft.state, admin.id, names.for_new_admin(draft.state))
     },
   )
 }

@@ -4,15 +4,11 @@ import server/members
 import server/private_rows { Private, Reader }
 import server/saved_state
 import server/store
-import ./names { can_be_seen }
+import ./names { can_be_seen, UserName }
 import ./night { Night, Stamp }
 import ./night_changes
 import ./roles { Role }
 import ./saved_nights
-
-// A form shows the message that follows each `where`.
-pub type UserName = Text
-  where not it.is_blank() and it.char_count() <= 30, "Enter a name of up to 30 characters."
 
 // The owner of every private row, since all of the league shares them.
 pub const league = "league"
@@ -57,30 +53,10 @@ pub State is saved_state.Stored {
   // This runs after every change, whichever mutation, job or sign-up made it, and each of those is
   // proved to keep every rule. To add a rule, copy one of these, and test it in state.tests.
   fn rules(before: State, after: State, edit tx: saved_state.Tx) {
-    State { names, nights, season } = after
-    (actor, rank, reader) = (copy tx.user_id, tx.role, private_rows.read_as(league))
+    State { names: _, nights, season } = after  // A new table won't compile until it's listed here.
+    (rank, reader) = (tx.role, private_rows.read_as(league))
 
-    only_own_name = names.all_changes(before.names, (member_id, _, _) => member_id == actor)
-    kept_names = tx.keeps_rule(
-      "only a host can set someone else's name",
-      only_own_name or rank >= Role.host.rank(),
-    )
-    proved require kept_names
-
-    seats_keep_names = names.all_changes(before.names, (member_id, old_name, _) => {
-      member_id == actor
-        or old_name is none
-        or not saved_nights.has_a_seat(before, reader, member_id)
-    })
-
-    kept_seated_names =
-      tx.keeps_rule("nobody else changes the name of someone who has a seat", seats_keep_names)
-    proved require kept_seated_names
-
-    // UserName can't say this, since a name that an earlier release saved still has to be read.
-    all_seen = names.all_new_values(before.names, name => name, name => can_be_seen(name))
-    kept_all_seen = tx.keeps_rule("nobody is given a name that shows as nothing", all_seen)
-    proved require kept_all_seen
+    guard_names(before, after, reader, edit tx)
 
     kept_season = tx.keeps_rule(
       "only an admin ends a season",
@@ -103,6 +79,31 @@ pub State is saved_state.Stored {
     guard_edits_to_nights(before, after, reader, edit tx)
     guard_reports(before, after, reader, edit tx)
   }
+}
+
+fn guard_names(before: State, after: State, reader: Reader, edit tx: saved_state.Tx) {
+  only_own_name =
+    after.names.all_changes(before.names, (member_id, _, _) => member_id == tx.user_id)
+  kept_names = tx.keeps_rule(
+    "only a host can set someone else's name",
+    only_own_name or tx.role >= Role.host.rank(),
+  )
+  proved require kept_names
+
+  seats_keep_names = after.names.all_changes(before.names, (member_id, old_name, _) => {
+    member_id == tx.user_id
+      or old_name is none
+      or not saved_nights.has_a_seat(before, reader, member_id)
+  })
+
+  kept_seated_names =
+    tx.keeps_rule("nobody else changes the name of someone who has a seat", seats_keep_names)
+  proved require kept_seated_names
+
+  // UserName can't say this, since a name that an earlier release saved still has to be read.
+  all_seen = after.names.all_new_values(before.names, name => name, name => can_be_seen(name))
+  kept_all_seen = tx.keeps_rule("nobody is given a name that shows as nothing", all_seen)
+  proved require kept_all_seen
 }
 
 fn is_played_out(db: State, reader: Reader, season: Int) -> Bool {
