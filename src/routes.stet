@@ -16,7 +16,8 @@ import ./seasons
 import ./state { database }
 import ./story
 
-// To keep one user from filling the server, add `calls_per_tenant` (`stet doc OVERLOAD`).
+// Nothing limits how many calls one account has open. To keep one from filling the server, set
+// `calls_per_tenant` here, and any more than that get 429.
 pub fn config() -> http.Config {
   http.Config {
     logged_params: ["id"],  // The log shows each mutation's id, so it mustn't be a secret.
