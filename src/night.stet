@@ -300,10 +300,12 @@ pub fn Night.rule(edit self, stamp: Stamp, knockout: Knockout) {
 
 // Everyone whom the host can name for this open report or knockout. There's nobody if it's neither.
 pub fn Night.possible_victors(self, id: Str) -> List<Text> {
-  match @reports.first_where(it => it.knockout.id == id) {
-    some(report) => @game.victors_to_settle(report.knockout)
-    none => @game.victors_to_correct(id)
+  report = @reports.first_where(it => it.knockout.id == id) else return @game.possible_victors(id)
+  as_it_stands = @game.if_counted(report.knockout) catch _ {
+    panic("every open report could count")
   }
+
+  as_it_stands.possible_victors(id)
 }
 
 // Counts an open report for these victors, who may be out if they're placed above its victim.
@@ -337,19 +339,11 @@ pub fn Night.settle(edit self, stamp: Stamp, report: Knockout, victors: [Text]) 
   knockout = Knockout { ..report, victors }
   if not @game.knockouts.any(it => victors.has(it.victim)) { return @rule(stamp, knockout) }
 
-  // Only a correction can name someone who is out, so the report counts as it stands and is
-  // corrected at once.
-  var settled = copy self  // so that a refusal changes nothing
-  bounty = settled.count(report)
-
-  // `out_by_then` speaks of "that knockout", but the host is looking at a report. So they read what
-  // anyone does who names a player who is out, which says that an undo would bring them back.
-  settled.game.reassign(@game.knockouts.size, victors) catch :out_by_then(victor) {
-    fail Refusal.already_out(victor)
-  }
-
-  settled.note(stamp, :ruled_earlier(knockout, bounty))
-  self = settled
+  @check_can_count(report)
+  settled = @game.counted_and_corrected(report, victors)
+  bounty = @forfeit(report.victim)
+  @game = settled
+  @note(stamp, :ruled_earlier(knockout, bounty))
 }
 
 // Returns the bounty that was won.
@@ -364,10 +358,15 @@ fn Night.count(edit self, knockout: Knockout) -> Int {
   }
 
   @check_can_count(knockout)
-  bounty = @game.pot().purse(knockout.victim).bounty
-  @drop_report(knockout.victim)
+  bounty = @forfeit(knockout.victim)
   @game.knock_out(knockout)
   bounty
+}
+
+// For a player whose knockout is about to count. Drops their report, and returns their bounty.
+fn Night.forfeit(edit self, victim: Str) -> Int {
+  @drop_report(victim)
+  @game.pot().purse(victim).bounty
 }
 
 pub fn Night.undo(edit self, stamp: Stamp, knockout_id: Str) {

@@ -100,7 +100,7 @@ proof fn kept_places_are_the_lowest(game: Game, kept: Int, at: Int) {
 
 // ## For claims about a report
 
-// `knock_out` as a function that a claim can call. No code uses it.
+// `knock_out` as a function that a claim can call. It judges `if_counted`, so no code uses it.
 fn counted(take game: Game, knockout: Knockout) -> Game? {
   proved require are_in_seat_order(game.players, knockout.victors)
 

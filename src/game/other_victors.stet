@@ -49,7 +49,7 @@ fn Game.out_by_then(self, at: Int) -> List<Text> {
 }
 
 // Everyone to whom this knockout can be corrected, in the order of their seats.
-pub fn Game.victors_to_correct(self, knockout_id: Str) -> List<Text> {
+pub fn Game.possible_victors(self, knockout_id: Str) -> List<Text> {
   spec position = @knockouts.find_where(it => it.id == knockout_id)
   claim every player: Text {
     result.has(player) == (position is some(i) and @could_have_made(i, player))
@@ -96,7 +96,7 @@ pub fn Game.correct(edit self, knockout_id: Str, victors: [Text]) -> Knockout {
 }
 
 // What a correction does, once it has found the knockout. That moves if a victor went out earlier.
-pub fn Game.reassign(edit self, at: Int, victors: [Text]) {
+fn Game.reassign(edit self, at: Int, victors: [Text]) {
   proved require @phase is :playing and 0 <= at < @knockouts.size
   proved require are_in_seat_order(@players, victors)
   claim succeeds == (old self).could_have_shared(at, victors)
@@ -122,18 +122,40 @@ pub fn Game.reassign(edit self, at: Int, victors: [Text]) {
 
 // ## Settling a report
 
-// Everyone for whom this open report can be settled. Its victim has no place until it counts, so
-// this asks a copy of the game in which it has.
-pub fn Game.victors_to_settle(self, report: Knockout) -> List<Text> {
+// A report's victim has no place until it counts. So whom the host can name for it is asked of this
+// copy of the game, in which it has counted as it stands.
+pub fn Game.if_counted(self, report: Knockout) -> Game {
   proved require are_in_seat_order(@players, report.victors)
 
-  var as_it_stands = copy self
-  as_it_stands.knock_out(report) catch _ { panic("every open report could count") }
-  as_it_stands.victors_to_correct(report.id)
+  var game = copy self
+  game.knock_out(report)
+  game
 }
 
-// The claims on `Night.settle` use these two. They're opaque because the proof of `State.rules`
-// doesn't need what's in them, and runs out of search if it looks.
+// The game once a report is settled for someone who is out. Only a correction can name them, so the
+// report counts as it stands and is corrected at once.
+pub fn Game.counted_and_corrected(self, report: Knockout, victors: [Text]) -> Game {
+  proved require are_in_seat_order(@players, report.victors)
+  proved require are_in_seat_order(@players, victors)
+  claim succeeds == @could_settle(report, victors)
+  claim if succeeds {
+    result.knockouts == order_after_adding(@knockouts, Knockout { ..report, victors })
+      and result.only_puts_out(report.victim, self)
+  }
+
+  var game = @if_counted(report)
+
+  // `out_by_then` speaks of "that knockout", but the host is looking at a report. So they read what
+  // anyone does who names a player who is out, which says that an undo would bring them back.
+  game.reassign(@knockouts.size, victors) catch :out_by_then(victor) {
+    fail Refusal.already_out(victor)
+  }
+
+  game
+}
+
+// These two are for claims. They're opaque because the proof of `State.rules` meets them on
+// `Night.settle`, doesn't need what's in them, and runs out of search if it looks.
 
 // A report can be settled for those to whom it could be corrected if it counted as it stands.
 pub spec fn Game.could_settle(self, report: Knockout, victors: [Text]) -> Bool {
