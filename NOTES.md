@@ -18,7 +18,7 @@ README.md explains the words *victim*, *victor*, *count*, *turn*, *newcomer* and
 
 ### Guests
 - An invitation never puts another name on a guest's seat or points. Once they have a seat on any night, one to their address under a different name is refused, in words that name them. Their own name sends a new link, and keeps the spelling that they have. That goes for a blank one that an earlier release saved too, or they could never sign in to change it. A guest with no seat takes the name of their latest invitation.
-- An invitation never lowers anyone's role. Only an admin can invite a guest again who was invited as a host.
+- An invitation never lowers anyone's role. Only an admin can invite a guest again who was invited as a host or an admin.
 - An invitation can't be withdrawn once the guest has played, since their points would be lost to them. A host can send it again, or disable them, which ends their link.
 - A guest whose invitation is withdrawn keeps their seat until the host unseats them, and their name for as long as they have a seat on any night. No night starts with such a guest, and the refusal names each one.
 
@@ -32,7 +32,7 @@ README.md explains the words *victim*, *victor*, *count*, *turn*, *newcomer* and
 
 ### Knockouts
 - Nobody is knocked out twice, by themselves, or by someone who is already out. A knockout has one victor or several, with no limit, and they're all different.
-- A report moves no points, and its victim stays in, until every one of its victors has confirmed it themselves or the host rules on it.
+- A report moves no points, and its victim stays in, until every one of its victors has confirmed it themselves or the host rules on it. Meanwhile the victim can be named as a victor, and confirm that.
 - A player has one open report at most, and it only names players who are still in. Reports can't go round in a circle by way of any victor.
 - The host can correct a knockout to any other player who was still in when it counted, or who is placed above its victim and so wasn't out yet. A report can be settled for just those to whom it could be corrected if it counted as it stands. A knockout that the host enters with no report only names those who are in.
 - Knockouts keep the order in which they counted, unless the host names a victor whose own counted earlier. That knockout then moves to just before the first of its victors' own. So do any in between that fed its victim's bounty, directly or through others, in their order. A later correction doesn't move them back.
@@ -68,7 +68,7 @@ README.md explains the words *victim*, *victor*, *count*, *turn*, *newcomer* and
 
 ### Turns and places
 - A report keeps its turn if it's disputed, or settled for other victors. It loses it if it's taken back or thrown out, and so does a knockout that's undone.
-- Places are given from last upward, in the order of the turns. But before a player is placed, everyone they knocked out who has no place yet is placed, by these same rules.
+- Places are given from last upward, in the order of the turns. But before a player is placed, everyone they knocked out, alone or with others, who has no place yet is placed, by these same rules.
 - Only knockouts that count give places, so a place can still move during play.
 
 ### The table and the story

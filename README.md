@@ -40,7 +40,7 @@ This checks both. It needs Node 22.15 or later, and takes some minutes the first
 - Nobody is knocked out twice, by themselves, or by someone whose own knockout counts before theirs.
 - A report moves no points until it counts, and a night in play can be closed exactly when no report is open.
 - Undoing a knockout that has just counted puts the points and the places back.
-- A correction or a settled report can name those whom NOTES.md allows, and nobody else. Everyone then has the points that they'd get if the game were played again, in its new order.
+- The host can correct a knockout, or settle a report that waits for no other, for just those whom NOTES.md allows. Everyone then has the points that they'd get if the game were played again, in its new order.
 - Nobody is placed below someone they knocked out, and no two players who are out share a place.
 - The same knockouts give the same places, in whatever order they counted. An earlier turn gives a worse place, unless some victim that night reported after one of their victors. Neither covers a night with places from an earlier release, which are proved to stay.
 
@@ -54,7 +54,7 @@ This checks both. It needs Node 22.15 or later, and takes some minutes the first
 - The board has each player's points and place as the rules give them. The standings list everyone who played, once, with the sum of what they banked.
 - The calendar, board, story, standings and players' pages tell a newcomer nothing.
 
-The proofs trust Stet's store and its sign-in. They're about calls that return, and one that panics saves nothing. That a night has the id it's saved under, and that a new id is free, are checked on every call.
+The proofs trust Stet's store and its sign-in. They're about calls that return, and one that panics saves nothing. They don't cover what an earlier release did to a night. That a night has the id it's saved under, and that a new id is free, are checked on every call.
 
 **These are only tested:**
 - The server accepts each fair request, hands it to the right rule with the right players, and gives each knockout the right turn.

@@ -334,6 +334,8 @@ pub fn Night.settle(edit self, stamp: Stamp, report: Knockout, victors: [Text]) 
   claim if moves {
     succeeds == (old @can_count(report) and old @game.could_settle(report, victors))
       and (fails or @game.only_puts_out(report.victim, old @game))
+  } else {
+    succeeds == old @can_count(Knockout { ..report, victors })
   }
 
   knockout = Knockout { ..report, victors }

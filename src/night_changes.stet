@@ -3,7 +3,9 @@
 // The claims here are short cuts for the proof that every mutation passes (see night_effects.stet).
 import ./night { Event, Night, Report, Stamp }
 import ./game { Knockout }
-import ./night_effects { adds_none, awaits_only, keeps_all_but, only_answers, only_new_victors, seats_the_same_but }
+import ./night_effects {
+  adds_none, awaits_only, keeps_all_but, only_answers, only_new_victors, seats_the_same_but,
+}
 import ./order { order_after_adding, order_after_correcting }
 
 // What the change added to the story.
@@ -77,8 +79,7 @@ pub fn changes_host_only_to(actor: Str, is_admin: Bool, was: Night, now: Night) 
 
 spec fn is_an_answer(actor: Str, was: Night, now: Night) -> Bool {
   match new_event(was, now) {
-    some(:disputed(knockout)) =>
-      only_answers(actor, knockout, was.reports, now.reports)
+    some(:disputed(knockout)) => only_answers(actor, knockout, was.reports, now.reports)
     else => only_answers(actor, none, was.reports, now.reports)
   }
 }
